@@ -1,0 +1,31 @@
+// The exact numbers that matching works with. Nothing here is a float.
+
+pub type Money = Decimal(2)
+pub type Amount = Money where it >= 0
+pub type Percent = Decimal(4) where 0 <= it <= 100
+
+// A quantity of goods, in steps so fine that every unit of the item is a whole number of them.
+pub type Count = i128 where it >= 0
+
+// The `units` of a Percent of 100.
+pub const hundred_percent = 1_000_000
+
+// A price as an exact fraction: `cents` buys `per` steps.
+pub data Price { cents: i128, per: i128 } where cents >= 0 and per >= 1
+
+// Returns what the goods cost to the nearest cent, or none if that's too much for an Amount.
+pub fn Price.of(self, count: Count) -> Amount? {
+  claim if result is some(cost) { -@per < 2 * (cost.units * @per - count * @cents) <= @per }
+
+  cents = try count.mul_div(@cents, @per, :half_up)
+  Money.units(try Int.of(cents))
+}
+
+test "a cost is rounded to the nearest cent, and half a cent goes up" {
+  price = Price { cents: 1, per: 4 }
+  expect price.of(1) == 0.00 and price.of(2) == 0.01 and price.of(5) == 0.01
+}
+
+test "a cost that's too large is none" {
+  expect Price { cents: 2, per: 1 }.of(Int.max_value()) is none
+}

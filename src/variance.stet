@@ -1,0 +1,82 @@
+// Measures how far an invoice's lines are from what was ordered and arrived, and judges that by the
+// tolerances. Units and documents have been dealt with before a line gets here.
+import ./numbers { Amount, Count, Money, Percent, Price, hundred_percent }
+
+// How much may be overcharged. If both limits are given then both apply, and if neither is, nothing
+// may be.
+pub data Tolerance { percent: Percent? = none, amount: Amount? = none }
+
+pub data Tolerances {
+  // For each line's price, against the order's price for the quantity that it bills.
+  price: Tolerance = Tolerance {},
+  // For each line's quantity, against the goods that it's matched with.
+  quantity_percent: Percent = 0,
+  // For the sum of all the lines' differences, against the order's price for the matched goods.
+  invoice: Tolerance = Tolerance {},
+}
+
+// Returns the largest overcharge that's allowed on `base`.
+pub fn Tolerance.allowance(self, base: Amount) -> Amount {
+  claim if @amount is some(limit) { result <= limit }
+  claim if @percent is some(limit) { result.units * hundred_percent <= base.units * limit.units }
+  claim if @amount is none and @percent is none { result == 0 }
+
+  percent = @percent else return @amount else 0
+  share = base.mul_div(percent.units, hundred_percent, :down) else never
+  min(share, @amount else share)
+}
+
+// An invoice line, beside what its order and receipts say.
+pub data Line {
+  quantity: Count,
+  amount: Amount,
+  // The order's price.
+  price: Price,
+  // The goods that were ordered and arrived, and that nothing before this line has billed.
+  available: Count,
+}
+
+pub fn Line.matched(self) -> Count { min(@quantity, @available) }
+
+pub fn Line.excess(self) -> Count { @quantity - @matched() }
+
+fn Line.cost_of(self, count: Count) -> Amount {
+  @price.of(count) else panic("a line's cost was checked when it was paired")
+}
+
+// What the order says that the billed quantity costs.
+pub fn Line.expected(self) -> Amount { @cost_of(@quantity) }
+
+// What the order says that the matched goods cost.
+pub fn Line.matched_value(self) -> Amount { @cost_of(@matched()) }
+
+// This is negative for an undercharge.
+pub fn Line.price_variance(self) -> Money { @amount - @expected() }
+
+pub fn Line.quantity_variance(self) -> Money { @expected() - @matched_value() }
+
+// The line's differences against the buyer. A low price doesn't make up for missing goods.
+pub fn Line.variance(self) -> Money { max(@price_variance(), 0) + @quantity_variance() }
+
+pub fn Line.price_allowance(self, tolerances: Tolerances) -> Amount {
+  // Otherwise a fixed allowance would pay for a line that has no goods at all.
+  if @quantity == 0 { 0 } else { tolerances.price.allowance(@expected()) }
+}
+
+pub fn Line.is_price_within(self, tolerances: Tolerances) -> Bool {
+  @price_variance() <= @price_allowance(tolerances)
+}
+
+pub fn Line.is_quantity_within(self, tolerances: Tolerances) -> Bool {
+  claim result == (@excess() * hundred_percent <= @matched() * tolerances.quantity_percent.units)
+
+  percent = tolerances.quantity_percent
+  @excess() <= (@matched().mul_div(percent.units, hundred_percent, :down) else never)
+}
+
+pub fn Line.is_within(self, tolerances: Tolerances) -> Bool {
+  // A line that has no goods behind it is never paid.
+  claim if result and @available == 0 { @quantity == 0 and @amount == 0 }
+
+  @is_price_within(tolerances) and @is_quantity_within(tolerances)
+}
