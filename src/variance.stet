@@ -80,3 +80,43 @@ pub fn Line.is_within(self, tolerances: Tolerances) -> Bool {
 
   @is_price_within(tolerances) and @is_quantity_within(tolerances)
 }
+
+pub fn total_variance(lines: [Line]) -> Money { lines.sum(line => line.variance()) }
+
+pub fn total_allowance(lines: [Line], tolerances: Tolerances) -> Amount {
+  tolerances.invoice.allowance(lines.sum(line => line.matched_value()))
+}
+
+pub fn is_total_within(lines: [Line], tolerances: Tolerances) -> Bool {
+  total_variance(lines) <= total_allowance(lines, tolerances)
+}
+
+// The line bills only goods that are available, at no more than the order's price.
+pub spec fn agrees(line: Line) -> Bool {
+  line.quantity <= line.available and line.amount <= line.expected()
+}
+
+pub fn is_clear(lines: [Line], tolerances: Tolerances) -> Bool {
+  claim if result {
+    every line in lines { line.is_within(tolerances) }
+  }
+
+  claim if every line in lines { agrees(line) } { result }
+
+  // However the differences are spread over the lines, what's paid is within the invoice tolerance
+  // of what the matched goods cost.
+  spec paid = lines.sum(line => line.amount.units)
+  spec owed = lines.sum(line => line.matched_value().units)
+  spec limits = tolerances.invoice
+  claim if result and limits.amount is some(limit) { paid - owed <= limit.units }
+  claim if result and limits.percent is some(limit) {
+    (paid - owed) * hundred_percent <= owed * limit.units
+  }
+
+  claim if result and limits.amount is none and limits.percent is none { paid <= owed }
+
+  if not lines.all(line => line.is_within(tolerances)) { return false }
+  is_within = is_total_within(lines, tolerances)
+  prove paid - owed <= total_variance(lines).units
+  is_within
+}

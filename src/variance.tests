@@ -37,3 +37,28 @@ test "a line's variance is split between price and quantity" {
   cheap = line(10, 9, 8)
   expect (cheap.price_variance(), cheap.quantity_variance(), cheap.variance()) == (-1, 2, 2)
 }
+
+const stacked = Tolerances {
+  price: Tolerance { percent: 2 },
+  quantity_percent: 2,
+  invoice: Tolerance { amount: 3 },
+}
+
+test "differences that pass line by line are held once their sum is over the invoice tolerance" {
+  small = line(100, 101.50, 100)
+  expect is_clear([small, small], stacked)
+  expect not is_clear([small, small, line(100, 100.01, 100)], stacked)
+}
+
+test "a line's price and quantity differences both count toward the sum" {
+  both = line(102, 104, 100)
+  expect both.is_within(stacked) and not is_clear([both], stacked)
+}
+
+test "an undercharge doesn't hide other lines' overcharges" {
+  expect not is_clear([line(100, 102, 100), line(100, 102, 100), line(100, 50, 100)], stacked)
+}
+
+test "one line over its tolerance holds an invoice whose sum is small" {
+  expect not is_clear([line(1, 1.03, 1)], stacked)
+}
