@@ -1,0 +1,70 @@
+fn bolts(unit: Str, equals: Factor, of: Str) -> Conversion {
+  Conversion { item: "bolt", unit, equals, of }
+}
+
+fn converted(units: Units, item: Str, quantity: Quantity, from: Str, to: Str) -> Quantity? {
+  scale = units.scale(item)
+  if not scale.converts(from, to) { return none }
+  scale.measure(try scale.count(quantity, from), to)?.quantity
+}
+
+test "conversions chain, in both directions, and an item's join the general ones" {
+  units = Units([
+    bolts("pallet", 40, "box"),
+    bolts("box", 2, "dozen"),
+    Conversion { unit: "dozen", equals: 12, of: "piece" },
+  ])
+  expect converted(units, "bolt", 1, "pallet", "piece") == 960
+  expect converted(units, "bolt", 480, "piece", "pallet") == 0.5
+  expect converted(units, "nut", 2, "dozen", "piece") == 24
+  expect converted(units, "nut", 1, "box", "piece") is none
+  expect converted(units, "nut", 3, "sack", "sack") == 3
+}
+
+test "a unit may be given in terms of two others" {
+  units = Units([bolts("box", 12, "piece"), bolts("box", 5, "kg")])
+  expect converted(units, "bolt", 36, "piece", "kg") == 15
+}
+
+test "a measure that isn't exact is rounded up" {
+  units = Units([bolts("box", 12, "piece"), bolts("lb", 0.45359237, "kg")])
+  expect converted(units, "bolt", 1, "piece", "box") == 0.083334
+  expect converted(units, "bolt", 100, "lb", "kg") == 45.359237
+}
+
+test "a conversion may repeat what the others say, but not contradict it" {
+  chain = [bolts("pallet", 40, "box"), bolts("box", 12, "piece")]
+  expect Units(chain + [bolts("pallet", 480, "piece")]) succeeds
+  expect Units(chain + [bolts("pallet", 500, "piece")]) fails Refusal {
+    place: "the conversion from pallet to piece for bolt",
+    cause: :contradiction,
+  }
+
+  expect Units([bolts("box", 2, "box")]) fails Refusal { cause: :contradiction, .. }
+}
+
+test "sizes and counts that are too large are refused" {
+  huge = [bolts("a", 1_000_000_000, "b"), bolts("b", 1_000_000_000, "c")]
+  expect Units(huge).scale("bolt").count(1_000_001, "a") is none
+  expect Units(huge + [bolts("c", 1_000_000_000, "d")]) fails Refusal { cause: :too_large, .. }
+}
+
+type Name = a | b | c | d | e
+type Weight = Int where 1 <= it <= 6
+
+test "conversions in any order give the true ratios" (weights: [Weight; 5], pairs: [(Name, Name)]) {
+  // Each of these divides a billion, so that every ratio is an exact Factor.
+  sizes = weights.map(weight => [1, 2, 5, 8, 40, 125][weight - 1])
+  scale = Units(pairs.map(((from, to)) => {
+    bolts(from.name, Factor.units(1_000_000_000 * sizes[Int(from)] / sizes[Int(to)]), to.name)
+  })).scale("bolt")
+
+  for (from, to) in pairs { expect scale.converts(from.name, to.name) }
+  for from in Name.all {
+    for to in Name.all {
+      if not scale.converts(from.name, to.name) { continue }
+      expect scale.count(Quantity(sizes[Int(to)]), from.name)
+        == scale.count(Quantity(sizes[Int(from)]), to.name)
+    }
+  }
+}
