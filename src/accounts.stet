@@ -30,9 +30,19 @@ pub fn Entry.start(self) -> Count { @balance.billed }
 
 pub fn Entry.end(self) -> Count { @start() + @line().matched() }
 
+// The part of the charge that's more than what's left on the order.
+pub fn Entry.not_ordered(self) -> Count {
+  max(@charge.quantity - max(@balance.ordered - @balance.billed, 0), 0)
+}
+
+// The part of the charge that only lacks a receipt.
+pub fn Entry.not_received(self) -> Count { @line().excess() - @not_ordered() }
+
 pub data Settlement { is_clear: Bool, entries: List<Entry> }
 
 pub type Accounts { pub readonly balances: List<Balance> = [] }
+
+pub fn Accounts.new() -> Accounts { Accounts {} }
 
 pub fn Accounts.open(edit self, ordered: Count) -> Size {
   @balances.push(Balance { ordered })

@@ -50,6 +50,23 @@ pub fn Scale.measure(self, count: Count, unit: Str) -> Measure? {
   Measure { quantity: Quantity.units(try Int.of(millionths)), unit }
 }
 
+// Like `measure`, but prefers another of the item's units to rounding, so that it says 5 pieces and
+// not 0.416667 boxes. Of those it takes the largest that gives a whole number, if any does.
+pub fn Scale.plain_measure(self, count: Count, unit: Str) -> Measure? {
+  own = @unit(unit)
+  if count % own.size == 0 { return @measure(count, unit) }
+
+  exact = @units.filter_map((name, other) => {
+    if other.family == own.family and count % other.size == 0 {
+      @measure(count, name)
+    } else {
+      none
+    }
+  })
+
+  exact.min_by(each => (each.quantity % 1 != 0, each.quantity)) else @measure(count, unit)
+}
+
 fn gcd(a: i128, b: i128) -> i128 {
   if b == 0 { a } else { gcd(b, a % b) }
 }

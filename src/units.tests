@@ -32,6 +32,15 @@ test "a measure that isn't exact is rounded up" {
   expect converted(units, "bolt", 100, "lb", "kg") == 45.359237
 }
 
+test "a plain measure changes its unit sooner than round" {
+  units = Units([bolts("box", 12, "piece"), bolts("pair", 2, "piece")])
+  scale = units.scale("bolt")
+  piece = scale.steps_in_one("piece")
+  expect scale.plain_measure(piece * 6, "box") == Measure { quantity: 0.5, unit: "box" }
+  expect scale.plain_measure(piece * 5, "box") == Measure { quantity: 5, unit: "piece" }
+  expect scale.plain_measure(piece * 4, "box") == Measure { quantity: 2, unit: "pair" }
+}
+
 test "a conversion may repeat what the others say, but not contradict it" {
   chain = [bolts("pallet", 40, "box"), bolts("box", 12, "piece")]
   expect Units(chain + [bolts("pallet", 480, "piece")]) succeeds

@@ -83,6 +83,11 @@ pub fn Line.is_within(self, tolerances: Tolerances) -> Bool {
 
 pub fn total_variance(lines: [Line]) -> Money { lines.sum(line => line.variance()) }
 
+// Adds up the variances of the lines that pass by themselves.
+pub fn small_differences(lines: [Line], tolerances: Tolerances) -> Money {
+  lines.sum(line => if line.is_within(tolerances) { line.variance() } else { 0 })
+}
+
 pub fn total_allowance(lines: [Line], tolerances: Tolerances) -> Amount {
   tolerances.invoice.allowance(lines.sum(line => line.matched_value()))
 }

@@ -1,0 +1,59 @@
+// What the library answers for an invoice.
+import ./documents { LineNumber }
+import ./numbers { Amount, Money }
+import ./refusal { Mismatch }
+import ./units { Measure }
+
+pub type Status = clear | hold
+
+pub data Decision {
+  supplier: Text,
+  invoice: Text,
+  status: Status,
+  amount: Amount,
+  // The sum of the lines' variances.
+  variance: Money,
+  // This is empty if the invoice is clear.
+  holds: List<Hold>,
+  lines: List<LineResult>,
+}
+
+pub type Hold =
+  | duplicate  // the supplier's invoice with this id was already approved
+  | unpaired(Unpaired)
+  | price(Overcharge)
+  | not_received(Excess)  // these goods were ordered, but no unbilled receipt has them
+  | not_ordered(Excess)   // these goods are more than what's left on the order
+  | total(SmallDifferences)
+
+pub data Unpaired { line: LineNumber, mismatch: Mismatch }
+pub data Overcharge { line: LineNumber, variance: Money, allowance: Amount }
+pub data Excess { line: LineNumber, excess: Measure }
+
+// The sum of the variances of the lines that pass by themselves.
+pub data SmallDifferences { variance: Money, allowance: Amount }
+
+pub data LineResult {
+  line: LineNumber,
+  item: Text,
+  billed: Measure,
+  amount: Amount,
+  // The differences against the buyer. For a line with no pairing, that's its whole amount.
+  variance: Money,
+  pairing: Pairing?,
+}
+
+pub data Pairing {
+  order: Text,
+  order_line: LineNumber,
+  // The billed quantity at the order's price.
+  expected: Amount,
+  // This is negative for an undercharge.
+  price_variance: Money,
+  // What the goods that no receipt supports would cost at the order's price.
+  quantity_variance: Money,
+  receipts: List<Support>,
+}
+
+// Goods from one receipt that support a line. A held invoice doesn't use them up.
+pub data Support { receipt: Text, matched: Measure }

@@ -1,0 +1,39 @@
+// The documents that a match is made from.
+import ./numbers { Amount }
+import ./units { Quantity }
+
+pub type Id = Text where not it.is_blank(), "can't be blank"
+pub type UnitPrice = Decimal(6) where it >= 0
+
+// A line's position in its document, from 1.
+pub type LineNumber = Int where it >= 1
+
+pub data Order { id: Id, supplier: Text, lines: List<OrderLine> }
+
+// The price is for one `unit`.
+pub data OrderLine { item: Text, quantity: Quantity, unit: Text, price: UnitPrice }
+
+// In a receipt or an invoice, `order` is the order of each line that doesn't name its own.
+pub data Receipt { id: Id, order: Text? = none, lines: List<ReceiptLine> }
+
+// `order_line` is only needed if the order has several lines for the item.
+pub data ReceiptLine {
+  order: Text? = none,
+  order_line: LineNumber? = none,
+  item: Text,
+  quantity: Quantity,
+  unit: Text,
+}
+
+pub data Invoice { id: Id, supplier: Text, order: Text? = none, lines: List<InvoiceLine> }
+  where not lines.is_empty(), "an invoice needs at least one line"
+
+// The amount is for the whole line.
+pub data InvoiceLine {
+  order: Text? = none,
+  order_line: LineNumber? = none,
+  item: Text,
+  quantity: Quantity,
+  unit: Text,
+  amount: Amount,
+}

@@ -1,0 +1,132 @@
+// The library's entry point. Give a Ledger the orders, receipts and earlier invoices, and then
+// submit each new invoice. A call that's refused changes nothing.
+import unicode
+import ./accounts { Accounts, Charge, Entry }
+import ./decision { Decision, LineResult, Pairing, Support }
+import ./documents { Invoice, Order, Receipt }
+import ./holds
+import ./numbers { Amount, Count }
+import ./orders { Orders, Reference }
+import ./pairing { Paired }
+import ./refusal { Refusal }
+import ./units { Conversion, Units }
+import ./variance { Tolerances, total_variance }
+
+pub type Ledger {
+  units: Units,
+  tolerances: Tolerances,
+  // A line of these has the same position as its account.
+  orders: Orders = Orders(),
+  accounts: Accounts = Accounts(),
+  // Ids are kept by their `name_key`, since a document that's typed in twice may differ in case.
+  receipt_ids: Set<Text> = Set(),
+  // These are suppliers and invoice ids.
+  approved: Set<(Text, Text)> = Set(),
+}
+
+pub fn Ledger.new(conversions: [Conversion], tolerances: Tolerances) -> Ledger {
+  Ledger { units: Units(conversions), tolerances }
+}
+
+pub fn Ledger.add_order(edit self, order: Order) {
+  @orders.add(order, @units)
+  for line in @orders.lines.last_items(order.lines.size) { _ = @accounts.open(line.quantity) }
+}
+
+// Invoices use up receipts in the order that they were added.
+pub fn Ledger.add_receipt(edit self, receipt: Receipt) {
+  id = unicode.name_key(receipt.id)
+  if @receipt_ids.has(id) {
+    fail Refusal { place: "receipt {receipt.id}", cause: :repeated_id }
+  }
+
+  for (account, quantity) in pairing.pair_receipt(receipt, @orders, @units) {
+    @accounts.receive(account, quantity)
+    @orders.lines[account].deliver(receipt.id, quantity)
+  }
+
+  _ = @receipt_ids.add(id)
+}
+
+fn key_of(invoice: Invoice) -> (Text, Text) { (invoice.supplier, unicode.name_key(invoice.id)) }
+
+// Records an invoice that's already paid or approved, without judging it. If it billed more than
+// has arrived, later receipts go to it first.
+pub fn Ledger.add_earlier_invoice(edit self, invoice: Invoice) {
+  key = key_of(invoice)
+  if @approved.has(key) {
+    fail Refusal { place: "invoice {invoice.id}", cause: :repeated_id }
+  }
+
+  // Skipping a line that can't be paired would leave its goods to be paid for again.
+  lines = pairing.pair_invoice(invoice, @orders, @units)
+  for index, line in lines {
+    if line.mismatch is some(mismatch) {
+      fail Refusal { place: "invoice {invoice.id}, line {index + 1}", cause: :unpaired(mismatch) }
+    }
+  }
+
+  @accounts.bill(lines.map(line => line.charge))
+  _ = @approved.add(key)
+}
+
+// Clears or holds a new invoice. One that clears uses up its goods. One that's held changes
+// nothing, and can be submitted again.
+pub fn Ledger.submit(edit self, invoice: Invoice) -> Decision {
+  paired = pairing.pair_invoice(invoice, @orders, @units)
+  amount = paired.sum(line => line.charge.amount)
+  key = key_of(invoice)
+  if @approved.has(key) { return duplicate(invoice, amount) }
+
+  settlement = @accounts.settle(paired.map(line => line.charge), @tolerances)
+  if settlement.is_clear { _ = @approved.add(key) }
+
+  entries = settlement.entries
+  Decision {
+    supplier: invoice.supplier,
+    invoice: invoice.id,
+    status: if settlement.is_clear { :clear } else { :hold },
+    amount,
+    variance: total_variance(entries.map(entry => entry.line())),
+    holds: holds.find(paired, entries, @tolerances),
+    lines: List.filled_by(
+      paired.size,
+      index => @line_result(index + 1, paired[index], entries[index]),
+    ),
+  }
+}
+
+fn duplicate(invoice: Invoice, amount: Amount) -> Decision {
+  Decision {
+    supplier: invoice.supplier,
+    invoice: invoice.id,
+    status: :hold,
+    amount,
+    variance: amount,
+    holds: [:duplicate],
+    lines: [],
+  }
+}
+
+fn Ledger.line_result(self, number: Int, paired: Paired, entry: Entry) -> LineResult {
+  line = entry.line()
+  LineResult {
+    line: number,
+    item: paired.item,
+    billed: paired.measure(line.quantity),
+    amount: line.amount,
+    variance: line.variance(),
+    pairing: entry.charge.account.map(account => {
+      ordered = @orders.lines[account]
+      Pairing {
+        order: ordered.order,
+        order_line: ordered.number,
+        expected: line.expected(),
+        price_variance: line.price_variance(),
+        quantity_variance: line.quantity_variance(),
+        receipts: ordered.receipts_between(entry.start(), entry.end())
+          .map(((receipt, count)) => Support { receipt, matched: paired.measure(count) }),
+      }
+    }),
+  }
+}

@@ -1,0 +1,99 @@
+import ./decision { Excess, Overcharge, SmallDifferences, Unpaired }
+import ./samples { invoice, line, ordered, pieces, receipt, stacked }
+
+test "boxes that are billed as pieces are paired with their order and receipts" {
+  var ledger = ordered()
+  ledger.add_receipt(receipt("R1", "bolt", 4, "box"))
+  ledger.add_receipt(receipt("R2", "bolt", 6, "box"))
+  ledger.add_earlier_invoice(invoice("I1", [line("bolt", 1, "box", 6)]))
+
+  decision = ledger.submit(invoice("I2", [line("bolt", 100, "piece", 50)]))
+  expect (decision.status, decision.amount, decision.variance) == (:clear, 50, 0)
+  expect decision.holds.is_empty()
+  expect decision.lines[0].pairing == Pairing {
+    order: "PO1",
+    order_line: 1,
+    expected: 50,
+    price_variance: 0,
+    quantity_variance: 0,
+    receipts: [
+      Support { receipt: "R1", matched: pieces(36) },
+      Support { receipt: "R2", matched: pieces(64) },
+    ],
+  }
+
+  again = ledger.submit(invoice("I3", [line("bolt", 9, "piece", 4.50)]))
+  expect again.holds == [:not_received(Excess { line: 1, excess: pieces(1) })]
+}
+
+test "a hold states each variance" {
+  var ledger = ordered(stacked)
+  ledger.add_receipt(receipt("R1", "bolt", 10, "box"))
+  decision =
+    ledger.submit(invoice("I1", [line("bolt", 250, "piece", 130), line("freight", 1, "each", 20)]))
+  expect (decision.status, decision.variance) == (:hold, 90)
+  expect decision.holds == [
+    :price(Overcharge { line: 1, variance: 5, allowance: 2.50 }),
+    :not_received(Excess { line: 1, excess: pieces(120) }),
+    :not_ordered(Excess { line: 1, excess: pieces(10) }),
+    :unpaired(Unpaired { line: 2, mismatch: :not_on_order }),
+  ]
+}
+
+test "small differences are held for their sum" {
+  var ledger = ordered(stacked)
+  ledger.add_receipt(receipt("R1", "bolt", 20, "box"))
+  ledger.add_receipt(receipt("R2", "resin", 100, "kg"))
+  bill = invoice("I1", [line("bolt", 20, "box", 122), line("resin", 101.01, "kg", 101.01)])
+  expect ledger.submit(bill).holds == [:total(SmallDifferences { variance: 3.01, allowance: 3 })]
+}
+
+test "an invoice is paid once, however its id is typed, but a held one may come back" {
+  var ledger = ordered()
+  bolts = [line("bolt", 5, "box", 30)]
+  expect ledger.submit(invoice("inv-1", bolts)).status == :hold
+  ledger.add_receipt(receipt("R1", "bolt", 20, "box"))
+  expect ledger.submit(invoice("inv-1", bolts)).status == :clear
+  expect ledger.submit(invoice(" INV-1", bolts)).holds == [:duplicate]
+  expect ledger.add_earlier_invoice(invoice("inv-1", bolts)) fails Refusal {
+    cause: :repeated_id,
+    ..,
+  }
+}
+
+test "an invoice that was paid ahead of its goods takes the next receipt" {
+  var ledger = ordered()
+  ledger.add_earlier_invoice(invoice("I1", [line("bolt", 5, "box", 30)]))
+  ledger.add_receipt(receipt("R1", "bolt", 5, "box"))
+  expect ledger.submit(invoice("I2", [line("bolt", 5, "box", 30)])).status == :hold
+}
+
+test "a record that can't be trusted is refused whole" {
+  var ledger = ordered()
+  ledger.add_receipt(receipt("R1", "bolt", 1, "box"))
+  expect ledger.add_receipt(receipt("r1", "bolt", 1, "box")) fails Refusal {
+    cause: :repeated_id,
+    ..,
+  }
+
+  var mixed = receipt("R2", "bolt", 1, "box")
+  mixed.lines += receipt("R2", "bolt", 1, "sack").lines
+  expect ledger.add_receipt(mixed) fails Refusal {
+    place: "receipt R2, line 2",
+    cause: :unpaired(:no_conversion),
+  }
+
+  expect ledger.add_earlier_invoice(invoice("I1", [
+    line("bolt", 1, "box", 6),
+    line("nut", 1, "box", 6),
+  ])) fails Refusal { place: "invoice I1, line 2", cause: :unpaired(:not_on_order) }
+
+  expect ledger.submit(invoice("I1", [line("bolt", 13, "piece", 6.50)])).holds
+    == [:not_received(Excess { line: 1, excess: pieces(1) })]
+}
+
+test "amounts whose sum would overflow are refused" {
+  huge = line("bolt", 1, "box", 50_000_000_000_000_000)
+  var ledger = ordered()
+  expect ledger.submit(invoice("I1", [huge, huge])) fails Refusal { cause: :too_large, .. }
+}
