@@ -1,4 +1,5 @@
 // What the library answers for an invoice.
+import json { Json }
 import ./documents { LineNumber }
 import ./numbers { Amount, Money }
 import ./refusal { Mismatch }
@@ -18,6 +19,8 @@ pub data Decision {
   lines: List<LineResult>,
 }
 
+pub Decision is Json
+
 pub type Hold =
   | duplicate  // the supplier's invoice with this id was already approved
   | unpaired(Unpaired)
@@ -25,6 +28,8 @@ pub type Hold =
   | not_received(Excess)  // these goods were ordered, but no unbilled receipt has them
   | not_ordered(Excess)   // these goods are more than what's left on the order
   | total(SmallDifferences)
+
+pub Hold is Json { tag = :member("reason") }
 
 pub data Unpaired { line: LineNumber, mismatch: Mismatch }
 pub data Overcharge { line: LineNumber, variance: Money, allowance: Amount }

@@ -1,4 +1,5 @@
 // Converts between an item's units exactly, by counting them all in one fine step.
+import json { Json }
 import ./numbers { Count }
 import ./refusal { Cause, Refusal }
 
@@ -9,6 +10,8 @@ pub type Factor = Decimal(9) where it > 0
 pub data Conversion { item: Text? = none, unit: Text, equals: Factor, of: Text }
 
 pub data Measure { quantity: Quantity, unit: Text }
+
+pub Measure is Json
 
 pub Measure is Shown {
   fn text(self) -> Text { "{@quantity.text().without_trailing_zeros()} {@unit}" }

@@ -1,0 +1,31 @@
+// Matches a whole batch of invoices in one call.
+import json { Json }
+import ./decision { Decision }
+import ./documents { Invoice, Order, Receipt }
+import ./ledger { Ledger }
+import ./units { Conversion }
+import ./variance { Tolerances }
+
+pub data Books {
+  conversions: List<Conversion> = [],
+  tolerances: Tolerances = Tolerances {},
+  orders: List<Order>,
+  receipts: List<Receipt>,
+  // Those that are already paid or approved. There's no default, so that they can't be forgotten.
+  earlier_invoices: List<Invoice>,
+  invoices: List<Invoice>,
+}
+
+pub Books is Json
+
+// Unknown fields are refused, since a misspelled one would otherwise change what's paid.
+pub fn Books.from_json(source: [u8]) -> Books { json.decode_strict<Books>(source) }
+
+// Decides the new invoices in their order, so the first to clear gets the goods.
+pub fn Books.decide(self) -> List<Decision> {
+  var ledger = Ledger(@conversions, @tolerances)
+  for order in @orders { ledger.add_order(order) }
+  for receipt in @receipts { ledger.add_receipt(receipt) }
+  for invoice in @earlier_invoices { ledger.add_earlier_invoice(invoice) }
+  @invoices.map(invoice => ledger.submit(invoice))
+}
