@@ -11,6 +11,7 @@ pub data Decision {
   supplier: Text,
   invoice: Text,
   status: Status,
+  // Here and in the lines, amounts and quantities are what's left after the credit notes.
   amount: Amount,
   // The sum of the lines' variances.
   variance: Money,

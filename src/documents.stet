@@ -1,6 +1,6 @@
 // The documents that a match is made from.
 import ./numbers { Amount }
-import ./units { Quantity }
+import ./units { Measure, Quantity }
 
 pub type Id = Text where not it.is_blank(), "can't be blank"
 pub type UnitPrice = Decimal(6) where it >= 0
@@ -25,8 +25,13 @@ pub data ReceiptLine {
   unit: Text,
 }
 
-pub data Invoice { id: Id, supplier: Text, order: Text? = none, lines: List<InvoiceLine> }
-  where not lines.is_empty(), "an invoice needs at least one line"
+pub data Invoice {
+  id: Id,
+  supplier: Text,
+  order: Text? = none,
+  lines: List<InvoiceLine>,
+  credit_notes: List<CreditNote> = [],
+} where not lines.is_empty(), "an invoice needs at least one line"
 
 // The amount is for the whole line.
 pub data InvoiceLine {
@@ -37,3 +42,8 @@ pub data InvoiceLine {
   unit: Text,
   amount: Amount,
 }
+
+pub data CreditNote { id: Id, lines: List<CreditLine> }
+
+// Takes an amount off a line of the invoice, and with it any goods that are no longer billed.
+pub data CreditLine { line: LineNumber, amount: Amount, goods: Measure? = none }

@@ -1,5 +1,7 @@
 import ./decision { Excess, Overcharge, SmallDifferences, Unpaired }
-import ./samples { invoice, line, ordered, pieces, receipt, stacked }
+import ./documents { CreditLine }
+import ./units { Measure }
+import ./samples { credited, invoice, line, ordered, pieces, receipt, stacked }
 
 test "boxes that are billed as pieces are paired with their order and receipts" {
   var ledger = ordered()
@@ -96,4 +98,61 @@ test "amounts whose sum would overflow are refused" {
   huge = line("bolt", 1, "box", 50_000_000_000_000_000)
   var ledger = ordered()
   expect ledger.submit(invoice("I1", [huge, huge])) fails Refusal { cause: :too_large, .. }
+}
+
+test "a credit note takes money and goods off its invoice" {
+  var ledger = ordered()
+  ledger.add_receipt(receipt("R1", "bolt", 55, "piece"))
+  bill = credited(invoice("I1", [line("bolt", 5, "box", 31)]), [CreditLine { line: 1, amount: 1 }])
+  expect ledger.submit(bill).holds == [:not_received(Excess { line: 1, excess: pieces(5) })]
+
+  decision = ledger.submit(credited(bill, [CreditLine { line: 1, amount: 2.50, goods: pieces(5) }]))
+  expect (decision.status, decision.amount) == (:clear, 27.50)
+  expect decision.lines[0].billed == pieces(55)
+}
+
+test "goods that were credited on an earlier invoice can be billed again" {
+  var ledger = ordered()
+  ledger.add_receipt(receipt("R1", "bolt", 1, "box"))
+  first = invoice("I1", [line("bolt", 1, "box", 6)])
+  ledger.add_earlier_invoice(credited(first, [CreditLine { line: 1, amount: 1, goods: pieces(2) }]))
+  expect ledger.submit(invoice("I2", [line("bolt", 3, "piece", 1.50)])).status == :hold
+  expect ledger.submit(invoice("I2", [line("bolt", 2, "piece", 1)])).status == :clear
+}
+
+test "a credit note that doesn't fit its invoice is refused" {
+  var ledger = ordered()
+  bill = invoice("I1", [line("bolt", 5, "piece", 2.50)])
+  expect ledger.submit(credited(bill, [CreditLine { line: 2, amount: 1 }])) fails Refusal {
+    place: "invoice I1, credit note C1",
+    cause: :no_such_line,
+  }
+
+  expect ledger.submit(credited(bill, [CreditLine { line: 1, amount: 2.51 }])) fails Refusal {
+    cause: :over_credited,
+    ..,
+  }
+
+  expect ledger.submit(credited(bill, [
+    CreditLine { line: 1, amount: 1, goods: pieces(6) },
+  ])) fails Refusal { cause: :over_credited, .. }
+
+  in_kg = CreditLine { line: 1, amount: 1, goods: Measure { quantity: 1, unit: "kg" } }
+  expect ledger.submit(credited(bill, [in_kg])) fails Refusal {
+    cause: :unpaired(:no_conversion),
+    ..,
+  }
+
+  var twice = credited(bill, [CreditLine { line: 1, amount: 1 }])
+  twice.credit_notes += copy twice.credit_notes
+  expect ledger.submit(twice) fails Refusal { cause: :repeated_id, .. }
+}
+
+test "a credit for all of a line's goods may be rounded up, but no further" {
+  var ledger = ordered()
+  bill = invoice("I1", [line("bolt", 5, "piece", 2.50)])
+  all = CreditLine { line: 1, amount: 2.50, goods: Measure { quantity: 0.416667, unit: "box" } }
+  more = CreditLine { ..all, goods: Measure { quantity: 0.416668, unit: "box" } }
+  expect ledger.submit(credited(bill, [more])) fails Refusal { cause: :over_credited, .. }
+  expect ledger.submit(credited(bill, [all])).status == :clear
 }

@@ -1,10 +1,11 @@
 // Turns the lines of receipts and invoices into counts on accounts, and checks their numbers'
 // ranges.
+import unicode
 import ./accounts { Charge }
-import ./documents { Invoice, Receipt }
+import ./documents { CreditLine, Invoice, Receipt }
 import ./numbers { Count, Price }
 import ./orders { Orders, Reference }
-import ./refusal { Mismatch, Refusal }
+import ./refusal { Cause, Mismatch, Refusal }
 import ./units { Measure, Scale, Units }
 
 // Returns each line's account and quantity.
@@ -40,7 +41,39 @@ pub fn Paired.measure(self, count: Count) -> Measure {
   @scale.plain_measure(count, @unit) else panic("it's no more than the line's own quantity")
 }
 
+// Returns what's left of each line after the invoice's credit notes.
 pub fn pair_invoice(invoice: Invoice, orders: Orders, units: Units) -> List<Paired> {
+  var lines = pair_lines(invoice, orders, units), ids = Set<Text>()
+  for note in invoice.credit_notes {
+    place = "invoice {invoice.id}, credit note {note.id}"
+    if not ids.add(unicode.name_key(note.id)) { fail Refusal { place, cause: :repeated_id } }
+    for credit in note.lines {
+      edit line = lines.get(credit.line - 1) else fail Refusal { place, cause: :no_such_line }
+      line.apply(credit) catch cause { fail Refusal { place, cause } }
+    }
+  }
+
+  lines
+}
+
+fn Paired.apply(edit self, credit: CreditLine) {
+  if credit.amount > @charge.amount { fail Cause.over_credited }
+  @charge.amount -= credit.amount
+
+  goods = credit.goods else return
+  if not @scale.converts(goods.unit, @unit) { fail Cause.unpaired(:no_conversion) }
+  count = @scale.count(goods.quantity, goods.unit) else fail Cause.over_credited
+  if count <= @charge.quantity {
+    @charge.quantity -= count
+  } else if @scale.measure(@charge.quantity, goods.unit) == goods {
+    // The unit can't state what's left exactly, and this is that rounded up.
+    @charge.quantity = 0
+  } else {
+    fail Cause.over_credited
+  }
+}
+
+fn pair_lines(invoice: Invoice, orders: Orders, units: Units) -> List<Paired> {
   var lines = List<Paired>(), cents: i128 = 0
   for index, line in invoice.lines {
     too_large = Refusal { place: "invoice {invoice.id}, line {index + 1}", cause: :too_large }

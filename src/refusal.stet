@@ -11,12 +11,20 @@ pub table Mismatch | message: Str {
   no_conversion    | "its unit doesn't convert to the order's"
 }
 
-pub type Cause = contradiction | too_large | repeated_id | unpaired(Mismatch)
+pub type Cause =
+  | contradiction
+  | too_large
+  | repeated_id
+  | no_such_line
+  | over_credited
+  | unpaired(Mismatch)
 
 pub table Cause.message(self) -> Str {
   :contradiction      => "it contradicts the other conversions"
   :too_large          => "a number is too large to work with exactly"
   :repeated_id        => "its id is used twice"
+  :no_such_line       => "the invoice has no such line"
+  :over_credited      => "it credits more than the line bills"
   :unpaired(mismatch) => mismatch.message
 }
 

@@ -1,5 +1,7 @@
 // Documents for tests. Bolts come in boxes of 12.
-import ./documents { Invoice, InvoiceLine, Order, OrderLine, Receipt, ReceiptLine }
+import ./documents {
+  CreditLine, CreditNote, Invoice, InvoiceLine, Order, OrderLine, Receipt, ReceiptLine,
+}
 import ./ledger { Ledger }
 import ./numbers { Amount }
 import ./units { Conversion, Measure, Quantity }
@@ -36,6 +38,11 @@ pub fn line(item: Str, quantity: Quantity, unit: Str, amount: Amount) -> Invoice
 
 pub fn invoice(id: Str, lines: [InvoiceLine]) -> Invoice {
   Invoice { id, supplier: "Acme", order: "PO1", lines }
+}
+
+pub fn credited(invoice: Invoice, lines: [CreditLine]) -> Invoice {
+  note = CreditNote { id: "C{invoice.credit_notes.size + 1}", lines }
+  Invoice { ..invoice, credit_notes: invoice.credit_notes + [note] }
 }
 
 pub fn pieces(quantity: Quantity) -> Measure { Measure { quantity, unit: "piece" } }
