@@ -1,6 +1,6 @@
 // What the library answers for an invoice.
 import json { Json }
-import ./documents { LineNumber }
+import ./documents { CreditLine, LineNumber }
 import ./numbers { Amount, Money }
 import ./refusal { Mismatch }
 import ./units { Measure }
@@ -17,6 +17,8 @@ pub data Decision {
   variance: Money,
   // This is empty if the invoice is clear.
   holds: List<Hold>,
+  // Any one of these would clear the invoice. A duplicate has none.
+  releases: List<Release>,
   lines: List<LineResult>,
 }
 
@@ -38,6 +40,9 @@ pub data Excess { line: LineNumber, excess: Measure }
 
 // The sum of the variances of the lines that pass by themselves.
 pub data SmallDifferences { variance: Money, allowance: Amount }
+
+// The lines of the documents that would clear a held invoice.
+pub data Release { credit_note: List<CreditLine> }
 
 pub data LineResult {
   line: LineNumber,

@@ -9,6 +9,7 @@ import ./numbers { Amount, Count }
 import ./orders { Orders, Reference }
 import ./pairing { Paired }
 import ./refusal { Refusal }
+import ./releases
 import ./units { Conversion, Units }
 import ./variance { Tolerances, total_variance }
 
@@ -89,6 +90,7 @@ pub fn Ledger.submit(edit self, invoice: Invoice) -> Decision {
     amount,
     variance: total_variance(entries.map(entry => entry.line())),
     holds: holds.find(paired, entries, @tolerances),
+    releases: if settlement.is_clear { [] } else { releases.find(paired, entries, @tolerances) },
     lines: List.filled_by(
       paired.size,
       index => @line_result(index + 1, paired[index], entries[index]),
@@ -104,6 +106,7 @@ fn duplicate(invoice: Invoice, amount: Amount) -> Decision {
     amount,
     variance: amount,
     holds: [:duplicate],
+    releases: [],
     lines: [],
   }
 }

@@ -1,6 +1,7 @@
 // Words a decision for a clerk.
 import printf
-import ./decision { Decision, Hold, LineResult }
+import ./decision { Decision, Hold, LineResult, Release }
+import ./documents { CreditLine }
 
 pub fn describe(decision: Decision) -> Text {
   status = decision.status.name.upper_ascii()
@@ -8,6 +9,10 @@ pub fn describe(decision: Decision) -> Text {
   var rows: List<Text> = ["{title}: amount {decision.amount}, variance {decision.variance}"]
   for line in decision.lines { rows.push("  {describe_line(line)}") }
   for hold in decision.holds { rows.push("  held: {describe_hold(hold)}") }
+  for index, release in decision.releases {
+    rows.push(if index == 0 { "  released by:" } else { "  or by:" })
+    for row in describe_release(release) { rows.push("    {row}") }
+  }
 
   // Names come from suppliers, and a line break in one could forge a CLEAR.
   rows.map(row => "{printf.replace_control_chars(row)}\n").join("")
@@ -30,4 +35,19 @@ fn describe_hold(hold: Hold) -> Text {
     :not_ordered(it) => "line {it.line} bills {it.excess} more than is left on the order"
     :total(it) => "small differences add up to {it.variance} ({it.allowance} allowed)"
   }
+}
+
+fn describe_release(release: Release) -> List<Text> {
+  var rows = List<Text>()
+  if not release.credit_note.is_empty() {
+    rows.push("a credit note for {release.credit_note.sum(credit => credit.amount)}")
+    for credit in release.credit_note { rows.push("  {describe_credit(credit)}") }
+  }
+
+  rows
+}
+
+fn describe_credit(credit: CreditLine) -> Text {
+  goods = credit.goods.map(goods => " and {goods}") else ""
+  "{credit.amount}{goods} off line {credit.line}"
 }

@@ -1,0 +1,67 @@
+import ./decision { Decision }
+import ./documents { Invoice }
+import ./ledger { Ledger }
+import ./samples { credited, invoice, line, ordered, pieces, receipt, stacked }
+import ./units { Measure }
+
+// Has 10 of the 20 boxes of bolts, and 100 of the 1,000 kg of resin.
+fn part_delivered(tolerances: Tolerances = Tolerances {}) -> Ledger {
+  var ledger = ordered(tolerances)
+  ledger.add_receipt(receipt("R1", "bolt", 10, "box"))
+  ledger.add_receipt(receipt("R2", "resin", 100, "kg"))
+  ledger
+}
+
+// Returns the credit note that's suggested by itself, and the decision once it's applied.
+fn credit_and_retry(take ledger: Ledger, bill: Invoice) -> (List<CreditLine>, Decision) {
+  release = ledger.submit(bill).releases.last() else panic("a hold has a release")
+  decision = ledger.submit(credited(bill, release.credit_note))
+  expect decision.status == :clear and decision.releases.is_empty()
+  (release.credit_note, decision)
+}
+
+test "the credit note brings a price down to the order's, to the cent" {
+  bill = invoice("I1", [line("resin", 33.335, "kg", 35)])
+  (note, decision) = credit_and_retry(part_delivered(), bill)
+  expect note == [CreditLine { line: 1, amount: 1.66 }]
+  expect (decision.amount, decision.variance) == (33.34, 0)
+
+  var ledger = part_delivered()
+  expect ledger.submit(credited(bill, [CreditLine { line: 1, amount: 1.65 }])).status == :hold
+}
+
+test "tolerated differences are credited only if their sum is too large" {
+  one_bad = invoice("I1", [line("bolt", 10, "box", 70), line("resin", 100, "kg", 102)])
+  expect credit_and_retry(part_delivered(stacked), one_bad).0
+    == [CreditLine { line: 1, amount: 10 }]
+
+  both_small = invoice("I1", [line("bolt", 10, "box", 61.01), line("resin", 100, "kg", 102)])
+  expect credit_and_retry(part_delivered(stacked), both_small).0
+    == [CreditLine { line: 1, amount: 1.01 }, CreditLine { line: 2, amount: 2 }]
+}
+
+test "missing goods are credited at the price that they were billed at" {
+  dear = invoice("I1", [line("bolt", 132, "piece", 70)])
+  expect credit_and_retry(part_delivered(), dear).0
+    == [CreditLine { line: 1, amount: 10, goods: pieces(12) }]
+
+  cheap = invoice("I1", [line("bolt", 132, "piece", 33)])
+  expect credit_and_retry(part_delivered(), cheap).0
+    == [CreditLine { line: 1, amount: 3, goods: pieces(12) }]
+}
+
+test "a line that isn't on the order is credited in full" {
+  bill = invoice("I1", [line("bolt", 1, "box", 6), line("freight", 1, "each", 20)])
+  expect credit_and_retry(part_delivered(stacked), bill).0
+    == [CreditLine { line: 2, amount: 20, goods: Measure { quantity: 1, unit: "each" } }]
+}
+
+test "an excess that no unit can state is rounded up, and the amount allows for it" {
+  // The goods that arrived cost exactly half a cent more than 10.00, so a hair less rounds down.
+  var ledger = ordered()
+  ledger.add_receipt(receipt("R1", "resin", 10.005, "kg"))
+  (note, decision) = credit_and_retry(ledger, invoice("I1", [line("resin", 30.5, "lb", 13.83)]))
+  expect note
+    == [CreditLine { line: 1, amount: 3.83, goods: Measure { quantity: 8.442751, unit: "lb" } }]
+  expect (decision.amount, decision.variance) == (10, 0)
+}
