@@ -4,6 +4,8 @@ HOLD Acme I3: amount 30.00, variance 2.50
   line 1: 5 box of bolt for 30.00; PO1 line 1 says 30.00; R2 (55 piece)
   held: line 1 bills 5 piece more than is received and unbilled
   released by:
+    a receipt for 5 piece of bolt on PO1 line 1
+  or by:
     a credit note for 2.50
       2.50 and 5 piece off line 1
 HOLD Acme I4: amount 577.10, variance 7.10

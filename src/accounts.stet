@@ -38,6 +38,12 @@ pub fn Entry.not_ordered(self) -> Count {
 // The part of the charge that only lacks a receipt.
 pub fn Entry.not_received(self) -> Count { @line().excess() - @not_ordered() }
 
+// The goods that have to arrive to support all of the charge that was ordered. That's more than
+// `not_received` if earlier charges are waiting for theirs.
+pub fn Entry.shortfall(self) -> Count {
+  max(min(@balance.billed + @charge.quantity, @balance.ordered) - @balance.received, 0)
+}
+
 pub data Settlement { is_clear: Bool, entries: List<Entry> }
 
 pub type Accounts { pub readonly balances: List<Balance> = [] }

@@ -1,6 +1,6 @@
 // What the library answers for an invoice.
 import json { Json }
-import ./documents { CreditLine, LineNumber }
+import ./documents { CreditLine, LineNumber, ReceiptLine }
 import ./numbers { Amount, Money }
 import ./refusal { Mismatch }
 import ./units { Measure }
@@ -41,8 +41,8 @@ pub data Excess { line: LineNumber, excess: Measure }
 // The sum of the variances of the lines that pass by themselves.
 pub data SmallDifferences { variance: Money, allowance: Amount }
 
-// The lines of the documents that would clear a held invoice.
-pub data Release { credit_note: List<CreditLine> }
+// The lines of the documents that would clear a held invoice. If both have lines, it takes both.
+pub data Release { receipt: List<ReceiptLine>, credit_note: List<CreditLine> }
 
 pub data LineResult {
   line: LineNumber,

@@ -90,7 +90,11 @@ pub fn Ledger.submit(edit self, invoice: Invoice) -> Decision {
     amount,
     variance: total_variance(entries.map(entry => entry.line())),
     holds: holds.find(paired, entries, @tolerances),
-    releases: if settlement.is_clear { [] } else { releases.find(paired, entries, @tolerances) },
+    releases: if settlement.is_clear {
+      []
+    } else {
+      releases.find(paired, entries, @orders, @tolerances)
+    },
     lines: List.filled_by(
       paired.size,
       index => @line_result(index + 1, paired[index], entries[index]),

@@ -2,13 +2,82 @@
 import ./accounts { Entry }
 import ./credit
 import ./decision { Release }
-import ./documents { CreditLine }
+import ./documents { CreditLine, ReceiptLine }
+import ./numbers { Count }
+import ./orders { Ordered, Orders }
 import ./pairing { Paired }
-import ./variance { Line, Tolerances }
+import ./variance { Line, Tolerances, is_clear }
 
-pub fn find(paired: [Paired], entries: [Entry], tolerances: Tolerances) -> List<Release> {
+// A credit note always would. If the goods may still arrive, their receipt is offered first, along
+// with a credit note for whatever it wouldn't mend.
+pub fn find(
+  paired: [Paired],
+  entries: [Entry],
+  orders: Orders,
+  tolerances: Tolerances,
+) -> List<Release> {
   lines = entries.map(entry => entry.line())
-  [Release { credit_note: credit_note(paired, lines, tolerances) }]
+  credit_only = Release { receipt: [], credit_note: credit_note(paired, lines, tolerances) }
+  shortfalls =
+    find_shortfalls(paired, entries, credit.are_all_lines_at_fault(lines, tolerances), tolerances)
+  if shortfalls.is_empty() { return [credit_only] }
+
+  delivered = entries.map(entry => after_receipt(entry, shortfalls).line())
+  with_receipt = Release {
+    receipt: shortfalls.map((account, shortfall) => receipt_line(orders.lines[account], shortfall)),
+    credit_note: if is_clear(delivered, tolerances) {
+      []
+    } else {
+      credit_note(paired, delivered, tolerances)
+    },
+  }
+
+  [with_receipt, credit_only]
+}
+
+// The goods that an order line has yet to receive, and the last invoice line that waits for them.
+data Shortfall { count: Count, paired: Paired }
+
+// Returns the shortfalls by account.
+fn find_shortfalls(
+  paired: [Paired],
+  entries: [Entry],
+  all_at_fault: Bool,
+  tolerances: Tolerances,
+) -> Map<Size, Shortfall> {
+  var shortfalls = Map<Size, Shortfall>()
+  for index, entry in entries {
+    account = entry.charge.account else continue
+    at_fault = all_at_fault or not entry.line().is_quantity_within(tolerances)
+    if at_fault and entry.not_received() > 0 {
+      // A later line's shortfall includes an earlier one's.
+      shortfalls[account] = Shortfall { count: entry.shortfall(), paired: paired[index] }
+    }
+  }
+
+  shortfalls
+}
+
+fn after_receipt(take entry: Entry, shortfalls: Map<Size, Shortfall>) -> Entry {
+  if entry.charge.account is some(account) and shortfalls.get(account) is some(shortfall) {
+    entry.balance.received += shortfall.count
+  }
+
+  entry
+}
+
+fn receipt_line(ordered: Ordered, shortfall: Shortfall) -> ReceiptLine {
+  scale = shortfall.paired.scale
+  goods = scale.plain_measure(shortfall.count, shortfall.paired.unit)
+    else scale.measure(shortfall.count, ordered.unit)
+    else panic("it's no more than was ordered")
+  ReceiptLine {
+    order: ordered.order,
+    order_line: ordered.number,
+    item: ordered.item,
+    quantity: goods.quantity,
+    unit: goods.unit,
+  }
 }
 
 fn credit_note(paired: [Paired], lines: [Line], tolerances: Tolerances) -> List<CreditLine> {

@@ -1,8 +1,8 @@
 import ./decision { Decision }
-import ./documents { Invoice }
+import ./documents { Invoice, Receipt }
 import ./ledger { Ledger }
 import ./samples { credited, invoice, line, ordered, pieces, receipt, stacked }
-import ./units { Measure }
+import ./units { Measure, Quantity }
 
 // Has 10 of the 20 boxes of bolts, and 100 of the 1,000 kg of resin.
 fn part_delivered(tolerances: Tolerances = Tolerances {}) -> Ledger {
@@ -64,4 +64,51 @@ test "an excess that no unit can state is rounded up, and the amount allows for 
   expect note
     == [CreditLine { line: 1, amount: 3.83, goods: Measure { quantity: 8.442751, unit: "lb" } }]
   expect (decision.amount, decision.variance) == (10, 0)
+}
+
+// Returns the release that has a receipt, having checked that it clears the invoice.
+fn receive_and_retry(take ledger: Ledger, bill: Invoice) -> Release {
+  release = ledger.submit(bill).releases[0]
+  ledger.add_receipt(Receipt { id: "new", lines: release.receipt })
+  expect ledger.submit(credited(bill, release.credit_note)).status == :clear
+  release
+}
+
+fn bolts(quantity: Quantity, unit: Str) -> ReceiptLine {
+  ReceiptLine { order: "PO1", order_line: 1, item: "bolt", quantity, unit }
+}
+
+test "one receipt covers all the lines that wait for the same goods" {
+  bill = invoice("I1", [line("bolt", 125, "piece", 62.50), line("bolt", 2, "box", 12)])
+  expect receive_and_retry(part_delivered(), bill)
+    == Release { receipt: [bolts(29, "piece")], credit_note: [] }
+}
+
+test "the receipt also covers goods that an earlier invoice was paid ahead for" {
+  var ledger = part_delivered()
+  ledger.add_earlier_invoice(invoice("I1", [line("bolt", 13, "box", 78)]))
+  expect receive_and_retry(ledger, invoice("I2", [line("bolt", 2, "box", 12)]))
+    == Release { receipt: [bolts(5, "box")], credit_note: [] }
+}
+
+test "a receipt doesn't mend a price, or goods beyond the order" {
+  expect receive_and_retry(part_delivered(), invoice("I1", [line("bolt", 21, "box", 130)]))
+    == Release {
+      receipt: [bolts(10, "box")],
+      credit_note: [
+        CreditLine { line: 1, amount: 10, goods: Measure { quantity: 1, unit: "box" } },
+      ],
+    }
+}
+
+test "a tolerated shortage is asked for only if the sum is too large" {
+  bill = invoice("I1", [line("bolt", 10, "box", 61.01), line("resin", 102, "kg", 102)])
+  release = receive_and_retry(part_delivered(stacked), bill)
+  expect release.receipt.map(each => (each.item, each.quantity)) == [("resin", 2)]
+  expect release.credit_note.is_empty()
+
+  var ledger = part_delivered(stacked)
+  dear = invoice("I1", [line("bolt", 10, "box", 70), line("resin", 102, "kg", 102)])
+  expect ledger.submit(dear).releases
+    == [Release { receipt: [], credit_note: [CreditLine { line: 1, amount: 10 }] }]
 }

@@ -1,7 +1,8 @@
 // Words a decision for a clerk.
 import printf
 import ./decision { Decision, Hold, LineResult, Release }
-import ./documents { CreditLine }
+import ./documents { CreditLine, ReceiptLine }
+import ./units { Measure }
 
 pub fn describe(decision: Decision) -> Text {
   status = decision.status.name.upper_ascii()
@@ -39,12 +40,21 @@ fn describe_hold(hold: Hold) -> Text {
 
 fn describe_release(release: Release) -> List<Text> {
   var rows = List<Text>()
+  for line in release.receipt { rows.push("a receipt for {describe_goods(line)}") }
   if not release.credit_note.is_empty() {
-    rows.push("a credit note for {release.credit_note.sum(credit => credit.amount)}")
+    joiner = if rows.is_empty() { "" } else { "and " }
+    rows.push("{joiner}a credit note for {release.credit_note.sum(credit => credit.amount)}")
     for credit in release.credit_note { rows.push("  {describe_credit(credit)}") }
   }
 
   rows
+}
+
+fn describe_goods(line: ReceiptLine) -> Text {
+  (some(order), some(number)) =
+    (line.order, line.order_line) else panic("a release names its order lines")
+  goods = Measure { quantity: line.quantity, unit: line.unit }
+  "{goods} of {line.item} on {order} line {number}"
 }
 
 fn describe_credit(credit: CreditLine) -> Text {
