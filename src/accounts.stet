@@ -3,6 +3,7 @@
 // Think of an order line's goods as laid end to end, in the order that they were received. Invoices
 // use them up from the start, so one number says which of them are already billed.
 import ./numbers { Amount, Count, Price, hundred_percent }
+import ./policy
 import ./variance { Line, Tolerances, is_clear }
 
 pub data Balance { ordered: Count = 0, received: Count = 0, billed: Count = 0 }
@@ -47,6 +48,20 @@ pub fn Entry.shortfall(self) -> Count {
 pub data Settlement { is_clear: Bool, entries: List<Entry> }
 
 pub type Accounts { pub readonly balances: List<Balance> = [] }
+  // Goods that are billed stay billed.
+  claim every pub method {
+    @balances.size >= (old @balances).size
+      and every at, before in old @balances { @balances[at].billed >= before.billed }
+  }
+
+spec fn unbilled(balance: Balance) -> Int {
+  max(min(balance.ordered, balance.received) - balance.billed, 0)
+}
+
+// How much the charges bill on one account.
+spec fn drawn(charges: [Charge], account: Int) -> Int {
+  charges.sum(charge => if charge.account == account { charge.quantity } else { 0 })
+}
 
 pub fn Accounts.new() -> Accounts { Accounts {} }
 
@@ -61,15 +76,47 @@ pub fn Accounts.receive(edit self, account: Size, quantity: Count) {
 
 // Records charges that were approved, whether or not the goods have arrived.
 pub fn Accounts.bill(edit self, charges: [Charge]) {
-  for charge in charges {
+  claim @balances.size == (old @balances).size
+  claim every at, before in old @balances {
+    @balances[at].billed == before.billed + drawn(charges, at)
+      and @balances[at].ordered == before.ordered
+      and @balances[at].received == before.received
+  }
+
+  for done, charge in charges {
+    invariant @balances.size == (old @balances).size
+    invariant every at, before in old @balances {
+      @balances[at].billed == before.billed + drawn(charges[..done], at)
+        and @balances[at].ordered == before.ordered
+        and @balances[at].received == before.received
+    }
+
     if charge.account is some(account) { @balances[account].billed += charge.quantity }
+  }
+}
+
+// The entry has the charge at `index`, and its account as the charges before it would leave it.
+spec fn is_entry_for(entry: Entry, charges: [Charge], index: Int, balances: [Balance]) -> Bool {
+  0 <= index < charges.size and entry.charge == charges[index] and match entry.charge.account {
+    none => entry.balance == Balance {}
+    some(at) => at < balances.size
+      and entry.balance.ordered == balances[at].ordered
+      and entry.balance.received == balances[at].received
+      and entry.balance.billed == balances[at].billed + drawn(charges[..index], at)
   }
 }
 
 // An invoice may bill one order line several times, so each charge sees those before it.
 fn Accounts.entries(self, charges: [Charge]) -> List<Entry> {
+  claim result.size == charges.size
+  claim every index, entry in result { is_entry_for(entry, charges, index, @balances) }
+
   var entries = List<Entry>(), pending = Map<Size, Count>()
-  for charge in charges {
+  for done, charge in charges {
+    invariant entries.size == done
+    invariant every at: Size { (pending.get(at) else 0) == drawn(charges[..done], at) }
+    invariant every index, entry in entries { is_entry_for(entry, charges, index, @balances) }
+
     var balance = Balance {}
     if charge.account is some(account) {
       earlier = pending.get(account) else 0
@@ -86,8 +133,105 @@ fn Accounts.entries(self, charges: [Charge]) -> List<Entry> {
 
 // Judges an invoice's charges, and bills them if they clear.
 pub fn Accounts.settle(edit self, charges: [Charge], tolerances: Tolerances) -> Settlement {
+  spec before = old @balances
+
+  claim result.entries.size == charges.size
+  claim every index, entry in result.entries { is_entry_for(entry, charges, index, before) }
+  claim result.is_clear == policy.clears(result.entries.map(entry => entry.line()), tolerances)
+  claim if not result.is_clear { @balances == before }
+
+  // A cleared charge's goods were ordered, arrived and hadn't been billed, and now they have been.
+  claim if result.is_clear {
+    every entry in result.entries {
+      if entry.charge.account is some(at) and entry.start() < entry.end() {
+        before[at].billed <= entry.start()
+          and entry.end() <= min(before[at].ordered, before[at].received)
+          and entry.end() <= @balances[at].billed
+      }
+    }
+  }
+
+  // No two charges have the same goods.
+  claim every later, entry in result.entries {
+    every earlier in 0..later {
+      if entry.charge.account is not none and charges[earlier].account == entry.charge.account {
+        result.entries[earlier].end() <= entry.start()
+      }
+    }
+  }
+
+  // However it's split into lines, a cleared invoice bills no more than the unbilled goods that
+  // were ordered and arrived, plus the tolerance.
+  claim if result.is_clear {
+    every at, balance in before {
+      drawn(charges, at) * hundred_percent
+        <= unbilled(balance) * (hundred_percent + tolerances.quantity_percent.units)
+    }
+  }
+
   entries = @entries(charges)
   clears = is_clear(entries.map(entry => entry.line()), tolerances)
-  if clears { @bill(charges) }
+  prove every later in 0..charges.size {
+    every earlier in 0..later {
+      if charges[earlier].account is some(at) {
+        drawn(charges[..earlier], at) + charges[earlier].quantity <= drawn(charges[..later], at)
+      }
+    }
+  } by {
+    drawn_grows(charges, later)
+  }
+
+  if clears {
+    prove every entry in entries { entry.line().is_quantity_within(tolerances) }
+    prove every at, balance in before {
+      is_tolerated(drawn(charges, at), unbilled(balance), tolerances.quantity_percent.units)
+    } by {
+      excesses_add_up(entries, charges, before, at, tolerances.quantity_percent.units, charges.size)
+    }
+
+    @bill(charges)
+  }
+
   Settlement { is_clear: clears, entries }
+}
+
+proof fn drawn_grows(charges: [Charge], later: Int) {
+  require 0 <= later <= charges.size
+
+  claim every earlier in 0..later {
+    if charges[earlier].account is some(at) {
+      drawn(charges[..earlier], at) + charges[earlier].quantity <= drawn(charges[..later], at)
+    }
+  }
+
+  if later > 0 { drawn_grows(charges, later - 1) }
+}
+
+spec fn is_tolerated(quantity: Int, available: Int, percent_units: Int) -> Bool {
+  (quantity - min(quantity, available)) * hundred_percent
+    <= min(quantity, available) * percent_units
+}
+
+// If each charge's quantity is tolerated, so is the sum of the first `count` on one account.
+proof fn excesses_add_up(
+  entries: [Entry],
+  charges: [Charge],
+  balances: [Balance],
+  at: Int,
+  percent_units: Int,
+  count: Int,
+) {
+  require 0 <= count <= entries.size == charges.size, 0 <= at < balances.size, percent_units >= 0
+  require every index, entry in entries { is_entry_for(entry, charges, index, balances) }
+  require every entry in entries {
+    is_tolerated(entry.charge.quantity, unbilled(entry.balance), percent_units)
+  }
+
+  claim drawn(charges[..count], at) >= 0
+  claim is_tolerated(drawn(charges[..count], at), unbilled(balances[at]), percent_units)
+
+  if count > 0 {
+    excesses_add_up(entries, charges, balances, at, percent_units, count - 1)
+    prove is_entry_for(entries[count - 1], charges, count - 1, balances)
+  }
 }

@@ -13,8 +13,13 @@ pub const hundred_percent = 1_000_000
 // A price as an exact fraction: `cents` buys `per` steps.
 pub data Price { cents: i128, per: i128 } where cents >= 0 and per >= 1
 
+pub spec fn cents_for(price: Price, count: Int) -> Int {
+  (2 * count * price.cents + price.per) / (2 * price.per)
+}
+
 // Returns what the goods cost to the nearest cent, or none if that's too much for an Amount.
 pub fn Price.of(self, count: Count) -> Amount? {
+  claim if result is some(cost) { cost.units == cents_for(self, count) }
   claim if result is some(cost) { -@per < 2 * (cost.units * @per - count * @cents) <= @per }
 
   cents = try count.mul_div(@cents, @per, :half_up)

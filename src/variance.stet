@@ -1,6 +1,7 @@
 // Measures how far an invoice's lines are from what was ordered and arrived, and judges that by the
 // tolerances. Units and documents have been dealt with before a line gets here.
 import ./numbers { Amount, Count, Money, Percent, Price, hundred_percent }
+import ./policy
 
 // How much may be overcharged. If both limits are given then both apply, and if neither is, nothing
 // may be.
@@ -20,6 +21,9 @@ pub fn Tolerance.allowance(self, base: Amount) -> Amount {
   claim if @amount is some(limit) { result <= limit }
   claim if @percent is some(limit) { result.units * hundred_percent <= base.units * limit.units }
   claim if @amount is none and @percent is none { result == 0 }
+  claim every over: Int {
+    (over <= result.units) == policy.allows(self, over, base.units)
+  }
 
   percent = @percent else return @amount else 0
   share = base.mul_div(percent.units, hundred_percent, :down) else never
@@ -75,43 +79,49 @@ pub fn Line.is_quantity_within(self, tolerances: Tolerances) -> Bool {
 }
 
 pub fn Line.is_within(self, tolerances: Tolerances) -> Bool {
+  claim result == policy.passes(self, tolerances)
+
   // A line that has no goods behind it is never paid.
   claim if result and @available == 0 { @quantity == 0 and @amount == 0 }
 
   @is_price_within(tolerances) and @is_quantity_within(tolerances)
 }
 
-pub fn total_variance(lines: [Line]) -> Money { lines.sum(line => line.variance()) }
+pub fn total_variance(lines: [Line]) -> Money {
+  claim result.units == policy.total_overcharge(lines)
+
+  lines.sum(line => line.variance())
+}
 
 // Adds up the variances of the lines that pass by themselves.
 pub fn small_differences(lines: [Line], tolerances: Tolerances) -> Money {
+  claim result.units == policy.passing_overcharge(lines, tolerances)
+
   lines.sum(line => if line.is_within(tolerances) { line.variance() } else { 0 })
 }
 
 pub fn total_allowance(lines: [Line], tolerances: Tolerances) -> Amount {
+  claim every over: Int {
+    (over <= result.units) == policy.allows(tolerances.invoice, over, policy.total_owed(lines))
+  }
+
   tolerances.invoice.allowance(lines.sum(line => line.matched_value()))
 }
 
-pub fn is_total_within(lines: [Line], tolerances: Tolerances) -> Bool {
+fn is_total_within(lines: [Line], tolerances: Tolerances) -> Bool {
   total_variance(lines) <= total_allowance(lines, tolerances)
 }
 
-// The line bills only goods that are available, at no more than the order's price.
-pub spec fn agrees(line: Line) -> Bool {
-  line.quantity <= line.available and line.amount <= line.expected()
-}
-
 pub fn is_clear(lines: [Line], tolerances: Tolerances) -> Bool {
-  claim if result {
-    every line in lines { line.is_within(tolerances) }
-  }
+  claim result == policy.clears(lines, tolerances)
 
-  claim if every line in lines { agrees(line) } { result }
+  // An invoice that agrees with its orders and receipts is cleared, whatever the tolerances.
+  claim if every line in lines { policy.agrees(line) } { result }
 
   // However the differences are spread over the lines, what's paid is within the invoice tolerance
   // of what the matched goods cost.
   spec paid = lines.sum(line => line.amount.units)
-  spec owed = lines.sum(line => line.matched_value().units)
+  spec owed = policy.total_owed(lines)
   spec limits = tolerances.invoice
   claim if result and limits.amount is some(limit) { paid - owed <= limit.units }
   claim if result and limits.percent is some(limit) {
@@ -120,8 +130,6 @@ pub fn is_clear(lines: [Line], tolerances: Tolerances) -> Bool {
 
   claim if result and limits.amount is none and limits.percent is none { paid <= owed }
 
-  if not lines.all(line => line.is_within(tolerances)) { return false }
-  is_within = is_total_within(lines, tolerances)
-  prove paid - owed <= total_variance(lines).units
-  is_within
+  prove paid - owed <= policy.total_overcharge(lines)
+  lines.all(line => line.is_within(tolerances)) and is_total_within(lines, tolerances)
 }
