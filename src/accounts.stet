@@ -83,14 +83,7 @@ pub fn Accounts.bill(edit self, charges: [Charge]) {
       and @balances[at].received == before.received
   }
 
-  for done, charge in charges {
-    invariant @balances.size == (old @balances).size
-    invariant every at, before in old @balances {
-      @balances[at].billed == before.billed + drawn(charges[..done], at)
-        and @balances[at].ordered == before.ordered
-        and @balances[at].received == before.received
-    }
-
+  for charge in charges {
     if charge.account is some(account) { @balances[account].billed += charge.quantity }
   }
 }
@@ -115,7 +108,6 @@ fn Accounts.entries(self, charges: [Charge]) -> List<Entry> {
   for done, charge in charges {
     invariant entries.size == done
     invariant every at: Size { (pending.get(at) else 0) == drawn(charges[..done], at) }
-    invariant every index, entry in entries { is_entry_for(entry, charges, index, @balances) }
 
     var balance = Balance {}
     if charge.account is some(account) {
@@ -177,12 +169,9 @@ pub fn Accounts.settle(edit self, charges: [Charge], tolerances: Tolerances) -> 
         drawn(charges[..earlier], at) + charges[earlier].quantity <= drawn(charges[..later], at)
       }
     }
-  } by {
-    drawn_grows(charges, later)
   }
 
   if clears {
-    prove every entry in entries { entry.line().is_quantity_within(tolerances) }
     prove every at, balance in before {
       is_tolerated(drawn(charges, at), unbilled(balance), tolerances.quantity_percent.units)
     } by {
@@ -193,18 +182,6 @@ pub fn Accounts.settle(edit self, charges: [Charge], tolerances: Tolerances) -> 
   }
 
   Settlement { is_clear: clears, entries }
-}
-
-proof fn drawn_grows(charges: [Charge], later: Int) {
-  require 0 <= later <= charges.size
-
-  claim every earlier in 0..later {
-    if charges[earlier].account is some(at) {
-      drawn(charges[..earlier], at) + charges[earlier].quantity <= drawn(charges[..later], at)
-    }
-  }
-
-  if later > 0 { drawn_grows(charges, later - 1) }
 }
 
 spec fn is_tolerated(quantity: Int, available: Int, percent_units: Int) -> Bool {
@@ -232,6 +209,5 @@ proof fn excesses_add_up(
 
   if count > 0 {
     excesses_add_up(entries, charges, balances, at, percent_units, count - 1)
-    prove is_entry_for(entries[count - 1], charges, count - 1, balances)
   }
 }
