@@ -2,7 +2,7 @@
 import ./documents { InvoiceLine, OrderLine, ReceiptLine, UnitPrice }
 import ./numbers { Amount, Percent }
 import ./samples { credited }
-import ./units { Quantity }
+import ./units { Factor, Quantity }
 import ./variance { Tolerance }
 
 // Each part is ordered in boxes of 4, at a price that's a fraction of a cent for one piece.
@@ -219,5 +219,47 @@ test "every release works when quantities don't convert evenly" (
 
   invoice = Invoice { id: "I1", supplier: "Acme", order: "PO1", lines }
   decision = ledger.submit(invoice)
+  check_releases(ledger, invoice, decision)
+}
+
+test "numbers of any size are matched or refused, and never crash" (
+  tolerances: Tolerances,
+  factors: (Factor, Factor),
+  price: UnitPrice,
+  ordered: (Quantity, Weight),
+  received: (Quantity, Weight),
+  earlier: Quantity,
+  billed: List<(Quantity, Weight, Amount)>,
+) {
+  conversions = [
+    Conversion { unit: "lb", equals: factors.0, of: "kg" },
+    Conversion { unit: "drum", equals: factors.1, of: "lb" },
+    Conversion { unit: "sack", equals: 3, of: "kg" },
+  ]
+  resin = OrderLine { item: "resin", quantity: ordered.0, unit: ordered.1.name, price }
+  arrived = ReceiptLine { item: "resin", quantity: received.0, unit: received.1.name }
+  paid = InvoiceLine { item: "resin", quantity: earlier, unit: "kg", amount: 0 }
+  lines = billed.map(((quantity, unit, amount)) => InvoiceLine {
+    item: "resin",
+    quantity,
+    unit: unit.name,
+    amount,
+  })
+
+  if lines.is_empty() { return }
+
+  invoice = Invoice { id: "I2", supplier: "Acme", order: "PO1", lines }
+  (ledger, decision) = {
+    var books = Ledger(conversions, tolerances)
+    books.add_order(Order { id: "PO1", supplier: "Acme", lines: [resin] })
+    books.add_receipt(Receipt { id: "R1", order: "PO1", lines: [arrived] })
+    books.add_earlier_invoice(Invoice { ..invoice, id: "I1", lines: [paid] })
+    answer = books.submit(invoice)
+    (books, answer)
+  } catch refusal {
+    expect refusal.cause == :too_large
+    return
+  }
+
   check_releases(ledger, invoice, decision)
 }

@@ -1,0 +1,56 @@
+#!/usr/bin/env python3
+# Runs large books through the built program, and then checks that what it suggests releases them.
+import json
+import os
+import subprocess
+from decimal import Decimal
+
+SIZE = 50_000
+
+
+def decide(books):
+    run = subprocess.run([os.environ["PROGRAM"], "--json"], input=json.dumps(books, default=float),
+                         capture_output=True, text=True, timeout=120)
+    assert run.returncode in (0, 1), run.stderr
+    return json.loads(run.stdout, parse_float=Decimal)
+
+
+def document(id, order, lines, **more):
+    return {"id": id, "order": order, "lines": lines, **more}
+
+
+def goods(item, quantity, unit, **more):
+    return {"item": item, "quantity": quantity, "unit": unit, **more}
+
+
+# A blanket order has many deliveries and invoices, and a wide one has many items on one invoice.
+items = [f"part{n}" for n in range(SIZE)]
+books = {
+    "conversions": [{"unit": "dozen", "equals": 12, "of": "piece"}]
+    + [{"item": item, "unit": "box", "equals": 2, "of": "dozen"} for item in items],
+    "tolerances": {"price": {"percent": 1}, "invoice": {"amount": 100}},
+    "orders": [
+        {"id": "blanket", "supplier": "Acme", "lines": [goods("bolt", 2 * SIZE, "dozen", price=6)]},
+        {"id": "wide", "supplier": "Acme", "lines": [goods(i, 1, "box", price=6) for i in items]},
+    ],
+    "receipts": [document(f"R{n}", "blanket", [goods("bolt", 1, "dozen")]) for n in range(SIZE)]
+    + [document("all", "wide", [goods(item, 2, "dozen") for item in items])],
+    "earlier_invoices": [],
+    "invoices": [
+        document(f"I{n}", "blanket", [goods("bolt", 12, "piece", amount=6)], supplier="Acme")
+        for n in range(SIZE + 1)
+    ] + [document("all", "wide", [goods(i, 24, "piece", amount=6.01) for i in items], supplier="Acme")],
+}
+
+*cleared, unreceived, pennies = decide(books)
+assert all(decision["status"] == "clear" for decision in cleared)
+receipts = [use["receipt"] for each in cleared for use in each["lines"][0]["pairing"]["receipts"]]
+assert receipts == [f"R{n}" for n in range(SIZE)]
+assert [hold["reason"] for hold in unreceived["holds"]] == ["not_received"]
+assert pennies["holds"] == [{"reason": "total", "variance": Decimal(SIZE) / 100, "allowance": 100}]
+
+books["earlier_invoices"], books["invoices"] = books["invoices"][:SIZE], books["invoices"][SIZE:]
+books["receipts"].append({"id": "late", "lines": unreceived["releases"][0]["receipt"]})
+books["invoices"][1]["credit_notes"] = [{"id": "C1", "lines": pennies["releases"][0]["credit_note"]}]
+released = [(each["status"], each["amount"], each["variance"]) for each in decide(books)]
+assert released == [("clear", 6, 0), ("clear", 6 * SIZE, 0)], released
