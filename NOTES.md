@@ -16,3 +16,15 @@ SPEC.md is a short brief, so these were decided here. Each takes the side that p
 5. The receipt or credit note that a hold asks for really releases it.
 6. The same goods get the same answer, whether they're billed as boxes or as pieces.
 7. An invoice that agrees with its order and receipts is cleared.
+
+## Other rules
+- New invoices are decided in the order that they're listed, and the first to clear gets the goods. Receipts are used up in the order that they're listed. A held invoice reserves nothing.
+- An earlier invoice isn't judged again. If it billed more than has arrived, the next receipts go to it first.
+- An invoice is held as a duplicate if the same supplier has an approved one with the same id. Nothing releases it.
+- The ids of invoices, receipts and credit notes are compared without case or spaces at their ends. Orders, suppliers, items and units have to be spelled exactly.
+- A new invoice's line that can't be paired, such as freight that wasn't ordered, is a hold, and the suggested credit note cancels it. Where the records are at fault, as with a missing conversion, mending them is the better way.
+- All the input is refused if a receipt or an earlier invoice has a line that can't be paired or a repeated id, if an order's id is repeated, if conversions contradict one another, or if a credit note is repeated or doesn't fit its invoice. An item's own conversion doesn't override a general one.
+- The order's price for a line is rounded to the nearest cent, with half a cent going up. That rounding isn't a variance, even when many lines add it up.
+- A suggested credit note covers the lines that fail by themselves. If the other lines' differences add up to more than the invoice tolerance, it covers those too. Missing goods on an undercharged line are credited at the invoice's own price.
+- A quantity is stated in the invoice line's unit if six places can do that exactly, or else in another of the item's units that can. Otherwise it's rounded up. A credit note may round up in the same way to cancel all of a line's goods.
+- Quantities and amounts can't be negative. Numbers that are too large for exact arithmetic are refused, such as an invoice whose amounts and order prices add up to about 9 × 10^16.
