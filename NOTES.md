@@ -1,7 +1,7 @@
 # Notes
 
 ## Open questions
-SPEC.md is a short brief, so these were decided here. Each takes the side that pays less.
+SPEC.md is a short brief, so these were decided here.
 
 - **May a quantity tolerance pay for goods that didn't arrive?** Yes, since that's what it's for, but it's zero unless it's set. It's a percentage of the goods that the line itself is matched with, so goods that were already paid for earn no more of it. The excess counts as billed, and comes out of the next delivery. A supplier who always bills 1% over is therefore held in the end, even under a 2% tolerance.
 - **Does "to the cent" mean the whole overcharge, or the least credit that gets under the tolerance?** The whole overcharge. A credited line comes to exactly the order's price.

@@ -18,6 +18,10 @@ pub data Charge { account: Size?, quantity: Count, amount: Amount, price: Price 
 pub data Entry { charge: Charge, balance: Balance }
 
 pub fn Entry.line(self) -> Line {
+  claim result.available == unbilled(@balance)
+  claim result.quantity == @charge.quantity and result.amount == @charge.amount
+  claim result.price == @charge.price
+
   Line {
     quantity: @charge.quantity,
     amount: @charge.amount,
@@ -29,7 +33,11 @@ pub fn Entry.line(self) -> Line {
 // The goods from `start` up to `end` are the ones that support the charge.
 pub fn Entry.start(self) -> Count { @balance.billed }
 
-pub fn Entry.end(self) -> Count { @start() + @line().matched() }
+pub fn Entry.end(self) -> Count {
+  claim result - @start() == min(@charge.quantity, unbilled(@balance))
+
+  @start() + @line().matched()
+}
 
 // The part of the charge that's more than what's left on the order.
 pub fn Entry.not_ordered(self) -> Count {
