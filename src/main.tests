@@ -76,3 +76,113 @@ test "damaged input doesn't crash or hang the program" (position: u16, new_byte:
     Books.from_json(input).decide().size catch _ { 0 }
   })
 }
+
+// Acme has an order for 100 boxes of bolts, and each receipt brought 10 of them.
+fn bolt_books(receipts: [Str], earlier: [Str], invoices: [Str]) -> Text {
+  deliveries = receipts.map(id => {
+    `{"id":"` + id + `","order":"PO1","lines":[{"item":"bolt","quantity":10,"unit":"box"}]}`
+  })
+
+  members: List<Text> = [
+    `"conversions":[{"item":"bolt","unit":"box","equals":12,"of":"piece"}]`,
+    `"orders":[{"id":"PO1","supplier":"Acme",`
+      + `"lines":[{"item":"bolt","quantity":100,"unit":"box","price":6}]}]`,
+    "\"receipts\":[{deliveries.join(",")}]",
+    "\"earlier_invoices\":[{earlier.join(",")}]",
+    "\"invoices\":[{invoices.join(",")}]",
+  ]
+  "\{{members.join(",")}}"
+}
+
+const freight_canceled = `
+  {"id":"I1","supplier":"Acme","order":"PO1","lines":[
+    {"item":"bolt","quantity":120,"unit":"piece","amount":60},
+    {"item":"freight","quantity":1,"unit":"each","amount":15}],
+    "credit_notes":[{"id":"C1","lines":[
+      {"line":2,"amount":15,"goods":{"quantity":1,"unit":"each"}}]}]}
+  `
+
+const ten_boxes = `
+  {"id":"I2","supplier":"Acme","order":"PO1","lines":[
+    {"item":"bolt","quantity":10,"unit":"box","amount":60}]}
+  `
+
+const ten_boxes_cleared = """
+  CLEAR Acme I2: amount 60.00, variance 0.00
+    line 1: 10 box of bolt for 60.00; PO1 line 1 says 60.00; R2 (10 box)
+
+  """
+
+test "an invoice that cleared once its freight was canceled can be moved to the earlier ones"
+    with scenarios {
+  cleared = """
+    CLEAR Acme I1: amount 60.00, variance 0.00
+      line 1: 120 piece of bolt for 60.00; PO1 line 1 says 60.00; R1 (120 piece)
+      line 2: 0 each of freight for 0.00
+
+    """
+  with_tool(() => {
+    expect run_command("", input: bolt_books(["R1", "R2"], [], [freight_canceled, ten_boxes]))
+      == CommandResult { exit_code: 0, stdout: cleared + ten_boxes_cleared }
+    expect run_command("", input: bolt_books(["R1", "R2"], [freight_canceled], [ten_boxes]))
+      == CommandResult { exit_code: 0, stdout: ten_boxes_cleared }
+  })
+}
+
+test "an earlier invoice with a canceled line still uses up its goods and its id" with scenarios {
+  again = `
+    {"id":"i1","supplier":"Acme","order":"PO1","lines":[
+      {"item":"bolt","quantity":120,"unit":"piece","amount":60}]}
+    `
+  held = """
+    HOLD Acme I2: amount 60.00, variance 60.00
+      line 1: 10 box of bolt for 60.00; PO1 line 1 says 60.00; no receipt
+      held: line 1 bills 10 box more than is received and unbilled
+      released by:
+        a receipt for 10 box of bolt on PO1 line 1
+      or by:
+        a credit note for 60.00
+          60.00 and 10 box off line 1
+    HOLD Acme i1: amount 60.00, variance 60.00
+      held: this supplier's invoice with the same id was already approved
+
+    """
+  with_tool(() => {
+    expect run_command("", input: bolt_books(["R1"], [freight_canceled], [ten_boxes, again]))
+      == CommandResult { exit_code: 1, stdout: held }
+  })
+}
+
+test "an earlier line that can't be paired is accepted if it has nothing left" with scenarios {
+  paid = `
+    {"id":"I1","supplier":"Acme","order":"PO1","lines":[
+      {"item":"washer","quantity":0,"unit":"piece","amount":0},
+      {"item":"bolt","quantity":2,"unit":"sack","amount":9},
+      {"item":"bolt","quantity":5,"unit":"box","amount":30,"order":"PO9"},
+      {"item":"bolt","quantity":120,"unit":"piece","amount":60}],
+      "credit_notes":[{"id":"C1","lines":[
+        {"line":2,"amount":9,"goods":{"quantity":2,"unit":"sack"}},
+        {"line":3,"amount":30,"goods":{"quantity":60,"unit":"piece"}}]}]}
+    `
+  with_tool(() => {
+    expect run_command("", input: bolt_books(["R1", "R2"], [paid], [ten_boxes]))
+      == CommandResult { exit_code: 0, stdout: ten_boxes_cleared }
+  })
+}
+
+test "an earlier line that can't be paired is refused if it has goods or a cent left"
+    with scenarios {
+  goods_left = `
+    {"id":"I1","supplier":"Acme","order":"PO1","lines":[
+      {"item":"bolt","quantity":120,"unit":"piece","amount":60},
+      {"item":"bolt","quantity":2,"unit":"sack","amount":9}],
+      "credit_notes":[{"id":"C1","lines":[{"line":2,"amount":9}]}]}
+    `
+  cent_left = freight_canceled.replace(`"line":2,"amount":15`, `"line":2,"amount":14.99`)
+  with_tool(() => {
+    expect run_command("", input: bolt_books(["R1", "R2"], [goods_left], [ten_boxes]))
+      == refused("invoice I1, line 2: its unit doesn't convert to the order's")
+    expect run_command("", input: bolt_books(["R1", "R2"], [cent_left], [ten_boxes]))
+      == refused("invoice I1, line 2: the item isn't on the order")
+  })
+}
