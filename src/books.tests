@@ -1,8 +1,9 @@
 // Tests the library on generated histories, against a model that follows every single piece.
-import ./documents { InvoiceLine, OrderLine, ReceiptLine, UnitPrice }
+import ./documents { CreditLine, InvoiceLine, OrderLine, ReceiptLine, UnitPrice }
 import ./numbers { Amount, Percent }
+import ./refusal { Mismatch, Refusal }
 import ./samples { credited }
-import ./units { Factor, Quantity }
+import ./units { Factor, Measure, Quantity }
 import ./variance { Tolerance }
 
 // Each part is ordered in boxes of 4, at a price that's a fraction of a cent for one piece.
@@ -17,7 +18,14 @@ type Limit = Int where 0 <= it <= 30
 
 data Goods { part: Part, pieces: Pieces, in_boxes: Bool }
 data Billed { goods: Goods, markup: Markup }
-type Step = receive(Goods) | earlier(Billed) | submit(Billed, Billed?, Billed?)
+
+// A line of bolts that can't be paired. A credit note takes back some of its pieces and cents, and
+// leaves the rest.
+type Few = Int where 0 <= it <= 2
+data Portion { pieces: Few, cents: Few }
+data Stray { mismatch: Mismatch, is_first: Bool, credited: Portion, left: Portion? }
+
+type Step = receive(Goods) | earlier(Billed, Stray?) | submit(Billed, Billed?, Billed?)
 
 // Percentages are whole, and amounts are in cents.
 data Limits {
@@ -52,19 +60,61 @@ fn Goods.quantity(self) -> Quantity {
   Quantity.units(@pieces * if @in_boxes { 250_000 } else { 1_000_000 })
 }
 
-fn invoice_of(id: Str, lines: [Billed]) -> Invoice {
+fn receipt_of(id: Str, goods: Goods) -> Receipt {
+  line = ReceiptLine { item: goods.part.name, quantity: goods.quantity(), unit: goods.unit() }
+  Receipt { id, order: "PO1", lines: [line] }
+}
+
+// Each line names its own order, so that a stray one can name none.
+fn invoice_of(id: Str, lines: [Billed], stray: Stray? = none) -> Invoice {
   invoice_lines = lines.map(line => InvoiceLine {
+    order: "PO1",
     item: line.goods.part.name,
     quantity: line.goods.quantity(),
     unit: line.goods.unit(),
     amount: Amount.units(line.cents()),
   })
 
-  Invoice { id, supplier: "Acme", order: "PO1", lines: invoice_lines }
+  invoice = Invoice { id, supplier: "Acme", lines: invoice_lines }
+  if stray is some(extra) { extra.added_to(invoice) } else { invoice }
 }
 
-fn ledger_of_parts(limits: Limits) -> Ledger {
-  var ledger = Ledger([Conversion { unit: "box", equals: 4, of: "piece" }], limits.tolerances())
+fn Stray.has_anything_left(self) -> Bool { @left is some(left) and left.pieces + left.cents > 0 }
+
+fn Stray.line(self) -> InvoiceLine {
+  line = InvoiceLine {
+    order: "PO1",
+    item: "bolt",
+    quantity: Quantity(@credited.pieces + (@left?.pieces else 0)),
+    unit: "piece",
+    amount: Amount.units(@credited.cents + (@left?.cents else 0)),
+  }
+
+  match @mismatch {
+    :no_order => InvoiceLine { ..line, order: none }
+    :unknown_order => InvoiceLine { ..line, order: "PO9" }
+    :other_supplier => InvoiceLine { ..line, order: "Zed's" }
+    :not_on_order => InvoiceLine { ..line, item: "freight" }
+    :other_line => InvoiceLine { ..line, order_line: 2 }
+    :ambiguous => InvoiceLine { ..line, order: "twice" }
+    :no_conversion => InvoiceLine { ..line, unit: "sack" }
+  }
+}
+
+fn Stray.added_to(self, take invoice: Invoice) -> Invoice {
+  line = @line()
+  index = if @is_first { 0 } else { invoice.lines.size }
+  invoice.lines.insert(index, line)
+  if @credited.pieces + @credited.cents == 0 { return invoice }
+
+  goods = Measure { quantity: Quantity(@credited.pieces), unit: line.unit }
+  credited(invoice, [CreditLine { line: index + 1, amount: Amount.units(@credited.cents), goods }])
+}
+
+fn boxes_of_four() -> List<Conversion> { [Conversion { unit: "box", equals: 4, of: "piece" }] }
+
+// Only stray lines name the orders after the first.
+fn orders_of_parts() -> List<Order> {
   lines = Part.all.map(part => OrderLine {
     item: part.name,
     quantity: Quantity(part.boxes_ordered),
@@ -72,7 +122,16 @@ fn ledger_of_parts(limits: Limits) -> Ledger {
     price: UnitPrice.units(part.cents_a_box * 10_000),
   })
 
-  ledger.add_order(Order { id: "PO1", supplier: "Acme", lines })
+  [
+    Order { id: "PO1", supplier: "Acme", lines },
+    Order { id: "Zed's", supplier: "Zed", lines },
+    Order { id: "twice", supplier: "Acme", lines: lines + lines },
+  ]
+}
+
+fn ledger_of_parts(limits: Limits) -> Ledger {
+  var ledger = Ledger(boxes_of_four(), limits.tolerances())
+  for order in orders_of_parts() { ledger.add_order(order) }
   ledger
 }
 
@@ -162,12 +221,20 @@ test "decisions agree with the model, and every release works" (limits: Limits, 
     id = "{index}"
     match step {
       :receive(goods) => {
-        line = ReceiptLine { item: goods.part.name, quantity: goods.quantity(), unit: goods.unit() }
-        ledger.add_receipt(Receipt { id, order: "PO1", lines: [line] })
+        ledger.add_receipt(receipt_of(id, goods))
         shelves[Int(goods.part)].receive(id, goods.pieces)
       }
-      :earlier(line) => {
-        ledger.add_earlier_invoice(invoice_of(id, [line]))
+      :earlier(line, some(stray)) if stray.has_anything_left() => {
+        number = if stray.is_first { 1 } else { 2 }
+        expect ledger.add_earlier_invoice(invoice_of(id, [line], stray)) fails Refusal {
+          place,
+          cause,
+        }
+          and place == "invoice {id}, line {number}"
+          and cause == :unpaired(stray.mismatch)
+      }
+      :earlier(line, stray) => {
+        ledger.add_earlier_invoice(invoice_of(id, [line], stray))
         _ = shelves[Int(line.goods.part)].pay(line.goods.pieces)
       }
       :submit(first, second, third) => {
@@ -178,6 +245,49 @@ test "decisions agree with the model, and every release works" (limits: Limits, 
         check_releases(ledger, invoice, decision)
       }
     }
+  }
+}
+
+// Some of these are the same id.
+table Number | id: Str {
+  first      | "I1"
+  retyped    | " i1"
+  second     | "I2"
+  third      | "I3"
+  fourth     | "I4"
+}
+
+// If it's held, the clerk may enter the suggested credit note.
+data Bill { number: Number, line: Billed, other: Billed?, stray: Stray?, is_corrected: Bool }
+type Bills = List<Bill> where it.size <= 8
+
+test "moving the invoices that cleared to the earlier ones changes no later decision" (
+  limits: Limits,
+  deliveries: List<Goods>,
+  bills: Bills,
+) {
+  var books = Books {
+    conversions: boxes_of_four(),
+    tolerances: limits.tolerances(),
+    orders: orders_of_parts(),
+    receipts: List.filled_by(deliveries.size, index => receipt_of("R{index}", deliveries[index])),
+    earlier_invoices: [],
+    invoices: [],
+  }
+
+  for index, bill in bills {
+    lines = [bill.line] + [bill.other].filter_map(line => line)
+    books.invoices.push(invoice_of(bill.number.id, lines, bill.stray))
+    if bill.is_corrected and books.decide()[index].releases.last() is some(release) {
+      books.invoices[index] = credited(books.invoices[index], release.credit_note)
+    }
+  }
+
+  decisions = books.decide()
+  for index, decision in decisions {
+    invoice = books.invoices.remove(0)
+    if decision.status == :clear { books.earlier_invoices.push(invoice) }
+    expect books.decide() == decisions[index + 1..]
   }
 }
 
