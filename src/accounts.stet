@@ -71,6 +71,15 @@ spec fn drawn(charges: [Charge], account: Int) -> Int {
   charges.sum(charge => if charge.account == account { charge.quantity } else { 0 })
 }
 
+// The charges' goods have been billed, and nothing else has changed.
+spec fn is_billed(after: [Balance], before: [Balance], charges: [Charge]) -> Bool {
+  after.size == before.size and every at, balance in before {
+    after[at].billed == balance.billed + drawn(charges, at)
+      and after[at].ordered == balance.ordered
+      and after[at].received == balance.received
+  }
+}
+
 pub fn Accounts.new() -> Accounts { Accounts {} }
 
 pub fn Accounts.open(edit self, ordered: Count) -> Size {
@@ -84,12 +93,7 @@ pub fn Accounts.receive(edit self, account: Size, quantity: Count) {
 
 // Records charges that were approved, whether or not the goods have arrived.
 pub fn Accounts.bill(edit self, charges: [Charge]) {
-  claim @balances.size == (old @balances).size
-  claim every at, before in old @balances {
-    @balances[at].billed == before.billed + drawn(charges, at)
-      and @balances[at].ordered == before.ordered
-      and @balances[at].received == before.received
-  }
+  claim is_billed(@balances, old @balances, charges)
 
   for charge in charges {
     if charge.account is some(account) { @balances[account].billed += charge.quantity }
@@ -139,6 +143,14 @@ pub fn Accounts.settle(edit self, charges: [Charge], tolerances: Tolerances) -> 
   claim every index, entry in result.entries { is_entry_for(entry, charges, index, before) }
   claim result.is_clear == policy.clears(result.entries.map(entry => entry.line()), tolerances)
   claim if not result.is_clear { @balances == before }
+  claim if result.is_clear { is_billed(@balances, before, charges) }
+
+  // Nothing that's cleared goes unrecorded.
+  claim if result.is_clear {
+    every charge in charges {
+      if charge.account is none { charge.quantity == 0 and charge.amount == 0 }
+    }
+  }
 
   // A cleared charge's goods were ordered, arrived and hadn't been billed, and now they have been.
   claim if result.is_clear {

@@ -137,3 +137,18 @@ fn Ledger.line_result(self, number: Int, paired: Paired, entry: Entry) -> LineRe
     }),
   }
 }
+
+// An invoice that clears is accepted as an earlier one, and that leaves the ledger just as clearing
+// it did. So the invoices after it get the same answers either way. This is only here to be proved.
+pub fn cleared_can_be_moved(ledger: Ledger, invoice: Invoice) -> ProofOnly<Bool> {
+  claim succeeds and result
+
+  proof maps_go_by_entries()
+  var same_run = copy ledger, next_run = copy ledger
+  decision = same_run.submit(invoice) catch _ { return proof_only(true) }
+  if decision.status == :hold { return proof_only(true) }
+
+  next_run.add_earlier_invoice(invoice)
+  prove identical(next_run.approved, same_run.approved)
+  proof_only(identical(next_run, same_run))
+}

@@ -43,6 +43,11 @@ pub fn Paired.measure(self, count: Count) -> Measure {
 
 // Returns what's left of each line after the invoice's credit notes.
 pub fn pair_invoice(invoice: Invoice, orders: Orders, units: Units) -> List<Paired> {
+  claim if succeeds { result.size == invoice.lines.size }
+  claim if succeeds {
+    every line in result { (line.mismatch is none) == (line.charge.account is not none) }
+  }
+
   var lines = pair_lines(invoice, orders, units), ids = Set<Text>()
   for note in invoice.credit_notes {
     place = "invoice {invoice.id}, credit note {note.id}"
