@@ -16,6 +16,7 @@ SPEC.md is a short brief, so these were decided here.
 5. The receipt or credit note that a hold asks for really releases it.
 6. The same goods get the same answer, whether they're billed as boxes or as pieces.
 7. An invoice that agrees with its order and receipts is cleared.
+8. An invoice that clears can be moved, unchanged, to the earlier invoices, and the invoices after it then get the same answers as they would have in the same run.
 
 ## Other rules
 - New invoices are decided in the order that they're listed, and the first to clear gets the goods. Receipts are used up in the order that they're listed. A held invoice reserves nothing.
@@ -23,7 +24,8 @@ SPEC.md is a short brief, so these were decided here.
 - An invoice is held as a duplicate if the same supplier has an approved one with the same id. Nothing releases it.
 - The ids of invoices, receipts and credit notes are compared without case or spaces at their ends. Orders, suppliers, items and units have to be spelled exactly.
 - A new invoice's line that can't be paired, such as freight that wasn't ordered, is a hold, and the suggested credit note cancels it. Where the records are at fault, as with a missing conversion, mending them is the better way.
-- All the input is refused if a receipt or an earlier invoice has a line that can't be paired or a repeated id, if an order's id is repeated, if conversions contradict one another, or if a credit note is repeated or doesn't fit its invoice. An item's own conversion doesn't override a general one.
+- An earlier invoice's line that can't be paired, for whatever reason, is accepted if it has no goods and no amount left after its credit notes, or never had any. It uses up nothing, and the invoice's other lines and its id count as usual.
+- All the input is refused if an earlier invoice has any other line that can't be paired, if a receipt has one at all, if either has a repeated id, if an order's id is repeated, if conversions contradict one another, or if a credit note is repeated or doesn't fit its invoice. An item's own conversion doesn't override a general one.
 - The order's price for a line is rounded to the nearest cent, with half a cent going up. That rounding isn't a variance, even when many lines add it up.
 - A suggested credit note covers the lines that fail by themselves. If the other lines' differences add up to more than the invoice tolerance, it covers those too. Missing goods on an undercharged line are credited at the invoice's own price.
 - A quantity is stated in the invoice line's unit if six places can do that exactly, or else in another of the item's units that can. Otherwise it's rounded up. A credit note may round up in the same way to cancel all of a line's goods.

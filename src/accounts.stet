@@ -14,6 +14,8 @@ pub fn Balance.available(self) -> Count { max(min(@ordered, @received) - @billed
 // An invoice line, with the account of the order line that it bills, if there is one.
 pub data Charge { account: Size?, quantity: Count, amount: Amount, price: Price }
 
+pub fn Charge.is_empty(self) -> Bool { @quantity == 0 and @amount == 0 }
+
 // A charge, and how its account stood just before it.
 pub data Entry { charge: Charge, balance: Balance }
 

@@ -59,10 +59,11 @@ pub fn Ledger.add_earlier_invoice(edit self, invoice: Invoice) {
     fail Refusal { place: "invoice {invoice.id}", cause: :repeated_id }
   }
 
-  // Skipping a line that can't be paired would leave its goods to be paid for again.
+  // Skipping a line that can't be paired would leave its goods to be paid for again, unless it
+  // bills nothing.
   lines = pairing.pair_invoice(invoice, @orders, @units)
   for index, line in lines {
-    if line.mismatch is some(mismatch) {
+    if line.mismatch is some(mismatch) and not line.charge.is_empty() {
       fail Refusal { place: "invoice {invoice.id}, line {index + 1}", cause: :unpaired(mismatch) }
     }
   }
