@@ -54,3 +54,14 @@ books["receipts"].append({"id": "late", "lines": unreceived["releases"][0]["rece
 books["invoices"][1]["credit_notes"] = [{"id": "C1", "lines": pennies["releases"][0]["credit_note"]}]
 released = [(each["status"], each["amount"], each["variance"]) for each in decide(books)]
 assert released == [("clear", 6, 0), ("clear", 6 * SIZE, 0)], released
+
+# Once they're paid, all of them are moved, each with freight that a credit note canceled.
+paid = books["earlier_invoices"] + books["invoices"]
+for invoice in paid:
+    invoice["lines"].append(goods("freight", 1, "each", amount=15))
+    cancel = {"line": len(invoice["lines"]), "amount": 15, "goods": {"quantity": 1, "unit": "each"}}
+    invoice.setdefault("credit_notes", []).append({"id": "freight", "lines": [cancel]})
+
+books["earlier_invoices"] = paid
+books["invoices"] = [document("next", "blanket", [goods("bolt", 1, "piece", amount=0.5)], supplier="Acme")]
+assert [hold["reason"] for hold in decide(books)[0]["holds"]] == ["not_received"]
