@@ -1,12 +1,7 @@
 # Notes
 
 ## Open questions
-SPEC.md is a short brief, so these were decided here.
-
-- **May a quantity tolerance pay for goods that didn't arrive?** Yes, since that's what it's for, but it's zero unless it's set. It's a percentage of the goods that the line itself is matched with, so goods that were already paid for earn no more of it. The excess counts as billed, and comes out of the next delivery. A supplier who always bills 1% over is therefore held in the end, even under a 2% tolerance.
-- **Does "to the cent" mean the whole overcharge, or the least credit that gets under the tolerance?** The whole overcharge. A credited line comes to exactly the order's price.
-- **Does an undercharge on one line make up for an overcharge on another?** No. Only differences against the buyer are added up, and an undercharge never causes a hold.
-- **What about tax, currencies and returns?** The brief has none. Amounts are before tax and in one currency, and a receipt gives the quantity that was accepted and kept.
+- **What if an invoice is moved to the earlier ones, and one that cleared before it is left among the new?** The moved one gets the goods first, since the input doesn't say that it came second. So rule 8 is read as moving cleared invoices in their order. Out of order, the one that's left may name other receipts, and if the moved one used its quantity tolerance, later answers can change too. With 110 pieces received and a 2% tolerance, invoices for 10, 101 and 9 are clear, clear and held. If only the second is moved, the first is held and the third clears. No unit supports two payments either way.
 
 ## Rules that must always hold
 1. We pay only for goods that were ordered and arrived, give or take the quantity tolerance.
@@ -19,6 +14,10 @@ SPEC.md is a short brief, so these were decided here.
 8. An invoice that clears can be moved, unchanged, to the earlier invoices, and the invoices after it then get the same answers as they would have in the same run.
 
 ## Other rules
+- A quantity tolerance may pay for a small excess, which counts as billed and comes out of the next delivery. It's a percentage of the goods that the line itself is matched with, so goods that were already paid for earn no more of it. A supplier who always bills 1% over is therefore held in the end, even under a 2% tolerance.
+- A credit is for the whole overcharge, and not the least that gets under the tolerance. A credited line comes to exactly the order's price.
+- Undercharges offset nothing. Only differences against the buyer are added up, and an undercharge never causes a hold.
+- Tax, currencies and returns aren't handled. Amounts are before tax and in one currency, and a receipt gives the quantity that was accepted and kept.
 - New invoices are decided in the order that they're listed, and the first to clear gets the goods. Receipts are used up in the order that they're listed. A held invoice reserves nothing.
 - An earlier invoice isn't judged again. If it billed more than has arrived, the next receipts go to it first.
 - An invoice is held as a duplicate if the same supplier has an approved one with the same id. Nothing releases it.

@@ -19,7 +19,7 @@ The first run prints [examples/books.txt](examples/books.txt), which includes:
         a credit note for 2.50
           2.50 and 5 piece off line 1
 
-It exits with 0 if every invoice is clear, 1 if any is held, 2 if the input is refused, and 3 if its output was lost. It saves nothing, so **move each invoice that you pay to `earlier_invoices` before the next run.**
+It exits with 0 if every invoice is clear, 1 if any is held, 2 if the input is refused, and 3 if its output was lost. It saves nothing, so **move each invoice that you pay to `earlier_invoices` before the next run.** One that cleared moves as it is, with its credit notes.
 
 [examples/books.json](examples/books.json) shows the input. A `?` marks what may be left out.
 
@@ -70,6 +70,8 @@ These are proved, for lines that have already been paired with their order lines
 - The goods that support a cleared line hadn't been billed before, support no other line, and stay billed. A held invoice uses up none.
 - The amounts and quantities that lines are to be credited down to clear the invoice, against the same available goods. Unless a credited line was undercharged, its credit is its variance to the cent.
 
-The rest is only tested: converting units, pairing lines, naming the receipts and the reasons for a hold, finding duplicates, writing those credits as a credit note and applying it, suggesting receipts, and the command. Generated histories are compared with a model that follows every piece, and each release that they produce is applied, to see that it clears. Arithmetic is checked for overflow at run time.
+It's also proved, for whole invoices, that one that clears is accepted unchanged as an earlier invoice in its place, and leaves the ledger just as clearing it did. So the invoices after it get the same answers.
+
+The rest is only tested: converting units, pairing lines, which other earlier invoices are accepted or refused, naming the receipts and the reasons for a hold, finding duplicates, writing those credits as a credit note and applying it, suggesting receipts, and the command. Generated histories are compared with a model that follows every piece, and each release that they produce is applied, to see that it clears. Generated books are decided again as their cleared invoices are moved to the earlier ones. Arithmetic is checked for overflow at run time.
 
 NOTES.md has the decisions that were made where SPEC.md is silent.
