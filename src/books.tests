@@ -1,22 +1,25 @@
-// Tests the library on generated histories, against a model that follows every single piece.
+// Tests the library on generated histories, against the model in model.tests.
 import ./documents { CreditLine, InvoiceLine, OrderLine, ReceiptLine, UnitPrice }
-import ./numbers { Amount, Percent }
-import ./refusal { Mismatch, Refusal }
+import ./model { Limits, Model, cost, verdict_of }
+import ./numbers { Amount }
+import ./refusal { Mismatch }
 import ./samples { credited }
 import ./units { Factor, Measure, Quantity }
-import ./variance { Tolerance }
 
-// Each part is ordered in boxes of 4, at a price that's a fraction of a cent for one piece.
-table Part | boxes_ordered: Int | cents_a_box: Int {
-  bolt     | 10                 | 601
-  nut      | 5                  | 50
+// The order lines. Each is in boxes of 4, at a price that's a fraction of a cent for one piece.
+table Part | supplier: Str | order: Str | number: Int | item: Str | boxes: Int | cents_a_box: Int {
+  bolts    | "Acme"        | "PO1"      | 1           | "bolt"    | 10         | 601
+  nuts     | "Acme"        | "PO1"      | 2           | "nut"     | 5          | 50
+  dear     | "Acme"        | "twice"    | 1           | "bolt"    | 3          | 603
+  cheap    | "Acme"        | "twice"    | 2           | "bolt"    | 6          | 599
+  zeds     | "Zed"         | "Zed's"    | 1           | "bolt"    | 4          | 602
 }
 
 type Pieces = Int where 0 <= it <= 16
 type Markup = Int where -3 <= it <= 6
-type Limit = Int where 0 <= it <= 30
 
-data Goods { part: Part, pieces: Pieces, in_boxes: Bool }
+// A line names its order line if it has to, or if `is_numbered`.
+data Goods { part: Part, pieces: Pieces, in_boxes: Bool, is_numbered: Bool }
 data Billed { goods: Goods, markup: Markup }
 
 // A line of bolts that can't be paired. A credit note takes back some of its pieces and cents, and
@@ -25,32 +28,11 @@ type Few = Int where 0 <= it <= 2
 data Portion { pieces: Few, cents: Few }
 data Stray { mismatch: Mismatch, is_first: Bool, credited: Portion, left: Portion? }
 
-type Step = receive(Goods) | earlier(Billed, Stray?) | submit(Billed, Billed?, Billed?)
+type Step = receive(Goods, Goods?) | earlier(Billed, Stray?) | submit(Billed, Billed?, Billed?)
 
-// Percentages are whole, and amounts are in cents.
-data Limits {
-  price_percent: Limit?,
-  price_cents: Limit?,
-  quantity_percent: Limit,
-  total_percent: Limit?,
-  total_cents: Limit?,
+fn Billed.cents(self) -> Int {
+  max(cost(@goods.part.cents_a_box, @goods.pieces) + @markup, 0)
 }
-
-fn tolerance(percent: Limit?, cents: Limit?) -> Tolerance {
-  Tolerance { percent: percent.map(n => Percent(n)), amount: cents.map(n => Amount.units(n)) }
-}
-
-fn Limits.tolerances(self) -> Tolerances {
-  Tolerances {
-    price: tolerance(@price_percent, @price_cents),
-    quantity_percent: Percent(@quantity_percent),
-    invoice: tolerance(@total_percent, @total_cents),
-  }
-}
-
-fn cost(part: Part, pieces: Int) -> Int { (pieces * part.cents_a_box + 2) / 4 }
-
-fn Billed.cents(self) -> Int { max(cost(@goods.part, @goods.pieces) + @markup, 0) }
 
 fn Goods.unit(self) -> Str {
   if @in_boxes { "box" } else { "piece" }
@@ -60,28 +42,50 @@ fn Goods.quantity(self) -> Quantity {
   Quantity.units(@pieces * if @in_boxes { 250_000 } else { 1_000_000 })
 }
 
-fn receipt_of(id: Str, goods: Goods) -> Receipt {
-  line = ReceiptLine { item: goods.part.name, quantity: goods.quantity(), unit: goods.unit() }
-  Receipt { id, order: "PO1", lines: [line] }
+// A document names the order of its first line, and only the lines of other orders name their own.
+fn Goods.order_beside(self, first: Goods) -> Text? {
+  if @part.order == first.part.order { none } else { @part.order }
 }
 
-// Each line names its own order, so that a stray one can name none.
+fn Goods.order_line(self) -> Int? {
+  if @is_numbered or @part.order == "twice" { @part.number } else { none }
+}
+
+fn receipt_of(id: Str, deliveries: [Goods]) -> Receipt {
+  lines = deliveries.map(goods => ReceiptLine {
+    order: goods.order_beside(deliveries[0]),
+    order_line: goods.order_line(),
+    item: goods.part.item,
+    quantity: goods.quantity(),
+    unit: goods.unit(),
+  })
+
+  Receipt { id, order: deliveries[0].part.order, lines }
+}
+
+// It's from the supplier of its first line, so the other lines may bill another supplier's order.
 fn invoice_of(id: Str, lines: [Billed], stray: Stray? = none) -> Invoice {
+  first = lines[0].goods
   invoice_lines = lines.map(line => InvoiceLine {
-    order: "PO1",
-    item: line.goods.part.name,
+    order: line.goods.order_beside(first),
+    order_line: line.goods.order_line(),
+    item: line.goods.part.item,
     quantity: line.goods.quantity(),
     unit: line.goods.unit(),
     amount: Amount.units(line.cents()),
   })
 
-  invoice = Invoice { id, supplier: "Acme", lines: invoice_lines }
+  invoice = Invoice {
+    id,
+    supplier: first.part.supplier,
+    order: first.part.order,
+    lines: invoice_lines,
+  }
+
   if stray is some(extra) { extra.added_to(invoice) } else { invoice }
 }
 
-fn Stray.has_anything_left(self) -> Bool { @left is some(left) and left.pieces + left.cents > 0 }
-
-fn Stray.line(self) -> InvoiceLine {
+fn Stray.line(self, supplier: Str) -> InvoiceLine {
   line = InvoiceLine {
     order: "PO1",
     item: "bolt",
@@ -93,7 +97,10 @@ fn Stray.line(self) -> InvoiceLine {
   match @mismatch {
     :no_order => InvoiceLine { ..line, order: none }
     :unknown_order => InvoiceLine { ..line, order: "PO9" }
-    :other_supplier => InvoiceLine { ..line, order: "Zed's" }
+    :other_supplier => InvoiceLine {
+      ..line,
+      order: if supplier == "Zed" { "PO1" } else { "Zed's" },
+    }
     :not_on_order => InvoiceLine { ..line, item: "freight" }
     :other_line => InvoiceLine { ..line, order_line: 2 }
     :ambiguous => InvoiceLine { ..line, order: "twice" }
@@ -102,7 +109,11 @@ fn Stray.line(self) -> InvoiceLine {
 }
 
 fn Stray.added_to(self, take invoice: Invoice) -> Invoice {
-  line = @line()
+  // The other lines name their own orders, so that a stray one can name none.
+  order = invoice.order.take()
+  for edit other in invoice.lines { other.order = other.order else order }
+
+  line = @line(invoice.supplier)
   index = if @is_first { 0 } else { invoice.lines.size }
   invoice.lines.insert(index, line)
   if @credited.pieces + @credited.cents == 0 { return invoice }
@@ -113,92 +124,28 @@ fn Stray.added_to(self, take invoice: Invoice) -> Invoice {
 
 fn boxes_of_four() -> List<Conversion> { [Conversion { unit: "box", equals: 4, of: "piece" }] }
 
-// Only stray lines name the orders after the first.
 fn orders_of_parts() -> List<Order> {
-  lines = Part.all.map(part => OrderLine {
-    item: part.name,
-    quantity: Quantity(part.boxes_ordered),
-    unit: "box",
-    price: UnitPrice.units(part.cents_a_box * 10_000),
-  })
+  var orders = List<Order>()
+  for part in Part.all {
+    if part.number == 1 {
+      orders.push(Order { id: part.order, supplier: part.supplier, lines: [] })
+    }
 
-  [
-    Order { id: "PO1", supplier: "Acme", lines },
-    Order { id: "Zed's", supplier: "Zed", lines },
-    Order { id: "twice", supplier: "Acme", lines: lines + lines },
-  ]
+    orders[orders.size - 1].lines.push(OrderLine {
+      item: part.item,
+      quantity: Quantity(part.boxes),
+      unit: "box",
+      price: UnitPrice.units(part.cents_a_box * 10_000),
+    })
+  }
+
+  orders
 }
 
 fn ledger_of_parts(limits: Limits) -> Ledger {
   var ledger = Ledger(boxes_of_four(), limits.tolerances())
   for order in orders_of_parts() { ledger.add_order(order) }
   ledger
-}
-
-// For one part: the receipt of each piece that's on the shelf unpaid, how many more the order
-// allows, and how many were paid for before they came.
-data Shelf { unpaid: List<Text> = [], still_ordered: Int, paid_ahead: Int = 0 }
-
-fn Shelf.receive(edit self, receipt: Str, pieces: Int) {
-  for _ in 0..min(pieces, @still_ordered) {
-    @still_ordered -= 1
-    if @paid_ahead > 0 { @paid_ahead -= 1 } else { @unpaid.push(receipt) }
-  }
-}
-
-// Returns the receipt of each piece that it found.
-fn Shelf.pay(edit self, pieces: Int) -> List<Text> {
-  var found = List<Text>()
-  for _ in 0..pieces {
-    if @unpaid.is_empty() { @paid_ahead += 1 } else { found.push(@unpaid.remove(0)) }
-  }
-
-  found
-}
-
-fn allows(over: Int, base: Int, percent: Limit?, cents: Limit?) -> Bool {
-  if over <= 0 { return true }
-  if percent is some(limit) and over * 100 > base * limit { return false }
-  if cents is some(limit) and over > limit { return false }
-  percent is not none or cents is not none
-}
-
-data Verdict { is_clear: Bool, cents_over: Int, receipts: List<List<Text>> }
-
-fn judge(edit shelves: List<Shelf>, lines: [Billed], limits: Limits) -> Verdict {
-  var trial = copy shelves, owed = 0
-  var verdict = Verdict { is_clear: true, cents_over: 0, receipts: [] }
-  for line in lines {
-    Goods { part, pieces, .. } = line.goods
-    found = trial[Int(part)].pay(pieces)
-    over = line.cents() - cost(part, pieces)
-    passes = allows(over, cost(part, pieces), limits.price_percent, limits.price_cents)
-      and (pieces - found.size) * 100 <= found.size * limits.quantity_percent
-      and (found.size > 0 or line.cents() == 0)
-    if not passes { verdict.is_clear = false }
-    verdict.cents_over += max(over, 0) + cost(part, pieces) - cost(part, found.size)
-    owed += cost(part, found.size)
-    verdict.receipts.push(found)
-  }
-
-  if not allows(verdict.cents_over, owed, limits.total_percent, limits.total_cents) {
-    verdict.is_clear = false
-  }
-
-  if verdict.is_clear { shelves = trial }
-  verdict
-}
-
-fn verdict_of(decision: Decision) -> Verdict {
-  receipts = decision.lines.map(line => {
-    pairing = line.pairing else panic("every part is on the order")
-    pairing.receipts.flat_map(support => {
-      quantity = support.matched.quantity * if support.matched.unit == "box" { 4 } else { 1 }
-      List.filled(quantity.to_int(:down), support.receipt)
-    })
-  })
-
-  Verdict { is_clear: decision.status == :clear, cents_over: decision.variance.units, receipts }
 }
 
 // Tries each release on its own copy of the ledger.
@@ -214,34 +161,41 @@ fn check_releases(ledger: Ledger, invoice: Invoice, decision: Decision) {
   }
 }
 
-test "decisions agree with the model, and every release works" (limits: Limits, steps: List<Step>) {
-  var ledger = ledger_of_parts(limits)
-  var shelves = Part.all.map(part => Shelf { still_ordered: part.boxes_ordered * 4 })
+test "decisions agree with the model, and every release works" (
+  limits: Limits,
+  stock: [Pieces; 5],
+  steps: List<Step>,
+) {
+  var ledger = ledger_of_parts(limits), model = Model(limits, orders_of_parts())
+
+  // Without some goods to begin with, few invoices would clear.
+  opening = receipt_of("opening", Part.all.map(part => {
+    Goods { part, pieces: stock[Int(part)], in_boxes: false, is_numbered: false }
+  }))
+
+  ledger.add_receipt(opening)
+  model.add_receipt(opening)
   for index, step in steps {
     id = "{index}"
     match step {
-      :receive(goods) => {
-        ledger.add_receipt(receipt_of(id, goods))
-        shelves[Int(goods.part)].receive(id, goods.pieces)
-      }
-      :earlier(line, some(stray)) if stray.has_anything_left() => {
-        number = if stray.is_first { 1 } else { 2 }
-        expect ledger.add_earlier_invoice(invoice_of(id, [line], stray)) fails Refusal {
-          place,
-          cause,
-        }
-          and place == "invoice {id}, line {number}"
-          and cause == :unpaired(stray.mismatch)
+      :receive(first, second) => {
+        receipt = receipt_of(id, [first] + [second].filter_map(goods => goods))
+        ledger.add_receipt(receipt)
+        model.add_receipt(receipt)
       }
       :earlier(line, stray) => {
-        ledger.add_earlier_invoice(invoice_of(id, [line], stray))
-        _ = shelves[Int(line.goods.part)].pay(line.goods.pieces)
+        invoice = invoice_of(id, [line], stray)
+        model.add_earlier_invoice(invoice) catch expected {
+          expect ledger.add_earlier_invoice(invoice) fails refusal and refusal == expected
+          continue
+        }
+
+        ledger.add_earlier_invoice(invoice)
       }
       :submit(first, second, third) => {
-        lines = [first] + [second, third].filter_map(line => line)
-        invoice = invoice_of(id, lines)
+        invoice = invoice_of(id, [first] + [second, third].filter_map(line => line))
         decision = ledger.submit(invoice)
-        expect verdict_of(decision) == judge(edit shelves, lines, limits)
+        expect verdict_of(decision) == model.submit(invoice)
         check_releases(ledger, invoice, decision)
       }
     }
@@ -270,7 +224,7 @@ test "moving the invoices that cleared to the earlier ones changes no later deci
     conversions: boxes_of_four(),
     tolerances: limits.tolerances(),
     orders: orders_of_parts(),
-    receipts: List.filled_by(deliveries.size, index => receipt_of("R{index}", deliveries[index])),
+    receipts: List.filled_by(deliveries.size, index => receipt_of("R{index}", [deliveries[index]])),
     earlier_invoices: [],
     invoices: [],
   }

@@ -1,0 +1,205 @@
+// A slow, plain version of the matching rules, which follows every single piece. It shares none of
+// the library's logic. A box holds 4 pieces, and nothing converts to any other unit.
+import ./decision { Decision }
+import ./documents { Invoice, InvoiceLine, Order, Receipt }
+import ./numbers { Amount, Percent }
+import ./refusal { Mismatch, Refusal }
+import ./units { Quantity }
+import ./variance { Tolerance, Tolerances }
+
+pub type Limit = Int where 0 <= it <= 30
+
+// Percentages are whole, and amounts are in cents.
+pub data Limits {
+  price_percent: Limit?,
+  price_cents: Limit?,
+  quantity_percent: Limit,
+  total_percent: Limit?,
+  total_cents: Limit?,
+}
+
+fn tolerance(percent: Limit?, cents: Limit?) -> Tolerance {
+  Tolerance { percent: percent.map(n => Percent(n)), amount: cents.map(n => Amount.units(n)) }
+}
+
+pub fn Limits.tolerances(self) -> Tolerances {
+  Tolerances {
+    price: tolerance(@price_percent, @price_cents),
+    quantity_percent: Percent(@quantity_percent),
+    invoice: tolerance(@total_percent, @total_cents),
+  }
+}
+
+fn allows(over: Int, base: Int, percent: Limit?, cents: Limit?) -> Bool {
+  if over <= 0 { return true }
+  if percent is some(limit) and over * 100 > base * limit { return false }
+  if cents is some(limit) and over > limit { return false }
+  percent is not none or cents is not none
+}
+
+fn pieces_in(quantity: Quantity, unit: Str) -> Int {
+  (quantity * if unit == "box" { 4 } else { 1 }).to_int(:down)
+}
+
+pub fn cost(cents_a_box: Int, pieces: Int) -> Int { (pieces * cents_a_box + 2) / 4 }
+
+// For one order line: the receipt of each piece that's on the shelf unpaid, how many more the order
+// allows, and how many were paid for before they came.
+data Shelf {
+  supplier: Text,
+  order: Text,
+  number: Int,
+  item: Text,
+  cents_a_box: Int,
+  unpaid: List<Text> = [],
+  still_ordered: Int,
+  paid_ahead: Int = 0,
+}
+
+fn Shelf.receive(edit self, receipt: Str, pieces: Int) {
+  for _ in 0..min(pieces, @still_ordered) {
+    @still_ordered -= 1
+    if @paid_ahead > 0 { @paid_ahead -= 1 } else { @unpaid.push(receipt) }
+  }
+}
+
+// Returns the receipt of each piece that it found.
+fn Shelf.pay(edit self, pieces: Int) -> List<Text> {
+  var found = List<Text>()
+  for _ in 0..pieces {
+    if @unpaid.is_empty() { @paid_ahead += 1 } else { found.push(@unpaid.remove(0)) }
+  }
+
+  found
+}
+
+pub type Model { limits: Limits, shelves: List<Shelf> }
+
+// Every order has to be in boxes, at whole cents.
+pub fn Model.new(limits: Limits, orders: [Order]) -> Model {
+  var shelves = List<Shelf>()
+  for order in orders {
+    for index, line in order.lines {
+      shelves.push(Shelf {
+        supplier: order.supplier,
+        order: order.id,
+        number: index + 1,
+        item: line.item,
+        cents_a_box: (line.price * 100).to_int(:down),
+        still_ordered: pieces_in(line.quantity, line.unit),
+      })
+    }
+  }
+
+  Model { limits, shelves }
+}
+
+// Narrows the shelves down, one fact at a time.
+fn Model.find(self, supplier: Str?, order: Str?, item: Str, number: Int?, unit: Str) -> Int {
+  if order is none { fail Mismatch.no_order }
+  var left = List.filled_by(@shelves.size, at => at).filter(at => @shelves[at].order == order)
+  if left.is_empty() { fail Mismatch.unknown_order }
+  left.retain(at => supplier is none or @shelves[at].supplier == supplier)
+  if left.is_empty() { fail Mismatch.other_supplier }
+  left.retain(at => @shelves[at].item == item)
+  if left.is_empty() { fail Mismatch.not_on_order }
+  left.retain(at => number is none or @shelves[at].number == number)
+  if left.is_empty() { fail Mismatch.other_line }
+  if left.size > 1 { fail Mismatch.ambiguous }
+  if unit != "box" and unit != "piece" { fail Mismatch.no_conversion }
+  left[0]
+}
+
+pub fn Model.add_receipt(edit self, receipt: Receipt) {
+  for line in receipt.lines {
+    at = @find(none, line.order else receipt.order, line.item, line.order_line, line.unit)
+    @shelves[at].receive(receipt.id, pieces_in(line.quantity, line.unit))
+  }
+}
+
+fn Model.shelf_for(self, invoice: Invoice, line: InvoiceLine) -> Int {
+  @find(invoice.supplier, line.order else invoice.order, line.item, line.order_line, line.unit)
+}
+
+// Returns the pieces and cents that the credit notes leave on a line.
+fn left_on(invoice: Invoice, index: Int) -> (Int, Int) {
+  line = invoice.lines[index]
+  var pieces = pieces_in(line.quantity, line.unit), cents = line.amount.units
+  for credit in invoice.credit_notes.flat_map(note => note.lines) {
+    if credit.line != index + 1 { continue }
+    cents -= credit.amount.units
+    if credit.goods is some(goods) { pieces -= pieces_in(goods.quantity, goods.unit) }
+  }
+
+  (pieces, cents)
+}
+
+pub fn Model.add_earlier_invoice(edit self, invoice: Invoice) {
+  var trial = copy @shelves
+  for index, line in invoice.lines {
+    (pieces, cents) = left_on(invoice, index)
+    at = @shelf_for(invoice, line) catch mismatch {
+      if pieces + cents == 0 { continue }
+      fail Refusal { place: "invoice {invoice.id}, line {index + 1}", cause: :unpaired(mismatch) }
+    }
+
+    _ = trial[at].pay(pieces)
+  }
+
+  @shelves = trial
+}
+
+// An invoice line's order line, and the receipt of each piece that supports it.
+pub data Match { order: Text, number: Int, receipts: List<Text> }
+
+pub data Verdict { is_clear: Bool, cents: Int, cents_over: Int, matches: List<Match?> }
+
+pub fn Model.submit(edit self, invoice: Invoice) -> Verdict {
+  var trial = copy @shelves, owed = 0
+  var verdict = Verdict { is_clear: true, cents: 0, cents_over: 0, matches: [] }
+  for index, line in invoice.lines {
+    (pieces, cents) = left_on(invoice, index)
+    verdict.cents += cents
+    at = @shelf_for(invoice, line) catch _ {
+      if pieces + cents > 0 { verdict.is_clear = false }
+      verdict.cents_over += cents
+      verdict.matches.push(none)
+      continue
+    }
+
+    edit shelf = trial[at]
+    found = shelf.pay(pieces)
+    expected = cost(shelf.cents_a_box, pieces)
+    over = cents - expected
+    passes = allows(over, expected, @limits.price_percent, @limits.price_cents)
+      and (pieces - found.size) * 100 <= found.size * @limits.quantity_percent
+      and (found.size > 0 or cents == 0)
+    if not passes { verdict.is_clear = false }
+    verdict.cents_over += max(over, 0) + expected - cost(shelf.cents_a_box, found.size)
+    owed += cost(shelf.cents_a_box, found.size)
+    verdict.matches.push(Match { order: shelf.order, number: shelf.number, receipts: found })
+  }
+
+  if not allows(verdict.cents_over, owed, @limits.total_percent, @limits.total_cents) {
+    verdict.is_clear = false
+  }
+
+  if verdict.is_clear { @shelves = trial }
+  verdict
+}
+
+// Puts the library's answer in the model's terms.
+pub fn verdict_of(decision: Decision) -> Verdict {
+  Verdict {
+    is_clear: decision.status == :clear,
+    cents: decision.amount.units,
+    cents_over: decision.variance.units,
+    matches: decision.lines.map(line => line.pairing.map(pairing => Match {
+      order: pairing.order,
+      number: pairing.order_line,
+      receipts: pairing.receipts.flat_map(support => {
+        List.filled(pieces_in(support.matched.quantity, support.matched.unit), support.receipt)
+      }),
+    })),
+  }
+}
