@@ -1,6 +1,6 @@
 // Tests the library on generated histories, against the model in model.tests.
 import ./documents { CreditLine, InvoiceLine, OrderLine, ReceiptLine, UnitPrice }
-import ./model { Limits, Model, cost, verdict_of }
+import ./model { Limits, Model, cost, stated, verdict_of }
 import ./numbers { Amount }
 import ./refusal { Mismatch }
 import ./samples { credited }
@@ -28,7 +28,25 @@ type Few = Int where 0 <= it <= 2
 data Portion { pieces: Few, cents: Few }
 data Stray { mismatch: Mismatch, is_first: Bool, credited: Portion, left: Portion? }
 
-type Step = receive(Goods, Goods?) | earlier(Billed, Stray?) | submit(Billed, Billed?, Billed?)
+// Some of these are the same id.
+table Number | id: Str {
+  first      | "I1"
+  retyped    | " i1"
+  second     | "I2"
+  third      | "I3"
+  fourth     | "I4"
+}
+
+// One with no number gets a new id. If it's held, the clerk may enter the suggested credit note.
+data Bill {
+  number: Number?,
+  line: Billed,
+  others: (Billed?, Billed?),
+  stray: Stray?,
+  is_corrected: Bool,
+}
+
+type Step = receive(Goods, Goods?) | earlier(Bill) | submit(Bill)
 
 fn Billed.cents(self) -> Int {
   max(cost(@goods.part.cents_a_box, @goods.pieces) + @markup, 0)
@@ -38,9 +56,7 @@ fn Goods.unit(self) -> Str {
   if @in_boxes { "box" } else { "piece" }
 }
 
-fn Goods.quantity(self) -> Quantity {
-  Quantity.units(@pieces * if @in_boxes { 250_000 } else { 1_000_000 })
-}
+fn Goods.quantity(self) -> Quantity { stated(@pieces, @unit()).quantity }
 
 // A document names the order of its first line, and only the lines of other orders name their own.
 fn Goods.order_beside(self, first: Goods) -> Text? {
@@ -64,8 +80,10 @@ fn receipt_of(id: Str, deliveries: [Goods]) -> Receipt {
 }
 
 // It's from the supplier of its first line, so the other lines may bill another supplier's order.
-fn invoice_of(id: Str, lines: [Billed], stray: Stray? = none) -> Invoice {
-  first = lines[0].goods
+fn Bill.invoice(self, new_id: Str) -> Invoice {
+  id = @number?.id else new_id
+  lines = [@line] + [@others.0, @others.1].filter_map(line => line)
+  first = @line.goods
   invoice_lines = lines.map(line => InvoiceLine {
     order: line.goods.order_beside(first),
     order_line: line.goods.order_line(),
@@ -82,7 +100,7 @@ fn invoice_of(id: Str, lines: [Billed], stray: Stray? = none) -> Invoice {
     lines: invoice_lines,
   }
 
-  if stray is some(extra) { extra.added_to(invoice) } else { invoice }
+  if @stray is some(extra) { extra.added_to(invoice) } else { invoice }
 }
 
 fn Stray.line(self, supplier: Str) -> InvoiceLine {
@@ -151,7 +169,8 @@ fn ledger_of_parts(limits: Limits) -> Ledger {
 // Tries each release on its own copy of the ledger.
 fn check_releases(ledger: Ledger, invoice: Invoice, decision: Decision) {
   is_clear = decision.status == :clear
-  expect decision.holds.is_empty() == is_clear and decision.releases.is_empty() == is_clear
+  expect decision.holds.is_empty() == is_clear
+  expect decision.releases.is_empty() == (is_clear or decision.holds == [:duplicate])
   for release in decision.releases {
     var trial = copy ledger
     trial.add_receipt(Receipt { id: "suggested", lines: release.receipt })
@@ -183,8 +202,8 @@ test "decisions agree with the model, and every release works" (
         ledger.add_receipt(receipt)
         model.add_receipt(receipt)
       }
-      :earlier(line, stray) => {
-        invoice = invoice_of(id, [line], stray)
+      :earlier(bill) => {
+        invoice = bill.invoice(id)
         model.add_earlier_invoice(invoice) catch expected {
           expect ledger.add_earlier_invoice(invoice) fails refusal and refusal == expected
           continue
@@ -192,27 +211,20 @@ test "decisions agree with the model, and every release works" (
 
         ledger.add_earlier_invoice(invoice)
       }
-      :submit(first, second, third) => {
-        invoice = invoice_of(id, [first] + [second, third].filter_map(line => line))
+      :submit(bill) => {
+        invoice = bill.invoice(id)
         decision = ledger.submit(invoice)
         expect verdict_of(decision) == model.submit(invoice)
         check_releases(ledger, invoice, decision)
+        if bill.is_corrected and decision.releases.last() is some(release) {
+          corrected = credited(invoice, release.credit_note)
+          expect verdict_of(ledger.submit(corrected)) == model.submit(corrected)
+        }
       }
     }
   }
 }
 
-// Some of these are the same id.
-table Number | id: Str {
-  first      | "I1"
-  retyped    | " i1"
-  second     | "I2"
-  third      | "I3"
-  fourth     | "I4"
-}
-
-// If it's held, the clerk may enter the suggested credit note.
-data Bill { number: Number, line: Billed, other: Billed?, stray: Stray?, is_corrected: Bool }
 type Bills = List<Bill> where it.size <= 8
 
 test "moving the invoices that cleared to the earlier ones changes no later decision" (
@@ -230,8 +242,7 @@ test "moving the invoices that cleared to the earlier ones changes no later deci
   }
 
   for index, bill in bills {
-    lines = [bill.line] + [bill.other].filter_map(line => line)
-    books.invoices.push(invoice_of(bill.number.id, lines, bill.stray))
+    books.invoices.push(bill.invoice("{index}"))
     if bill.is_corrected and books.decide()[index].releases.last() is some(release) {
       books.invoices[index] = credited(books.invoices[index], release.credit_note)
     }

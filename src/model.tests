@@ -1,10 +1,10 @@
 // A slow, plain version of the matching rules, which follows every single piece. It shares none of
 // the library's logic. A box holds 4 pieces, and nothing converts to any other unit.
-import ./decision { Decision }
+import ./decision { Decision, Excess, Hold, Overcharge, SmallDifferences, Unpaired }
 import ./documents { Invoice, InvoiceLine, Order, Receipt }
 import ./numbers { Amount, Percent }
 import ./refusal { Mismatch, Refusal }
-import ./units { Quantity }
+import ./units { Measure, Quantity }
 import ./variance { Tolerance, Tolerances }
 
 pub type Limit = Int where 0 <= it <= 30
@@ -37,8 +37,22 @@ fn allows(over: Int, base: Int, percent: Limit?, cents: Limit?) -> Bool {
   percent is not none or cents is not none
 }
 
+// Finds the most that's allowed by trying one cent after another.
+fn allowance(base: Int, percent: Limit?, cents: Limit?) -> Amount {
+  var most = 0
+  while allows(most + 1, base, percent, cents) { most += 1 }
+  Amount.units(most)
+}
+
 fn pieces_in(quantity: Quantity, unit: Str) -> Int {
   (quantity * if unit == "box" { 4 } else { 1 }).to_int(:down)
+}
+
+pub fn stated(pieces: Int, unit: Str) -> Measure {
+  Measure {
+    quantity: Quantity.units(pieces * if unit == "box" { 250_000 } else { 1_000_000 }),
+    unit,
+  }
 }
 
 pub fn cost(cents_a_box: Int, pieces: Int) -> Int { (pieces * cents_a_box + 2) / 4 }
@@ -63,17 +77,25 @@ fn Shelf.receive(edit self, receipt: Str, pieces: Int) {
   }
 }
 
-// Returns the receipt of each piece that it found.
-fn Shelf.pay(edit self, pieces: Int) -> List<Text> {
-  var found = List<Text>()
+// The receipt of each piece that was found, and why the others weren't.
+data Picked { found: List<Text> = [], not_received: Int = 0, not_ordered: Int = 0 }
+
+fn Shelf.pay(edit self, pieces: Int) -> Picked {
+  var picked = Picked {}
   for _ in 0..pieces {
-    if @unpaid.is_empty() { @paid_ahead += 1 } else { found.push(@unpaid.remove(0)) }
+    if not @unpaid.is_empty() {
+      picked.found.push(@unpaid.remove(0))
+      continue
+    }
+
+    if @paid_ahead < @still_ordered { picked.not_received += 1 } else { picked.not_ordered += 1 }
+    @paid_ahead += 1
   }
 
-  found
+  picked
 }
 
-pub type Model { limits: Limits, shelves: List<Shelf> }
+pub type Model { limits: Limits, shelves: List<Shelf>, paid: List<Invoice> = [] }
 
 // Every order has to be in boxes, at whole cents.
 pub fn Model.new(limits: Limits, orders: [Order]) -> Model {
@@ -134,7 +156,18 @@ fn left_on(invoice: Invoice, index: Int) -> (Int, Int) {
   (pieces, cents)
 }
 
+fn Model.has_paid(self, invoice: Invoice) -> Bool {
+  @paid.any(
+    each => each.supplier == invoice.supplier
+      and each.id.trim().equals_no_case_ascii(invoice.id.trim())
+  )
+}
+
 pub fn Model.add_earlier_invoice(edit self, invoice: Invoice) {
+  if @has_paid(invoice) {
+    fail Refusal { place: "invoice {invoice.id}", cause: :repeated_id }
+  }
+
   var trial = copy @shelves
   for index, line in invoice.lines {
     (pieces, cents) = left_on(invoice, index)
@@ -147,45 +180,93 @@ pub fn Model.add_earlier_invoice(edit self, invoice: Invoice) {
   }
 
   @shelves = trial
+  @paid.push(invoice)
 }
 
 // An invoice line's order line, and the receipt of each piece that supports it.
 pub data Match { order: Text, number: Int, receipts: List<Text> }
 
-pub data Verdict { is_clear: Bool, cents: Int, cents_over: Int, matches: List<Match?> }
+pub data Verdict {
+  is_clear: Bool,
+  cents: Int,
+  cents_over: Int,
+  holds: List<Hold>,
+  matches: List<Match?>,
+}
 
-pub fn Model.submit(edit self, invoice: Invoice) -> Verdict {
-  var trial = copy @shelves, owed = 0
-  var verdict = Verdict { is_clear: true, cents: 0, cents_over: 0, matches: [] }
-  for index, line in invoice.lines {
-    (pieces, cents) = left_on(invoice, index)
-    verdict.cents += cents
-    at = @shelf_for(invoice, line) catch _ {
-      if pieces + cents > 0 { verdict.is_clear = false }
-      verdict.cents_over += cents
-      verdict.matches.push(none)
-      continue
+// What one line adds to its invoice's verdict. `owed` is what the pieces that were found cost.
+data Finding { cents_over: Int, owed: Int = 0, holds: List<Hold>, found: Match? = none }
+
+fn Model.judge_line(edit self, invoice: Invoice, index: Int) -> Finding {
+  (pieces, cents) = left_on(invoice, index)
+  line = index + 1
+  var holds = List<Hold>()
+  at = @shelf_for(invoice, invoice.lines[index]) catch mismatch {
+    if pieces + cents > 0 { holds.push(:unpaired(Unpaired { line, mismatch })) }
+    return Finding { cents_over: cents, holds }
+  }
+
+  edit shelf = @shelves[at]
+  Picked { found, not_received, not_ordered } = shelf.pay(pieces)
+  expected = cost(shelf.cents_a_box, pieces)
+  over = cents - expected
+  most = if pieces == 0 {
+    0
+  } else {
+    allowance(expected, @limits.price_percent, @limits.price_cents)
+  }
+
+  if over > most.units {
+    holds.push(:price(Overcharge { line, variance: Amount.units(over), allowance: most }))
+  }
+
+  if (pieces - found.size) * 100 > found.size * @limits.quantity_percent {
+    unit = invoice.lines[index].unit
+    if not_received > 0 {
+      holds.push(:not_received(Excess { line, excess: stated(not_received, unit) }))
     }
 
-    edit shelf = trial[at]
-    found = shelf.pay(pieces)
-    expected = cost(shelf.cents_a_box, pieces)
-    over = cents - expected
-    passes = allows(over, expected, @limits.price_percent, @limits.price_cents)
-      and (pieces - found.size) * 100 <= found.size * @limits.quantity_percent
-      and (found.size > 0 or cents == 0)
-    if not passes { verdict.is_clear = false }
-    verdict.cents_over += max(over, 0) + expected - cost(shelf.cents_a_box, found.size)
-    owed += cost(shelf.cents_a_box, found.size)
-    verdict.matches.push(Match { order: shelf.order, number: shelf.number, receipts: found })
+    if not_ordered > 0 {
+      holds.push(:not_ordered(Excess { line, excess: stated(not_ordered, unit) }))
+    }
   }
 
-  if not allows(verdict.cents_over, owed, @limits.total_percent, @limits.total_cents) {
-    verdict.is_clear = false
+  owed = cost(shelf.cents_a_box, found.size)
+  Finding {
+    cents_over: max(over, 0) + expected - owed,
+    owed,
+    holds,
+    found: Match { order: shelf.order, number: shelf.number, receipts: found },
+  }
+}
+
+pub fn Model.submit(edit self, invoice: Invoice) -> Verdict {
+  cents = List.filled_by(invoice.lines.size, index => left_on(invoice, index).1).sum()
+  if @has_paid(invoice) {
+    return Verdict { is_clear: false, cents, cents_over: cents, holds: [:duplicate], matches: [] }
   }
 
-  if verdict.is_clear { @shelves = trial }
-  verdict
+  var trial = copy self
+  findings = List.filled_by(invoice.lines.size, index => trial.judge_line(invoice, index))
+  var holds = findings.flat_map(each => each.holds)
+  small = findings.filter(each => each.holds.is_empty()).sum(each => each.cents_over)
+  most = allowance(findings.sum(each => each.owed), @limits.total_percent, @limits.total_cents)
+  if small > most.units {
+    holds.push(:total(SmallDifferences { variance: Amount.units(small), allowance: most }))
+  }
+
+  if holds.is_empty() {
+    self = trial
+    @paid.push(invoice)
+  }
+
+  Verdict {
+    is_clear: holds.is_empty(),
+    cents,
+    cents_over: findings.sum(each => each.cents_over),
+    holds,
+    matches: findings.map(each => each.found),
+  }
 }
 
 // Puts the library's answer in the model's terms.
@@ -194,6 +275,7 @@ pub fn verdict_of(decision: Decision) -> Verdict {
     is_clear: decision.status == :clear,
     cents: decision.amount.units,
     cents_over: decision.variance.units,
+    holds: decision.holds,
     matches: decision.lines.map(line => line.pairing.map(pairing => Match {
       order: pairing.order,
       number: pairing.order_line,
