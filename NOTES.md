@@ -26,6 +26,6 @@
 - An earlier invoice's line that can't be paired, for whatever reason, is accepted if it has no goods and no amount left after its credit notes, or never had any. It uses up nothing, and the invoice's other lines and its id count as usual.
 - All the input is refused if an earlier invoice has any other line that can't be paired, if a receipt has one at all, if either has a repeated id, if an order's id is repeated, if conversions contradict one another, or if a credit note is repeated or doesn't fit its invoice. An item's own conversion doesn't override a general one.
 - The order's price for a line is rounded to the nearest cent, with half a cent going up. That rounding isn't a variance, even when many lines add it up.
-- A suggested credit note covers the lines that fail by themselves. If the other lines' differences add up to more than the invoice tolerance, it covers those too. Missing goods on an undercharged line are credited at the invoice's own price.
+- A suggested credit note covers the lines that fail by themselves. If the other lines' differences add up to more than the invoice tolerance, it covers those too. That tolerance is taken on what's owed after the credit, which rounding a quantity up can lower a little. Missing goods on an undercharged line are credited at the invoice's own price.
 - A quantity is stated in the invoice line's unit if six places can do that exactly, or else in another of the item's units that can. Otherwise it's rounded up. A credit note may round up in the same way to cancel all of a line's goods.
 - Quantities and amounts can't be negative. Numbers that are too large for exact arithmetic are refused, such as an invoice whose amounts and order prices add up to about 9 × 10^16.

@@ -1,10 +1,10 @@
 // Works out what a held invoice's lines have to be credited down to.
-import ./numbers { Amount, Money, cents_for }
+import ./numbers { Amount, Count, Money, cents_for }
 import ./policy
-import ./variance { Line, Tolerances, small_differences, total_allowance }
+import ./variance { Line, Tolerances, is_clear, small_differences, total_allowance }
 
 // `after` has only the matched goods, at no more than the order's price. Unless the line was
-// undercharged, the credit is its overcharge to the cent.
+// undercharged, the credit is its overcharge to the cent. If it was, it keeps its own price.
 spec fn is_correction(after: Line, line: Line) -> Bool {
   credit = line.amount.units - after.amount.units
   after.price == line.price
@@ -14,7 +14,16 @@ spec fn is_correction(after: Line, line: Line) -> Bool {
     and credit >= 0
     and if line.amount.units >= cents_for(line.price, line.quantity) {
       credit == policy.overcharge(line)
+    } else {
+      keeps_own_price(after.amount.units, line)
     }
+}
+
+// `cents` is what the matched goods cost at the line's own price, to the nearest cent, unless the
+// order's price for them is less.
+spec fn keeps_own_price(cents: Int, line: Line) -> Bool {
+  error = cents * line.quantity - line.amount.units * min(line.quantity, line.available)
+  2 * error <= line.quantity and (-line.quantity < 2 * error or cents == policy.owed(line))
 }
 
 fn corrected_line(line: Line) -> Line {
@@ -24,11 +33,22 @@ fn corrected_line(line: Line) -> Line {
 }
 
 fn fair_amount(line: Line) -> Amount {
+  claim result <= line.amount and result.units <= policy.owed(line)
+  claim if line.amount.units >= cents_for(line.price, line.quantity) {
+    result.units == policy.owed(line)
+  } else {
+    keeps_own_price(result.units, line)
+  }
+
   if line.price_variance() >= 0 { return line.matched_value() }
 
   // The supplier charged less than the order's price, and the goods that remain keep that price.
   cents = i128(line.amount.units).mul_div(line.matched(), line.quantity, :half_up)
     else panic("an undercharged line has some goods")
+  prove -line.quantity
+    < 2 * (cents * line.quantity - line.amount.units * line.matched())
+    <= line.quantity
+  prove cents <= line.amount.units
   min(Money.units(Int(cents)), line.matched_value())
 }
 
@@ -37,54 +57,54 @@ pub fn are_all_lines_at_fault(lines: [Line], tolerances: Tolerances) -> Bool {
   small_differences(lines, tolerances) > total_allowance(lines, tolerances)
 }
 
-// Returns the lines as a credit note should leave them.
-pub fn corrected(lines: [Line], tolerances: Tolerances) -> List<Line> {
+// The line as it's judged for a credit, which may take back a hair more than its excess.
+spec fn keeping(line: Line, kept: Count) -> Line { Line { ..line, available: kept } }
+
+// What's owed once the lines that fail by themselves are credited.
+spec fn owed_after(lines: [Line], kept: [Count], tolerances: Tolerances) -> Int {
+  range_list(0, min(lines.size, kept.size)).sum(index => {
+    line = lines[index]
+    policy.owed(if policy.passes(line, tolerances) { line } else { keeping(line, kept[index]) })
+  })
+}
+
+// Returns the lines as a credit note should leave them. `kept` has the goods that each line keeps
+// if it's credited. Those are its matched goods, or a hair less if no unit can state its excess.
+pub fn corrected(lines: [Line], kept: [Count], tolerances: Tolerances) -> List<Line> {
+  proved require kept.size == lines.size
+
   claim policy.clears(result, tolerances)
   claim result.size == lines.size
 
-  claim every index, line in lines { result[index] == line or is_correction(result[index], line) }
+  // The lines that pass by themselves are credited only if their sum would still hold the invoice.
+  spec is_sum_allowed = policy.allows(
+    tolerances.invoice,
+    policy.passing_overcharge(lines, tolerances),
+    owed_after(lines, kept, tolerances),
+  )
+  claim every index, line in lines {
+    if policy.passes(line, tolerances) and is_sum_allowed {
+      result[index] == line
+    } else {
+      is_correction(result[index], keeping(line, kept[index]))
+    }
+  }
 
-  all_at_fault = are_all_lines_at_fault(lines, tolerances)
-  after = lines.map(line => {
-    if all_at_fault or not line.is_within(tolerances) { corrected_line(line) } else { line }
+  // The supplier is never asked to credit an invoice that's within its tolerances.
+  claim if policy.clears(lines, tolerances) { result == lines }
+
+  all = List.filled_by(lines.size, index => {
+    corrected_line(Line { ..lines[index], available: kept[index] })
   })
 
-  prove every line in after { policy.passes(line, tolerances) }
-  prove policy.total_owed(after) == policy.total_owed(lines)
-  prove every index, line in lines {
-    policy.overcharge(after[index])
-      == if all_at_fault or not policy.passes(line, tolerances) {
-        0
-      } else {
-        policy.overcharge(line)
-      }
-  }
+  only_failing = List.filled_by(lines.size, index => {
+    if lines[index].is_within(tolerances) { lines[index] } else { all[index] }
+  })
 
-  proof what_is_left(lines, after, tolerances, all_at_fault, lines.size)
-  after
-}
-
-proof fn what_is_left(
-  lines: [Line],
-  after: [Line],
-  tolerances: Tolerances,
-  all_at_fault: Bool,
-  count: Int,
-) {
-  require 0 <= count <= lines.size == after.size
-  require every index, line in lines {
-    policy.overcharge(after[index])
-      == if all_at_fault or not policy.passes(line, tolerances) {
-        0
-      } else {
-        policy.overcharge(line)
-      }
-  }
-
-  claim policy.total_overcharge(after[..count])
-    == if all_at_fault { 0 } else { policy.passing_overcharge(lines[..count], tolerances) }
-
-  if count > 0 {
-    what_is_left(lines, after, tolerances, all_at_fault, count - 1)
-  }
+  prove every line in all { policy.agrees(line) }
+  prove every line in only_failing { policy.passes(line, tolerances) }
+  prove policy.total_owed(only_failing) == owed_after(lines, kept, tolerances)
+  prove policy.total_overcharge(only_failing) == policy.passing_overcharge(lines, tolerances)
+  prove if policy.clears(lines, tolerances) { only_failing == lines }
+  if is_clear(only_failing, tolerances) { only_failing } else { all }
 }

@@ -6,7 +6,7 @@ import ./documents { CreditLine, ReceiptLine }
 import ./numbers { Count }
 import ./orders { Ordered, Orders }
 import ./pairing { Paired }
-import ./variance { Line, Tolerances, is_clear }
+import ./variance { Line, Tolerances }
 
 // A credit note always would. If the goods may still arrive, their receipt is offered first, along
 // with a credit note for whatever it wouldn't mend.
@@ -25,11 +25,7 @@ pub fn find(
   delivered = entries.map(entry => after_receipt(entry, shortfalls).line())
   with_receipt = Release {
     receipt: shortfalls.map((account, shortfall) => receipt_line(orders.lines[account], shortfall)),
-    credit_note: if is_clear(delivered, tolerances) {
-      []
-    } else {
-      credit_note(paired, delivered, tolerances)
-    },
+    credit_note: credit_note(paired, delivered, tolerances),
   }
 
   [with_receipt, credit_only]
@@ -81,9 +77,9 @@ fn receipt_line(ordered: Ordered, shortfall: Shortfall) -> ReceiptLine {
 }
 
 fn credit_note(paired: [Paired], lines: [Line], tolerances: Tolerances) -> List<CreditLine> {
-  creditable = List.filled_by(lines.size, index => with_stated_excess(lines[index], paired[index]))
+  kept = List.filled_by(lines.size, index => kept_goods(lines[index], paired[index]))
   var note = List<CreditLine>()
-  for index, after in credit.corrected(creditable, tolerances) {
+  for index, after in credit.corrected(lines, kept, tolerances) {
     before = lines[index]
     amount = before.amount - after.amount
     goods = if after.quantity < before.quantity {
@@ -98,11 +94,12 @@ fn credit_note(paired: [Paired], lines: [Line], tolerances: Tolerances) -> List<
   note
 }
 
-// If no unit can state a line's excess exactly, a credit note takes back a hair more. The amount
-// has to allow for that, or the line could be left a cent over.
-fn with_stated_excess(line: Line, paired: Paired) -> Line {
+// Returns the goods that are left once the line's excess is credited. If no unit can state that
+// exactly, a credit note takes back a hair more. The amount has to allow for that, or the line
+// could be left a cent over.
+fn kept_goods(line: Line, paired: Paired) -> Count {
   stated = paired.measure(line.excess())
   count = paired.scale.count(stated.quantity, stated.unit)
     else panic("it's no more than the line first billed")
-  Line { ..line, available: max(line.quantity - count, 0) }
+  max(line.quantity - count, 0)
 }

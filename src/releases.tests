@@ -3,6 +3,7 @@ import ./documents { Invoice, Receipt }
 import ./ledger { Ledger }
 import ./samples { credited, invoice, line, ordered, pieces, receipt, stacked }
 import ./units { Measure, Quantity }
+import ./variance { Tolerance }
 
 // Has 10 of the 20 boxes of bolts, and 100 of the 1,000 kg of resin.
 fn part_delivered(tolerances: Tolerances = Tolerances {}) -> Ledger {
@@ -64,6 +65,27 @@ test "an excess that no unit can state is rounded up, and the amount allows for 
   expect note
     == [CreditLine { line: 1, amount: 3.83, goods: Measure { quantity: 8.442751, unit: "lb" } }]
   expect (decision.amount, decision.variance) == (10, 0)
+}
+
+test "a tolerated excess isn't credited just because no unit can state it" {
+  // The resin is 0.06 more than arrived, and a credit note in pounds would take back 0.07.
+  var ledger = ordered(Tolerances { quantity_percent: 2, invoice: Tolerance { amount: 0.06 } })
+  ledger.add_receipt(receipt("R1", "resin", 10.005, "kg"))
+  ledger.add_receipt(receipt("R2", "bolt", 1, "box"))
+  bill = invoice("I1", [line("resin", 22.2, "lb", 10.07), line("bolt", 1, "box", 7)])
+  (note, decision) = credit_and_retry(ledger, bill)
+  expect note == [CreditLine { line: 2, amount: 1 }]
+  expect decision.variance == 0.06
+}
+
+test "tolerated lines are credited if rounding leaves too little owed for their percentage" {
+  // 1% allows line 2's 0.20 on the 20.00 that's owed, but not on the 19.99 that a credit leaves.
+  var ledger =
+    ordered(Tolerances { price: Tolerance { percent: 5 }, invoice: Tolerance { percent: 1 } })
+  ledger.add_receipt(receipt("R1", "resin", 10.995, "kg"))
+  ledger.add_receipt(receipt("R2", "bolt", 18, "piece"))
+  bill = invoice("I1", [line("resin", 30.5, "lb", 13.83), line("bolt", 18, "piece", 9.20)])
+  expect credit_and_retry(ledger, bill).0.map(credit => credit.amount) == [2.84, 0.20]
 }
 
 // Returns the release that has a receipt, having checked that it clears the invoice.
