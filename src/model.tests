@@ -1,7 +1,7 @@
 // A slow, plain version of the matching rules, which follows every single piece. It shares none of
 // the library's logic. A box holds 4 pieces, and nothing converts to any other unit.
 import ./decision { Decision, Excess, Hold, Overcharge, SmallDifferences, Unpaired }
-import ./documents { Invoice, InvoiceLine, Order, Receipt }
+import ./documents { CreditLine, Invoice, InvoiceLine, Order, Receipt }
 import ./numbers { Amount, Percent }
 import ./refusal { Mismatch, Refusal }
 import ./units { Measure, Quantity }
@@ -192,18 +192,37 @@ pub data Verdict {
   cents_over: Int,
   holds: List<Hold>,
   matches: List<Match?>,
+  // The one that would release it without a receipt.
+  credit_note: List<CreditLine> = [],
 }
 
-// What one line adds to its invoice's verdict. `owed` is what the pieces that were found cost.
-data Finding { cents_over: Int, owed: Int = 0, holds: List<Hold>, found: Match? = none }
+// What one line adds to its invoice's verdict. `owed` is what the pieces that were found cost, and
+// `credit` would take off all that's wrong with the line.
+data Finding {
+  cents_over: Int,
+  owed: Int = 0,
+  holds: List<Hold>,
+  found: Match? = none,
+  credit: CreditLine?,
+}
+
+fn credit_for(line: Int, cents: Int, pieces: Int, unit: Str) -> CreditLine? {
+  if cents + pieces == 0 { return none }
+  CreditLine {
+    line,
+    amount: Amount.units(cents),
+    goods: if pieces > 0 { stated(pieces, unit) } else { none },
+  }
+}
 
 fn Model.judge_line(edit self, invoice: Invoice, index: Int) -> Finding {
   (pieces, cents) = left_on(invoice, index)
   line = index + 1
+  unit = invoice.lines[index].unit
   var holds = List<Hold>()
   at = @shelf_for(invoice, invoice.lines[index]) catch mismatch {
     if pieces + cents > 0 { holds.push(:unpaired(Unpaired { line, mismatch })) }
-    return Finding { cents_over: cents, holds }
+    return Finding { cents_over: cents, holds, credit: credit_for(line, cents, pieces, unit) }
   }
 
   edit shelf = @shelves[at]
@@ -221,7 +240,6 @@ fn Model.judge_line(edit self, invoice: Invoice, index: Int) -> Finding {
   }
 
   if (pieces - found.size) * 100 > found.size * @limits.quantity_percent {
-    unit = invoice.lines[index].unit
     if not_received > 0 {
       holds.push(:not_received(Excess { line, excess: stated(not_received, unit) }))
     }
@@ -232,11 +250,13 @@ fn Model.judge_line(edit self, invoice: Invoice, index: Int) -> Finding {
   }
 
   owed = cost(shelf.cents_a_box, found.size)
+  fair = if over >= 0 { owed } else { min((2 * cents * found.size + pieces) / (2 * pieces), owed) }
   Finding {
     cents_over: max(over, 0) + expected - owed,
     owed,
     holds,
     found: Match { order: shelf.order, number: shelf.number, receipts: found },
+    credit: credit_for(line, cents - fair, pieces - found.size, unit),
   }
 }
 
@@ -266,6 +286,9 @@ pub fn Model.submit(edit self, invoice: Invoice) -> Verdict {
     cents_over: findings.sum(each => each.cents_over),
     holds,
     matches: findings.map(each => each.found),
+    credit_note: findings
+      .filter(each => small > most.units or not each.holds.is_empty())
+      .filter_map(each => each.credit),
   }
 }
 
@@ -276,6 +299,7 @@ pub fn verdict_of(decision: Decision) -> Verdict {
     cents: decision.amount.units,
     cents_over: decision.variance.units,
     holds: decision.holds,
+    credit_note: decision.releases.last()?.credit_note else [],
     matches: decision.lines.map(line => line.pairing.map(pairing => Match {
       order: pairing.order,
       number: pairing.order_line,
