@@ -33,22 +33,72 @@ data Unit { family: Text, size: UnitSize }
 
 // The units of one item.
 pub type Scale { units: Map<Text, Unit> = Map() }
+  claim every _, unit in @units { @units.has(unit.family) }
 
 // A unit that no conversion names is a family by itself.
 fn Scale.unit(self, name: Str) -> Unit { @units.get(name) else Unit { family: name, size: 1 } }
 
 pub fn Scale.converts(self, from: Str, to: Str) -> Bool { @unit(from).family == @unit(to).family }
 
-pub fn Scale.steps_in_one(self, unit: Str) -> Count { @unit(unit).size * quantity_one }
+// How many steps are in a millionth of the unit.
+pub spec fn Scale.size_of(self, unit: Str) -> Int { @unit(unit).size }
+
+// The exact number of steps in a quantity.
+pub spec fn Scale.steps(self, quantity: Quantity, unit: Str) -> Int {
+  @size_of(unit) * quantity.units
+}
+
+// One of the conversion's `unit` counts the same as `equals` of its other.
+pub spec fn Scale.follows(self, conversion: Conversion) -> Bool {
+  opaque
+
+  @converts(conversion.unit, conversion.of)
+    and @size_of(conversion.unit) * 1_000_000_000
+      == @size_of(conversion.of) * conversion.equals.units
+}
+
+// The measure is the count, rounded up to six places, in a unit that `unit` converts to.
+pub spec fn Scale.states(self, measure: Measure, count: Int, unit: Str) -> Bool {
+  @converts(measure.unit, unit)
+    and count <= @steps(measure.quantity, measure.unit) < count + @size_of(measure.unit)
+}
+
+// A quantity in one of a conversion's units, and its equal in the other, count the same.
+pub proof fn equal_goods_count_the_same(
+  scale: Scale,
+  conversion: Conversion,
+  boxes: Quantity,
+  pieces: Quantity,
+) {
+  require scale.follows(conversion)
+  require pieces.units * 1_000_000_000 == boxes.units * conversion.equals.units
+
+  claim scale.converts(conversion.unit, conversion.of)
+  claim scale.steps(boxes, conversion.unit) == scale.steps(pieces, conversion.of)
+}
+
+pub spec fn is_countable(steps: Int) -> Bool { steps <= max_count }
+
+pub fn Scale.steps_in_one(self, unit: Str) -> Count {
+  claim result == @steps(1, unit)
+
+  @unit(unit).size * quantity_one
+}
 
 // Returns none if the count would be too large.
 pub fn Scale.count(self, quantity: Quantity, unit: Str) -> Count? {
+  claim (result is not none) == is_countable(@steps(quantity, unit))
+  claim if result is some(count) { count == @steps(quantity, unit) }
+
   count = try @unit(unit).size.checked_mul(quantity.units)
   if count <= max_count { count } else { none }
 }
 
 // Rounds up if the unit can't state the count exactly, and returns none if it's too large.
 pub fn Scale.measure(self, count: Count, unit: Str) -> Measure? {
+  claim if result is some(measure) { measure.unit == unit and @states(measure, count, unit) }
+  claim (result is none) == (count > @size_of(unit) * Int.max_value())
+
   millionths = count.div_round(@unit(unit).size, :up) else never
   Measure { quantity: Quantity.units(try Int.of(millionths)), unit }
 }
@@ -56,6 +106,13 @@ pub fn Scale.measure(self, count: Count, unit: Str) -> Measure? {
 // Like `measure`, but prefers another of the item's units to rounding, so that it says 5 pieces and
 // not 0.416667 boxes. Of those it takes the largest that gives a whole number, if any does.
 pub fn Scale.plain_measure(self, count: Count, unit: Str) -> Measure? {
+  claim if result is some(measure) {
+    @states(measure, count, unit)
+      and (measure.unit == unit or @steps(measure.quantity, measure.unit) == count)
+  }
+
+  claim if result is none { count > @size_of(unit) * Int.max_value() }
+
   own = @unit(unit)
   if count % own.size == 0 { return @measure(count, unit) }
 
@@ -71,11 +128,35 @@ pub fn Scale.plain_measure(self, count: Count, unit: Str) -> Measure? {
 }
 
 fn gcd(a: i128, b: i128) -> i128 {
+  require a > 0, b >= 0
+  claim result > 0 and a % result == 0 and b % result == 0
+
   if b == 0 { a } else { gcd(b, a % b) }
 }
 
 // Makes one family of the conversion's two, with a step that's fine enough for both.
 fn Scale.join(edit self, conversion: Conversion) {
+  spec before = old self
+
+  claim if succeeds { @follows(conversion) }
+  claim if succeeds {
+    every other: Conversion {
+      if before.follows(other) { @follows(other) }
+    }
+  }
+
+  // Two units only come to convert by way of this conversion.
+  claim if succeeds {
+    every from: Text {
+      every to: Text {
+        @converts(from, to)
+          == (before.converts(from, to)
+            or before.converts(from, conversion.unit) and before.converts(conversion.of, to)
+            or before.converts(from, conversion.of) and before.converts(conversion.unit, to))
+      }
+    }
+  }
+
   left = @unit(conversion.unit)
   right = @unit(conversion.of)
   left_steps = left.size * factor_one
@@ -88,11 +169,69 @@ fn Scale.join(edit self, conversion: Conversion) {
   @units[conversion.unit] = left
   @units[conversion.of] = right
   common = gcd(left_steps, right_steps)
-  for _, edit unit in @units {
-    if unit.family == left.family {
-      unit.size = scaled(unit.size, right_steps / common)
-    } else if unit.family == right.family {
-      unit = Unit { family: left.family, size: scaled(unit.size, left_steps / common) }
+  merge = Merge {
+    into: left.family,
+    from: right.family,
+    into_times: right_steps / common,
+    from_times: left_steps / common,
+  }
+
+  merge.apply(edit @units)
+
+  prove every name: Text { merge.turns(before.unit(name), @unit(name)) }
+  prove left_steps * merge.into_times == right_steps * merge.from_times
+  prove every other: Conversion {
+    if before.follows(other) { @follows(other) }
+  } by {
+    ratio_is_kept(
+      before.size_of(other.unit),
+      before.size_of(other.of),
+      other.equals.units,
+      merge.into_times,
+    )
+    ratio_is_kept(
+      before.size_of(other.unit),
+      before.size_of(other.of),
+      other.equals.units,
+      merge.from_times,
+    )
+  }
+}
+
+proof fn ratio_is_kept(size: Int, other_size: Int, factor: Int, times: Int) {
+  claim if size * 1_000_000_000 == other_size * factor {
+    size * times * 1_000_000_000 == other_size * times * factor
+  }
+}
+
+// Moves one family's units into another, and says how much finer each family's step becomes.
+data Merge { into: Text, from: Text, into_times: i128, from_times: i128 }
+
+spec fn Merge.turns(self, before: Unit, after: Unit) -> Bool {
+  if before.family == @into {
+    after.family == @into and after.size == before.size * @into_times
+  } else if before.family == @from {
+    after.family == @into and after.size == before.size * @from_times
+  } else {
+    after == before
+  }
+}
+
+fn Merge.apply(self, edit units: Map<Text, Unit>) {
+  claim every name: Text { units.has(name) == (old units).has(name) }
+  claim if succeeds {
+    every name, unit in units { @turns((old units)[name], unit) }
+  }
+
+  claim every name, unit in units {
+    unit.family == @into or unit.family == (old units)[name].family
+  }
+
+  for _, edit unit in units {
+    if unit.family == @into {
+      unit.size = scaled(unit.size, @into_times)
+    } else if unit.family == @from {
+      unit = Unit { family: @into, size: scaled(unit.size, @from_times) }
     }
   }
 }
@@ -105,11 +244,38 @@ fn scaled(size: UnitSize, times: i128) -> UnitSize {
 // The scales of all items.
 pub type Units { general: Scale, by_item: Map<Text, Scale> }
 
+// Each conversion holds for its item, or for every item if it names none.
+pub spec fn Units.follow(self, conversions: [Conversion]) -> Bool {
+  every conversion in conversions {
+    every item: Text {
+      if conversion.item is none or conversion.item == item { @scale(item).follows(conversion) }
+    }
+  }
+}
+
 pub fn Units.new(conversions: [Conversion]) -> Units {
+  claim if succeeds { result.follow(conversions) }
+
   var general = Scale {}, by_item = Map<Text, Scale>()
 
   // An item's scale starts as a copy of the general one, so that has to be finished first.
-  for conversion in conversions.sorted_by(each => each.item is not none) {
+  sorted = conversions.sorted_by(each => each.item is not none)
+  for done, conversion in sorted {
+    invariant by_item.is_empty() or done > 0 and sorted[done - 1].item is not none
+    invariant every each in sorted[..done] {
+      if each.item is none { general.follows(each) }
+    }
+
+    invariant every each in sorted[..done] {
+      if each.item is some(item) { by_item.get(item) is some(scale) and scale.follows(each) }
+    }
+
+    invariant every each in sorted[..done] {
+      every _, scale in by_item {
+        if each.item is none { scale.follows(each) }
+      }
+    }
+
     {
       match conversion.item {
         none => general.join(conversion)

@@ -70,7 +70,16 @@ test "conversions in any order give the true ratios" (weights: [Weight; 5], pair
 
   for (from, to) in pairs { expect scale.converts(from.name, to.name) }
   for from in Name.all {
+    var linked: List<Name> = [from]
+    for _ in Name.all {
+      for (one, other) in pairs {
+        if linked.has(one) { _ = linked.push_unique(other) }
+        if linked.has(other) { _ = linked.push_unique(one) }
+      }
+    }
+
     for to in Name.all {
+      expect scale.converts(from.name, to.name) == linked.has(to)
       if not scale.converts(from.name, to.name) { continue }
       expect scale.count(Quantity(sizes[Int(to)]), from.name)
         == scale.count(Quantity(sizes[Int(from)]), to.name)
