@@ -43,7 +43,7 @@ pub fn Ledger.add_receipt(edit self, receipt: Receipt) {
 
   for (account, quantity) in pairing.pair_receipt(receipt, @orders, @units) {
     @accounts.receive(account, quantity)
-    @orders.lines[account].deliver(receipt.id, quantity)
+    @orders.deliver(account, receipt.id, quantity)
   }
 
   _ = @receipt_ids.add(id)

@@ -1,5 +1,5 @@
 // Finds the order line that a receipt's or an invoice's line is for, and the receipts behind it.
-import ./documents { LineNumber, Order }
+import ./documents { LineNumber, Order, OrderLine }
 import ./numbers { Count, Price }
 import ./refusal { Mismatch, Refusal }
 import ./units { Units }
@@ -20,7 +20,7 @@ pub type Ordered {
   deliveries: List<Delivery> = [],
 }
 
-pub fn Ordered.deliver(edit self, receipt: Str, quantity: Count) {
+fn Ordered.deliver(edit self, receipt: Str, quantity: Count) {
   if quantity == 0 { return }
   before = @deliveries.last()?.end else 0
   @deliveries.push(Delivery { receipt, end: before + quantity })
@@ -45,18 +45,110 @@ pub data Reference { supplier: Str?, order: Str?, order_line: LineNumber?, item:
 // `first` is the position in `Orders.lines` of the order's first line.
 data Header { supplier: Text, first: Size, numbers_by_item: Map<Text, List<LineNumber>> }
 
-pub type Orders { headers: Map<Text, Header> = Map(), pub lines: List<Ordered> = [] }
+pub type Orders { headers: Map<Text, Header> = Map(), pub readonly lines: List<Ordered> = [] }
+  // The headers list each line under its own order and item, and list nothing else.
+  claim every position, line in @lines {
+    @headers.get(line.order) is some(header)
+      and header.lists(line.item, line.number)
+      and position == header.first + line.number - 1
+  }
+
+  claim every id, header in @headers { header.describes(id, @lines) }
+
+spec fn Header.lists(self, item: Text, number: Int) -> Bool {
+  @numbers_by_item.get(item) is some(numbers) and numbers.has(number)
+}
+
+spec fn Header.describes(self, id: Text, lines: [Ordered]) -> Bool {
+  every item, numbers in @numbers_by_item {
+    is_rising(numbers) and every number in numbers {
+      lines.get(@first + number - 1) is some(line)
+        and line.order == id
+        and line.number == number
+        and line.item == item
+    }
+  }
+}
+
+spec fn is_rising(numbers: [LineNumber]) -> Bool {
+  every later in 0..numbers.size {
+    every earlier in 0..later { numbers[earlier] < numbers[later] }
+  }
+}
+
+pub spec fn Orders.supplier_of(self, order: Text) -> Text? { @headers.get(order)?.supplier }
+
+// The line at `position` has the order and the item, and any supplier and number that are given.
+pub spec fn Orders.fits(self, reference: Reference, position: Int) -> Bool {
+  @lines.get(position) is some(line)
+    and reference.order == line.order
+    and reference.item == line.item
+    and (reference.order_line is none or reference.order_line == line.number)
+    and (reference.supplier is none or reference.supplier == @supplier_of(line.order))
+}
+
+// It's the only line that fits, and the units convert.
+pub spec fn Orders.is_own_line(self, reference: Reference, position: Int, units: Units) -> Bool {
+  @fits(reference, position)
+    and (every other in 0..@lines.size { other == position or not @fits(reference, other) })
+    and units.scale(reference.item).converts(reference.unit, @lines[position].unit)
+}
+
+// It has the line's goods, and the line's price is for exactly one of its unit.
+pub spec fn Ordered.records(self, line: OrderLine, units: Units) -> Bool {
+  scale = units.scale(line.item)
+  @item == line.item
+    and @unit == line.unit
+    and @quantity == scale.steps(line.quantity, line.unit)
+    and @price.cents == line.price.units
+    and @price.per == scale.steps(1, line.unit) * 10_000
+}
 
 pub fn Orders.new() -> Orders { Orders {} }
 
 // A refused order changes nothing.
 pub fn Orders.add(edit self, order: Order, units: Units) {
+  spec first = (old @lines).size
+
+  claim if fails { identical(self, old self) }
+  claim if succeeds {
+    @lines.size == first + order.lines.size and @lines[..first] == old @lines
+  }
+
+  claim if succeeds {
+    every index, line in order.lines {
+      ordered = @lines[first + index]
+      ordered.order == order.id and ordered.number == index + 1 and ordered.records(line, units)
+    }
+  }
+
+  claim if succeeds { @supplier_of(order.id) == order.supplier }
+  claim every line in old @lines {
+    @supplier_of(line.order) == (old self).supplier_of(line.order)
+  }
+
   if @headers.has(order.id) {
     fail Refusal { place: "order {order.id}", cause: :repeated_id }
   }
 
   var lines = List<Ordered>(), numbers_by_item = Map<Text, List<LineNumber>>()
   for index, line in order.lines {
+    invariant lines.size == index
+    invariant every at, ordered in lines {
+      ordered.order == order.id
+        and ordered.number == at + 1
+        and ordered.records(order.lines[at], units)
+    }
+
+    invariant every ordered in lines {
+      numbers_by_item.get(ordered.item) is some(numbers) and numbers.has(ordered.number)
+    }
+
+    invariant every item, numbers in numbers_by_item {
+      is_rising(numbers)
+        and every each in numbers { each <= index and lines[each - 1].item == item }
+    }
+
     number = index + 1
     scale = units.scale(line.item)
     quantity = scale.count(line.quantity, line.unit)
@@ -79,8 +171,17 @@ pub fn Orders.add(edit self, order: Order, units: Units) {
   @lines.append(lines)
 }
 
+pub fn Orders.deliver(edit self, position: Size, receipt: Str, quantity: Count) {
+  @lines[position].deliver(receipt, quantity)
+}
+
 // Returns a position in `lines`. It never guesses between two lines, as their prices may differ.
 pub fn Orders.find(self, reference: Reference, units: Units) -> Size {
+  claim if succeeds { @is_own_line(reference, result, units) }
+  claim if fails {
+    every position in 0..@lines.size { not @is_own_line(reference, position, units) }
+  }
+
   order = reference.order else fail Mismatch.no_order
   header = @headers.get(order) else fail Mismatch.unknown_order
   if reference.supplier is some(name) and name != header.supplier { fail Mismatch.other_supplier }
