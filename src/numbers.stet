@@ -22,6 +22,9 @@ pub fn Price.of(self, count: Count) -> Amount? {
   claim if result is some(cost) { cost.units == cents_for(self, count) }
   claim if result is some(cost) { -@per < 2 * (cost.units * @per - count * @cents) <= @per }
 
+  // The prover doesn't know when `mul_div` is none, if the product is beyond 128 bits.
+  tested claim (result is none) == (cents_for(self, count) > Int.max_value())
+
   cents = try count.mul_div(@cents, @per, :half_up)
   Money.units(try Int.of(cents))
 }

@@ -79,7 +79,7 @@ spec fn is_rising(numbers: [LineNumber]) -> Bool {
 pub spec fn Orders.supplier_of(self, order: Text) -> Text? { @headers.get(order)?.supplier }
 
 // The line at `position` has the order and the item, and any supplier and number that are given.
-pub spec fn Orders.fits(self, reference: Reference, position: Int) -> Bool {
+spec fn Orders.fits(self, reference: Reference, position: Int) -> Bool {
   @lines.get(position) is some(line)
     and reference.order == line.order
     and reference.item == line.item
@@ -88,10 +88,18 @@ pub spec fn Orders.fits(self, reference: Reference, position: Int) -> Bool {
 }
 
 // It's the only line that fits, and the units convert.
-pub spec fn Orders.is_own_line(self, reference: Reference, position: Int, units: Units) -> Bool {
+spec fn Orders.is_own_line(self, reference: Reference, position: Int, units: Units) -> Bool {
   @fits(reference, position)
     and (every other in 0..@lines.size { other == position or not @fits(reference, other) })
     and units.scale(reference.item).converts(reference.unit, @lines[position].unit)
+}
+
+pub spec fn Orders.own_line(self, reference: Reference, units: Units) -> Int? {
+  opaque
+
+  claim if result is some(position) { 0 <= position < @lines.size }
+
+  range_list(0, @lines.size).find_where(position => @is_own_line(reference, position, units))
 }
 
 // It has the line's goods, and the line's price is for exactly one of its unit.
@@ -177,10 +185,8 @@ pub fn Orders.deliver(edit self, position: Size, receipt: Str, quantity: Count) 
 
 // Returns a position in `lines`. It never guesses between two lines, as their prices may differ.
 pub fn Orders.find(self, reference: Reference, units: Units) -> Size {
-  claim if succeeds { @is_own_line(reference, result, units) }
-  claim if fails {
-    every position in 0..@lines.size { not @is_own_line(reference, position, units) }
-  }
+  claim if succeeds { @own_line(reference, units) == result }
+  claim if fails { @own_line(reference, units) is none }
 
   order = reference.order else fail Mismatch.no_order
   header = @headers.get(order) else fail Mismatch.unknown_order

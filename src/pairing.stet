@@ -2,7 +2,8 @@
 // ranges.
 import unicode
 import ./accounts { Charge }
-import ./documents { CreditLine, Invoice, Receipt }
+import ./billing { Left }
+import ./documents { CreditLine, Invoice, InvoiceLine, Receipt }
 import ./numbers { Count, Price }
 import ./orders { Orders, Reference }
 import ./refusal { Cause, Mismatch, Refusal }
@@ -10,6 +11,14 @@ import ./units { Measure, Scale, Units }
 
 // Returns each line's account and quantity.
 pub fn pair_receipt(receipt: Receipt, orders: Orders, units: Units) -> List<(Size, Count)> {
+  claim if succeeds { result.size == receipt.lines.size }
+  claim if succeeds {
+    every index, line in receipt.lines {
+      billing.received_line(receipt, line, orders, units) == result[index].0
+        and result[index].1 == units.scale(line.item).steps(line.quantity, line.unit)
+    }
+  }
+
   var deliveries = List<(Size, Count)>()
   for index, line in receipt.lines {
     place = "receipt {receipt.id}, line {index + 1}"
@@ -36,8 +45,31 @@ pub fn pair_receipt(receipt: Receipt, orders: Orders, units: Units) -> List<(Siz
 // An invoice's line. If it has a mismatch, its charge has no account and the order's price is 0.
 pub data Paired { item: Str, unit: Str, scale: read Scale, charge: Charge, mismatch: Mismatch? }
 
+// It's charged to the account of the line's own order line, at that line's price.
+pub spec fn Paired.is_for(
+  self,
+  invoice: Invoice,
+  line: InvoiceLine,
+  orders: Orders,
+  units: Units,
+) -> Bool {
+  position = billing.billed_line(invoice, line, orders, units)
+  @item == line.item
+    and @unit == line.unit
+    and identical(@scale, units.scale(line.item))
+    and @charge.account == position
+    and @charge.price == billing.order_price(position, orders)
+    and (@mismatch is none) == (position is not none)
+}
+
+pub spec fn Paired.left(self) -> Left {
+  Left { goods: @charge.quantity, cents: @charge.amount.units }
+}
+
 // States some of the line's goods.
 pub fn Paired.measure(self, count: Count) -> Measure {
+  claim @scale.states(result, count, @unit)
+
   @scale.plain_measure(count, @unit) else panic("it's no more than the line's own quantity")
 }
 
@@ -48,20 +80,88 @@ pub fn pair_invoice(invoice: Invoice, orders: Orders, units: Units) -> List<Pair
     every line in result { (line.mismatch is none) == (line.charge.account is not none) }
   }
 
+  claim succeeds == billing.is_acceptable(invoice, orders, units)
+  claim if succeeds {
+    every index, line in invoice.lines {
+      result[index].is_for(invoice, line, orders, units)
+        and result[index].left() == billing.left_on(line, index, invoice.credit_notes, units)
+    }
+  }
+
   var lines = pair_lines(invoice, orders, units), ids = Set<Text>()
-  for note in invoice.credit_notes {
+  spec notes = invoice.credit_notes
+  for done, note in invoice.credit_notes {
+    invariant lines.size == invoice.lines.size
+    invariant every index, line in invoice.lines {
+      lines[index].is_for(invoice, line, orders, units)
+        and lines[index].left() == billing.left_on(line, index, notes[..done], units)
+    }
+
+    invariant every at in 0..done { billing.note_fits(invoice.lines, notes, at, units) }
+    invariant every key: Text {
+      ids.has(key) == any each in notes[..done] { unicode.name_key(each.id) == key }
+    }
+
     place = "invoice {invoice.id}, credit note {note.id}"
     if not ids.add(unicode.name_key(note.id)) { fail Refusal { place, cause: :repeated_id } }
-    for credit in note.lines {
-      edit line = lines.get(credit.line - 1) else fail Refusal { place, cause: :no_such_line }
-      line.apply(credit) catch cause { fail Refusal { place, cause } }
-    }
+    apply_all(edit lines, note.lines) catch cause { fail Refusal { place, cause } }
   }
 
   lines
 }
 
+// The credit at `at` fits what the ones before it leave of its line.
+pub spec fn credit_fits(lines: [Paired], credits: [CreditLine], at: Int) -> Bool {
+  credit = credits.get(at) else return false
+  lines.get(credit.line - 1) is some(line)
+    and line.left()
+      .less(credits[..at], credit.line - 1, line.scale)
+      .accepts(credit, line.scale, line.unit)
+}
+
+// Only the goods and the amount differ.
+spec fn Paired.is_credited_from(self, before: Paired) -> Bool {
+  identical(self, Paired {
+    ..before,
+    charge: Charge { ..before.charge, quantity: @charge.quantity, amount: @charge.amount },
+  })
+}
+
+fn apply_all(edit lines: List<Paired>, credits: [CreditLine]) {
+  spec before = old lines
+
+  claim succeeds == every at in 0..credits.size { credit_fits(before, credits, at) }
+  claim lines.size == before.size
+  claim if succeeds {
+    every index, line in before {
+      lines[index].is_credited_from(line)
+        and lines[index].left() == line.left().less(credits, index, line.scale)
+    }
+  }
+
+  for done, credit in credits {
+    invariant lines.size == before.size
+    invariant every at in 0..done { credit_fits(before, credits, at) }
+    invariant every index, line in before {
+      lines[index].is_credited_from(line)
+        and lines[index].left() == line.left().less(credits[..done], index, line.scale)
+    }
+
+    edit line = lines.get(credit.line - 1) else fail Cause.no_such_line
+    line.apply(credit)
+  }
+}
+
 fn Paired.apply(edit self, credit: CreditLine) {
+  spec before = old self
+
+  claim succeeds == before.left().accepts(credit, @scale, @unit)
+  claim @is_credited_from(before)
+  claim if succeeds {
+    @charge.amount == before.charge.amount - credit.amount
+      and @charge.quantity == max(before.charge.quantity - billing.goods_in(credit, @scale), 0)
+  }
+
   if credit.amount > @charge.amount { fail Cause.over_credited }
   @charge.amount -= credit.amount
 
@@ -79,8 +179,27 @@ fn Paired.apply(edit self, credit: CreditLine) {
 }
 
 fn pair_lines(invoice: Invoice, orders: Orders, units: Units) -> List<Paired> {
+  claim succeeds == billing.is_in_range(invoice, orders, units)
+  claim if succeeds { result.size == invoice.lines.size }
+  claim if succeeds {
+    every index, line in invoice.lines {
+      result[index].is_for(invoice, line, orders, units)
+        and result[index].left() == billing.left_on(line, index, [], units)
+    }
+  }
+
   var lines = List<Paired>(), cents: i128 = 0
   for index, line in invoice.lines {
+    invariant lines.size == index
+    invariant cents <= Int.max_value()
+      and cents
+        == invoice.lines[..index].sum(each => billing.amount_and_cost(invoice, each, orders, units))
+    invariant every at, each in invoice.lines[..index] {
+      lines[at].is_for(invoice, each, orders, units)
+        and lines[at].left() == billing.left_on(each, at, [], units)
+        and billing.is_line_in_range(invoice, each, orders, units)
+    }
+
     too_large = Refusal { place: "invoice {invoice.id}, line {index + 1}", cause: :too_large }
     reference = Reference {
       supplier: invoice.supplier,

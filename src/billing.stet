@@ -1,0 +1,147 @@
+// What the documents say that each of their lines is for. Only claims use these.
+import unicode
+import ./documents { CreditLine, CreditNote, Invoice, InvoiceLine, Receipt, ReceiptLine }
+import ./numbers { Price, cents_for }
+import ./orders { Orders, Reference }
+import ./units { Scale, Units, is_countable }
+
+// The position of the order line that an invoice's line bills, if it can be paired.
+pub spec fn billed_line(invoice: Invoice, line: InvoiceLine, orders: Orders, units: Units) -> Int? {
+  reference = Reference {
+    supplier: invoice.supplier,
+    order: line.order else invoice.order,
+    order_line: line.order_line,
+    item: line.item,
+    unit: line.unit,
+  }
+
+  orders.own_line(reference, units)
+}
+
+pub spec fn received_line(
+  receipt: Receipt,
+  line: ReceiptLine,
+  orders: Orders,
+  units: Units,
+) -> Int? {
+  reference = Reference {
+    supplier: none,
+    order: line.order else receipt.order,
+    order_line: line.order_line,
+    item: line.item,
+    unit: line.unit,
+  }
+
+  orders.own_line(reference, units)
+}
+
+// Nothing is owed for a line that can't be paired.
+pub spec fn order_price(position: Int?, orders: Orders) -> Price {
+  if position is some(at) and orders.lines.get(at) is some(line) {
+    line.price
+  } else {
+    Price { cents: 0, per: 1 }
+  }
+}
+
+pub spec fn goods_on(line: InvoiceLine, units: Units) -> Int {
+  claim result >= 0
+
+  units.scale(line.item).steps(line.quantity, line.unit)
+}
+
+pub spec fn amount_and_cost(
+  invoice: Invoice,
+  line: InvoiceLine,
+  orders: Orders,
+  units: Units,
+) -> Int {
+  claim result >= 0
+
+  price = order_price(billed_line(invoice, line, orders, units), orders)
+  line.amount.units + cents_for(price, goods_on(line, units))
+}
+
+pub spec fn is_line_in_range(
+  invoice: Invoice,
+  line: InvoiceLine,
+  orders: Orders,
+  units: Units,
+) -> Bool {
+  goods = goods_on(line, units)
+  is_countable(goods)
+    and order_price(billed_line(invoice, line, orders, units), orders).of(goods) is not none
+}
+
+// The invoice's numbers are small enough for exact arithmetic.
+pub spec fn is_in_range(invoice: Invoice, orders: Orders, units: Units) -> Bool {
+  (every line in invoice.lines { is_line_in_range(invoice, line, orders, units) })
+    and invoice.lines.sum(line => amount_and_cost(invoice, line, orders, units)) <= Int.max_value()
+}
+
+// What a line still bills, in steps and cents.
+pub spec data Left { goods: Int, cents: Int }
+
+pub spec fn cents_off(credits: [CreditLine], index: Int) -> Int {
+  credits.sum(credit => if credit.line == index + 1 { credit.amount.units } else { 0 })
+}
+
+pub spec fn goods_off(credits: [CreditLine], index: Int, scale: Scale) -> Int {
+  claim result >= 0
+
+  credits.sum(credit => if credit.line == index + 1 { goods_in(credit, scale) } else { 0 })
+}
+
+pub spec fn goods_in(credit: CreditLine, scale: Scale) -> Int {
+  claim result >= 0
+
+  if credit.goods is some(goods) { scale.steps(goods.quantity, goods.unit) } else { 0 }
+}
+
+// Takes off the credits that are for the line at `index`.
+pub spec fn Left.less(self, credits: [CreditLine], index: Int, scale: Scale) -> Left {
+  Left {
+    goods: max(@goods - goods_off(credits, index, scale), 0),
+    cents: @cents - cents_off(credits, index),
+  }
+}
+
+// What the notes leave of the line at `index`.
+pub spec fn left_on(line: InvoiceLine, index: Int, notes: [CreditNote], units: Units) -> Left {
+  last = notes.last() else return Left { goods: goods_on(line, units), cents: line.amount.units }
+  left_on(line, index, notes[..notes.size - 1], units)
+    .less(last.lines, index, units.scale(line.item))
+}
+
+// A credit takes no more than is left, though its goods may be all that's left, rounded up.
+pub spec fn Left.accepts(self, credit: CreditLine, scale: Scale, unit: Str) -> Bool {
+  credit.amount.units <= @cents
+    and if credit.goods is some(goods) {
+      scale.converts(goods.unit, unit)
+        and is_countable(goods_in(credit, scale))
+        and goods_in(credit, scale) < @goods + scale.size_of(goods.unit)
+    }
+}
+
+// The note at `at` has an id of its own, and each of its credits fits what's left by then.
+pub spec fn note_fits(lines: [InvoiceLine], notes: [CreditNote], at: Int, units: Units) -> Bool {
+  note = notes.get(at) else return false
+  is_new_id(note.id, notes[..at]) and every done, credit in note.lines {
+    index = credit.line - 1
+    lines.get(index) is some(line)
+      and left_on(line, index, notes[..at], units)
+        .less(note.lines[..done], index, units.scale(line.item))
+        .accepts(credit, units.scale(line.item), line.unit)
+  }
+}
+
+pub spec fn is_new_id(id: Str, notes: [CreditNote]) -> Bool {
+  every note in notes { unicode.name_key(note.id) != unicode.name_key(id) }
+}
+
+// An invoice that's acceptable is cleared or held, and any other is refused.
+pub spec fn is_acceptable(invoice: Invoice, orders: Orders, units: Units) -> Bool {
+  is_in_range(invoice, orders, units) and every at in 0..invoice.credit_notes.size {
+    note_fits(invoice.lines, invoice.credit_notes, at, units)
+  }
+}
