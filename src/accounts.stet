@@ -64,17 +64,19 @@ pub type Accounts { pub readonly balances: List<Balance> = [] }
       and every at, before in old @balances { @balances[at].billed >= before.billed }
   }
 
-spec fn unbilled(balance: Balance) -> Int {
+pub spec fn unbilled(balance: Balance) -> Int {
   max(min(balance.ordered, balance.received) - balance.billed, 0)
 }
 
 // How much the charges bill on one account.
-spec fn drawn(charges: [Charge], account: Int) -> Int {
+pub spec fn drawn(charges: [Charge], account: Int) -> Int {
+  claim result >= 0
+
   charges.sum(charge => if charge.account == account { charge.quantity } else { 0 })
 }
 
 // The charges' goods have been billed, and nothing else has changed.
-spec fn is_billed(after: [Balance], before: [Balance], charges: [Charge]) -> Bool {
+pub spec fn is_billed(after: [Balance], before: [Balance], charges: [Charge]) -> Bool {
   after.size == before.size and every at, balance in before {
     after[at].billed == balance.billed + drawn(charges, at)
       and after[at].ordered == balance.ordered

@@ -35,6 +35,23 @@ pub spec fn received_line(
   orders.own_line(reference, units)
 }
 
+// The goods that some of a receipt's lines bring for the order line at `position`.
+pub spec fn brought(
+  receipt: Receipt,
+  lines: [ReceiptLine],
+  position: Int,
+  orders: Orders,
+  units: Units,
+) -> Int {
+  lines.sum(line => {
+    if received_line(receipt, line, orders, units) == position {
+      units.scale(line.item).steps(line.quantity, line.unit)
+    } else {
+      0
+    }
+  })
+}
+
 // Nothing is owed for a line that can't be paired.
 pub spec fn order_price(position: Int?, orders: Orders) -> Price {
   if position is some(at) and orders.lines.get(at) is some(line) {

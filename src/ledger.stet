@@ -1,12 +1,13 @@
 // The library's entry point. Give a Ledger the orders, receipts and earlier invoices, and then
 // submit each new invoice. A call that's refused changes nothing.
 import unicode
-import ./accounts { Accounts, Charge, Entry }
+import ./accounts { Accounts, Balance, Charge, Entry }
+import ./billing
 import ./decision { Decision, LineResult, Pairing, Support }
 import ./documents { Invoice, Order, Receipt }
 import ./holds
 import ./numbers { Amount, Count }
-import ./orders { Orders, Reference }
+import ./orders { Ordered, Orders }
 import ./pairing { Paired }
 import ./refusal { Refusal }
 import ./releases
@@ -16,7 +17,6 @@ import ./variance { Tolerances, total_variance }
 pub type Ledger {
   units: Units,
   tolerances: Tolerances,
-  // A line of these has the same position as its account.
   orders: Orders = Orders(),
   accounts: Accounts = Accounts(),
   // Ids are kept by their `name_key`, since a document that's typed in twice may differ in case.
@@ -24,24 +24,84 @@ pub type Ledger {
   // These are suppliers and invoice ids.
   approved: Set<(Text, Text)> = Set(),
 }
+  claim are_in_step(@accounts.balances, @orders.lines)
+  claim every pub method {
+    identical(@units, old @units) and @tolerances == old @tolerances
+  }
+
+// Each order line has its own account, with just the goods that it ordered and received.
+spec fn are_in_step(balances: [Balance], lines: [Ordered]) -> Bool {
+  balances.size == lines.size and every at, line in lines {
+    balances[at].ordered == line.quantity and balances[at].received == line.received()
+  }
+}
 
 pub fn Ledger.new(conversions: [Conversion], tolerances: Tolerances) -> Ledger {
+  claim if succeeds {
+    result.units.follow(conversions) and result.tolerances == tolerances
+  }
+
   Ledger { units: Units(conversions), tolerances }
 }
 
 pub fn Ledger.add_order(edit self, order: Order) {
+  spec before = old @accounts.balances
+
+  claim if fails { identical(self, old self) }
+  claim if succeeds {
+    @accounts.balances.size == before.size + order.lines.size
+      and @accounts.balances[..before.size] == before
+  }
+
+  claim if succeeds {
+    every index, line in order.lines {
+      @orders.lines[before.size + index].records(line, @units)
+        and @accounts.balances[before.size + index].billed == 0
+    }
+  }
+
   @orders.add(order, @units)
-  for line in @orders.lines.last_items(order.lines.size) { _ = @accounts.open(line.quantity) }
+  for done, line in @orders.lines.last_items(order.lines.size) {
+    invariant @accounts.balances.size == before.size + done
+      and @accounts.balances[..before.size] == before
+    invariant every at in before.size..before.size + done {
+      @accounts.balances[at] == Balance { ordered: @orders.lines[at].quantity }
+    }
+
+    _ = @accounts.open(line.quantity)
+  }
 }
 
 // Invoices use up receipts in the order that they were added.
 pub fn Ledger.add_receipt(edit self, receipt: Receipt) {
+  spec before = old self
+
+  claim if fails { identical(self, before) }
+  claim @orders.is_same_book(before.orders)
+
+  // Each line's goods go to its own order line, and nothing else arrives or is billed.
+  claim if succeeds {
+    every at, balance in before.accounts.balances {
+      @accounts.balances[at].billed == balance.billed
+        and @accounts.balances[at].received
+          == balance.received + billing.brought(receipt, receipt.lines, at, before.orders, @units)
+    }
+  }
+
   id = unicode.name_key(receipt.id)
   if @receipt_ids.has(id) {
     fail Refusal { place: "receipt {receipt.id}", cause: :repeated_id }
   }
 
-  for (account, quantity) in pairing.pair_receipt(receipt, @orders, @units) {
+  for done, (account, quantity) in pairing.pair_receipt(receipt, @orders, @units) {
+    invariant are_in_step(@accounts.balances, @orders.lines) and @orders.is_same_book(before.orders)
+    invariant every at, balance in before.accounts.balances {
+      @accounts.balances[at].billed == balance.billed
+        and @accounts.balances[at].received
+          == balance.received
+            + billing.brought(receipt, receipt.lines[..done], at, before.orders, @units)
+    }
+
     @accounts.receive(account, quantity)
     @orders.deliver(account, receipt.id, quantity)
   }

@@ -20,10 +20,11 @@ pub type Ordered {
   deliveries: List<Delivery> = [],
 }
 
+pub fn Ordered.received(self) -> Count { @deliveries.last()?.end else 0 }
+
 fn Ordered.deliver(edit self, receipt: Str, quantity: Count) {
   if quantity == 0 { return }
-  before = @deliveries.last()?.end else 0
-  @deliveries.push(Delivery { receipt, end: before + quantity })
+  @deliveries.push(Delivery { receipt, end: @received() + quantity })
 }
 
 // Returns the receipts that brought the goods from `start` up to `end`, and how many each brought.
@@ -102,11 +103,12 @@ pub spec fn Orders.own_line(self, reference: Reference, units: Units) -> Int? {
   range_list(0, @lines.size).find_where(position => @is_own_line(reference, position, units))
 }
 
-// It has the line's goods, and the line's price is for exactly one of its unit.
+// It has the line's goods, none of which have arrived, and its price is for exactly one `unit`.
 pub spec fn Ordered.records(self, line: OrderLine, units: Units) -> Bool {
   scale = units.scale(line.item)
   @item == line.item
     and @unit == line.unit
+    and @received() == 0
     and @quantity == scale.steps(line.quantity, line.unit)
     and @price.cents == line.price.units
     and @price.per == scale.steps(1, line.unit) * 10_000
@@ -179,7 +181,21 @@ pub fn Orders.add(edit self, order: Order, units: Units) {
   @lines.append(lines)
 }
 
+// They differ only in their deliveries.
+pub spec fn Orders.is_same_book(self, other: Orders) -> Bool {
+  identical(@headers, other.headers)
+    and @lines.size == other.lines.size
+    and every at, line in other.lines {
+      @lines[at] == Ordered { ..line, deliveries: @lines[at].deliveries }
+    }
+}
+
 pub fn Orders.deliver(edit self, position: Size, receipt: Str, quantity: Count) {
+  claim @is_same_book(old self)
+  claim every at, line in old @lines {
+    @lines[at].received() == line.received() + if at == position { quantity } else { 0 }
+  }
+
   @lines[position].deliver(receipt, quantity)
 }
 
