@@ -105,7 +105,7 @@ pub fn Accounts.bill(edit self, charges: [Charge]) {
 }
 
 // The entry has the charge at `index`, and its account as the charges before it would leave it.
-spec fn is_entry_for(entry: Entry, charges: [Charge], index: Int, balances: [Balance]) -> Bool {
+pub spec fn is_entry_for(entry: Entry, charges: [Charge], index: Int, balances: [Balance]) -> Bool {
   0 <= index < charges.size and entry.charge == charges[index] and match entry.charge.account {
     none => entry.balance == Balance {}
     some(at) => at < balances.size
@@ -113,6 +113,34 @@ spec fn is_entry_for(entry: Entry, charges: [Charge], index: Int, balances: [Bal
       and entry.balance.received == balances[at].received
       and entry.balance.billed == balances[at].billed + drawn(charges[..index], at)
   }
+}
+
+// The goods that were ordered and arrived, and that nothing before the charge at `index` billed.
+pub spec fn available_to(charges: [Charge], index: Int, balances: [Balance]) -> Count {
+  charge = charges.get(index) else return 0
+  account = charge.account else return 0
+  balance = balances.get(account) else return 0
+  max(unbilled(balance) - drawn(charges[..index], account), 0)
+}
+
+// The charges as they're judged.
+pub spec fn lines_for(charges: [Charge], balances: [Balance]) -> [Line] {
+  opaque
+
+  claim result.size == charges.size
+  claim every index, charge in charges {
+    result[index].quantity == charge.quantity
+      and result[index].amount == charge.amount
+      and result[index].price == charge.price
+      and result[index].available == available_to(charges, index, balances)
+  }
+
+  range_list(0, charges.size).map(index => Line {
+    quantity: charges[index].quantity,
+    amount: charges[index].amount,
+    price: charges[index].price,
+    available: available_to(charges, index, balances),
+  })
 }
 
 // An invoice may bill one order line several times, so each charge sees those before it.
@@ -146,6 +174,7 @@ pub fn Accounts.settle(edit self, charges: [Charge], tolerances: Tolerances) -> 
   claim result.entries.size == charges.size
   claim every index, entry in result.entries { is_entry_for(entry, charges, index, before) }
   claim result.is_clear == policy.clears(result.entries.map(entry => entry.line()), tolerances)
+  claim result.entries.map(entry => entry.line()) == lines_for(charges, before)
   claim if not result.is_clear { @balances == before }
   claim if result.is_clear { is_billed(@balances, before, charges) }
 

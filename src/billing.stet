@@ -1,7 +1,8 @@
 // What the documents say that each of their lines is for. Only claims use these.
 import unicode
+import ./accounts { Charge }
 import ./documents { CreditLine, CreditNote, Invoice, InvoiceLine, Receipt, ReceiptLine }
-import ./numbers { Price, cents_for }
+import ./numbers { Amount, Price, cents_for }
 import ./orders { Orders, Reference }
 import ./units { Scale, Units, is_countable }
 
@@ -160,5 +161,35 @@ pub spec fn is_new_id(id: Str, notes: [CreditNote]) -> Bool {
 pub spec fn is_acceptable(invoice: Invoice, orders: Orders, units: Units) -> Bool {
   is_in_range(invoice, orders, units) and every at in 0..invoice.credit_notes.size {
     note_fits(invoice.lines, invoice.credit_notes, at, units)
+  }
+}
+
+// What the invoice charges. The limits on its numbers only matter if it isn't acceptable.
+pub spec fn charges_of(invoice: Invoice, orders: Orders, units: Units) -> [Charge] {
+  opaque
+
+  claim result.size == invoice.lines.size
+  claim every index, line in invoice.lines {
+    result[index] == charge_for(invoice, line, index, orders, units)
+  }
+
+  range_list(0, invoice.lines.size)
+    .map(index => charge_for(invoice, invoice.lines[index], index, orders, units))
+}
+
+pub spec fn charge_for(
+  invoice: Invoice,
+  line: InvoiceLine,
+  index: Int,
+  orders: Orders,
+  units: Units,
+) -> Charge {
+  account = billed_line(invoice, line, orders, units)
+  left = left_on(line, index, invoice.credit_notes, units)
+  Charge {
+    account,
+    quantity: min(max(left.goods, 0), i128.max_value()),
+    amount: Amount.units(min(max(left.cents, 0), Int.max_value())),
+    price: order_price(account, orders),
   }
 }

@@ -3,11 +3,19 @@ import ./accounts { Entry }
 import ./decision { Excess, Hold, Overcharge, SmallDifferences, Unpaired }
 import ./documents { LineNumber }
 import ./pairing { Paired }
+import ./policy
 import ./variance { Tolerances, small_differences, total_allowance }
 
 pub fn find(paired: [Paired], entries: [Entry], tolerances: Tolerances) -> List<Hold> {
+  claim result.is_empty() == policy.clears(entries.map(entry => entry.line()), tolerances)
+  claim not result.has(:duplicate)
+
   var holds = List<Hold>()
   for index, entry in entries {
+    invariant holds.is_empty()
+      == every each in entries[..index] { policy.passes(each.line(), tolerances) }
+    invariant not holds.has(:duplicate)
+
     holds.append(of_line(index + 1, paired[index], entry, tolerances))
   }
 
@@ -22,6 +30,9 @@ pub fn find(paired: [Paired], entries: [Entry], tolerances: Tolerances) -> List<
 }
 
 fn of_line(number: LineNumber, paired: Paired, entry: Entry, tolerances: Tolerances) -> List<Hold> {
+  claim result.is_empty() == policy.passes(entry.line(), tolerances)
+  claim not result.has(:duplicate)
+
   line = entry.line()
   if line.is_within(tolerances) { return [] }
   if paired.mismatch is some(mismatch) { return [:unpaired(Unpaired { line: number, mismatch })] }

@@ -1,18 +1,19 @@
 // The library's entry point. Give a Ledger the orders, receipts and earlier invoices, and then
 // submit each new invoice. A call that's refused changes nothing.
 import unicode
-import ./accounts { Accounts, Balance, Charge, Entry }
+import ./accounts { Accounts, Balance, Charge, Entry, drawn, is_billed, lines_for, unbilled }
 import ./billing
 import ./decision { Decision, LineResult, Pairing, Support }
 import ./documents { Invoice, Order, Receipt }
 import ./holds
-import ./numbers { Amount, Count }
+import ./numbers { Amount, Count, hundred_percent }
 import ./orders { Ordered, Orders }
 import ./pairing { Paired }
+import ./policy
 import ./refusal { Refusal }
 import ./releases
 import ./units { Conversion, Units }
-import ./variance { Tolerances, total_variance }
+import ./variance { Line, Tolerances, total_variance }
 
 pub type Ledger {
   units: Units,
@@ -111,9 +112,43 @@ pub fn Ledger.add_receipt(edit self, receipt: Receipt) {
 
 fn key_of(invoice: Invoice) -> (Text, Text) { (invoice.supplier, unicode.name_key(invoice.id)) }
 
+spec fn Ledger.charges_of(self, invoice: Invoice) -> [Charge] {
+  billing.charges_of(invoice, @orders, @units)
+}
+
+// Each line of the invoice, beside its own order line's price and unbilled goods.
+spec fn Ledger.lines_of(self, invoice: Invoice) -> [Line] {
+  lines_for(@charges_of(invoice), @accounts.balances)
+}
+
+spec fn Ledger.has_approved(self, invoice: Invoice) -> Bool {
+  @approved.has((invoice.supplier, unicode.name_key(invoice.id)))
+}
+
+// It's `before`, with the invoice's goods billed and its id used up.
+spec fn Ledger.has_added(self, invoice: Invoice, before: Ledger) -> Bool {
+  identical(@orders, before.orders)
+    and is_billed(@accounts.balances, before.accounts.balances, before.charges_of(invoice))
+    and @has_approved(invoice)
+    and every key: (Text, Text) {
+      key == key_of(invoice) or @approved.has(key) == before.approved.has(key)
+    }
+}
+
 // Records an invoice that's already paid or approved, without judging it. If it billed more than
 // has arrived, later receipts go to it first.
 pub fn Ledger.add_earlier_invoice(edit self, invoice: Invoice) {
+  spec before = old self
+
+  claim if fails { identical(self, before) }
+  claim if succeeds { @has_added(invoice, before) }
+  claim succeeds
+    == (billing.is_acceptable(invoice, @orders, @units)
+      and not before.has_approved(invoice)
+      and every charge in before.charges_of(invoice) {
+        charge.account is not none or charge.quantity == 0 and charge.amount == 0
+      })
+
   key = key_of(invoice)
   if @approved.has(key) {
     fail Refusal { place: "invoice {invoice.id}", cause: :repeated_id }
@@ -135,6 +170,39 @@ pub fn Ledger.add_earlier_invoice(edit self, invoice: Invoice) {
 // Clears or holds a new invoice. One that clears uses up its goods. One that's held changes
 // nothing, and can be submitted again.
 pub fn Ledger.submit(edit self, invoice: Invoice) -> Decision {
+  spec before = old self
+  spec lines = before.lines_of(invoice)
+  spec is_new = not before.has_approved(invoice)
+
+  claim succeeds == billing.is_acceptable(invoice, before.orders, @units)
+  claim if succeeds {
+    (result.status == :clear) == (is_new and policy.clears(lines, @tolerances))
+  }
+
+  claim if succeeds { result.holds.is_empty() == (result.status == :clear) }
+  claim if succeeds { result.holds.has(:duplicate) == not is_new }
+  claim if succeeds { result.amount.units == lines.sum(line => line.amount.units) }
+  claim if succeeds and is_new { result.variance.units == policy.total_overcharge(lines) }
+  claim if succeeds and result.status == :clear {
+    @has_added(invoice, before)
+  } else {
+    identical(self, before)
+  }
+
+  // The amount to pay is within the invoice tolerance of what the matched goods cost.
+  claim if succeeds and result.status == :clear {
+    owed = policy.total_owed(lines)
+    policy.allows(@tolerances.invoice, result.amount.units - owed, owed)
+  }
+
+  // On each order line, it pays for no more than the unbilled goods, plus the tolerance.
+  claim if succeeds and result.status == :clear {
+    every at, balance in before.accounts.balances {
+      drawn(before.charges_of(invoice), at) * hundred_percent
+        <= unbilled(balance) * (hundred_percent + @tolerances.quantity_percent.units)
+    }
+  }
+
   paired = pairing.pair_invoice(invoice, @orders, @units)
   amount = paired.sum(line => line.charge.amount)
   key = key_of(invoice)

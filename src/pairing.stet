@@ -88,6 +88,10 @@ pub fn pair_invoice(invoice: Invoice, orders: Orders, units: Units) -> List<Pair
     }
   }
 
+  claim if succeeds {
+    result.map(line => line.charge) == billing.charges_of(invoice, orders, units)
+  }
+
   var lines = pair_lines(invoice, orders, units), ids = Set<Text>()
   spec notes = invoice.credit_notes
   for done, note in invoice.credit_notes {
