@@ -4,7 +4,7 @@ import unicode
 import ./accounts { Accounts, Balance, Charge, Entry, drawn, is_billed, lines_for, unbilled }
 import ./billing
 import ./decision { Decision, LineResult, Pairing, Support }
-import ./documents { Invoice, Order, Receipt }
+import ./documents { Invoice, Order, Receipt, ReceiptLine }
 import ./holds
 import ./numbers { Amount, Count, hundred_percent }
 import ./orders { Ordered, Orders }
@@ -28,6 +28,14 @@ pub type Ledger {
   claim are_in_step(@accounts.balances, @orders.lines)
   claim every pub method {
     identical(@units, old @units) and @tolerances == old @tolerances
+  }
+
+  // Goods that arrived keep their receipts, and goods that are billed stay billed.
+  claim every pub method {
+    @orders.lines.size >= (old @orders.lines).size and every at, line in old @orders.lines {
+      @orders.lines[at].continues(line)
+        and @accounts.balances[at].billed >= (old @accounts.balances)[at].billed
+    }
   }
 
 // Each order line has its own account, with just the goods that it ordered and received.
@@ -73,6 +81,23 @@ pub fn Ledger.add_order(edit self, order: Order) {
   }
 }
 
+// The goods on these lines of the receipt are traced to it, and no others are.
+spec fn are_traced(
+  after: Orders,
+  before: Orders,
+  receipt: Receipt,
+  lines: [ReceiptLine],
+  units: Units,
+) -> Bool {
+  after.lines.size == before.lines.size and every at, line in before.lines {
+    after.lines[at].continues(line) and every id: Text {
+      after.lines[at].brought_by(id)
+        == line.brought_by(id)
+          + if id == receipt.id { billing.brought(receipt, lines, at, before, units) } else { 0 }
+    }
+  }
+}
+
 // Invoices use up receipts in the order that they were added.
 pub fn Ledger.add_receipt(edit self, receipt: Receipt) {
   spec before = old self
@@ -89,12 +114,17 @@ pub fn Ledger.add_receipt(edit self, receipt: Receipt) {
     }
   }
 
+  claim if succeeds {
+    are_traced(@orders, before.orders, receipt, receipt.lines, @units)
+  }
+
   id = unicode.name_key(receipt.id)
   if @receipt_ids.has(id) {
     fail Refusal { place: "receipt {receipt.id}", cause: :repeated_id }
   }
 
   for done, (account, quantity) in pairing.pair_receipt(receipt, @orders, @units) {
+    invariant are_traced(@orders, before.orders, receipt, receipt.lines[..done], @units)
     invariant are_in_step(@accounts.balances, @orders.lines) and @orders.is_same_book(before.orders)
     invariant every at, balance in before.accounts.balances {
       @accounts.balances[at].billed == balance.billed

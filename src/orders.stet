@@ -1,4 +1,6 @@
 // Finds the order line that a receipt's or an invoice's line is for, and the receipts behind it.
+part proofs/orders
+
 import ./documents { LineNumber, Order, OrderLine }
 import ./numbers { Count, Price }
 import ./refusal { Mismatch, Refusal }
@@ -19,22 +21,89 @@ pub type Ordered {
   pub readonly price: Price,
   deliveries: List<Delivery> = [],
 }
+  claim are_in_order(@deliveries)
+
+spec fn are_in_order(deliveries: [Delivery]) -> Bool {
+  every later in 0..deliveries.size {
+    every earlier in 0..later { deliveries[earlier].end <= deliveries[later].end }
+  }
+}
+
+// How many of the first `count` goods came with the receipt.
+spec fn share_of(deliveries: [Delivery], receipt: Text, count: Int) -> Int {
+  claim result >= 0
+
+  last = deliveries.last() else return 0
+  rest = deliveries[..deliveries.size - 1]
+  own = max(min(count, last.end) - (rest.last()?.end else 0), 0)
+  share_of(rest, receipt, count) + if last.receipt == receipt { own } else { 0 }
+}
+
+pub spec fn Ordered.share_of(self, receipt: Text, count: Int) -> Int {
+  share_of(@deliveries, receipt, count)
+}
+
+// All the goods that the receipt brought.
+pub spec fn Ordered.brought_by(self, receipt: Text) -> Int { @share_of(receipt, @received()) }
+
+// It's the same order line, with any later deliveries.
+pub spec fn Ordered.continues(self, before: Ordered) -> Bool {
+  @order == before.order
+    and @number == before.number
+    and @item == before.item
+    and before.deliveries.is_prefix_of(@deliveries)
+}
 
 pub fn Ordered.received(self) -> Count { @deliveries.last()?.end else 0 }
 
 fn Ordered.deliver(edit self, receipt: Str, quantity: Count) {
+  claim @continues(old self)
+  claim every id: Text {
+    @brought_by(id) == (old self).brought_by(id) + if id == receipt { quantity } else { 0 }
+  }
+
   if quantity == 0 { return }
+  prove every id: Text { @share_of(id, @received() + quantity) == @brought_by(id) } by {
+    share_is_full(@deliveries, id, @received() + quantity, @received())
+  }
+
   @deliveries.push(Delivery { receipt, end: @received() + quantity })
 }
 
 // Returns the receipts that brought the goods from `start` up to `end`, and how many each brought.
 pub fn Ordered.receipts_between(self, start: Count, end: Count) -> List<(Text, Count)> {
+  proved require start <= end
+  claim every id: Text {
+    result.sum(each => if each.0 == id { each.1 } else { 0 })
+      == @share_of(id, end) - @share_of(id, start)
+  }
+
   var found = List<(Text, Count)>(), reached = start
-  for delivery in @deliveries[@deliveries.partition_point(each => each.end <= start)..] {
+  first = @deliveries.partition_point(each => each.end <= start)
+  for done, delivery in @deliveries[first..] {
+    invariant start <= reached <= end
+    invariant reached == end or (@deliveries[..first + done].last()?.end else 0) <= reached
+    invariant first + done == @deliveries.size or reached <= @deliveries[first + done].end
+    invariant every id: Text {
+      found.sum(each => if each.0 == id { each.1 } else { 0 })
+        == @share_of(id, reached) - @share_of(id, start)
+    }
+
     if reached >= end { break }
     next = min(delivery.end, end)
+    prove every id: Text {
+      @share_of(id, next) - @share_of(id, reached)
+        == if id == delivery.receipt { next - reached } else { 0 }
+    } by {
+      share_within(@deliveries, id, first + done, reached, next)
+    }
+
     found.push((delivery.receipt, next - reached))
     reached = next
+  }
+
+  prove every id: Text { @share_of(id, reached) == @share_of(id, end) } by {
+    if reached < end { share_is_full(@deliveries, id, reached, end) }
   }
 
   found
@@ -192,6 +261,14 @@ pub spec fn Orders.is_same_book(self, other: Orders) -> Bool {
 
 pub fn Orders.deliver(edit self, position: Size, receipt: Str, quantity: Count) {
   claim @is_same_book(old self)
+  claim every at, line in old @lines { @lines[at].continues(line) }
+  claim every at, line in old @lines {
+    every id: Text {
+      @lines[at].brought_by(id)
+        == line.brought_by(id) + if at == position and id == receipt { quantity } else { 0 }
+    }
+  }
+
   claim every at, line in old @lines {
     @lines[at].received() == line.received() + if at == position { quantity } else { 0 }
   }
