@@ -3,7 +3,7 @@ import json { Json }
 import ./documents { CreditLine, LineNumber, ReceiptLine }
 import ./numbers { Amount, Money }
 import ./refusal { Mismatch }
-import ./units { Measure }
+import ./units { Measure, Scale }
 
 pub type Status = clear | hold
 
@@ -68,3 +68,21 @@ pub data Pairing {
 
 // Goods from one receipt that support a line. A held invoice doesn't use them up.
 pub data Support { receipt: Text, matched: Measure }
+
+// The goods that are named from one receipt. Each measure may have been rounded up in its sixth
+// place, so the true count is between these two.
+pub spec fn Pairing.most_from(self, receipt: Text, scale: Scale) -> Int {
+  @receipts.sum(each => if each.receipt == receipt {
+    scale.steps(each.matched.quantity, each.matched.unit)
+  } else {
+    0
+  })
+}
+
+pub spec fn Pairing.least_from(self, receipt: Text, scale: Scale) -> Int {
+  @receipts.sum(each => if each.receipt == receipt {
+    scale.steps(each.matched.quantity, each.matched.unit) - scale.size_of(each.matched.unit) + 1
+  } else {
+    0
+  })
+}

@@ -1,7 +1,11 @@
 // The library's entry point. Give a Ledger the orders, receipts and earlier invoices, and then
 // submit each new invoice. A call that's refused changes nothing.
+part proofs/ledger
+
 import unicode
-import ./accounts { Accounts, Balance, Charge, Entry, drawn, is_billed, lines_for, unbilled }
+import ./accounts {
+  Accounts, Balance, Charge, Entry, available_to, drawn, is_billed, lines_for, unbilled,
+}
 import ./billing
 import ./decision { Decision, LineResult, Pairing, Support }
 import ./documents { Invoice, Order, Receipt, ReceiptLine }
@@ -12,7 +16,7 @@ import ./pairing { Paired }
 import ./policy
 import ./refusal { Refusal }
 import ./releases
-import ./units { Conversion, Units }
+import ./units { Conversion, Scale, Units }
 import ./variance { Line, Tolerances, total_variance }
 
 pub type Ledger {
@@ -197,6 +201,27 @@ pub fn Ledger.add_earlier_invoice(edit self, invoice: Invoice) {
   _ = @approved.add(key)
 }
 
+// The line reports the charge at `index`, on its own order line.
+spec fn Ledger.explains(self, line: LineResult, charges: [Charge], index: Int) -> Bool {
+  charge = charges.get(index) else return false
+  if line.line != index + 1 or line.amount != charge.amount { return false }
+  at = charge.account else return line.pairing is none
+  start = (@accounts.balances.get(at)?.billed else 0) + drawn(charges[..index], at)
+  matched = min(charge.quantity, available_to(charges, index, @accounts.balances))
+  line.pairing is some(pairing) and @names(pairing, at, start, start + matched)
+}
+
+// The pairing names the order line at `at`, and the receipts of its goods from `start` up to `end`.
+spec fn Ledger.names(self, pairing: Pairing, at: Int, start: Int, end: Int) -> Bool {
+  ordered = @orders.lines.get(at) else return false
+  scale = @units.scale(ordered.item)
+  pairing.order == ordered.order and pairing.order_line == ordered.number and every receipt: Text {
+    pairing.least_from(receipt, scale)
+      <= ordered.share_of(receipt, end) - ordered.share_of(receipt, start)
+      <= pairing.most_from(receipt, scale)
+  }
+}
+
 // Clears or holds a new invoice. One that clears uses up its goods. One that's held changes
 // nothing, and can be submitted again.
 pub fn Ledger.submit(edit self, invoice: Invoice) -> Decision {
@@ -217,6 +242,13 @@ pub fn Ledger.submit(edit self, invoice: Invoice) -> Decision {
     @has_added(invoice, before)
   } else {
     identical(self, before)
+  }
+
+  claim if succeeds and is_new {
+    result.lines.size == lines.size and every index, line in result.lines {
+      before.explains(line, before.charges_of(invoice), index)
+        and line.variance.units == policy.overcharge(lines[index])
+    }
   }
 
   // The amount to pay is within the invoice tolerance of what the matched goods cost.
@@ -275,6 +307,17 @@ fn duplicate(invoice: Invoice, amount: Amount) -> Decision {
 }
 
 fn Ledger.line_result(self, number: Int, paired: Paired, entry: Entry) -> LineResult {
+  proved require if entry.charge.account is some(at) {
+    at < @orders.lines.size and identical(paired.scale, @units.scale(@orders.lines[at].item))
+  }
+
+  claim result.line == number and result.amount == entry.charge.amount
+  claim result.variance.units == policy.overcharge(entry.line())
+  claim match entry.charge.account {
+    none => result.pairing is none
+    some(at) => result.pairing is some(pairing) and @names(pairing, at, entry.start(), entry.end())
+  }
+
   line = entry.line()
   LineResult {
     line: number,
@@ -295,19 +338,4 @@ fn Ledger.line_result(self, number: Int, paired: Paired, entry: Entry) -> LineRe
       }
     }),
   }
-}
-
-// An invoice that clears is accepted as an earlier one, and that leaves the ledger just as clearing
-// it did. So the invoices after it get the same answers either way. This is only here to be proved.
-pub fn cleared_can_be_moved(ledger: Ledger, invoice: Invoice) -> ProofOnly<Bool> {
-  claim succeeds and result
-
-  proof maps_go_by_entries()
-  var same_run = copy ledger, next_run = copy ledger
-  decision = same_run.submit(invoice) catch _ { return proof_only(true) }
-  if decision.status == :hold { return proof_only(true) }
-
-  next_run.add_earlier_invoice(invoice)
-  prove identical(next_run.approved, same_run.approved)
-  proof_only(identical(next_run, same_run))
 }

@@ -167,7 +167,9 @@ spec fn Orders.is_own_line(self, reference: Reference, position: Int, units: Uni
 pub spec fn Orders.own_line(self, reference: Reference, units: Units) -> Int? {
   opaque
 
-  claim if result is some(position) { 0 <= position < @lines.size }
+  claim if result is some(position) {
+    0 <= position < @lines.size and @lines[position].item == reference.item
+  }
 
   range_list(0, @lines.size).find_where(position => @is_own_line(reference, position, units))
 }

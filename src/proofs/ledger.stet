@@ -1,0 +1,164 @@
+// Rules that take several calls of a Ledger to state. These functions are only here to be proved.
+part of ledger
+
+pub type Document = order(Order) | receipt(Receipt) | earlier(Invoice) | invoice(Invoice)
+
+// The goods of one receipt that some lines of a decision name on one order line.
+spec fn named_on(lines: [LineResult], ordered: Ordered, receipt: Text, scale: Scale) -> Int {
+  lines.sum(line => {
+    if line.pairing is some(pairing)
+        and pairing.order == ordered.order
+        and pairing.order_line == ordered.number {
+      pairing.least_from(receipt, scale)
+    } else {
+      0
+    }
+  })
+}
+
+// The goods of one receipt that are billed on the order line at `at`.
+spec fn Ledger.spent(self, at: Int, receipt: Text) -> Int {
+  if 0 <= at < @orders.lines.size {
+    @orders.lines[at].share_of(receipt, @accounts.balances[at].billed)
+  } else {
+    0
+  }
+}
+
+// Whatever documents come, in whatever order, the invoices that clear name no more of a receipt's
+// goods on an order line than it brought, less those that were billed before.
+pub fn receipts_never_overlap(
+  start: Ledger,
+  documents: [Document],
+  at: Size,
+  receipt: Text,
+) -> ProofOnly<Bool> {
+  require at < start.orders.lines.size
+  claim result
+
+  spec ordered = start.orders.lines[at]
+  spec scale = start.units.scale(ordered.item)
+  spec var named = 0
+  var ledger = copy start
+  for document in documents {
+    invariant at < ledger.orders.lines.size and ledger.orders.lines[at].continues(ordered)
+    invariant identical(ledger.units, start.units)
+    invariant start.spent(at, receipt) + named <= ledger.spent(at, receipt)
+
+    spec before = ledger
+    cleared = ledger.enter(document)
+    proof orders.share_is_bounded(
+      before.orders.lines[at],
+      ledger.orders.lines[at],
+      receipt,
+      before.accounts.balances[at].billed,
+      ledger.accounts.balances[at].billed,
+    )
+    spec named += named_on(cleared, ordered, receipt, scale)
+  }
+
+  proof orders.share_is_bounded(
+    ledger.orders.lines[at],
+    ledger.orders.lines[at],
+    receipt,
+    ledger.accounts.balances[at].billed,
+    ledger.accounts.balances[at].billed,
+  )
+  proof_only(start.spent(at, receipt) + named <= ledger.orders.lines[at].brought_by(receipt))
+}
+
+// Returns the decision's lines if the document is an invoice that clears.
+fn Ledger.enter(edit self, document: Document) -> List<LineResult> {
+  spec before = old self
+
+  claim every at, ordered in before.orders.lines {
+    every receipt: Text {
+      result.is_empty()
+        or before.spent(at, receipt)
+            + named_on(result, ordered, receipt, before.units.scale(ordered.item))
+          <= @spent(at, receipt)
+    }
+  }
+
+  {
+    match document {
+      :order(order) => @add_order(order)
+      :receipt(receipt) => @add_receipt(receipt)
+      :earlier(invoice) => @add_earlier_invoice(invoice)
+      :invoice(invoice) => {
+        decision = @submit(invoice)
+        if decision.status == :clear {
+          prove every at, ordered in before.orders.lines {
+            every receipt: Text {
+              before.spent(at, receipt)
+                  + named_on(decision.lines, ordered, receipt, before.units.scale(ordered.item))
+                <= @spent(at, receipt)
+            }
+          } by {
+            lines_take_turns(
+              before,
+              before.charges_of(invoice),
+              decision.lines,
+              at,
+              receipt,
+              decision.lines.size,
+            )
+          }
+
+          return decision.lines
+        }
+      }
+    }
+  } catch _ {}
+
+  []
+}
+
+// The first `count` lines name only goods that their own charges bill.
+proof fn lines_take_turns(
+  ledger: Ledger,
+  charges: [Charge],
+  lines: [LineResult],
+  at: Int,
+  receipt: Text,
+  count: Int,
+) {
+  require 0 <= at < ledger.orders.lines.size, 0 <= count <= lines.size == charges.size
+  require every index, line in lines { ledger.explains(line, charges, index) }
+
+  spec ordered = ledger.orders.lines[at]
+  spec billed = ledger.accounts.balances[at].billed
+  claim ordered.share_of(receipt, billed)
+      + named_on(lines[..count], ordered, receipt, ledger.units.scale(ordered.item))
+    <= ordered.share_of(receipt, billed + drawn(charges[..count], at))
+
+  if count > 0 {
+    last = count - 1
+    lines_take_turns(ledger, charges, lines, at, receipt, last)
+    if charges[last].account == at {
+      matched = min(charges[last].quantity, available_to(charges, last, ledger.accounts.balances))
+      orders.share_is_bounded(
+        ordered,
+        ordered,
+        receipt,
+        billed + drawn(charges[..last], at) + matched,
+        billed + drawn(charges[..count], at),
+      )
+    }
+  }
+}
+
+// An invoice that clears is accepted as an earlier one, and that leaves the ledger just as clearing
+// it did. So the invoices after it get the same answers either way.
+pub fn cleared_can_be_moved(ledger: Ledger, invoice: Invoice) -> ProofOnly<Bool> {
+  claim succeeds and result
+
+  proof maps_go_by_entries()
+  var same_run = copy ledger, next_run = copy ledger
+  decision = same_run.submit(invoice) catch _ { return proof_only(true) }
+  if decision.status == :hold { return proof_only(true) }
+
+  next_run.add_earlier_invoice(invoice)
+  prove identical(next_run.approved, same_run.approved)
+  proof_only(identical(next_run, same_run))
+}
