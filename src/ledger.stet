@@ -8,7 +8,7 @@ import ./accounts {
 }
 import ./billing
 import ./decision { Decision, LineResult, Pairing, Support }
-import ./documents { Invoice, Order, Receipt, ReceiptLine }
+import ./documents { CreditNote, Id, Invoice, Order, Receipt, ReceiptLine }
 import ./holds
 import ./numbers { Amount, Count, hundred_percent }
 import ./orders { Ordered, Orders }
@@ -248,6 +248,14 @@ pub fn Ledger.submit(edit self, invoice: Invoice) -> Decision {
     result.lines.size == lines.size and every index, line in result.lines {
       before.explains(line, before.charges_of(invoice), index)
         and line.variance.units == policy.overcharge(lines[index])
+    }
+  }
+
+  claim if succeeds and is_new and result.status == :hold {
+    if pairing.pair_invoice(invoice, before.orders, @units) returns paired {
+      result.releases.last() is some(release)
+        and release.receipt.is_empty()
+        and releases.is_note_for(release.credit_note, paired, lines, @tolerances)
     }
   }
 

@@ -1,5 +1,5 @@
 // The rules for clearing an invoice, in exact cents. Only claims use these.
-import ./numbers { cents_for, hundred_percent }
+import ./numbers { Price, cents_for, hundred_percent }
 import ./variance { Line, Tolerance, Tolerances }
 
 // An overcharge is allowed if the tolerance has a limit, and it's within each one that it has.
@@ -41,4 +41,60 @@ pub spec fn passing_overcharge(lines: [Line], tolerances: Tolerances) -> Int {
 pub spec fn clears(lines: [Line], tolerances: Tolerances) -> Bool {
   (every line in lines { passes(line, tolerances) })
     and allows(tolerances.invoice, total_overcharge(lines), total_owed(lines))
+}
+
+pub proof fn more_goods_cost_more(price: Price, fewer: Int, more: Int) {
+  require 0 <= fewer <= more
+  claim 0 <= cents_for(price, fewer) <= cents_for(price, more)
+}
+
+pub proof fn more_is_allowed(
+  tolerance: Tolerance,
+  over: Int,
+  base: Int,
+  less_over: Int,
+  more_base: Int,
+) {
+  require less_over <= over, base <= more_base
+  claim if allows(tolerance, over, base) { allows(tolerance, less_over, more_base) }
+}
+
+// The lines are the same, but `more` may have more goods behind it.
+pub spec fn has_more_goods(more: Line, line: Line) -> Bool {
+  more.quantity == line.quantity
+    and more.amount == line.amount
+    and more.price == line.price
+    and more.available >= line.available
+}
+
+// An invoice is never held because more goods are available.
+pub proof fn more_goods_still_clear(lines: [Line], more: [Line], tolerances: Tolerances) {
+  require more.size == lines.size, every index, line in lines { has_more_goods(more[index], line) }
+  claim total_owed(lines) <= total_owed(more)
+  claim if clears(lines, tolerances) { clears(more, tolerances) }
+
+  prove every index, line in lines {
+    owed(line) <= owed(more[index]) and overcharge(more[index]) <= overcharge(line)
+  } by {
+    more_goods_cost_more(
+      line.price,
+      min(line.quantity, line.available),
+      min(line.quantity, more[index].available),
+    )
+  }
+
+  prove every index, line in lines {
+    if passes(line, tolerances) { passes(more[index], tolerances) }
+  }
+
+  prove total_owed(lines) <= total_owed(more)
+  prove total_overcharge(more) <= total_overcharge(lines)
+
+  more_is_allowed(
+    tolerances.invoice,
+    total_overcharge(lines),
+    total_owed(lines),
+    total_overcharge(more),
+    total_owed(more),
+  )
 }

@@ -1,11 +1,13 @@
 // Says what would release a held invoice.
 import ./accounts { Entry }
+import ./billing
 import ./credit
 import ./decision { Release }
 import ./documents { CreditLine, ReceiptLine }
-import ./numbers { Count }
+import ./numbers { Amount, Count, cents_for }
 import ./orders { Ordered, Orders }
-import ./pairing { Paired }
+import ./pairing { Paired, credit_fits }
+import ./policy
 import ./variance { Line, Tolerances }
 
 // A credit note always would. If the goods may still arrive, their receipt is offered first, along
@@ -16,6 +18,11 @@ pub fn find(
   orders: Orders,
   tolerances: Tolerances,
 ) -> List<Release> {
+  proved require are_lines_of(entries.map(entry => entry.line()), paired)
+  claim result.last() is some(release)
+    and release.receipt.is_empty()
+    and is_note_for(release.credit_note, paired, entries.map(entry => entry.line()), tolerances)
+
   lines = entries.map(entry => entry.line())
   credit_only = Release { receipt: [], credit_note: credit_note(paired, lines, tolerances) }
   shortfalls =
@@ -76,10 +83,89 @@ fn receipt_line(ordered: Ordered, shortfall: Shortfall) -> ReceiptLine {
   }
 }
 
+spec fn are_lines_of(lines: [Line], paired: [Paired]) -> Bool {
+  lines.size == paired.size and every index, line in lines {
+    line.quantity == paired[index].charge.quantity and line.amount == paired[index].charge.amount
+  }
+}
+
+// The line at `index` as the note leaves it, with the same goods available.
+pub spec fn left_by(line: Line, paired: Paired, note: [CreditLine], index: Int) -> Line {
+  left = paired.left().less(note, index, paired.scale)
+  Line {
+    ..line,
+    quantity: left.goods,
+    amount: Amount.units(min(max(left.cents, 0), Int.max_value())),
+  }
+}
+
+pub spec fn all_credited(lines: [Line], paired: [Paired], note: [CreditLine]) -> [Line] {
+  opaque
+
+  claim result.size == min(lines.size, paired.size)
+  claim every index, line in result { line == left_by(lines[index], paired[index], note, index) }
+
+  range_list(0, min(lines.size, paired.size))
+    .map(index => left_by(lines[index], paired[index], note, index))
+}
+
+// `after` has no variance, and has lost goods only if some were missing. Unless the line was
+// undercharged, it comes to exactly the order's price.
+pub spec fn is_mended(after: Line, line: Line) -> Bool {
+  policy.agrees(after)
+    and (line.quantity > line.available or after.quantity == line.quantity)
+    and (line.amount.units < cents_for(line.price, line.quantity)
+      or after.amount.units == cents_for(line.price, after.quantity))
+}
+
+// The note can be applied, mends each line that it names, and leaves an invoice that clears.
+pub spec fn is_note_for(
+  note: [CreditLine],
+  paired: [Paired],
+  lines: [Line],
+  tolerances: Tolerances,
+) -> Bool {
+  opaque
+
+  after = all_credited(lines, paired, note)
+  (every at in 0..note.size { credit_fits(paired, note, at) })
+    and policy.clears(after, tolerances)
+    and every credit in note {
+      credit.line <= after.size and is_mended(after[credit.line - 1], lines[credit.line - 1])
+    }
+}
+
 fn credit_note(paired: [Paired], lines: [Line], tolerances: Tolerances) -> List<CreditLine> {
+  proved require are_lines_of(lines, paired)
+  claim is_note_for(result, paired, lines, tolerances)
+
   kept = List.filled_by(lines.size, index => kept_goods(lines[index], paired[index]))
+  corrected = credit.corrected(lines, kept, tolerances)
+  prove every index, line in lines { kept[index] <= min(line.quantity, line.available) }
+  prove every index, line in lines {
+    corrected[index] == line
+      or is_mended(corrected[index], line) and corrected[index].quantity == kept[index]
+  }
+
+  prove every index, line in lines {
+    corrected[index].price == line.price
+      and corrected[index].available <= line.available
+      and corrected[index].amount <= line.amount
+  }
+
   var note = List<CreditLine>()
-  for index, after in credit.corrected(lines, kept, tolerances) {
+  for index, after in corrected {
+    invariant every credit in note {
+      credit.line <= index and corrected[credit.line - 1] != lines[credit.line - 1]
+    }
+
+    invariant every at in 0..note.size { credit_fits(paired, note, at) }
+    invariant every at, line in lines {
+      left = if at < index { corrected[at] } else { line }
+      paired[at].left().less(note, at, paired[at].scale)
+        == billing.Left { goods: left.quantity, cents: left.amount.units }
+    }
+
     before = lines[index]
     amount = before.amount - after.amount
     goods = if after.quantity < before.quantity {
@@ -91,6 +177,7 @@ fn credit_note(paired: [Paired], lines: [Line], tolerances: Tolerances) -> List<
     if amount > 0 or goods is not none { note.push(CreditLine { line: index + 1, amount, goods }) }
   }
 
+  proof policy.more_goods_still_clear(corrected, all_credited(lines, paired, note), tolerances)
   note
 }
 
@@ -98,6 +185,9 @@ fn credit_note(paired: [Paired], lines: [Line], tolerances: Tolerances) -> List<
 // exactly, a credit note takes back a hair more. The amount has to allow for that, or the line
 // could be left a cent over.
 fn kept_goods(line: Line, paired: Paired) -> Count {
+  claim result <= min(line.quantity, line.available)
+  claim if line.quantity <= line.available { result == line.quantity }
+
   stated = paired.measure(line.excess())
   count = paired.scale.count(stated.quantity, stated.unit)
     else panic("it's no more than the line first billed")

@@ -162,3 +162,112 @@ pub fn cleared_can_be_moved(ledger: Ledger, invoice: Invoice) -> ProofOnly<Bool>
   prove identical(next_run.approved, same_run.approved)
   proof_only(identical(next_run, same_run))
 }
+
+// A held invoice that isn't a duplicate is offered a credit note that needs no receipt. With that
+// note added as it's written, under a new id, the invoice clears.
+pub fn suggested_credit_clears(start: Ledger, invoice: Invoice, id: Id) -> ProofOnly<Bool> {
+  proved require billing.is_new_id(id, invoice.credit_notes)
+  claim succeeds and result
+
+  var ledger = copy start
+  held = ledger.submit(invoice) catch _ { return proof_only(true) }
+  if held.status == :clear or held.holds.has(:duplicate) { return proof_only(true) }
+
+  release = held.releases.last() else return proof_only(false)
+  note = release.credit_note
+  again = Invoice {
+    ..invoice,
+    credit_notes: invoice.credit_notes + [CreditNote { id, lines: note }],
+  }
+
+  // These steps show that the note leaves just the lines that `is_note_for` says will clear.
+  paired = pairing.pair_invoice(invoice, start.orders, start.units)
+  spec before = start.lines_of(invoice)
+  spec after = start.lines_of(again)
+  spec promised = releases.all_credited(before, paired, note)
+  prove releases.is_note_for(note, paired, before, start.tolerances)
+  proof note_is_accepted(start, invoice, again, paired, CreditNote { id, lines: note })
+  repaired = pairing.pair_invoice(again, start.orders, start.units)
+  spec charges = start.charges_of(invoice)
+  spec credited = start.charges_of(again)
+  prove every index, charge in charges {
+    charge == paired[index].charge and credited[index] == repaired[index].charge
+  }
+
+  prove every index, line in paired {
+    repaired[index].left() == line.left().less(note, index, line.scale)
+  }
+
+  prove every index, charge in charges {
+    credited[index].account == charge.account
+      and credited[index].price == charge.price
+      and credited[index].quantity <= charge.quantity
+  }
+
+  prove every index, line in promised { policy.has_more_goods(after[index], line) } by {
+    less_is_drawn(charges, credited, charges[index].account else 0, index)
+  }
+
+  proof policy.more_goods_still_clear(promised, after, start.tolerances)
+
+  released = ledger.submit(again)
+  prove released.status == :clear
+  prove every credit in note {
+    releases.is_mended(after[credit.line - 1], before[credit.line - 1])
+  }
+
+  proof_only(
+    release.receipt.is_empty() and released.status == :clear and every credit in note {
+      index = credit.line - 1
+      released.lines[index].variance == 0
+        and released.lines[index].amount == after[index].amount
+        and releases.is_mended(after[index], before[index])
+    }
+  )
+}
+
+// `again` is the invoice with one more note, whose credits fit.
+proof fn note_is_accepted(
+  ledger: Ledger,
+  invoice: Invoice,
+  again: Invoice,
+  paired: [Paired],
+  note: CreditNote,
+) {
+  spec notes = invoice.credit_notes
+
+  require again.supplier == invoice.supplier,
+    again.order == invoice.order,
+    again.lines == invoice.lines
+  require again.credit_notes == notes + [note], billing.is_new_id(note.id, notes)
+  require billing.is_acceptable(invoice, ledger.orders, ledger.units),
+    paired.size == invoice.lines.size
+  require every index, line in invoice.lines {
+    paired[index].is_for(invoice, line, ledger.orders, ledger.units)
+      and paired[index].left() == billing.left_on(line, index, notes, ledger.units)
+  }
+
+  require every at in 0..note.lines.size { pairing.credit_fits(paired, note.lines, at) }
+
+  claim billing.is_acceptable(again, ledger.orders, ledger.units)
+
+  prove again.credit_notes[..notes.size] == notes
+  prove every at in 0..notes.size { again.credit_notes[..at] == notes[..at] }
+  prove every at in 0..notes.size {
+    billing.note_fits(invoice.lines, again.credit_notes, at, ledger.units)
+  }
+
+  prove billing.note_fits(invoice.lines, again.credit_notes, notes.size, ledger.units)
+  prove billing.is_in_range(again, ledger.orders, ledger.units)
+}
+
+proof fn less_is_drawn(charges: [Charge], credited: [Charge], account: Int, count: Int) {
+  require 0 <= count <= charges.size == credited.size
+  require every index, charge in charges {
+    credited[index].account == charge.account and credited[index].quantity <= charge.quantity
+  }
+
+  claim drawn(credited[..count], account) <= drawn(charges[..count], account)
+
+  if count > 0 { less_is_drawn(charges, credited, account, count - 1) }
+}
