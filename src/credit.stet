@@ -93,6 +93,15 @@ pub fn corrected(lines: [Line], kept: [Count], tolerances: Tolerances) -> List<L
   // The supplier is never asked to credit an invoice that's within its tolerances.
   claim if policy.clears(lines, tolerances) { result == lines }
 
+  // The same rule without `owed_after`, which lies between these two totals.
+  spec small = policy.passing_overcharge(lines, tolerances)
+  claim if every index, line in lines { kept[index] <= line.available } {
+    (if policy.allows(tolerances.invoice, small, policy.total_owed(result)) { is_sum_allowed })
+      and (if is_sum_allowed {
+        policy.allows(tolerances.invoice, small, policy.total_owed(lines))
+      })
+  }
+
   all = List.filled_by(lines.size, index => {
     corrected_line(Line { ..lines[index], available: kept[index] })
   })
@@ -101,10 +110,27 @@ pub fn corrected(lines: [Line], kept: [Count], tolerances: Tolerances) -> List<L
     if lines[index].is_within(tolerances) { lines[index] } else { all[index] }
   })
 
+  prove every index, line in lines {
+    if kept[index] <= line.available {
+      policy.owed(all[index]) <= policy.owed(only_failing[index]) <= policy.owed(line)
+    }
+  } by {
+    policy.more_goods_cost_more(
+      line.price,
+      min(line.quantity, kept[index]),
+      min(line.quantity, line.available),
+    )
+  }
+
   prove every line in all { policy.agrees(line) }
   prove every line in only_failing { policy.passes(line, tolerances) }
   prove policy.total_owed(only_failing) == owed_after(lines, kept, tolerances)
   prove policy.total_overcharge(only_failing) == policy.passing_overcharge(lines, tolerances)
   prove if policy.clears(lines, tolerances) { only_failing == lines }
+  spec is_rounding = every index, line in lines { kept[index] <= line.available }
+  prove if is_rounding {
+    policy.total_owed(all) <= policy.total_owed(only_failing) <= policy.total_owed(lines)
+  }
+
   if is_clear(only_failing, tolerances) { only_failing } else { all }
 }

@@ -118,7 +118,8 @@ pub spec fn is_mended(after: Line, line: Line) -> Bool {
       or after.amount.units == cents_for(line.price, after.quantity))
 }
 
-// The note can be applied, mends each line that it names, and leaves an invoice that clears.
+// The note can be applied, mends each line that it names, and leaves an invoice that clears. It
+// leaves the lines that pass by themselves alone if their sum is allowed, and else mends them all.
 pub spec fn is_note_for(
   note: [CreditLine],
   paired: [Paired],
@@ -128,8 +129,17 @@ pub spec fn is_note_for(
   opaque
 
   after = all_credited(lines, paired, note)
+  small = policy.passing_overcharge(lines, tolerances)
   (every at in 0..note.size { credit_fits(paired, note, at) })
     and policy.clears(after, tolerances)
+    and (if policy.allows(tolerances.invoice, small, policy.total_owed(after)) {
+      every credit in note {
+        lines.get(credit.line - 1) is some(line) and not policy.passes(line, tolerances)
+      }
+    })
+    and (if not policy.allows(tolerances.invoice, small, policy.total_owed(lines)) {
+      every line in after { policy.agrees(line) }
+    })
     and every credit in note {
       credit.line <= after.size and is_mended(after[credit.line - 1], lines[credit.line - 1])
     }
@@ -177,6 +187,11 @@ fn credit_note(paired: [Paired], lines: [Line], tolerances: Tolerances) -> List<
     if amount > 0 or goods is not none { note.push(CreditLine { line: index + 1, amount, goods }) }
   }
 
+  prove every index, line in all_credited(lines, paired, note) {
+    policy.owed(line) == policy.owed(corrected[index])
+  }
+
+  prove policy.total_owed(all_credited(lines, paired, note)) == policy.total_owed(corrected)
   proof policy.more_goods_still_clear(corrected, all_credited(lines, paired, note), tolerances)
   note
 }
