@@ -8,7 +8,7 @@ import ./accounts {
 }
 import ./billing
 import ./decision { Decision, LineResult, Pairing, Support }
-import ./documents { CreditNote, Id, Invoice, Order, Receipt, ReceiptLine }
+import ./documents { CreditNote, Id, Invoice, InvoiceLine, Order, Receipt, ReceiptLine }
 import ./holds
 import ./numbers { Amount, Count, hundred_percent }
 import ./orders { Ordered, Orders }

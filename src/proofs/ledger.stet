@@ -271,3 +271,83 @@ proof fn less_is_drawn(charges: [Charge], credited: [Charge], account: Int, coun
 
   if count > 0 { less_is_drawn(charges, credited, account, count - 1) }
 }
+
+// The lines differ at most in the unit that their goods are stated in.
+spec fn is_restated(line: InvoiceLine, other: InvoiceLine, units: Units) -> Bool {
+  other == InvoiceLine { ..line, quantity: other.quantity, unit: other.unit }
+    and units.scale(line.item).converts(line.unit, other.unit)
+    and billing.goods_on(line, units) == billing.goods_on(other, units)
+}
+
+// An invoice that bills the same goods in other units gets the same status, amount and variances,
+// and leaves the same ledger. If one is refused, so is the other.
+pub fn units_change_nothing(start: Ledger, boxes: Invoice, pieces: Invoice) -> ProofOnly<Bool> {
+  proved require pieces.id == boxes.id
+    and pieces.supplier == boxes.supplier
+    and pieces.order == boxes.order
+  proved require pieces.credit_notes == boxes.credit_notes and pieces.lines.size == boxes.lines.size
+  proved require every index, line in boxes.lines {
+    is_restated(line, pieces.lines[index], start.units)
+  }
+
+  claim succeeds and result
+
+  proof maps_go_by_entries()
+  proof charges_are_the_same(start, boxes, pieces)
+  var one = copy start, other = copy start
+  by_box = one.submit(boxes) catch _ {
+    _ = other.submit(pieces) catch _ { return proof_only(true) }
+    return proof_only(false)
+  }
+
+  by_piece = other.submit(pieces)
+  proof_only(
+    by_box.status == by_piece.status
+      and by_box.amount == by_piece.amount
+      and by_box.variance == by_piece.variance
+      and by_box.lines.map(line => line.variance) == by_piece.lines.map(line => line.variance)
+      and identical(one, other)
+  )
+}
+
+proof fn charges_are_the_same(ledger: Ledger, boxes: Invoice, pieces: Invoice) {
+  spec notes = boxes.credit_notes
+  spec units = ledger.units
+
+  require pieces.supplier == boxes.supplier, pieces.order == boxes.order
+  require pieces.credit_notes == notes, pieces.lines.size == boxes.lines.size
+  require every index, line in boxes.lines { is_restated(line, pieces.lines[index], units) }
+
+  claim ledger.charges_of(boxes) == ledger.charges_of(pieces)
+  claim billing.is_acceptable(boxes, ledger.orders, units)
+    == billing.is_acceptable(pieces, ledger.orders, units)
+
+  prove every index, line in boxes.lines {
+    billing.billed_line(boxes, line, ledger.orders, units)
+      == billing.billed_line(pieces, pieces.lines[index], ledger.orders, units)
+  }
+
+  prove every index, line in boxes.lines {
+    every count in 0..=notes.size {
+      billing.left_on(line, index, notes[..count], units)
+        == billing.left_on(pieces.lines[index], index, notes[..count], units)
+    }
+  }
+
+  prove every index, line in boxes.lines {
+    billing.left_on(line, index, notes, units)
+      == billing.left_on(pieces.lines[index], index, notes, units)
+  }
+
+  prove every index, line in boxes.lines {
+    billing.amount_and_cost(boxes, line, ledger.orders, units)
+      == billing.amount_and_cost(pieces, pieces.lines[index], ledger.orders, units)
+  }
+
+  prove billing.is_in_range(boxes, ledger.orders, units)
+    == billing.is_in_range(pieces, ledger.orders, units)
+  prove every at in 0..notes.size {
+    billing.note_fits(boxes.lines, notes, at, units)
+      == billing.note_fits(pieces.lines, notes, at, units)
+  }
+}
