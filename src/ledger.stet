@@ -42,6 +42,11 @@ pub type Ledger {
     }
   }
 
+  // An id that's used stays used.
+  claim every pub method {
+    @approved.has_all(old @approved) and @receipt_ids.has_all(old @receipt_ids)
+  }
+
 // Each order line has its own account, with just the goods that it ordered and received.
 spec fn are_in_step(balances: [Balance], lines: [Ordered]) -> Bool {
   balances.size == lines.size and every at, line in lines {
@@ -68,10 +73,15 @@ pub fn Ledger.add_order(edit self, order: Order) {
 
   claim if succeeds {
     every index, line in order.lines {
-      @orders.lines[before.size + index].records(line, @units)
+      ordered = @orders.lines[before.size + index]
+      ordered.order == order.id
+        and ordered.number == index + 1
+        and ordered.records(line, @units)
         and @accounts.balances[before.size + index].billed == 0
     }
   }
+
+  claim if succeeds { @orders.supplier_of(order.id) == order.supplier }
 
   @orders.add(order, @units)
   for done, line in @orders.lines.last_items(order.lines.size) {
@@ -121,6 +131,10 @@ pub fn Ledger.add_receipt(edit self, receipt: Receipt) {
   claim if succeeds {
     are_traced(@orders, before.orders, receipt, receipt.lines, @units)
   }
+
+  // A receipt that's entered twice doesn't bring its goods twice.
+  spec key = unicode.name_key(receipt.id)
+  claim if succeeds { not before.receipt_ids.has(key) and @receipt_ids.has(key) }
 
   id = unicode.name_key(receipt.id)
   if @receipt_ids.has(id) {
