@@ -248,7 +248,12 @@ test "moving the invoices that cleared to the earlier ones changes no later deci
     }
   }
 
+  var model = Model(limits, books.orders)
+  for receipt in books.receipts { model.add_receipt(receipt) }
   decisions = books.decide()
+  expect decisions.map(decision => verdict_of(decision))
+    == books.invoices.map(invoice => model.submit(invoice))
+
   for index, decision in decisions {
     invoice = books.invoices.remove(0)
     if decision.status == :clear { books.earlier_invoices.push(invoice) }

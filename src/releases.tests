@@ -1,5 +1,5 @@
 import ./decision { Decision }
-import ./documents { Invoice, Receipt }
+import ./documents { Invoice, Order, OrderLine, Receipt }
 import ./ledger { Ledger }
 import ./samples { credited, invoice, line, ordered, pieces, receipt, stacked }
 import ./units { Measure, Quantity }
@@ -133,4 +133,16 @@ test "a tolerated shortage is asked for only if the sum is too large" {
   dear = invoice("I1", [line("bolt", 10, "box", 70), line("resin", 102, "kg", 102)])
   expect ledger.submit(dear).releases
     == [Release { receipt: [], credit_note: [CreditLine { line: 1, amount: 10 }] }]
+}
+
+test "a receipt that's too large to state in the invoice's unit is stated in the order's" {
+  var ledger = ordered()
+  resin = OrderLine { item: "resin", quantity: 9_000_000_000_000, unit: "kg", price: 0 }
+  ledger.add_order(Order { id: "PO2", supplier: "Acme", lines: [resin] })
+  paid_ahead = invoice("I1", [line("resin", 8_000_000_000_000, "kg", 0)])
+  ledger.add_earlier_invoice(Invoice { ..paid_ahead, order: "PO2" })
+
+  bill = Invoice { ..invoice("I2", [line("resin", 1, "lb", 0)]), order: "PO2" }
+  expect receive_and_retry(ledger, bill).receipt.map(each => (each.quantity, each.unit))
+    == [(8_000_000_000_000.453593, "kg")]
 }
