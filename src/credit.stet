@@ -48,7 +48,6 @@ fn fair_amount(line: Line) -> Amount {
   prove -line.quantity
     < 2 * (cents * line.quantity - line.amount.units * line.matched())
     <= line.quantity
-  prove cents <= line.amount.units
   min(Money.units(Int(cents)), line.matched_value())
 }
 

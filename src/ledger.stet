@@ -142,6 +142,7 @@ pub fn Ledger.add_receipt(edit self, receipt: Receipt) {
   }
 
   for done, (account, quantity) in pairing.pair_receipt(receipt, @orders, @units) {
+    // Each line's goods go both on its account and among its order line's deliveries.
     invariant are_traced(@orders, before.orders, receipt, receipt.lines[..done], @units)
     invariant are_in_step(@accounts.balances, @orders.lines) and @orders.is_same_book(before.orders)
     invariant every at, balance in before.accounts.balances {

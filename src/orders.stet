@@ -63,9 +63,7 @@ fn Ordered.deliver(edit self, receipt: Str, quantity: Count) {
   }
 
   if quantity == 0 { return }
-  prove every id: Text { @share_of(id, @received() + quantity) == @brought_by(id) } by {
-    share_is_full(@deliveries, id, @received() + quantity, @received())
-  }
+  prove every id: Text { @share_of(id, @received() + quantity) == @brought_by(id) }
 
   @deliveries.push(Delivery { receipt, end: @received() + quantity })
 }
@@ -100,10 +98,6 @@ pub fn Ordered.receipts_between(self, start: Count, end: Count) -> List<(Text, C
 
     found.push((delivery.receipt, next - reached))
     reached = next
-  }
-
-  prove every id: Text { @share_of(id, reached) == @share_of(id, end) } by {
-    if reached < end { share_is_full(@deliveries, id, reached, end) }
   }
 
   found

@@ -144,8 +144,6 @@ fn apply_all(edit lines: List<Paired>, credits: [CreditLine]) {
   }
 
   for done, credit in credits {
-    invariant lines.size == before.size
-    invariant every at in 0..done { credit_fits(before, credits, at) }
     invariant every index, line in before {
       lines[index].is_credited_from(line)
         and lines[index].left() == line.left().less(credits[..done], index, line.scale)

@@ -48,17 +48,6 @@ pub proof fn more_goods_cost_more(price: Price, fewer: Int, more: Int) {
   claim 0 <= cents_for(price, fewer) <= cents_for(price, more)
 }
 
-pub proof fn more_is_allowed(
-  tolerance: Tolerance,
-  over: Int,
-  base: Int,
-  less_over: Int,
-  more_base: Int,
-) {
-  require less_over <= over, base <= more_base
-  claim if allows(tolerance, over, base) { allows(tolerance, less_over, more_base) }
-}
-
 // The lines are the same, but `more` may have more goods behind it.
 pub spec fn has_more_goods(more: Line, line: Line) -> Bool {
   more.quantity == line.quantity
@@ -75,26 +64,5 @@ pub proof fn more_goods_still_clear(lines: [Line], more: [Line], tolerances: Tol
 
   prove every index, line in lines {
     owed(line) <= owed(more[index]) and overcharge(more[index]) <= overcharge(line)
-  } by {
-    more_goods_cost_more(
-      line.price,
-      min(line.quantity, line.available),
-      min(line.quantity, more[index].available),
-    )
   }
-
-  prove every index, line in lines {
-    if passes(line, tolerances) { passes(more[index], tolerances) }
-  }
-
-  prove total_owed(lines) <= total_owed(more)
-  prove total_overcharge(more) <= total_overcharge(lines)
-
-  more_is_allowed(
-    tolerances.invoice,
-    total_overcharge(lines),
-    total_owed(lines),
-    total_overcharge(more),
-    total_owed(more),
-  )
 }

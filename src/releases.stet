@@ -151,7 +151,6 @@ fn credit_note(paired: [Paired], lines: [Line], tolerances: Tolerances) -> List<
 
   kept = List.filled_by(lines.size, index => kept_goods(lines[index], paired[index]))
   corrected = credit.corrected(lines, kept, tolerances)
-  prove every index, line in lines { kept[index] <= min(line.quantity, line.available) }
   prove every index, line in lines {
     corrected[index] == line
       or is_mended(corrected[index], line) and corrected[index].quantity == kept[index]
@@ -191,7 +190,6 @@ fn credit_note(paired: [Paired], lines: [Line], tolerances: Tolerances) -> List<
     policy.owed(line) == policy.owed(corrected[index])
   }
 
-  prove policy.total_owed(all_credited(lines, paired, note)) == policy.total_owed(corrected)
   proof policy.more_goods_still_clear(corrected, all_credited(lines, paired, note), tolerances)
   note
 }

@@ -179,28 +179,11 @@ fn Scale.join(edit self, conversion: Conversion) {
   merge.apply(edit @units)
 
   prove every name: Text { merge.turns(before.unit(name), @unit(name)) }
+
+  // The conversion's two sides now have the same number of steps.
   prove left_steps * merge.into_times == right_steps * merge.from_times
   prove every other: Conversion {
     if before.follows(other) { @follows(other) }
-  } by {
-    ratio_is_kept(
-      before.size_of(other.unit),
-      before.size_of(other.of),
-      other.equals.units,
-      merge.into_times,
-    )
-    ratio_is_kept(
-      before.size_of(other.unit),
-      before.size_of(other.of),
-      other.equals.units,
-      merge.from_times,
-    )
-  }
-}
-
-proof fn ratio_is_kept(size: Int, other_size: Int, factor: Int, times: Int) {
-  claim if size * 1_000_000_000 == other_size * factor {
-    size * times * 1_000_000_000 == other_size * times * factor
   }
 }
 

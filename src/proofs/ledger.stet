@@ -42,7 +42,6 @@ pub fn receipts_never_overlap(
   var ledger = copy start
   for document in documents {
     invariant at < ledger.orders.lines.size and ledger.orders.lines[at].continues(ordered)
-    invariant identical(ledger.units, start.units)
     invariant start.spent(at, receipt) + named <= ledger.spent(at, receipt)
 
     spec before = ledger
@@ -57,13 +56,6 @@ pub fn receipts_never_overlap(
     spec named += named_on(cleared, ordered, receipt, scale)
   }
 
-  proof orders.share_is_bounded(
-    ledger.orders.lines[at],
-    ledger.orders.lines[at],
-    receipt,
-    ledger.accounts.balances[at].billed,
-    ledger.accounts.balances[at].billed,
-  )
   proof_only(start.spent(at, receipt) + named <= ledger.orders.lines[at].brought_by(receipt))
 }
 
@@ -159,6 +151,8 @@ pub fn cleared_can_be_moved(ledger: Ledger, invoice: Invoice) -> ProofOnly<Bool>
   if decision.status == :hold { return proof_only(true) }
 
   next_run.add_earlier_invoice(invoice)
+
+  // Both add the same id last, so even the sets' orders agree.
   prove identical(next_run.approved, same_run.approved)
   proof_only(identical(next_run, same_run))
 }
@@ -185,7 +179,6 @@ pub fn suggested_credit_clears(start: Ledger, invoice: Invoice, id: Id) -> Proof
   spec before = start.lines_of(invoice)
   spec after = start.lines_of(again)
   spec promised = releases.all_credited(before, paired, note)
-  prove releases.is_note_for(note, paired, before, start.tolerances)
   proof note_is_accepted(start, invoice, again, paired, CreditNote { id, lines: note })
   repaired = pairing.pair_invoice(again, start.orders, start.units)
   spec charges = start.charges_of(invoice)
@@ -211,7 +204,6 @@ pub fn suggested_credit_clears(start: Ledger, invoice: Invoice, id: Id) -> Proof
   proof policy.more_goods_still_clear(promised, after, start.tolerances)
 
   released = ledger.submit(again)
-  prove released.status == :clear
   prove every credit in note {
     releases.is_mended(after[credit.line - 1], before[credit.line - 1])
   }
@@ -252,10 +244,6 @@ proof fn note_is_accepted(
   claim billing.is_acceptable(again, ledger.orders, ledger.units)
 
   prove again.credit_notes[..notes.size] == notes
-  prove every at in 0..notes.size { again.credit_notes[..at] == notes[..at] }
-  prove every at in 0..notes.size {
-    billing.note_fits(invoice.lines, again.credit_notes, at, ledger.units)
-  }
 
   prove billing.note_fits(invoice.lines, again.credit_notes, notes.size, ledger.units)
   prove billing.is_in_range(again, ledger.orders, ledger.units)
