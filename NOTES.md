@@ -2,6 +2,7 @@
 
 ## Open questions
 - **What if an invoice is moved to the earlier ones, and one that cleared before it is left among the new?** The moved one gets the goods first, since the input doesn't say that it came second. So rule 8 is read as moving cleared invoices in their order. Out of order, the one that's left may name other receipts, and if the moved one used its quantity tolerance, later answers can change too. With 110 pieces received and a 2% tolerance, invoices for 10, 101 and 9 are clear, clear and held. If only the second is moved, the first is held and the third clears. No unit supports two payments either way.
+- **Does rule 6 cover the suggested credit, when no unit can state the missing goods exactly?** They're rounded up in the invoice line's own unit, and the amount allows for that, so it can differ by about the price of a millionth of a unit. At 100,000.00 a kg, the same goods in lb and in kg have been offered credits 0.06 apart. The status, amount and variance are the same, and either note clears the invoice, so this is left as it is.
 
 ## Rules that must always hold
 1. We pay only for goods that were ordered and arrived, give or take the quantity tolerance.

@@ -255,6 +255,7 @@ pub spec fn Orders.is_same_book(self, other: Orders) -> Bool {
     }
 }
 
+// Records that a receipt brought goods for the line at `position`.
 pub fn Orders.deliver(edit self, position: Size, receipt: Str, quantity: Count) {
   claim @is_same_book(old self)
   claim every at, line in old @lines { @lines[at].continues(line) }
