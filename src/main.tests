@@ -186,3 +186,41 @@ test "an earlier line that can't be paired is refused if it has goods or a cent 
       == refused("invoice I1, line 2: the item isn't on the order")
   })
 }
+
+test "a hold's release allows for the goods that a later invoice in the same run is paid for"
+    with scenarios {
+  dear = ten_boxes.replace("I2", "I1").replace(`"amount":60`, `"amount":65`)
+  held = """
+    HOLD Acme I1: amount 65.00, variance 65.00
+      line 1: 10 box of bolt for 65.00; PO1 line 1 says 60.00; no receipt
+      held: line 1 is 5.00 over the order's price (0.00 allowed)
+      held: line 1 bills 10 box more than is received and unbilled
+      released by:
+        a receipt for 10 box of bolt on PO1 line 1
+        and a credit note for 5.00
+          5.00 off line 1
+      or by:
+        a credit note for 65.00
+          65.00 and 10 box off line 1
+
+    """
+  with_tool(() => {
+    expect run_command("", input: bolt_books(["R1"], [], [dear, ten_boxes]))
+      == CommandResult { exit_code: 1, stdout: held + ten_boxes_cleared.replace("R2", "R1") }
+    expect run_command("", input: bolt_books(["R1"], [ten_boxes], [dear]))
+      == CommandResult { exit_code: 1, stdout: held }
+  })
+}
+
+test "a held invoice is a duplicate if its reissue clears later in the same run" with scenarios {
+  dear = ten_boxes.replace(`"amount":60`, `"amount":65`)
+  held = """
+    HOLD Acme I2: amount 65.00, variance 65.00
+      held: this supplier's invoice with the same id was already approved
+
+    """
+  with_tool(() => {
+    expect run_command("", input: bolt_books(["R2", "R3"], [], [dear, ten_boxes]))
+      == CommandResult { exit_code: 1, stdout: held + ten_boxes_cleared }
+  })
+}
