@@ -227,11 +227,7 @@ test "decisions agree with the model, and every release works" (
 
 type Bills = List<Bill> where it.size <= 8
 
-test "moving the invoices that cleared to the earlier ones changes no later decision" (
-  limits: Limits,
-  deliveries: List<Goods>,
-  bills: Bills,
-) {
+fn books_of(limits: Limits, deliveries: [Goods], bills: [Bill]) -> Books {
   var books = Books {
     conversions: boxes_of_four(),
     tolerances: limits.tolerances(),
@@ -248,6 +244,35 @@ test "moving the invoices that cleared to the earlier ones changes no later deci
     }
   }
 
+  books
+}
+
+test "a run's holds are still true, and its releases work, once its clear invoices are paid" (
+  limits: Limits,
+  deliveries: List<Goods>,
+  bills: Bills,
+) {
+  books = books_of(limits, deliveries, bills)
+  decisions = books.decide()
+  var paid = ledger_of_parts(limits)
+  for receipt in books.receipts { paid.add_receipt(receipt) }
+  for index, invoice in books.invoices {
+    if decisions[index].status == :clear { paid.add_earlier_invoice(invoice) }
+  }
+
+  for index, invoice in books.invoices {
+    if decisions[index].status == :clear { continue }
+    check_releases(paid, invoice, decisions[index])
+    expect paid.submit(invoice) == decisions[index]
+  }
+}
+
+test "moving the invoices that cleared to the earlier ones changes no later decision" (
+  limits: Limits,
+  deliveries: List<Goods>,
+  bills: Bills,
+) {
+  var books = books_of(limits, deliveries, bills)
   var model = Model(limits, books.orders)
   for receipt in books.receipts { model.add_receipt(receipt) }
   decisions = books.decide()
