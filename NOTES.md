@@ -19,7 +19,7 @@
 - A credit is for the whole overcharge, and not the least that gets under the tolerance. A credited line comes to exactly the order's price.
 - Undercharges offset nothing. Only differences against the buyer are added up, and an undercharge never causes a hold.
 - Tax, currencies and returns aren't handled. Amounts are before tax and in one currency, and a receipt gives the quantity that was accepted and kept.
-- New invoices are decided in the order that they're listed, and the first to clear gets the goods. Receipts are used up in the order that they're listed. A held invoice reserves nothing.
+- New invoices are decided in the order that they're listed, and the first to clear gets the goods. Receipts are used up in the order that they're listed. A held invoice reserves nothing, so its hold allows for every invoice that clears in the run, even a later one. It doesn't allow for other holds: if two wait for the same goods, one receipt may release only the first.
 - An earlier invoice isn't judged again. If it billed more than has arrived, the next receipts go to it first.
 - An invoice is held as a duplicate if the same supplier has an approved one with the same id. Nothing releases it.
 - The ids of invoices, receipts and credit notes are compared without case or spaces at their ends. Orders, suppliers, items and units have to be spelled exactly.

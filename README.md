@@ -36,7 +36,7 @@ A line of a receipt or an invoice may name its own `order`, and needs an `order_
 
 ## The library
 
-The library is the modules in src/ apart from main, and does no input or output. `Books.decide` in src/books.stet matches a batch, and a `Ledger` takes one document at a time. Its answer is the `Decision` in src/decision.stet. This program can go in src/:
+The library is the modules in src/ apart from main, and does no input or output. `Books.decide` in src/books.stet matches a batch, and a `Ledger` takes one document at a time. Its answer is the `Decision` in src/decision.stet. A hold is for the ledger as it stands, so submit the invoice again if another clears for the same goods, as `Books.decide` does. This program can go in src/:
 
 ```stet
 import ./documents { CreditNote, Invoice, InvoiceLine, Order, OrderLine, Receipt, ReceiptLine }
@@ -74,6 +74,7 @@ These are proved of a `Ledger`, from the documents that it's given to the `Decis
 | The credit note | Every hold but a duplicate offers a credit note that needs no receipt. Added as it's written, under a new id, it's accepted and the invoice clears. Each line that it names then has no variance, and unless it was undercharged, comes to exactly the order's price. It names the lines that pass by themselves only if their sum is over the invoice tolerance on what's then owed. | A release that has a receipt is only tested, and so is the credit note that comes with it. |
 | Units | Each conversion holds exactly, for its item or for every item. An invoice that bills the same goods in other units gets the same status, amount and variances, and leaves the same ledger. | That nothing else converts is only tested. The suggested releases aren't compared. |
 | Moving an invoice | One that clears is accepted unchanged as an earlier invoice in its place, and leaves the ledger just as clearing it did. So the invoices after it get the same answers. | |
+| Holds | Submitting another invoice never clears a held one. | That a run's holds allow for the invoices that clear after them is only tested. |
 | Refusals | A new invoice is refused only for a number that's too large, or a credit note that's repeated or doesn't fit. An earlier one is also refused if it's repeated, or bills something on a line that can't be paired. A repeated receipt is refused. | That good orders, receipts and conversions are accepted is only tested. So are the size at which a line's cost is too large, and the causes that refusals give. |
 
 The proofs are about calls that return, so they don't rule out a crash. Arithmetic is checked for overflow at run time, and numbers of any size are tested. `Books`, the report and the command are only tested.

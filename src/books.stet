@@ -21,11 +21,20 @@ pub Books is Json
 // Unknown fields are refused, since a misspelled one would otherwise change what's paid.
 pub fn Books.from_json(source: [u8]) -> Books { json.decode_strict<Books>(source) }
 
-// Decides the new invoices in their order, so the first to clear gets the goods.
+// Decides the new invoices in their order, so the first to clear gets the goods. Each hold allows
+// for all the invoices that clear, so its releases still work once those are paid.
 pub fn Books.decide(self) -> List<Decision> {
   var ledger = Ledger(@conversions, @tolerances)
   for order in @orders { ledger.add_order(order) }
   for receipt in @receipts { ledger.add_receipt(receipt) }
   for invoice in @earlier_invoices { ledger.add_earlier_invoice(invoice) }
-  @invoices.map(invoice => ledger.submit(invoice))
+  var decisions = @invoices.map(invoice => ledger.submit(invoice))
+
+  // A later invoice may have taken a held one's goods or its id. That never clears it, as
+  // `held_stays_held` proves.
+  for index, edit decision in decisions {
+    if decision.status == :hold { decision = ledger.submit(@invoices[index]) }
+  }
+
+  decisions
 }

@@ -238,7 +238,8 @@ spec fn Ledger.names(self, pairing: Pairing, at: Int, start: Int, end: Int) -> B
 }
 
 // Clears or holds a new invoice. One that clears uses up its goods. One that's held changes
-// nothing, and can be submitted again.
+// nothing, and can be submitted again. Its releases are for the ledger as it stands, so ask again
+// if another invoice for the same goods clears.
 pub fn Ledger.submit(edit self, invoice: Invoice) -> Decision {
   spec before = old self
   spec lines = before.lines_of(invoice)

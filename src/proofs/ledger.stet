@@ -157,6 +157,20 @@ pub fn cleared_can_be_moved(ledger: Ledger, invoice: Invoice) -> ProofOnly<Bool>
   proof_only(identical(next_run, same_run))
 }
 
+// An invoice that's held is still held after any other is submitted.
+pub fn held_stays_held(start: Ledger, held: Invoice, other: Invoice) -> ProofOnly<Bool> {
+  claim succeeds and result
+
+  var ledger = copy start
+  first = ledger.submit(held) catch _ { return proof_only(true) }
+  if first.status == :clear { return proof_only(true) }
+
+  _ = ledger.submit(other) catch _ { return proof_only(true) }
+  proof policy.more_goods_still_clear(ledger.lines_of(held), start.lines_of(held), start.tolerances)
+  again = ledger.submit(held)
+  proof_only(again.status == :hold)
+}
+
 // A held invoice that isn't a duplicate is offered a credit note that needs no receipt. With that
 // note added as it's written, under a new id, the invoice clears.
 pub fn suggested_credit_clears(start: Ledger, invoice: Invoice, id: Id) -> ProofOnly<Bool> {
