@@ -1,6 +1,6 @@
 import ./decision { Excess, Overcharge, SmallDifferences, Unpaired }
-import ./documents { CreditLine }
-import ./units { Measure }
+import ./documents { CreditLine, OrderLine }
+import ./units { Factor, Measure, Quantity }
 import ./samples { credited, invoice, line, ordered, pieces, receipt, stacked }
 
 test "boxes that are billed as pieces are paired with their order and receipts" {
@@ -98,6 +98,20 @@ test "amounts whose sum would overflow are refused" {
   huge = line("bolt", 1, "box", 50_000_000_000_000_000)
   var ledger = ordered()
   expect ledger.submit(invoice("I1", [huge, huge])) fails Refusal { cause: :too_large, .. }
+}
+
+test "an everyday quantity clears, though its item has a density in pounds to the gallon" {
+  (density, kilos): (Factor, Quantity) = each((8.3454, 1_000_000), (8.345404452, 100))
+  conversions = [
+    Conversion { unit: "lb", equals: 0.45359237, of: "kg" },
+    Conversion { unit: "gal", equals: 3.785411784, of: "l" },
+    Conversion { item: "water", unit: "gal", equals: density, of: "lb" },
+  ]
+  var ledger = Ledger(conversions, Tolerances {})
+  water = OrderLine { item: "water", quantity: kilos, unit: "kg", price: 0 }
+  ledger.add_order(Order { id: "PO1", supplier: "Acme", lines: [water] })
+  ledger.add_receipt(receipt("R1", "water", kilos, "kg"))
+  expect ledger.submit(invoice("I1", [line("water", kilos, "kg", 0)])).status == :clear
 }
 
 test "a credit note takes money and goods off its invoice" {
