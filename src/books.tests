@@ -330,6 +330,50 @@ test "every release works when quantities don't convert evenly" (
   check_releases(ledger, invoice, decision)
 }
 
+// The exact definitions that a factory would list.
+fn weights_and_volumes() -> List<Conversion> {
+  [
+    Conversion { unit: "t", equals: 1000, of: "kg" },
+    Conversion { unit: "kg", equals: 1000, of: "g" },
+    Conversion { unit: "lb", equals: 0.45359237, of: "kg" },
+    Conversion { unit: "lb", equals: 16, of: "oz" },
+    Conversion { unit: "l", equals: 1000, of: "ml" },
+    Conversion { unit: "gal", equals: 3.785411784, of: "l" },
+  ]
+}
+
+type Mass = kg | lb
+type Volume = l | gal
+
+// These have all of a Factor's places and a Quantity's, and go up to 9 and 1,000,000.
+type Density = Int where 500_000_000 <= it <= 9_000_000_000
+type Bulk = Int where 1 <= it <= 1_000_000_000_000
+
+test "goods with any density clear in bulk, by weight or by volume" (
+  volume: Volume,
+  density: Density,
+  mass: Mass,
+  bulk: Bulk,
+) {
+  unit = each("kg", "lb", "l", "gal")
+  own = Conversion {
+    item: "resin",
+    unit: volume.name,
+    equals: Factor.units(density),
+    of: mass.name,
+  }
+
+  var ledger = Ledger(weights_and_volumes() + [own], Tolerances {})
+  quantity = Quantity.units(bulk)
+  resin = OrderLine { item: "resin", quantity, unit, price: 2 }
+  ledger.add_order(Order { id: "PO1", supplier: "Acme", lines: [resin] })
+  ledger.add_receipt(samples.receipt("R1", "resin", quantity, unit))
+
+  cents = (bulk + 2_500) / 5_000
+  invoice = samples.invoice("I1", [samples.line("resin", quantity, unit, Amount.units(cents))])
+  expect ledger.submit(invoice).status == :clear
+}
+
 test "numbers of any size are matched or refused, and never crash" (
   tolerances: Tolerances,
   factors: (Factor, Factor),
