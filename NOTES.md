@@ -3,6 +3,7 @@
 ## Open questions
 - **What if an invoice is moved to the earlier ones, and one that cleared before it is left among the new?** The moved one gets the goods first, since the input doesn't say that it came second. So rule 8 is read as moving cleared invoices in their order. Out of order, the one that's left may name other receipts, and if the moved one used its quantity tolerance, later answers can change too. With 110 pieces received and a 2% tolerance, invoices for 10, 101 and 9 are clear, clear and held. If only the second is moved, the first is held and the third clears. No unit supports two payments either way.
 - **Does rule 6 cover the suggested credit, when no unit can state the missing goods exactly?** They're rounded up in the invoice line's own unit, and the amount allows for that, so it can differ by about the price of a millionth of a unit. At 100,000.00 a kg, the same goods in lb and in kg have been offered credits 0.06 apart. The status, amount and variance are the same, and either note clears the invoice, so this is left as it is.
+- **Do any items need a finer density than this?** Goods are counted exactly in 128 bits, and each long conversion that's linked to an item leaves less room. With the exact pound and gallon, and units from g to t, a million kg, lb, l or gal fit for a density from 0.5 to 9 with all nine places, or with seven in lb to the liter. More places, or more units such as mg or cubic feet, can get all the input refused as too large. A density in kg to the liter leaves the most room. Lifting the limit would take integers of any size throughout.
 
 ## Rules that must always hold
 1. We pay only for goods that were ordered and arrived, give or take the quantity tolerance.
@@ -29,4 +30,4 @@
 - The order's price for a line is rounded to the nearest cent, with half a cent going up. That rounding isn't a variance, even when many lines add it up.
 - A suggested credit note covers the lines that fail by themselves. If the other lines' differences add up to more than the invoice tolerance, it covers those too. That tolerance is taken on what's owed after the credit, which rounding a quantity up can lower a little. Missing goods on an undercharged line are credited at the invoice's own price.
 - A quantity is stated in the invoice line's unit if six places can do that exactly, or else in another of the item's units that can. Otherwise it's rounded up. A credit note may round up in the same way to cancel all of a line's goods.
-- Quantities and amounts can't be negative. Numbers that are too large for exact arithmetic are refused, such as an invoice whose amounts and order prices add up to about 9 × 10^16.
+- Quantities and amounts can't be negative. Numbers that are too large for exact arithmetic are refused, such as an invoice whose amounts and order prices add up to about 9 × 10^16, or goods beyond the room that their conversions leave.

@@ -75,7 +75,7 @@ These are proved of a `Ledger`, from the documents that it's given to the `Decis
 | Units | Each conversion holds exactly, for its item or for every item. An invoice that bills the same goods in other units gets the same status, amount and variances, and leaves the same ledger. | That nothing else converts is only tested. The suggested releases aren't compared. |
 | Moving an invoice | One that clears is accepted unchanged as an earlier invoice in its place, and leaves the ledger just as clearing it did. So the invoices after it get the same answers. | |
 | Holds | Submitting another invoice never clears a held one. | That a run's holds allow for the invoices that clear after them is only tested. |
-| Refusals | A new invoice is refused only for a number that's too large, or a credit note that's repeated or doesn't fit. An earlier one is also refused if it's repeated, or bills something on a line that can't be paired. A repeated receipt is refused. | That good orders, receipts and conversions are accepted is only tested. So are the size at which a line's cost is too large, and the causes that refusals give. |
+| Refusals | A new invoice is refused only for a number that's too large, or a credit note that's repeated or doesn't fit. An earlier one is also refused if it's repeated, bills something on a line that can't be paired, or adds to a total that's too large. A repeated receipt is refused. | That good orders, receipts and conversions are accepted is only tested. So are that everyday quantities aren't too large, the size at which a line's cost is too large, and the causes that refusals give. |
 
 The proofs are about calls that return, so they don't rule out a crash. Arithmetic is checked for overflow at run time, and numbers of any size are tested. `Books`, the report and the command are only tested.
 

@@ -2,11 +2,11 @@
 //
 // Think of an order line's goods as laid end to end, in the order that they were received. Invoices
 // use them up from the start, so one number says which of them are already billed.
-import ./numbers { Amount, Count, Price, hundred_percent }
+import ./numbers { Amount, Count, LineCount, Price, hundred_percent, max_count }
 import ./policy
 import ./variance { Line, Tolerances, is_clear }
 
-pub data Balance { ordered: Count = 0, received: Count = 0, billed: Count = 0 }
+pub data Balance { ordered: LineCount = 0, received: Count = 0, billed: Count = 0 }
 
 // The goods that were ordered and arrived, and aren't billed yet.
 pub fn Balance.available(self) -> Count { max(min(@ordered, @received) - @billed, 0) }
@@ -86,13 +86,19 @@ pub spec fn is_billed(after: [Balance], before: [Balance], charges: [Charge]) ->
 
 pub fn Accounts.new() -> Accounts { Accounts {} }
 
-pub fn Accounts.open(edit self, ordered: Count) -> Size {
+pub fn Accounts.open(edit self, ordered: LineCount) -> Size {
   @balances.push(Balance { ordered })
   @balances.size - 1
 }
 
 pub fn Accounts.receive(edit self, account: Size, quantity: Count) {
   @balances[account].received += quantity
+}
+
+// An account that's billed beyond any possible order takes no more goods, or it could overflow.
+pub fn Accounts.has_room_for(self, charge: Charge) -> Bool {
+  account = charge.account else return true
+  charge.quantity == 0 or @balances[account].billed <= max_count
 }
 
 // Records charges that were approved, whether or not the goods have arrived.

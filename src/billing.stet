@@ -95,6 +95,7 @@ pub spec fn is_line_in_range(
 pub spec fn is_in_range(invoice: Invoice, orders: Orders, units: Units) -> Bool {
   (every line in invoice.lines { is_line_in_range(invoice, line, orders, units) })
     and invoice.lines.sum(line => amount_and_cost(invoice, line, orders, units)) <= Int.max_value()
+    and is_countable(invoice.lines.sum(line => goods_on(line, units)))
 }
 
 // What a line still bills, in steps and cents.

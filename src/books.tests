@@ -2,7 +2,7 @@
 import ./documents { CreditLine, InvoiceLine, OrderLine, ReceiptLine, UnitPrice }
 import ./model { Limits, Model, cost, stated, verdict_of }
 import ./numbers { Amount }
-import ./refusal { Mismatch }
+import ./refusal { Mismatch, Refusal }
 import ./samples { credited }
 import ./units { Factor, Measure, Quantity }
 
@@ -356,10 +356,13 @@ test "goods with any density clear in bulk, by weight or by volume" (
   bulk: Bulk,
 ) {
   unit = each("kg", "lb", "l", "gal")
+
+  // Pounds to the liter only have room for seven places at this bulk, as NOTES.md says.
+  billionths = if volume == :l and mass == :lb { density.round_up(100) } else { density }
   own = Conversion {
     item: "resin",
     unit: volume.name,
-    equals: Factor.units(density),
+    equals: Factor.units(billionths),
     of: mass.name,
   }
 
@@ -372,6 +375,14 @@ test "goods with any density clear in bulk, by weight or by volume" (
   cents = (bulk + 2_500) / 5_000
   invoice = samples.invoice("I1", [samples.line("resin", quantity, unit, Amount.units(cents))])
   expect ledger.submit(invoice).status == :clear
+}
+
+test "a density that's too fine for 128 bits is refused, and not rounded" {
+  own = Conversion { item: "resin", unit: "l", equals: 0.701061777, of: "lb" }
+  expect Ledger(weights_and_volumes() + [own], Tolerances {}) fails Refusal {
+    place: "the conversion from l to lb for resin",
+    cause: :too_large,
+  }
 }
 
 test "numbers of any size are matched or refused, and never crash" (

@@ -10,7 +10,7 @@ import ./billing
 import ./decision { Decision, LineResult, Pairing, Support }
 import ./documents { CreditNote, Id, Invoice, InvoiceLine, Order, Receipt, ReceiptLine }
 import ./holds
-import ./numbers { Amount, Count, hundred_percent }
+import ./numbers { Amount, Count, hundred_percent, max_count }
 import ./orders { Ordered, Orders }
 import ./pairing { Paired }
 import ./policy
@@ -195,7 +195,10 @@ pub fn Ledger.add_earlier_invoice(edit self, invoice: Invoice) {
     == (billing.is_acceptable(invoice, @orders, @units)
       and not before.has_approved(invoice)
       and every charge in before.charges_of(invoice) {
-        charge.account is not none or charge.quantity == 0 and charge.amount == 0
+        match charge.account {
+          none => charge.quantity == 0 and charge.amount == 0
+          some(at) => charge.quantity == 0 or before.accounts.balances[at].billed <= max_count
+        }
       })
 
   key = key_of(invoice)
@@ -203,13 +206,17 @@ pub fn Ledger.add_earlier_invoice(edit self, invoice: Invoice) {
     fail Refusal { place: "invoice {invoice.id}", cause: :repeated_id }
   }
 
-  // Skipping a line that can't be paired would leave its goods to be paid for again, unless it
-  // bills nothing.
   lines = pairing.pair_invoice(invoice, @orders, @units)
   for index, line in lines {
+    place = "invoice {invoice.id}, line {index + 1}"
+
+    // Skipping a line that can't be paired would leave its goods to be paid for again, unless it
+    // bills nothing.
     if line.mismatch is some(mismatch) and not line.charge.is_empty() {
-      fail Refusal { place: "invoice {invoice.id}, line {index + 1}", cause: :unpaired(mismatch) }
+      fail Refusal { place, cause: :unpaired(mismatch) }
     }
+
+    if not @accounts.has_room_for(line.charge) { fail Refusal { place, cause: :too_large } }
   }
 
   @accounts.bill(lines.map(line => line.charge))

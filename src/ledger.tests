@@ -114,6 +114,32 @@ test "an everyday quantity clears, though its item has a density in pounds to th
   expect ledger.submit(invoice("I1", [line("water", kilos, "kg", 0)])).status == :clear
 }
 
+test "goods whose running totals would overflow are refused" {
+  // 10,000 of the largest unit are the most that can be counted.
+  conversions = [("a", "b"), ("b", "c"), ("c", "d")].map(((unit, of)) => Conversion {
+    unit,
+    equals: 1_000_000_000,
+    of,
+  })
+
+  var ledger = Ledger(conversions, Tolerances {})
+  dust = OrderLine { item: "dust", quantity: 10_000, unit: "a", price: 0 }
+  ledger.add_order(Order { id: "PO1", supplier: "Acme", lines: [dust] })
+
+  var twice = receipt("R1", "dust", 10_000, "a")
+  twice.lines += copy twice.lines
+  ledger.add_receipt(twice)
+  expect ledger.add_receipt(receipt("R2", "dust", 1, "d")) fails Refusal { cause: :too_large, .. }
+
+  most = line("dust", 10_000, "a", 0)
+  speck = line("dust", 1, "d", 0)
+  expect ledger.submit(invoice("I1", [most, speck])) fails Refusal { cause: :too_large, .. }
+  expect ledger.submit(invoice("I1", [most])).status == :clear
+  ledger.add_earlier_invoice(invoice("I2", [most]))
+  expect ledger.add_earlier_invoice(invoice("I3", [speck])) fails Refusal { cause: :too_large, .. }
+  expect ledger.submit(invoice("I3", [most])).status == :hold
+}
+
 test "a credit note takes money and goods off its invoice" {
   var ledger = ordered()
   ledger.add_receipt(receipt("R1", "bolt", 55, "piece"))

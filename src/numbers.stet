@@ -7,6 +7,11 @@ pub type Percent = Decimal(4) where 0 <= it <= 100
 // A quantity of goods, in steps so fine that every unit of the item is a whole number of them.
 pub type Count = i128 where it >= 0
 
+// The most that a line, or a whole invoice, may count. An item with a density needs nearly all of
+// an i128, so this only leaves room for a few times as much, and running totals are limited too.
+pub const max_count: i128 = 10_000_000_000_000_000_000_000_000_000_000_000_000
+pub type LineCount = Count where it <= max_count
+
 // The `units` of a Percent of 100.
 pub const hundred_percent = 1_000_000
 

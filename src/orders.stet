@@ -2,7 +2,7 @@
 part proofs/orders
 
 import ./documents { LineNumber, Order, OrderLine }
-import ./numbers { Count, Price }
+import ./numbers { Count, LineCount, Price }
 import ./refusal { Mismatch, Refusal }
 import ./units { Units }
 
@@ -17,7 +17,7 @@ pub type Ordered {
   pub readonly number: LineNumber,
   pub readonly item: Text,
   pub readonly unit: Text,
-  pub readonly quantity: Count,
+  pub readonly quantity: LineCount,
   pub readonly price: Price,
   deliveries: List<Delivery> = [],
 }

@@ -4,7 +4,7 @@ import unicode
 import ./accounts { Charge }
 import ./billing { Left }
 import ./documents { CreditLine, Invoice, InvoiceLine, Receipt }
-import ./numbers { Count, Price }
+import ./numbers { Count, Price, max_count }
 import ./orders { Orders, Reference }
 import ./refusal { Cause, Mismatch, Refusal }
 import ./units { Measure, Scale, Units }
@@ -19,7 +19,7 @@ pub fn pair_receipt(receipt: Receipt, orders: Orders, units: Units) -> List<(Siz
     }
   }
 
-  var deliveries = List<(Size, Count)>()
+  var deliveries = List<(Size, Count)>(), totals = Map<Size, Count>()
   for index, line in receipt.lines {
     place = "receipt {receipt.id}, line {index + 1}"
     reference = Reference {
@@ -36,6 +36,11 @@ pub fn pair_receipt(receipt: Receipt, orders: Orders, units: Units) -> List<(Siz
 
     quantity = units.scale(line.item).count(line.quantity, line.unit)
       else fail Refusal { place, cause: :too_large }
+
+    // An order line may receive more than it ordered, but not enough to overflow.
+    edit total = totals.get_or_insert(account, orders.lines[account].received())
+    total += quantity
+    if total > 2 * max_count { fail Refusal { place, cause: :too_large } }
     deliveries.push((account, quantity))
   }
 
@@ -190,12 +195,14 @@ fn pair_lines(invoice: Invoice, orders: Orders, units: Units) -> List<Paired> {
     }
   }
 
-  var lines = List<Paired>(), cents: i128 = 0
+  var lines = List<Paired>(), cents: i128 = 0, goods: Count = 0
   for index, line in invoice.lines {
     invariant lines.size == index
     invariant cents <= Int.max_value()
       and cents
         == invoice.lines[..index].sum(each => billing.amount_and_cost(invoice, each, orders, units))
+    invariant goods <= max_count
+      and goods == invoice.lines[..index].sum(each => billing.goods_on(each, units))
     invariant every at, each in invoice.lines[..index] {
       lines[at].is_for(invoice, each, orders, units)
         and lines[at].left() == billing.left_on(each, at, [], units)
@@ -218,10 +225,11 @@ fn pair_lines(invoice: Invoice, orders: Orders, units: Units) -> List<Paired> {
     quantity = scale.count(line.quantity, line.unit) else fail too_large
     price = account.map(at => orders.lines[at].price) else Price { cents: 0, per: 1 }
 
-    // Every sum of money that's made for this invoice is at most this one.
+    // Every sum of money or goods that's made for this invoice is at most one of these.
     cost = price.of(quantity) else fail too_large
     cents += i128(line.amount.units) + cost.units
-    if cents > Int.max_value() { fail too_large }
+    goods += quantity
+    if cents > Int.max_value() or goods > max_count { fail too_large }
 
     charge = Charge { account, quantity, amount: line.amount, price }
     lines.push(Paired { item: line.item, unit: line.unit, scale, charge, mismatch })

@@ -1,6 +1,6 @@
 // Converts between an item's units exactly, by counting them all in one fine step.
 import json { Json }
-import ./numbers { Count }
+import ./numbers { Count, LineCount, max_count }
 import ./refusal { Cause, Refusal }
 
 pub type Quantity = Decimal(6) where it >= 0
@@ -21,9 +21,8 @@ pub Measure is Shown {
 const quantity_one = 1_000_000
 const factor_one = 1_000_000_000
 
-// These leave room in an i128 for a price's `per`, and for adding up 100 million counts.
-const max_size: i128 = 1_000_000_000_000_000_000_000_000
-const max_count: i128 = 1_000_000_000_000_000_000_000_000_000_000
+// This leaves room in an i128 for a price's `per`.
+const max_size: i128 = 10_000_000_000_000_000_000_000_000_000
 
 // How many steps are in a millionth of a unit, which is the least that a Quantity can state.
 type UnitSize = i128 where 1 <= it <= max_size
@@ -86,7 +85,7 @@ pub fn Scale.steps_in_one(self, unit: Str) -> Count {
 }
 
 // Returns none if the count would be too large.
-pub fn Scale.count(self, quantity: Quantity, unit: Str) -> Count? {
+pub fn Scale.count(self, quantity: Quantity, unit: Str) -> LineCount? {
   claim (result is not none) == is_countable(@steps(quantity, unit))
   claim if result is some(count) { count == @steps(quantity, unit) }
 

@@ -53,9 +53,15 @@ test "a conversion may repeat what the others say, but not contradict it" {
 }
 
 test "sizes and counts that are too large are refused" {
-  huge = [bolts("a", 1_000_000_000, "b"), bolts("b", 1_000_000_000, "c")]
-  expect Units(huge).scale("bolt").count(1_000_001, "a") is none
-  expect Units(huge + [bolts("c", 1_000_000_000, "d")]) fails Refusal { cause: :too_large, .. }
+  huge = [
+    bolts("a", 1_000_000_000, "b"),
+    bolts("b", 1_000_000_000, "c"),
+    bolts("c", 1_000_000_000, "d"),
+  ]
+  expect Units(huge).scale("bolt").count(10_000, "a") is not none
+  expect Units(huge).scale("bolt").count(10_000.000001, "a") is none
+  expect Units(huge + [bolts("d", 10, "e")]) succeeds
+  expect Units(huge + [bolts("d", 11, "e")]) fails Refusal { cause: :too_large, .. }
 }
 
 type Name = a | b | c | d | e
