@@ -1,3 +1,5 @@
+import tasks
+
 fn bolts(unit: Str, equals: Factor, of: Str) -> Conversion {
   Conversion { item: "bolt", unit, equals, of }
 }
@@ -91,4 +93,21 @@ test "conversions in any order give the true ratios" (weights: [Weight; 5], pair
         == scale.count(Quantity(sizes[Int(from)]), to.name)
     }
   }
+}
+
+test "a large catalog fits in memory beside a table of general conversions" {
+  general =
+    List.filled_by(200, n => Conversion { unit: "pack{n}", equals: Factor(n + 1), of: "piece" })
+  own = List.filled_by(5_000, n => Conversion {
+    item: "part{n}",
+    unit: "box",
+    equals: 12,
+    of: "piece",
+  })
+
+  packs = tasks.isolated(limits: tasks.Limits { memory: 1 << 25 }, () => {
+    converted(Units(general + own), "part7", 1, "box", "pack3")
+  })
+
+  expect packs == 3
 }
