@@ -111,3 +111,21 @@ test "a large catalog fits in memory beside a table of general conversions" {
 
   expect packs == 3
 }
+
+// Each item's box is given in pieces, in one of the general units, or in a unit of its own.
+test "the memory for conversions grows no faster than their number" {
+  (units, items) = (each(0, 30, 300), each(0, 30, 1_000))
+  of = each("piece", "pack0", "tray")
+  general =
+    List.filled_by(units, n => Conversion { unit: "pack{n}", equals: Factor(n + 1), of: "piece" })
+  own = List.filled_by(items, n => Conversion {
+    item: "part{n}",
+    unit: "box",
+    equals: Factor(n + 1),
+    of,
+  })
+
+  conversions = general + own
+  limits = tasks.Limits { memory: 1_000_000 + 2_000 * conversions.size }
+  tasks.isolated(limits: limits, () => { _ = Units(conversions) })
+}
