@@ -30,17 +30,41 @@ type UnitSize = i128 where 1 <= it <= max_size
 // Units that convert to one another have the same family, which is named after one of them.
 data Unit { family: Text, size: UnitSize }
 
-// The units of one item.
-pub type Scale { units: Map<Text, Unit> = Map() }
+// The units of one item. All items share the `general` ones, and `units` joins the families of
+// those, so a unit is looked up in one and then its family in the other.
+pub type Scale {
+  general: Frozen<Map<Text, Unit>> = Frozen.of(Map()),
+  units: Map<Text, Unit> = Map(),
+}
   claim every _, unit in @units { @units.has(unit.family) }
 
 // A unit that no conversion names is a family by itself.
-fn Scale.unit(self, name: Str) -> Unit { @units.get(name) else Unit { family: name, size: 1 } }
+fn unit_in(units: Map<Text, Unit>, name: Str) -> Unit {
+  units.get(name) else Unit { family: name, size: 1 }
+}
 
-pub fn Scale.converts(self, from: Str, to: Str) -> Bool { @unit(from).family == @unit(to).family }
+fn Scale.general_unit(self, name: Str) -> Unit { unit_in(@general.value, name) }
+
+// The unit's general family, as the item's own conversions have placed it.
+fn Scale.own_unit(self, name: Str) -> Unit { unit_in(@units, @general_unit(name).family) }
+
+fn Scale.unit(self, name: Str) -> Unit {
+  claim result.family == @own_unit(name).family and result.size == @size_of(name)
+
+  own = @own_unit(name)
+  Unit { family: own.family, size: @general_unit(name).size * own.size }
+}
+
+pub fn Scale.converts(self, from: Str, to: Str) -> Bool {
+  @own_unit(from).family == @own_unit(to).family
+}
 
 // How many steps are in a millionth of the unit.
-pub spec fn Scale.size_of(self, unit: Str) -> Int { @unit(unit).size }
+pub spec fn Scale.size_of(self, unit: Str) -> Int {
+  claim result >= 1
+
+  @general_unit(unit).size * @own_unit(unit).size
+}
 
 // The exact number of steps in a quantity.
 pub spec fn Scale.steps(self, quantity: Quantity, unit: Str) -> Int {
@@ -102,6 +126,14 @@ pub fn Scale.measure(self, count: Count, unit: Str) -> Measure? {
   Measure { quantity: Quantity.units(try Int.of(millionths)), unit }
 }
 
+fn Scale.exact_measure(self, count: Count, unit: Str) -> Measure? {
+  claim if result is some(measure) {
+    measure.unit == unit and @steps(measure.quantity, unit) == count
+  }
+
+  if count % @unit(unit).size == 0 { @measure(count, unit) } else { none }
+}
+
 // Like `measure`, but prefers another of the item's units to rounding, so that it says 5 pieces and
 // not 0.416667 boxes. Of those it takes the largest that gives a whole number, if any does.
 pub fn Scale.plain_measure(self, count: Count, unit: Str) -> Measure? {
@@ -112,15 +144,12 @@ pub fn Scale.plain_measure(self, count: Count, unit: Str) -> Measure? {
 
   claim if result is none { count > @size_of(unit) * Int.max_value() }
 
-  own = @unit(unit)
-  if count % own.size == 0 { return @measure(count, unit) }
+  if count % @unit(unit).size == 0 { return @measure(count, unit) }
 
-  exact = @units.filter_map((name, other) => {
-    if other.family == own.family and count % other.size == 0 {
-      @measure(count, name)
-    } else {
-      none
-    }
+  // A general unit can only be exact if its general size is, which is quicker to test.
+  names = @general.filter_map((name, other) => if count % other.size == 0 { name } else { none })
+  exact = (names + @units.keys()).filter_map(name => {
+    if @converts(name, unit) { @exact_measure(count, name) } else { none }
   })
 
   exact.min_by(each => (each.quantity % 1 != 0, each.quantity)) else @measure(count, unit)
@@ -137,6 +166,7 @@ fn gcd(a: i128, b: i128) -> i128 {
 fn Scale.join(edit self, conversion: Conversion) {
   spec before = old self
 
+  claim identical(@general, before.general)
   claim if succeeds { @follows(conversion) }
   claim if succeeds {
     every other: Conversion {
@@ -165,8 +195,8 @@ fn Scale.join(edit self, conversion: Conversion) {
     return
   }
 
-  @units[conversion.unit] = left
-  @units[conversion.of] = right
+  @units[@general_unit(conversion.unit).family] = @own_unit(conversion.unit)
+  @units[@general_unit(conversion.of).family] = @own_unit(conversion.of)
   common = gcd(left_steps, right_steps)
   merge = Merge {
     into: left.family,
@@ -176,8 +206,17 @@ fn Scale.join(edit self, conversion: Conversion) {
   }
 
   merge.apply(edit @units)
+  prove every _, unit in @units { @units.has(unit.family) }
 
-  prove every name: Text { merge.turns(before.unit(name), @unit(name)) }
+  // `unit` relies on every size being in range.
+  for _, unit in @general.value { _ = scaled(unit.size, unit_in(@units, unit.family).size) }
+
+  prove every name: Text { merge.turns(before.own_unit(name), @own_unit(name)) }
+
+  prove every name: Text {
+    family = before.own_unit(name).family
+    @size_of(name) == before.size_of(name) * merge.times(family)
+  }
 
   // The conversion's two sides now have the same number of steps.
   prove left_steps * merge.into_times == right_steps * merge.from_times
@@ -188,6 +227,10 @@ fn Scale.join(edit self, conversion: Conversion) {
 
 // Moves one family's units into another, and says how much finer each family's step becomes.
 data Merge { into: Text, from: Text, into_times: i128, from_times: i128 }
+
+spec fn Merge.times(self, family: Text) -> Int {
+  if family == @into { @into_times } else if family == @from { @from_times } else { 1 }
+}
 
 spec fn Merge.turns(self, before: Unit, after: Unit) -> Bool {
   if before.family == @into {
@@ -238,39 +281,43 @@ pub spec fn Units.follow(self, conversions: [Conversion]) -> Bool {
 pub fn Units.new(conversions: [Conversion]) -> Units {
   claim if succeeds { result.follow(conversions) }
 
-  var general = Scale {}, by_item = Map<Text, Scale>()
-
-  // An item's scale starts as a copy of the general one, so that has to be finished first.
-  sorted = conversions.sorted_by(each => each.item is not none)
-  for done, conversion in sorted {
-    invariant by_item.is_empty() or done > 0 and sorted[done - 1].item is not none
-    invariant every each in sorted[..done] {
-      if each.item is none { general.follows(each) }
+  var joined = Scale {}
+  for done, conversion in conversions {
+    invariant joined.general.is_empty()
+    invariant every each in conversions[..done] {
+      if each.item is none { joined.follows(each) }
     }
 
-    invariant every each in sorted[..done] {
+    if conversion.item is none {
+      joined.join(conversion) catch cause { fail refusal(conversion, cause) }
+    }
+  }
+
+  general = Scale { general: Frozen.of(joined.units) }
+  var by_item = Map<Text, Scale>()
+  for done, conversion in conversions {
+    invariant every each in conversions[..done] {
       if each.item is some(item) { by_item.get(item) is some(scale) and scale.follows(each) }
     }
 
-    invariant every each in sorted[..done] {
+    invariant every each in conversions {
       every _, scale in by_item {
         if each.item is none { scale.follows(each) }
       }
     }
 
-    {
-      match conversion.item {
-        none => general.join(conversion)
-        some(item) => by_item.get_or_insert_by(item, () => general).join(conversion)
-      }
-    } catch cause {
-      subject = conversion.item.map(item => " for {item}") else ""
-      place = "the conversion from {conversion.unit} to {conversion.of}{subject}"
-      fail Refusal { place, cause }
+    item = conversion.item else continue
+    by_item.get_or_insert_by(item, () => general).join(conversion) catch cause {
+      fail refusal(conversion, cause)
     }
   }
 
   Units { general, by_item }
+}
+
+fn refusal(conversion: Conversion, cause: Cause) -> Refusal {
+  subject = conversion.item.map(item => " for {item}") else ""
+  Refusal { place: "the conversion from {conversion.unit} to {conversion.of}{subject}", cause }
 }
 
 pub fn Units.scale(self, item: Str) -> read Scale { @by_item.get(item) else @general }

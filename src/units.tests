@@ -35,7 +35,7 @@ test "a measure that isn't exact is rounded up" {
 }
 
 test "a plain measure changes its unit sooner than round" {
-  units = Units([bolts("box", 12, "piece"), bolts("pair", 2, "piece")])
+  units = Units([bolts("box", 12, "piece"), Conversion { unit: "pair", equals: 2, of: "piece" }])
   scale = units.scale("bolt")
   piece = scale.steps_in_one("piece")
   expect scale.plain_measure(piece * 6, "box") == Measure { quantity: 0.5, unit: "box" }
@@ -64,17 +64,29 @@ test "sizes and counts that are too large are refused" {
   expect Units(huge).scale("bolt").count(10_000.000001, "a") is none
   expect Units(huge + [bolts("d", 10, "e")]) succeeds
   expect Units(huge + [bolts("d", 11, "e")]) fails Refusal { cause: :too_large, .. }
+
+  general = huge.map(each => Conversion { ..each, item: none })
+  expect Units(general + [bolts("d", 10, "e")]) succeeds
+  expect Units(general + [bolts("d", 11, "e")]) fails Refusal { cause: :too_large, .. }
 }
 
 type Name = a | b | c | d | e
 type Weight = Int where 1 <= it <= 6
 
-test "conversions in any order give the true ratios" (weights: [Weight; 5], pairs: [(Name, Name)]) {
+test "conversions in any order give the true ratios" (
+  weights: [Weight; 5],
+  general: List<(Name, Name)>,
+  own: List<(Name, Name)>,
+) {
   // Each of these divides a billion, so that every ratio is an exact Factor.
   sizes = weights.map(weight => [1, 2, 5, 8, 40, 125][weight - 1])
-  scale = Units(pairs.map(((from, to)) => {
+  pairs = own + general
+  var conversions = pairs.map(((from, to)) => {
     bolts(from.name, Factor.units(1_000_000_000 * sizes[Int(from)] / sizes[Int(to)]), to.name)
-  })).scale("bolt")
+  })
+
+  for edit conversion in conversions[own.size..] { conversion.item = none }
+  scale = Units(conversions).scale("bolt")
 
   for (from, to) in pairs { expect scale.converts(from.name, to.name) }
   for from in Name.all {
