@@ -71,7 +71,7 @@ These are proved of a `Ledger`, from the documents that it's given to the `Decis
 | Clear or hold | An invoice clears exactly when it isn't a duplicate, and each line and the sum of the differences are within their tolerances. So one that agrees with its orders and receipts clears. Its amount and its variances are right, and it has a reason for a hold exactly when it's held. | Apart from "duplicate", which reasons are given is only tested. So are their numbers, and a line's other details, such as how its variance is split. Ids are compared by the standard library's `name_key`. |
 | Small differences | What a cleared invoice charges is within the invoice tolerance of what its matched goods cost, however the differences are spread over its lines. | |
 | Goods are paid for once | On each order line, a cleared invoice bills no more than the unbilled goods that were ordered and arrived, plus the quantity tolerance. They stay billed, and a held or refused invoice changes nothing. Whatever documents come, in any order, the cleared invoices name no more of a receipt's goods than it brought, less what was billed before. | A named quantity that no unit can state is rounded up in its sixth place, and the sum allows for that. |
-| The credit note | Every hold but a duplicate offers a credit note that needs no receipt. Added as it's written, under a new id, it's accepted and the invoice clears. Each line that it names then has no variance, and unless it was undercharged, comes to exactly the order's price. It names the lines that pass by themselves only if their sum is over the invoice tolerance on what's then owed. | A release that has a receipt is only tested, and so is the credit note that comes with it. |
+| The credit note | Every hold but a duplicate offers a credit note that needs no receipt. Added as it's written, under a new id, it's accepted and the invoice clears. Each line that it names then has no variance, and unless it was undercharged, comes to exactly the order's price. It takes back only the missing goods, rounded up in the line's sixth place. It names the lines that pass by themselves only if their sum is over the invoice tolerance on what's then owed. | A release that has a receipt is only tested, and so is the credit note that comes with it. That an undercharged line keeps its own price is proved where it's worked out, but only tested of the note as it's written. |
 | Units | Each conversion holds exactly, for its item or for every item. An invoice that bills the same goods in other units gets the same status, amount and variances, and leaves the same ledger. | That nothing else converts is only tested. The suggested releases aren't compared. |
 | Moving an invoice | One that clears is accepted unchanged as an earlier invoice in its place, and leaves the ledger just as clearing it did. So the invoices after it get the same answers. | |
 | Holds | Submitting another invoice never clears a held one. | That a run's holds allow for the invoices that clear after them is only tested. |

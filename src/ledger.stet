@@ -59,6 +59,10 @@ pub fn Ledger.new(conversions: [Conversion], tolerances: Tolerances) -> Ledger {
     result.units.follow(conversions) and result.tolerances == tolerances
   }
 
+  claim if succeeds {
+    result.orders.lines.is_empty() and result.approved.is_empty()
+  }
+
   Ledger { units: Units(conversions), tolerances }
 }
 
@@ -82,6 +86,7 @@ pub fn Ledger.add_order(edit self, order: Order) {
   }
 
   claim if succeeds { @orders.supplier_of(order.id) == order.supplier }
+  claim @approved == old @approved
 
   @orders.add(order, @units)
   for done, line in @orders.lines.last_items(order.lines.size) {
@@ -117,7 +122,7 @@ pub fn Ledger.add_receipt(edit self, receipt: Receipt) {
   spec before = old self
 
   claim if fails { identical(self, before) }
-  claim @orders.is_same_book(before.orders)
+  claim @orders.is_same_book(before.orders) and @approved == before.approved
 
   // Each line's goods go to its own order line, and nothing else arrives or is billed.
   claim if succeeds {
@@ -261,6 +266,11 @@ pub fn Ledger.submit(edit self, invoice: Invoice) -> Decision {
   claim if succeeds { result.holds.has(:duplicate) == not is_new }
   claim if succeeds { result.amount.units == lines.sum(line => line.amount.units) }
   claim if succeeds and is_new { result.variance.units == policy.total_overcharge(lines) }
+  claim if succeeds and not is_new { result.variance == result.amount }
+  claim if succeeds {
+    result.supplier == invoice.supplier and result.invoice == invoice.id
+  }
+
   claim if succeeds and result.status == :clear {
     @has_added(invoice, before)
   } else {

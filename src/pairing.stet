@@ -74,6 +74,7 @@ pub spec fn Paired.left(self) -> Left {
 // States some of the line's goods.
 pub fn Paired.measure(self, count: Count) -> Measure {
   claim @scale.states(result, count, @unit)
+  claim @scale.steps(result.quantity, result.unit) < count + @scale.size_of(@unit)
 
   @scale.plain_measure(count, @unit) else panic("it's no more than the line's own quantity")
 }

@@ -118,6 +118,12 @@ pub spec fn is_mended(after: Line, line: Line) -> Bool {
       or after.amount.units == cents_for(line.price, after.quantity))
 }
 
+// The goods that a credit takes back are the missing ones, rounded up in the line's sixth place.
+pub spec fn takes_only_excess(credit: CreditLine, line: Line, paired: Paired) -> Bool {
+  excess = max(line.quantity - line.available, 0)
+  billing.goods_in(credit, paired.scale) < excess + paired.scale.size_of(paired.unit)
+}
+
 // The note can be applied, mends each line that it names, and leaves an invoice that clears. It
 // leaves the lines that pass by themselves alone if their sum is allowed, and else mends them all.
 pub spec fn is_note_for(
@@ -141,7 +147,11 @@ pub spec fn is_note_for(
       every line in after { policy.agrees(line) }
     })
     and every credit in note {
-      credit.line <= after.size and is_mended(after[credit.line - 1], lines[credit.line - 1])
+      index = credit.line - 1
+      index < after.size
+        and is_mended(after[index], lines[index])
+        and takes_only_excess(credit, lines[index], paired[index])
+        and note.count(other => other.line == credit.line) == 1
     }
 }
 
@@ -166,6 +176,11 @@ fn credit_note(paired: [Paired], lines: [Line], tolerances: Tolerances) -> List<
   for index, after in corrected {
     invariant every credit in note {
       credit.line <= index and corrected[credit.line - 1] != lines[credit.line - 1]
+    }
+
+    invariant every credit in note {
+      takes_only_excess(credit, lines[credit.line - 1], paired[credit.line - 1])
+        and note.count(other => other.line == credit.line) == 1
     }
 
     invariant every at in 0..note.size { credit_fits(paired, note, at) }
