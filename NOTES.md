@@ -1,6 +1,10 @@
 # Notes
 
 ## Open questions
+- **Should rounding to the cent count toward the invoice tolerance?** It doesn't, so a supplier can gain half a cent a line. 12,000 lines of one piece at 0.005 clear at 120.00 with no variance, where one line would be 60.00. Counting it would stop that, but would hold an honest invoice over a cent of rounding when the invoice tolerance is zero. Rules 3 and 7 pull apart here.
+- **Should goods be payable again if an earlier invoice's credit note takes them back without their money?** They are, since an earlier invoice isn't judged again. If one paid 60.00 for 10 boxes, and its note credits 10 boxes and 0.00, a second invoice for the same boxes clears, against the spirit of rule 2. Such an invoice would be held if it were new. The alternative is to refuse it, or to free only the goods that were refunded, which would also affect an overcharge that was approved by hand.
+- **May one credit note be entered on two of a supplier's invoices?** It may, since a real note can cover several. So one that's entered twice by mistake releases both, or frees goods twice. The alternative is to refuse a supplier's note id that's on another invoice.
+- **Should a fixed price tolerance be limited by the line's own cost?** It isn't, unless a percentage is given too. With price and invoice tolerances of 5.00, any number of invoices for a millionth of a piece clear at 5.00 each.
 - **What if an invoice is moved to the earlier ones, and one that cleared before it is left among the new?** The moved one gets the goods first, since the input doesn't say that it came second. So rule 8 is read as moving cleared invoices in their order. Out of order, the one that's left may name other receipts, and if the moved one used its quantity tolerance, later answers can change too. With 110 pieces received and a 2% tolerance, invoices for 10, 101 and 9 are clear, clear and held. If only the second is moved, the first is held and the third clears. No unit supports two payments either way.
 - **Does rule 6 cover the suggested credit, when no unit can state the missing goods exactly?** They're rounded up in the invoice line's own unit, and the amount allows for that, so it can differ by about the price of a millionth of a unit. At 100,000.00 a kg, the same goods in lb and in kg have been offered credits 0.06 apart. The status, amount and variance are the same, and either note clears the invoice, so this is left as it is.
 - **Do any items need a finer density than this?** Goods are counted exactly in 128 bits, and each long conversion that's linked to an item leaves less room. With the exact pound and gallon, and units from g to t, a million kg, lb, l or gal fit for a density from 0.5 to 9 with all nine places, or with seven in lb to the liter. More places, or more units such as mg or cubic feet, can get all the input refused as too large. A density in kg to the liter leaves the most room. Lifting the limit would take integers of any size throughout.
@@ -26,7 +30,7 @@
 - The ids of invoices, receipts and credit notes are compared without case or spaces at their ends. Orders, suppliers, items and units have to be spelled exactly.
 - A new invoice's line that can't be paired, such as freight that wasn't ordered, is a hold, and the suggested credit note cancels it. Where the records are at fault, as with a missing conversion, mending them is the better way.
 - An earlier invoice's line that can't be paired, for whatever reason, is accepted if it has no goods and no amount left after its credit notes, or never had any. It uses up nothing, and the invoice's other lines and its id count as usual.
-- All the input is refused if an earlier invoice has any other line that can't be paired, if a receipt has one at all, if either has a repeated id, if an order's id is repeated, if conversions contradict one another, or if a credit note is repeated or doesn't fit its invoice. An item's own conversion doesn't override a general one.
+- All the input is refused if an earlier invoice has any other line that can't be paired, if a receipt has one at all, if either has a repeated id, if an order's id is repeated, if conversions contradict one another, or if a credit note is repeated on its invoice or doesn't fit it. An item's own conversion doesn't override a general one.
 - The order's price for a line is rounded to the nearest cent, with half a cent going up. That rounding isn't a variance, even when many lines add it up.
 - A suggested credit note covers the lines that fail by themselves. If the other lines' differences add up to more than the invoice tolerance, it covers those too. That tolerance is taken on what's owed after the credit, which rounding a quantity up can lower a little. Missing goods on an undercharged line are credited at the invoice's own price.
 - A quantity is stated in the invoice line's unit if six places can do that exactly, or else in another of the item's units that can. Otherwise it's rounded up. A credit note may round up in the same way to cancel all of a line's goods.
