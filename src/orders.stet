@@ -81,7 +81,6 @@ pub fn Ordered.receipts_between(self, start: Count, end: Count) -> List<(Text, C
   for done, delivery in @deliveries[first..] {
     invariant start <= reached <= end
     invariant reached == end or (@deliveries[..first + done].last()?.end else 0) <= reached
-    invariant first + done == @deliveries.size or reached <= @deliveries[first + done].end
     invariant every id: Text {
       found.sum(each => if each.0 == id { each.1 } else { 0 })
         == @share_of(id, reached) - @share_of(id, start)

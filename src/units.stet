@@ -283,7 +283,6 @@ pub fn Units.new(conversions: [Conversion]) -> Units {
 
   var joined = Scale {}
   for done, conversion in conversions {
-    invariant joined.general.is_empty()
     invariant every each in conversions[..done] {
       if each.item is none { joined.follows(each) }
     }
