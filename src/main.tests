@@ -224,3 +224,106 @@ test "a held invoice is a duplicate if its reissue clears later in the same run"
       == CommandResult { exit_code: 1, stdout: held + ten_boxes_cleared }
   })
 }
+
+// A line of a credit note, for line 1 of its invoice.
+fn goods_credit(amount: Str, quantity: Int, unit: Str) -> Text {
+  `{"line":1,"amount":` + amount + `,"goods":{"quantity":` + "{quantity},\"unit\":\"{unit}\"}}"
+}
+
+fn price_credit(amount: Str) -> Text { `{"line":1,"amount":` + amount + "}" }
+
+// An invoice for bolts, with a credit note for each of `credits`.
+fn bolt_invoice(id: Str, quantity: Int, unit: Str, amount: Str, credits: [Text] = []) -> Text {
+  line = "\{\"item\":\"bolt\",\"quantity\":{quantity},\"unit\":\"{unit}\",\"amount\":{amount}}"
+  notes = List.filled_by(credits.size, at => "\{\"id\":\"C{at + 1}\",\"lines\":[{credits[at]}]}")
+  members: List<Text> = [
+    `"id":"` + id + `","supplier":"Acme","order":"PO1"`,
+    "\"lines\":[{line}]",
+    "\"credit_notes\":[{notes.join(",")}]",
+  ]
+  "\{{members.join(",")}}"
+}
+
+// E1 billed `amount` for the 10 boxes that arrived, and I2 is new.
+fn billed_again(amount: Str, credits: [Text], again: Str) -> Text {
+  bolt_books(["R1"], [bolt_invoice("E1", 10, "box", amount, credits)], [again])
+}
+
+fn four_boxes() -> Text { bolt_invoice("I2", 4, "box", "24") }
+
+fn unrefunded(cost: Str, refund: Str) -> CommandResult {
+  refused(
+    "invoice E1, line 1: its credit notes take back goods that cost {cost}, "
+      + "but refund only {refund} for them"
+  )
+}
+
+test "an earlier invoice is refused if its goods were taken back and not refunded" with scenarios {
+  with_tool(() => {
+    expect run_command("", input: billed_again("60", [goods_credit("0", 10, "box")], ten_boxes))
+      == unrefunded("60.00", "0.00")
+    expect run_command("", input: billed_again("60", [goods_credit("6", 4, "box")], four_boxes()))
+      == unrefunded("24.00", "6.00")
+  })
+}
+
+test "a line's refunds are added up, and may only be one cent short in all" with scenarios {
+  credits = [goods_credit("11.99", 24, "piece"), goods_credit("11.99", 2, "box")]
+  with_tool(() => {
+    expect run_command("", input: billed_again("70", credits, four_boxes()))
+      == unrefunded("24.00", "23.98")
+  })
+}
+
+test "a price credit isn't a refund for goods" with scenarios {
+  credits = [each(price_credit("30"), goods_credit("30", 0, "box")), goods_credit("0", 4, "box")]
+  with_tool(() => {
+    expect run_command("", input: billed_again("90", credits, four_boxes()))
+      == unrefunded("24.00", "0.00")
+  })
+}
+
+test "goods are freed if they were refunded, or what's left is at the order's price"
+    with scenarios {
+  refunded = billed_again("70", [goods_credit("23.99", 48, "piece")], four_boxes())
+  made_good = billed_again("60", [goods_credit("0", 4, "box"), price_credit("24")], four_boxes())
+  cleared = """
+    CLEAR Acme I2: amount 24.00, variance 0.00
+      line 1: 4 box of bolt for 24.00; PO1 line 1 says 24.00; R1 (4 box)
+
+    """
+  with_tool(() => {
+    expect run_command("", input: refunded) == CommandResult { exit_code: 0, stdout: cleared }
+    expect run_command("", input: made_good) == CommandResult { exit_code: 0, stdout: cleared }
+  })
+}
+
+test "goods are freed if what's left is within the price tolerance" with scenarios {
+  books = billed_again("60", [goods_credit("0", 2, "piece")], bolt_invoice("I2", 2, "piece", "1"))
+    .replace(`"orders"`, `"tolerances":{"price":{"percent":2}},"orders"`)
+  cleared = """
+    CLEAR Acme I2: amount 1.00, variance 0.00
+      line 1: 2 piece of bolt for 1.00; PO1 line 1 says 1.00; R1 (2 piece)
+
+    """
+  with_tool(() => {
+    expect run_command("", input: books) == CommandResult { exit_code: 0, stdout: cleared }
+  })
+}
+
+test "a new invoice whose goods weren't refunded is judged on what's left" with scenarios {
+  bill = bolt_invoice("I1", 10, "box", "60", [goods_credit("6", 4, "box")])
+  held = """
+    HOLD Acme I1: amount 54.00, variance 18.00
+      line 1: 6 box of bolt for 54.00; PO1 line 1 says 36.00; R1 (6 box)
+      held: line 1 is 18.00 over the order's price (0.00 allowed)
+      released by:
+        a credit note for 18.00
+          18.00 off line 1
+
+    """
+  with_tool(() => {
+    expect run_command("", input: bolt_books(["R1"], [], [bill]))
+      == CommandResult { exit_code: 1, stdout: held }
+  })
+}
