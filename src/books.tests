@@ -289,6 +289,59 @@ test "moving the invoices that cleared to the earlier ones changes no later deci
   }
 }
 
+// A credit note that asks for more than its line has left takes all of it.
+data Takeback { pieces: Pieces, in_boxes: Bool, cents: u16 }
+
+test "whatever an earlier invoice's notes say, no more is paid than the goods that arrived cost" (
+  goods: Goods,
+  takebacks: List<Takeback>,
+) {
+  at_cost = Bill {
+    number: none,
+    line: Billed { goods, markup: 0 },
+    others: (none, none),
+    stray: none,
+    is_corrected: false,
+  }
+
+  var earlier = at_cost.invoice("E1"), pieces: Int = goods.pieces, paid = at_cost.line.cents()
+  for takeback in takebacks {
+    taken = min(takeback.pieces, pieces)
+    refund = min(Int(takeback.cents), paid)
+    pieces -= taken
+    paid -= refund
+    earlier = credited(earlier, [
+      CreditLine {
+        line: 1,
+        amount: Amount.units(refund),
+        goods: stated(taken, if takeback.in_boxes { "box" } else { "piece" }),
+      },
+    ])
+  }
+
+  var ledger = Ledger(boxes_of_four(), Tolerances {})
+  for order in orders_of_parts() { ledger.add_order(order) }
+  ledger.add_receipt(receipt_of("R1", [goods]))
+  before = copy ledger
+  ledger.add_earlier_invoice(earlier) catch _ {
+    expect ledger == before
+    return
+  }
+
+  // The supplier tries for as much as it can get. A cent is allowed for rounding.
+  for count in reverse 1..=goods.pieces {
+    var again = copy at_cost
+    again.line.goods.pieces = count
+    decision = ledger.submit(again.invoice("{count}"))
+    if decision.status == :clear {
+      paid += decision.amount.units
+      break
+    }
+  }
+
+  expect paid <= cost(goods.part.cents_a_box, goods.pieces) + 1
+}
+
 // These seldom convert to one another in six places. A sack converts to nothing.
 type Weight = kg | lb | drum | sack
 type Millionths = Int where 0 <= it <= 3_000_000

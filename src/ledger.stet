@@ -10,7 +10,7 @@ import ./billing
 import ./decision { Decision, LineResult, Pairing, Support }
 import ./documents { CreditNote, Id, Invoice, InvoiceLine, Order, Receipt, ReceiptLine }
 import ./holds
-import ./numbers { Amount, Count, hundred_percent, max_count }
+import ./numbers { Amount, Count, cents_for, hundred_percent, max_count }
 import ./orders { Ordered, Orders }
 import ./pairing { Paired }
 import ./policy
@@ -205,6 +205,17 @@ pub fn Ledger.add_earlier_invoice(edit self, invoice: Invoice) {
           some(at) => charge.quantity == 0 or before.accounts.balances[at].billed <= max_count
         }
       })
+
+  // Paying for a line's freed goods again costs at most a cent more than its notes gave back,
+  // unless what stays paid is a tolerated price for the goods that stay billed.
+  claim if succeeds {
+    every index, left in before.lines_of(invoice) {
+      line = invoice.lines[index]
+      freed = billing.goods_on(line, @units) - left.quantity
+      left.amount.units + cents_for(left.price, freed) <= line.amount.units + 1
+        or policy.price_passes(left, @tolerances)
+    }
+  }
 
   key = key_of(invoice)
   if @approved.has(key) {

@@ -22,12 +22,17 @@ pub spec fn agrees(line: Line) -> Bool {
   line.quantity <= line.available and line.amount.units <= cents_for(line.price, line.quantity)
 }
 
-pub spec fn passes(line: Line, tolerances: Tolerances) -> Bool {
+// A line with no goods has no price tolerance.
+pub spec fn price_passes(line: Line, tolerances: Tolerances) -> Bool {
   cost = cents_for(line.price, line.quantity)
-  matched = min(line.quantity, line.available)
   allows(tolerances.price, line.amount.units - cost, cost)
-    and (line.quantity - matched) * hundred_percent <= matched * tolerances.quantity_percent.units
     and (line.quantity > 0 or line.amount == 0)
+}
+
+pub spec fn passes(line: Line, tolerances: Tolerances) -> Bool {
+  matched = min(line.quantity, line.available)
+  price_passes(line, tolerances)
+    and (line.quantity - matched) * hundred_percent <= matched * tolerances.quantity_percent.units
 }
 
 pub spec fn total_owed(lines: [Line]) -> Int { lines.sum(line => owed(line)) }
