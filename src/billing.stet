@@ -132,6 +132,29 @@ pub spec fn left_on(line: InvoiceLine, index: Int, notes: [CreditNote], units: U
     .less(last.lines, index, units.scale(line.item))
 }
 
+// A credit that takes no goods is a price credit, and refunds none.
+pub spec fn refund_in(credit: CreditLine) -> Int {
+  if credit.goods is some(goods) and goods.quantity > 0 { credit.amount.units } else { 0 }
+}
+
+pub spec fn refund_off(credits: [CreditLine], index: Int) -> Int {
+  credits.sum(credit => if credit.line == index + 1 { refund_in(credit) } else { 0 })
+}
+
+// What the notes refund for the goods that they take off the line at `index`.
+pub spec fn refund_on(index: Int, notes: [CreditNote]) -> Int {
+  notes.sum(note => refund_off(note.lines, index))
+}
+
+pub proof fn refunds_come_off(line: InvoiceLine, index: Int, notes: [CreditNote], units: Units) {
+  claim left_on(line, index, notes, units).cents + refund_on(index, notes) <= line.amount.units
+
+  if notes.last() is some(last) {
+    refunds_come_off(line, index, notes[..notes.size - 1], units)
+    prove refund_off(last.lines, index) <= cents_off(last.lines, index)
+  }
+}
+
 // A credit takes no more than is left, though its goods may be all that's left, rounded up.
 pub spec fn Left.accepts(self, credit: CreditLine, scale: Scale, unit: Str) -> Bool {
   credit.amount.units <= @cents

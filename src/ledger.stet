@@ -189,8 +189,17 @@ spec fn Ledger.has_added(self, invoice: Invoice, before: Ledger) -> Bool {
     }
 }
 
-// Records an invoice that's already paid or approved, without judging it. If it billed more than
-// has arrived, later receipts go to it first.
+// The line at `index` is credited down to `left`. The credits that take goods off it refund what
+// those cost, to within a cent.
+spec fn Ledger.is_refunded(self, invoice: Invoice, index: Int, left: Line) -> Bool {
+  line = invoice.lines.get(index) else return false
+  cost = cents_for(left.price, billing.goods_on(line, @units) - left.quantity)
+  billing.refund_on(index, invoice.credit_notes) >= cost - 1
+}
+
+// Records an invoice that's already paid or approved, even if it overcharged. If it billed more
+// than has arrived, later receipts go to it first. It's refused if its credit notes would free
+// goods that are still paid for.
 pub fn Ledger.add_earlier_invoice(edit self, invoice: Invoice) {
   spec before = old self
 
@@ -204,6 +213,9 @@ pub fn Ledger.add_earlier_invoice(edit self, invoice: Invoice) {
           none => charge.quantity == 0 and charge.amount == 0
           some(at) => charge.quantity == 0 or before.accounts.balances[at].billed <= max_count
         }
+      }
+      and every index, left in before.lines_of(invoice) {
+        policy.price_passes(left, @tolerances) or before.is_refunded(invoice, index, left)
       })
 
   // Paying for a line's freed goods again costs at most a cent more than its notes gave back,
@@ -224,6 +236,10 @@ pub fn Ledger.add_earlier_invoice(edit self, invoice: Invoice) {
 
   lines = pairing.pair_invoice(invoice, @orders, @units)
   for index, line in lines {
+    invariant every at, left in before.lines_of(invoice)[..index] {
+      policy.price_passes(left, @tolerances) or before.is_refunded(invoice, at, left)
+    }
+
     place = "invoice {invoice.id}, line {index + 1}"
 
     // Skipping a line that can't be paired would leave its goods to be paid for again, unless it
@@ -233,6 +249,17 @@ pub fn Ledger.add_earlier_invoice(edit self, invoice: Invoice) {
     }
 
     if not @accounts.has_room_for(line.charge) { fail Refusal { place, cause: :too_large } }
+
+    // Either the goods or the amount is a mistake, and only the clerk can tell which.
+    if line.short_refund(@tolerances) is some(refund) {
+      fail Refusal { place, cause: :unrefunded(refund) }
+    }
+  }
+
+  prove every index, line in invoice.lines {
+    lines[index].charge.amount.units + lines[index].refunded.units <= line.amount.units
+  } by {
+    billing.refunds_come_off(line, index, invoice.credit_notes, @units)
   }
 
   @accounts.bill(lines.map(line => line.charge))

@@ -1,7 +1,9 @@
 import ./decision { Excess, Overcharge, SmallDifferences, Unpaired }
 import ./documents { CreditLine, OrderLine }
+import ./refusal { Refund }
 import ./units { Factor, Measure, Quantity }
 import ./samples { credited, invoice, line, ordered, pieces, receipt, stacked }
+import ./variance { Tolerance }
 
 test "boxes that are billed as pieces are paired with their order and receipts" {
   var ledger = ordered()
@@ -158,6 +160,53 @@ test "goods that were credited on an earlier invoice can be billed again" {
   ledger.add_earlier_invoice(credited(first, [CreditLine { line: 1, amount: 1, goods: pieces(2) }]))
   expect ledger.submit(invoice("I2", [line("bolt", 3, "piece", 1.50)])).status == :hold
   expect ledger.submit(invoice("I2", [line("bolt", 2, "piece", 1)])).status == :clear
+}
+
+test "a refusal for unrefunded goods names their line, and leaves the ledger as it was" {
+  var ledger = ordered()
+  ledger.add_receipt(receipt("R1", "bolt", 1, "box"))
+  before = copy ledger
+  paid = invoice("E1", [line("resin", 5, "kg", 5), line("bolt", 1, "box", 6)])
+  overpaid = CreditLine { line: 1, amount: 2, goods: Measure { quantity: 1, unit: "kg" } }
+  short = CreditLine { line: 2, amount: 0.98, goods: pieces(2) }
+  expect ledger.add_earlier_invoice(credited(paid, [overpaid, short])) fails Refusal {
+    place: "invoice E1, line 2",
+    cause: :unrefunded(Refund { amount: 0.98, cost: 1 }),
+  }
+
+  expect ledger == before
+  ledger.add_earlier_invoice(credited(paid, [overpaid, CreditLine { ..short, amount: 0.99 }]))
+}
+
+test "the invoice tolerance doesn't excuse a refund, nor does the price one if no goods are left" {
+  (tolerances, taken): (Tolerances, Quantity) = each(
+    (Tolerances { invoice: Tolerance { amount: 10 } }, 2),
+    (Tolerances { price: Tolerance { amount: 10 }, invoice: Tolerance { amount: 10 } }, 12),
+  )
+  var ledger = ordered(tolerances)
+  paid = invoice("E1", [line("bolt", 1, "box", 6)])
+  short = CreditLine { line: 1, amount: 0, goods: pieces(taken) }
+  expect ledger.add_earlier_invoice(credited(paid, [short])) fails Refusal {
+    cause: :unrefunded(_),
+    ..,
+  }
+}
+
+test "a credit that's rounded up only has to refund the goods that the line had" {
+  var ledger = ordered()
+  dear = OrderLine { item: "bolt", quantity: 1, unit: "box", price: 120_000 }
+  ledger.add_order(Order { id: "PO2", supplier: "Acme", lines: [dear] })
+  paid = Invoice { ..invoice("E1", [line("bolt", 5, "piece", 50_100)]), order: "PO2" }
+
+  // As it's written, this quantity would cost 50,000.04.
+  goods = Measure { quantity: 0.416667, unit: "box" }
+  short = CreditLine { line: 1, amount: 49_999.98, goods }
+  expect ledger.add_earlier_invoice(credited(paid, [short])) fails Refusal {
+    cause: :unrefunded(Refund { amount: 49_999.98, cost: 50_000 }),
+    ..,
+  }
+
+  ledger.add_earlier_invoice(credited(paid, [CreditLine { ..short, amount: 49_999.99 }]))
 }
 
 test "a credit note that doesn't fit its invoice is refused" {

@@ -3,7 +3,7 @@
 import ./decision { Decision, Excess, Hold, Overcharge, SmallDifferences, Unpaired }
 import ./documents { CreditLine, Invoice, InvoiceLine, Order, Receipt }
 import ./numbers { Amount, Percent }
-import ./refusal { Mismatch, Refusal }
+import ./refusal { Mismatch, Refund, Refusal }
 import ./units { Measure, Quantity }
 import ./variance { Tolerance, Tolerances }
 
@@ -42,6 +42,10 @@ fn allowance(base: Int, percent: Limit?, cents: Limit?) -> Amount {
   var most = 0
   while allows(most + 1, base, percent, cents) { most += 1 }
   Amount.units(most)
+}
+
+fn Limits.price_allowance(self, pieces: Int, expected: Int) -> Amount {
+  if pieces == 0 { 0 } else { allowance(expected, @price_percent, @price_cents) }
 }
 
 fn pieces_in(quantity: Quantity, unit: Str) -> Int {
@@ -156,6 +160,19 @@ fn left_on(invoice: Invoice, index: Int) -> (Int, Int) {
   (pieces, cents)
 }
 
+// Returns the pieces and cents of the credits that take any pieces off a line.
+fn taken_off(invoice: Invoice, index: Int) -> (Int, Int) {
+  var pieces = 0, cents = 0
+  for credit in invoice.credit_notes.flat_map(note => note.lines) {
+    goods = credit.goods else continue
+    if credit.line != index + 1 or goods.quantity == 0 { continue }
+    pieces += pieces_in(goods.quantity, goods.unit)
+    cents += credit.amount.units
+  }
+
+  (pieces, cents)
+}
+
 fn Model.has_paid(self, invoice: Invoice) -> Bool {
   @paid.any(
     each => each.supplier == invoice.supplier
@@ -171,9 +188,18 @@ pub fn Model.add_earlier_invoice(edit self, invoice: Invoice) {
   var trial = copy @shelves
   for index, line in invoice.lines {
     (pieces, cents) = left_on(invoice, index)
+    place = "invoice {invoice.id}, line {index + 1}"
     at = @shelf_for(invoice, line) catch mismatch {
       if pieces + cents == 0 { continue }
-      fail Refusal { place: "invoice {invoice.id}, line {index + 1}", cause: :unpaired(mismatch) }
+      fail Refusal { place, cause: :unpaired(mismatch) }
+    }
+
+    expected = cost(trial[at].cents_a_box, pieces)
+    (taken, refunded) = taken_off(invoice, index)
+    due = cost(trial[at].cents_a_box, taken)
+    if cents > expected + @limits.price_allowance(pieces, expected).units and refunded + 1 < due {
+      refund = Refund { amount: Amount.units(refunded), cost: Amount.units(due) }
+      fail Refusal { place, cause: :unrefunded(refund) }
     }
 
     _ = trial[at].pay(pieces)
@@ -229,12 +255,7 @@ fn Model.judge_line(edit self, invoice: Invoice, index: Int) -> Finding {
   Picked { found, not_received, not_ordered } = shelf.pay(pieces)
   expected = cost(shelf.cents_a_box, pieces)
   over = cents - expected
-  most = if pieces == 0 {
-    0
-  } else {
-    allowance(expected, @limits.price_percent, @limits.price_cents)
-  }
-
+  most = @limits.price_allowance(pieces, expected)
   if over > most.units {
     holds.push(:price(Overcharge { line, variance: Amount.units(over), allowance: most }))
   }

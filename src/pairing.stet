@@ -3,11 +3,13 @@
 import unicode
 import ./accounts { Charge }
 import ./billing { Left }
-import ./documents { CreditLine, Invoice, InvoiceLine, Receipt }
-import ./numbers { Count, Price, max_count }
+import ./documents { CreditLine, CreditNote, Invoice, InvoiceLine, Receipt }
+import ./numbers { Amount, Count, Price, cents_for, max_count }
 import ./orders { Orders, Reference }
-import ./refusal { Cause, Mismatch, Refusal }
+import ./policy
+import ./refusal { Cause, Mismatch, Refund, Refusal }
 import ./units { Measure, Scale, Units }
+import ./variance { Line, Tolerances }
 
 // Returns each line's account and quantity.
 pub fn pair_receipt(receipt: Receipt, orders: Orders, units: Units) -> List<(Size, Count)> {
@@ -48,7 +50,16 @@ pub fn pair_receipt(receipt: Receipt, orders: Orders, units: Units) -> List<(Siz
 }
 
 // An invoice's line. If it has a mismatch, its charge has no account and the order's price is 0.
-pub data Paired { item: Str, unit: Str, scale: read Scale, charge: Charge, mismatch: Mismatch? }
+pub data Paired {
+  item: Str,
+  unit: Str,
+  scale: read Scale,
+  charge: Charge,
+  mismatch: Mismatch?,
+  // The goods that credit notes took off the charge, and the amounts of the credits that took them.
+  taken_back: Count = 0,
+  refunded: Amount = 0,
+}
 
 // It's charged to the account of the line's own order line, at that line's price.
 pub spec fn Paired.is_for(
@@ -71,12 +82,45 @@ pub spec fn Paired.left(self) -> Left {
   Left { goods: @charge.quantity, cents: @charge.amount.units }
 }
 
+// It has what the notes leave of the line at `index`, and what they take back.
+spec fn Paired.is_after(
+  self,
+  line: InvoiceLine,
+  index: Int,
+  notes: [CreditNote],
+  units: Units,
+) -> Bool {
+  @left() == billing.left_on(line, index, notes, units)
+    and @taken_back == billing.goods_on(line, units) - @charge.quantity
+    and @refunded.units == billing.refund_on(index, notes)
+}
+
 // States some of the line's goods.
 pub fn Paired.measure(self, count: Count) -> Measure {
   claim @scale.states(result, count, @unit)
   claim @scale.steps(result.quantity, result.unit) < count + @scale.size_of(@unit)
 
   @scale.plain_measure(count, @unit) else panic("it's no more than the line's own quantity")
+}
+
+// What's left of the line, as if all its goods had arrived.
+fn Paired.as_line(self) -> Line {
+  Charge { quantity, amount, price, .. } = @charge
+  Line { quantity, amount, price, available: quantity }
+}
+
+// Returns the refund if it's more than a cent short, and what's left of the line is overpriced. The
+// goods that were taken back are then still paid for.
+pub fn Paired.short_refund(self, tolerances: Tolerances) -> Refund? {
+  spec cents = cents_for(@charge.price, @taken_back)
+  claim (result is none)
+    == (policy.price_passes(@as_line(), tolerances) or @refunded.units >= cents - 1)
+  claim if result is some(refund) { refund.amount == @refunded and refund.cost.units == cents }
+
+  if @as_line().is_price_within(tolerances) { return none }
+
+  cost = @charge.price.of(@taken_back) else panic("it's no more than the line's own cost")
+  if cost - @refunded > 0.01 { Refund { amount: @refunded, cost } } else { none }
 }
 
 // Returns what's left of each line after the invoice's credit notes.
@@ -90,7 +134,7 @@ pub fn pair_invoice(invoice: Invoice, orders: Orders, units: Units) -> List<Pair
   claim if succeeds {
     every index, line in invoice.lines {
       result[index].is_for(invoice, line, orders, units)
-        and result[index].left() == billing.left_on(line, index, invoice.credit_notes, units)
+        and result[index].is_after(line, index, invoice.credit_notes, units)
     }
   }
 
@@ -104,7 +148,7 @@ pub fn pair_invoice(invoice: Invoice, orders: Orders, units: Units) -> List<Pair
     invariant lines.size == invoice.lines.size
     invariant every index, line in invoice.lines {
       lines[index].is_for(invoice, line, orders, units)
-        and lines[index].left() == billing.left_on(line, index, notes[..done], units)
+        and lines[index].is_after(line, index, notes[..done], units)
     }
 
     invariant every at in 0..done { billing.note_fits(invoice.lines, notes, at, units) }
@@ -129,12 +173,14 @@ pub spec fn credit_fits(lines: [Paired], credits: [CreditLine], at: Int) -> Bool
       .accepts(credit, line.scale, line.unit)
 }
 
-// Only the goods and the amount differ.
+// Only the goods and the money differ, and the goods that are gone were taken back.
 spec fn Paired.is_credited_from(self, before: Paired) -> Bool {
   identical(self, Paired {
     ..before,
     charge: Charge { ..before.charge, quantity: @charge.quantity, amount: @charge.amount },
-  })
+    taken_back: @taken_back,
+    refunded: @refunded,
+  }) and @charge.quantity + @taken_back == before.charge.quantity + before.taken_back
 }
 
 fn apply_all(edit lines: List<Paired>, credits: [CreditLine]) {
@@ -146,6 +192,7 @@ fn apply_all(edit lines: List<Paired>, credits: [CreditLine]) {
     every index, line in before {
       lines[index].is_credited_from(line)
         and lines[index].left() == line.left().less(credits, index, line.scale)
+        and lines[index].refunded.units == line.refunded.units + billing.refund_off(credits, index)
     }
   }
 
@@ -153,6 +200,8 @@ fn apply_all(edit lines: List<Paired>, credits: [CreditLine]) {
     invariant every index, line in before {
       lines[index].is_credited_from(line)
         and lines[index].left() == line.left().less(credits[..done], index, line.scale)
+        and lines[index].refunded.units
+          == line.refunded.units + billing.refund_off(credits[..done], index)
     }
 
     edit line = lines.get(credit.line - 1) else fail Cause.no_such_line
@@ -168,6 +217,7 @@ fn Paired.apply(edit self, credit: CreditLine) {
   claim if succeeds {
     @charge.amount == before.charge.amount - credit.amount
       and @charge.quantity == max(before.charge.quantity - billing.goods_in(credit, @scale), 0)
+      and @refunded.units == before.refunded.units + billing.refund_in(credit)
   }
 
   if credit.amount > @charge.amount { fail Cause.over_credited }
@@ -176,14 +226,17 @@ fn Paired.apply(edit self, credit: CreditLine) {
   goods = credit.goods else return
   if not @scale.converts(goods.unit, @unit) { fail Cause.unpaired(:no_conversion) }
   count = @scale.count(goods.quantity, goods.unit) else fail Cause.over_credited
-  if count <= @charge.quantity {
-    @charge.quantity -= count
-  } else if @scale.measure(@charge.quantity, goods.unit) == goods {
-    // The unit can't state what's left exactly, and this is that rounded up.
-    @charge.quantity = 0
-  } else {
+  if count == 0 { return }
+
+  // If the unit can't state what's left exactly, the credit may have that rounded up.
+  if count > @charge.quantity and @scale.measure(@charge.quantity, goods.unit) != goods {
     fail Cause.over_credited
   }
+
+  taken = min(count, @charge.quantity)
+  @charge.quantity -= taken
+  @taken_back += taken
+  @refunded += credit.amount
 }
 
 fn pair_lines(invoice: Invoice, orders: Orders, units: Units) -> List<Paired> {
@@ -192,7 +245,7 @@ fn pair_lines(invoice: Invoice, orders: Orders, units: Units) -> List<Paired> {
   claim if succeeds {
     every index, line in invoice.lines {
       result[index].is_for(invoice, line, orders, units)
-        and result[index].left() == billing.left_on(line, index, [], units)
+        and result[index].is_after(line, index, [], units)
     }
   }
 
@@ -206,7 +259,7 @@ fn pair_lines(invoice: Invoice, orders: Orders, units: Units) -> List<Paired> {
       and goods == invoice.lines[..index].sum(each => billing.goods_on(each, units))
     invariant every at, each in invoice.lines[..index] {
       lines[at].is_for(invoice, each, orders, units)
-        and lines[at].left() == billing.left_on(each, at, [], units)
+        and lines[at].is_after(each, at, [], units)
         and billing.is_line_in_range(invoice, each, orders, units)
     }
 

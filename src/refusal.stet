@@ -1,4 +1,5 @@
 // Input that can't be matched at all. An invoice that's merely wrong is held, and not refused.
+import ./numbers { Amount }
 
 // Why a line can't be paired with a line of an order.
 pub table Mismatch | message: Str {
@@ -11,6 +12,10 @@ pub table Mismatch | message: Str {
   no_conversion    | "its unit doesn't convert to the order's"
 }
 
+// What a line's credit notes refund for the goods that they take off it, and what those cost at the
+// order's price.
+pub data Refund { amount: Amount, cost: Amount }
+
 pub type Cause =
   | contradiction
   | too_large
@@ -18,14 +23,17 @@ pub type Cause =
   | no_such_line
   | over_credited
   | unpaired(Mismatch)
+  | unrefunded(Refund)
 
-pub table Cause.message(self) -> Str {
+pub table Cause.message(self) -> Text {
   :contradiction      => "it contradicts the other conversions"
   :too_large          => "a number is too large to work with exactly"
   :repeated_id        => "its id is used twice"
   :no_such_line       => "the invoice has no such line"
   :over_credited      => "it credits more than the line bills"
   :unpaired(mismatch) => mismatch.message
+  :unrefunded(refund) => "its credit notes take back goods that cost {refund.cost}, "
+    + "but refund only {refund.amount} for them"
 }
 
 // `place` names the document, as in "receipt R1, line 2".
