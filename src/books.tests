@@ -20,7 +20,13 @@ type Markup = Int where -3 <= it <= 6
 
 // A line names its order line if it has to, or if `is_numbered`.
 data Goods { part: Part, pieces: Pieces, in_boxes: Bool, is_numbered: Bool }
-data Billed { goods: Goods, markup: Markup }
+
+// A credit for some pieces at about their cost. Without them, it's a price credit.
+data Credit { pieces: Pieces?, in_boxes: Bool, markup: Markup }
+type Credits = List<Credit> where it.size <= 3
+
+// The goods and the markup are what the credits leave, so they always fit.
+data Billed { goods: Goods, markup: Markup, credits: Credits = [] }
 
 // A line of bolts that can't be paired. A credit note takes back some of its pieces and cents, and
 // leaves the rest.
@@ -48,8 +54,23 @@ data Bill {
 
 type Step = receive(Goods, Goods?) | earlier(Bill) | submit(Bill)
 
+fn Part.marked_up(self, pieces: Int, markup: Markup) -> Int {
+  max(cost(@cents_a_box, pieces) + markup, 0)
+}
+
+fn Credit.cents(self, part: Part) -> Int { part.marked_up(@pieces else 0, @markup) }
+
+fn Credit.line(self, number: Int, part: Part) -> CreditLine {
+  goods = @pieces.map(pieces => stated(pieces, if @in_boxes { "box" } else { "piece" }))
+  CreditLine { line: number, amount: Amount.units(@cents(part)), goods }
+}
+
 fn Billed.cents(self) -> Int {
-  max(cost(@goods.part.cents_a_box, @goods.pieces) + @markup, 0)
+  @goods.part.marked_up(@goods.pieces, @markup) + @credits.sum(credit => credit.cents(@goods.part))
+}
+
+fn Billed.quantity(self) -> Quantity {
+  stated(@goods.pieces + @credits.sum(credit => credit.pieces else 0), @goods.unit()).quantity
 }
 
 fn Goods.unit(self) -> Str {
@@ -88,16 +109,26 @@ fn Bill.invoice(self, new_id: Str) -> Invoice {
     order: line.goods.order_beside(first),
     order_line: line.goods.order_line(),
     item: line.goods.part.item,
-    quantity: line.goods.quantity(),
+    quantity: line.quantity(),
     unit: line.goods.unit(),
     amount: Amount.units(line.cents()),
   })
 
-  invoice = Invoice {
+  var invoice = Invoice {
     id,
     supplier: first.part.supplier,
     order: first.part.order,
     lines: invoice_lines,
+  }
+
+  // The first note has each line's first credit, and so on.
+  for at in 0..3 {
+    var note = List<CreditLine>()
+    for index, line in lines {
+      if line.credits.get(at) is some(credit) { note.push(credit.line(index + 1, line.goods.part)) }
+    }
+
+    if not note.is_empty() { invoice = credited(invoice, note) }
   }
 
   if @stray is some(extra) { extra.added_to(invoice) } else { invoice }
@@ -134,6 +165,12 @@ fn Stray.added_to(self, take invoice: Invoice) -> Invoice {
   line = @line(invoice.supplier)
   index = if @is_first { 0 } else { invoice.lines.size }
   invoice.lines.insert(index, line)
+  for edit note in invoice.credit_notes {
+    for edit credit in note.lines {
+      if @is_first { credit.line += 1 }
+    }
+  }
+
   if @credited.pieces + @credited.cents == 0 { return invoice }
 
   goods = Measure { quantity: Quantity(@credited.pieces), unit: line.unit }

@@ -8,9 +8,13 @@ from decimal import Decimal
 SIZE = 50_000
 
 
+def run_on(books):
+    return subprocess.run([os.environ["PROGRAM"], "--json"], input=json.dumps(books, default=float),
+                          capture_output=True, text=True, timeout=120)
+
+
 def decide(books):
-    run = subprocess.run([os.environ["PROGRAM"], "--json"], input=json.dumps(books, default=float),
-                         capture_output=True, text=True, timeout=120)
+    run = run_on(books)
     assert run.returncode in (0, 1), run.stderr
     return json.loads(run.stdout, parse_float=Decimal)
 
@@ -65,3 +69,24 @@ for invoice in paid:
 books["earlier_invoices"] = paid
 books["invoices"] = [document("next", "blanket", [goods("bolt", 1, "piece", amount=0.5)], supplier="Acme")]
 assert [hold["reason"] for hold in decide(books)[0]["holds"]] == ["not_received"]
+
+
+# One line is taken back by many notes, and one note takes back many lines.
+def taken_back(line, amount):
+    return {"line": line, "amount": amount, "goods": {"quantity": 12, "unit": "piece"}}
+
+
+books["earlier_invoices"] = [
+    document("E1", "blanket", [goods("bolt", SIZE + 1, "dozen", amount=7 * SIZE)], supplier="Acme",
+             credit_notes=[{"id": f"C{n}", "lines": [taken_back(1, 6)]} for n in range(SIZE)]),
+    document("E2", "wide", [goods(item, 1, "box", amount=7) for item in items], supplier="Acme",
+             credit_notes=[{"id": "C1", "lines": [taken_back(n + 1, 2.99) for n in range(SIZE)]}]),
+]
+books["invoices"] = [document("again", "blanket", [goods("bolt", SIZE, "dozen", amount=6 * SIZE)], supplier="Acme")]
+assert decide(books)[0]["status"] == "clear"
+
+books["earlier_invoices"][1]["credit_notes"][0]["lines"][-1]["amount"] = 2.98
+refused = run_on(books)
+assert (refused.returncode, refused.stdout) == (2, "")
+assert refused.stderr == (f"invoice-match: invoice E2, line {SIZE}: its credit notes take back goods "
+                          "that cost 3.00, but refund only 2.98 for them\n"), refused.stderr
