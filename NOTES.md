@@ -1,23 +1,17 @@
 # Notes
 
 ## Open questions
-- **Should rounding to the cent count toward the invoice tolerance?** It doesn't, so a supplier can gain half a cent a line. 12,000 lines of one piece at 0.005 clear at 120.00 with no variance, where one line would be 60.00. Counting it would stop that, but would hold an honest invoice over a cent of rounding when the invoice tolerance is zero. Rules 3 and 7 pull apart here.
-- **Should goods be payable again if an earlier invoice's credit note takes them back without their money?** They are, since an earlier invoice isn't judged again. If one paid 60.00 for 10 boxes, and its note credits 10 boxes and 0.00, a second invoice for the same boxes clears, against the spirit of rule 2. Such an invoice would be held if it were new. The alternative is to refuse it, or to free only the goods that were refunded, which would also affect an overcharge that was approved by hand.
-- **May one credit note be entered on two of a supplier's invoices?** It may, since a real note can cover several. So one that's entered twice by mistake releases both, or frees goods twice. The alternative is to refuse a supplier's note id that's on another invoice.
-- **Should a fixed price tolerance be limited by the line's own cost?** It isn't, unless a percentage is given too. With price and invoice tolerances of 5.00, any number of invoices for a millionth of a piece clear at 5.00 each.
-- **What if an invoice is moved to the earlier ones, and one that cleared before it is left among the new?** The moved one gets the goods first, since the input doesn't say that it came second. So rule 8 is read as moving cleared invoices in their order. Out of order, the one that's left may name other receipts, and if the moved one used its quantity tolerance, later answers can change too. With 110 pieces received and a 2% tolerance, invoices for 10, 101 and 9 are clear, clear and held. If only the second is moved, the first is held and the third clears. No unit supports two payments either way.
-- **Does rule 6 cover the suggested credit, when no unit can state the missing goods exactly?** They're rounded up in the invoice line's own unit, and the amount allows for that, so it can differ by about the price of a millionth of a unit. At 100,000.00 a kg, the same goods in lb and in kg have been offered credits 0.06 apart. The status, amount and variance are the same, and either note clears the invoice, so this is left as it is.
-- **Do any items need a finer density than this?** Goods are counted exactly in 128 bits, and each long conversion that's linked to an item leaves less room. With the exact pound and gallon, and units from g to t, a million kg, lb, l or gal fit for a density from 0.5 to 9 with all nine places, or with seven in lb to the liter. More places, or more units such as mg or cubic feet, can get all the input refused as too large. A density in kg to the liter leaves the most room. Lifting the limit would take integers of any size throughout.
+None.
 
 ## Rules that must always hold
 1. We pay only for goods that were ordered and arrived, give or take the quantity tolerance.
-2. A received unit never supports payment on two invoices.
+2. A received unit never supports payment on two invoices. An earlier invoice's goods are freed only if they were refunded, to within a cent, or what's left of the line is within the price tolerance.
 3. Small differences that pass line by line still cause a hold when their sum exceeds the invoice tolerance.
 4. Applying the suggested credit note clears the price hold to the cent.
 5. The receipt or credit note that a hold asks for really releases it.
-6. The same goods get the same answer, whether they're billed as boxes or as pieces.
+6. The same goods get the same status, amount and variance, whether they're billed as boxes or as pieces. The suggested credit only has to clear the invoice.
 7. An invoice that agrees with its order and receipts is cleared.
-8. An invoice that clears can be moved, unchanged, to the earlier invoices, and the invoices after it then get the same answers as they would have in the same run.
+8. An invoice that clears can be moved, unchanged, to the earlier invoices, and the invoices after it then get the same answers as they would have in the same run. Cleared invoices are moved in their order.
 
 ## Other rules
 - A quantity tolerance may pay for a small excess, which counts as billed and comes out of the next delivery. It's a percentage of the goods that the line itself is matched with, so goods that were already paid for earn no more of it. A supplier who always bills 1% over is therefore held in the end, even under a 2% tolerance.
@@ -25,7 +19,12 @@
 - Undercharges offset nothing. Only differences against the buyer are added up, and an undercharge never causes a hold.
 - Tax, currencies and returns aren't handled. Amounts are before tax and in one currency, and a receipt gives the quantity that was accepted and kept.
 - New invoices are decided in the order that they're listed, and the first to clear gets the goods. Receipts are used up in the order that they're listed. A held invoice reserves nothing, so its hold allows for every invoice that clears in the run, even a later one. It doesn't allow for other holds: if two wait for the same goods, one receipt may release only the first.
-- An earlier invoice isn't judged again. If it billed more than has arrived, the next receipts go to it first.
+- An earlier invoice is accepted even if it overcharged. If it billed more than has arrived, the next receipts go to it first.
+- An earlier invoice's paired line is refused, and all the input with it, if both of these are true. A new invoice with such notes is judged on what's left of it.
+  - What's left after all its credit notes is over the price tolerance. A line with no goods left has none, and the invoice tolerance plays no part.
+  - The credits that take goods off it refund, together, more than a cent less than those goods cost at the order's price, rounded once. A credit with no goods, or a quantity of zero, isn't counted. One that's rounded up to cancel the line counts only the goods that the line had.
+- One credit note may be entered on several invoices. It's the clerk's job to enter each part of it once.
+- A fixed tolerance isn't limited by the line's cost.
 - An invoice is held as a duplicate if the same supplier has an approved one with the same id. Nothing releases it.
 - The ids of invoices, receipts and credit notes are compared without case or spaces at their ends. Orders, suppliers, items and units have to be spelled exactly.
 - A new invoice's line that can't be paired, such as freight that wasn't ordered, is a hold, and the suggested credit note cancels it. Where the records are at fault, as with a missing conversion, mending them is the better way.

@@ -19,7 +19,11 @@ The first run prints [examples/books.txt](examples/books.txt), which includes:
         a credit note for 2.50
           2.50 and 5 piece off line 1
 
-It exits with 0 if every invoice is clear, 1 if any is held, 2 if the input is refused, and 3 if its output was lost. It saves nothing, so **move each invoice that you pay to `earlier_invoices` before the next run.** One that cleared moves as it is, with its credit notes.
+It exits with 0 if every invoice is clear, 1 if any is held, 2 if the input is refused, and 3 if its output was lost. It saves nothing, so **move each invoice that you pay to `earlier_invoices` before the next run.** One that cleared moves as it is, with its credit notes. **Move cleared invoices in their order,** since one that's moved gets the goods ahead of any that's left behind.
+
+Goods that an earlier invoice's credit notes take back can be billed again. So if the notes refund too little for them, and that leaves the line over the price tolerance, the books are refused until the note is put right:
+
+    invoice-match: invoice E1, line 1: its credit notes take back goods that cost 60.00, but refund only 0.00 for them
 
 [examples/books.json](examples/books.json) shows the input. A `?` marks what may be left out.
 
@@ -33,6 +37,10 @@ It exits with 0 if every invoice is clear, 1 if any is held, 2 if the input is r
 | An invoice's `credit_notes` | `id`, and `lines` of `line`, `amount` and `goods`?, which has a `quantity` and a `unit` |
 
 A line of a receipt or an invoice may name its own `order`, and needs an `order_line` if the order has several lines for its item. Lines count from 1. Amounts have up to 2 decimal places, percentages 4, quantities and prices 6, and conversions 9. With `--json`, a release's `receipt` and `credit_note` can be used as the `lines` of those documents.
+
+Give a tolerance a `percent` as well as an `amount`. An amount alone isn't limited by the line's cost, so with price and invoice tolerances of 5.00, any number of invoices for a millionth of a piece clear at 5.00 each.
+
+With the exact pound and gallon and units from g to t, a million kg, lb, l or gal fit for a density from 0.5 to 9 with nine places (seven in lb to the liter), and a finer density or more units can get the input refused as too large.
 
 ## The library
 
@@ -70,15 +78,16 @@ These are proved of a `Ledger`, from the documents that it's given to the `Decis
 | Pairing | A line of a receipt or an invoice goes to the one order line that fits it, if there's exactly one and their units convert. An invoice's line is judged at that order line's price, less its credit notes. | Which reason is given for a line that can't be paired is only tested. |
 | Clear or hold | An invoice clears exactly when it isn't a duplicate, and each line and the sum of the differences are within their tolerances. So one that agrees with its orders and receipts clears. Its amount and its variances are right, and it has a reason for a hold exactly when it's held. | Apart from "duplicate", which reasons are given is only tested. So are their numbers, and a line's other details, such as how its variance is split. Ids are compared by the standard library's `name_key`. |
 | Small differences | What a cleared invoice charges is within the invoice tolerance of what its matched goods cost, however the differences are spread over its lines. | The cost is rounded to the cent on each line, so an invoice may gain half a cent a line beyond the tolerance. |
-| Goods are paid for once | On each order line, a cleared invoice bills no more than the unbilled goods that were ordered and arrived, plus the quantity tolerance. They stay billed, and a held or refused invoice changes nothing. Whatever documents come, in any order, the cleared invoices name no more of a receipt's goods than it brought, less what was billed before. | A named quantity that no unit can state is rounded up in its sixth place, and the sum allows for that. Goods that an earlier invoice's credit note takes back count as unbilled, whatever it refunds. |
+| Goods are paid for once | On each order line, a cleared invoice bills no more than the unbilled goods that were ordered and arrived, plus the quantity tolerance. They stay billed, and a held or refused invoice changes nothing. Whatever documents come, in any order, the cleared invoices name no more of a receipt's goods than it brought, less what was billed before. | A named quantity that no unit can state is rounded up in its sixth place, and the sum allows for that. Goods that an earlier invoice's credit notes take back count as unbilled, on the terms of the next row. |
+| Goods that are taken back | An earlier invoice is accepted only if, on each line, the goods that its notes take back were refunded at the order's price to within a cent, or what's left is within the price tolerance. So unless what's left is within it, the line and its freed goods at the order's price come to at most a cent more than it first billed. | The cent and the tolerance are for each line. A credit note that's entered on two invoices counts on both. |
 | The credit note | Every hold but a duplicate offers a credit note that needs no receipt. Added as it's written, under a new id and with nothing else changed, it's accepted and the invoice clears. Each line that it names then has no variance, and unless it was undercharged, comes to exactly the order's price. It takes back only the missing goods, rounded up in the line's sixth place. It names the lines that pass by themselves only if their sum is over the invoice tolerance on what's then owed. | A release that has a receipt is only tested, and so is the credit note that comes with it. That an undercharged line keeps its own price is proved where it's worked out, but only tested of the note as it's written. |
 | Units | Each conversion holds exactly, for its item or for every item. An invoice that bills the same goods in other units gets the same status, amount and variances, and leaves the same ledger. | That nothing else converts is only tested. The suggested releases aren't compared. |
 | Moving an invoice | One that clears is accepted unchanged as an earlier invoice in its place, and leaves the ledger just as clearing it did. So the invoices after it get the same answers. | |
 | Holds | Submitting another invoice never clears a held one. | That a run's holds allow for the invoices that clear after them is only tested. |
-| Refusals | A new invoice is refused only for a number that's too large, or a credit note that's repeated on it or doesn't fit. An earlier one is also refused if it's repeated, bills something on a line that can't be paired, or adds to a total that's too large. A repeated receipt is refused. | That good orders, receipts and conversions are accepted is only tested. So are that everyday quantities aren't too large, the size at which a line's cost is too large, and the causes that refusals give. |
+| Refusals | A new invoice is refused only for a number that's too large, or a credit note that's repeated on it or doesn't fit. An earlier one is also refused if it's repeated, bills something on a line that can't be paired, adds to a total that's too large, or breaks the rule on goods that are taken back, and for nothing else. A repeated receipt is refused. | That good orders, receipts and conversions are accepted is only tested. So are that everyday quantities aren't too large, the size at which a line's cost is too large, and the causes that refusals give. |
 
 The proofs are about calls that return, so they don't rule out a crash. Arithmetic is checked for overflow at run time, and numbers of any size are tested. `Books`, the report and the command are only tested.
 
-Generated histories are compared with a model that follows every piece, in src/model.tests. They have several suppliers and orders, an item on two lines of an order, duplicates and lines that can't be paired. The model gives each status, the reasons for a hold, the receipts and the credit note. Each release is also applied, to see that it clears, a run's holds are tried again once its clear invoices are paid, and generated books are decided again as their cleared invoices are moved to the earlier ones.
+Generated histories are compared with a model that follows every piece, in src/model.tests. They have several suppliers and orders, an item on two lines of an order, duplicates, credit notes and lines that can't be paired. The model gives each earlier invoice's refusal, each status, the reasons for a hold, the receipts and the credit note. Each release is also applied, to see that it clears, a run's holds are tried again once its clear invoices are paid, and generated books are decided again as their cleared invoices are moved to the earlier ones.
 
 NOTES.md has the decisions that were made where SPEC.md is silent.

@@ -447,7 +447,7 @@ test "goods with any density clear in bulk, by weight or by volume" (
 ) {
   unit = each("kg", "lb", "l", "gal")
 
-  // Pounds to the liter only have room for seven places at this bulk, as NOTES.md says.
+  // Pounds to the liter only have room for seven places at this bulk, as README.md says.
   billionths = if volume == :l and mass == :lb { density.round_up(100) } else { density }
   own = Conversion {
     item: "resin",
