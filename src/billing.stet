@@ -146,12 +146,12 @@ pub spec fn refund_on(index: Int, notes: [CreditNote]) -> Int {
   notes.sum(note => refund_off(note.lines, index))
 }
 
+// Whatever is refunded comes off the line's amount.
 pub proof fn refunds_come_off(line: InvoiceLine, index: Int, notes: [CreditNote], units: Units) {
   claim left_on(line, index, notes, units).cents + refund_on(index, notes) <= line.amount.units
 
-  if notes.last() is some(last) {
+  if notes.size > 0 {
     refunds_come_off(line, index, notes[..notes.size - 1], units)
-    prove refund_off(last.lines, index) <= cents_off(last.lines, index)
   }
 }
 
