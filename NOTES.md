@@ -1,23 +1,31 @@
 # Notes
 
 ## Open questions
-None.
+- Can a tax rate be above 100%? A `tax_percent` is read like the other percentages, from 0 to 100 with four places, so a higher one is refused.
 
 ## Rules that must always hold
-1. We pay only for goods that were ordered and arrived, give or take the quantity tolerance.
+1. We pay only for goods that were ordered and arrived, give or take the quantity tolerance, and for their freight and tax.
 2. A received unit never supports payment on two invoices. An earlier invoice's goods are freed only if they were refunded, to within a cent, or what's left of the line is within the price tolerance.
 3. Small differences that pass line by line still cause a hold when their sum exceeds the invoice tolerance.
 4. Applying the suggested credit note clears the price hold to the cent.
-5. The receipt or credit note that a hold asks for really releases it.
+5. Every release, applied as written, clears its invoice, freight and tax included.
 6. The same goods get the same status, amount and variance, whether they're billed as boxes or as pieces. The suggested credit only has to clear the invoice.
 7. An invoice that agrees with its order and receipts is cleared.
 8. An invoice that clears can be moved, unchanged, to the earlier invoices, and the invoices after it then get the same answers as they would have in the same run. Cleared invoices are moved in their order.
+9. No invoice clears with freight that takes its order's total above what the order allows, however it's split among invoices.
 
 ## Other rules
 - A quantity tolerance may pay for a small excess, which counts as billed and comes out of the next delivery. It's a percentage of the goods that the line itself is matched with, so goods that were already paid for earn no more of it. A supplier who always bills 1% over is therefore held in the end, even under a 2% tolerance.
 - A credit is for the whole overcharge, and not the least that gets under the tolerance. A credited line comes to exactly the order's price.
 - Undercharges offset nothing. Only differences against the buyer are added up, and an undercharge never causes a hold.
-- Tax, currencies and returns aren't handled. Amounts are before tax and in one currency, and a receipt gives the quantity that was accepted and kept.
+- Currencies and returns aren't handled. Amounts are in one currency, a line's amount and an order's price and freight are before tax, and a receipt gives the quantity that was accepted and kept.
+- Freight is charged to the invoice's own `order`, whatever orders its lines name. It's allowed what earlier and cleared invoices have left of that order's, but none unless the invoice still bills some goods on a paired line of that order. Any quantity above zero is some goods, even if they're free.
+- An earlier invoice's freight counts in full, allowed or not. It's refused if it has freight left after its credit notes, and its `order` is missing, unknown or another supplier's. Its tax isn't judged.
+- A paired line is taxed on its amount at its order line's rate, and freight at its order's rate, even if they're overcharged. An unpaired line has no tax, nor has freight with no order of this supplier. The tax due is the exact sum, rounded once, with half a cent going up.
+- Tax passes up to the sum with each line's tax, and the freight's, rounded up to the cent. Above that, it's over by its difference from the tax due. Too little tax is never a hold.
+- Freight and tax get no tolerance, and count in neither the small differences nor their allowance. A decision's amount includes both, and its variance includes what each is over, if it's held for that.
+- Each release's credit note takes off the freight that would still be over once its lines are credited. If the tax would then be above its limit, the note brings it down to the tax due. A hold for freight or tax alone has one release, a note with no lines.
+- A credit note that takes more freight or tax than is left is refused, on a new invoice or an earlier one. A note for freight or tax alone still has `lines`, which is empty.
 - New invoices are decided in the order that they're listed, and the first to clear gets the goods. Receipts are used up in the order that they're listed. A held invoice reserves nothing, so its hold allows for every invoice that clears in the run, even a later one. It doesn't allow for other holds: if two wait for the same goods, one receipt may release only the first.
 - An earlier invoice is accepted even if it overcharged. If it billed more than has arrived, the next receipts go to it first.
 - An earlier invoice's paired line is refused, and all the input with it, if both of these are true. A new invoice with such notes is judged on what's left of it.
@@ -27,10 +35,10 @@ None.
 - A fixed tolerance isn't limited by the line's cost.
 - An invoice is held as a duplicate if the same supplier has an approved one with the same id. Nothing releases it.
 - The ids of invoices, receipts and credit notes are compared without case or spaces at their ends. Orders, suppliers, items and units have to be spelled exactly.
-- A new invoice's line that can't be paired, such as freight that wasn't ordered, is a hold, and the suggested credit note cancels it. Where the records are at fault, as with a missing conversion, mending them is the better way.
+- A new invoice's line that can't be paired, such as freight that's entered as a line, is a hold, and the suggested credit note cancels it. Where the records are at fault, as with a missing conversion, mending them is the better way.
 - An earlier invoice's line that can't be paired, for whatever reason, is accepted if it has no goods and no amount left after its credit notes, or never had any. It uses up nothing, and the invoice's other lines and its id count as usual.
 - All the input is refused if an earlier invoice has any other line that can't be paired, if a receipt has one at all, if either has a repeated id, if an order's id is repeated, if conversions contradict one another, or if a credit note is repeated on its invoice or doesn't fit it. An item's own conversion doesn't override a general one.
 - The order's price for a line is rounded to the nearest cent, with half a cent going up. That rounding isn't a variance, even when many lines add it up.
 - A suggested credit note covers the lines that fail by themselves. If the other lines' differences add up to more than the invoice tolerance, it covers those too. That tolerance is taken on what's owed after the credit, which rounding a quantity up can lower a little. Missing goods on an undercharged line are credited at the invoice's own price.
 - A quantity is stated in the invoice line's unit if six places can do that exactly, or else in another of the item's units that can. Otherwise it's rounded up. A credit note may round up in the same way to cancel all of a line's goods.
-- Quantities and amounts can't be negative. Numbers that are too large for exact arithmetic are refused, such as an invoice whose amounts and order prices add up to about 9 × 10^16, or goods beyond the room that their conversions leave.
+- Quantities and amounts can't be negative. Numbers that are too large for exact arithmetic are refused, such as an invoice whose amounts, freight, tax and order prices add up to about 9 × 10^16, or goods beyond the room that their conversions leave.
