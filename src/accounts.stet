@@ -173,13 +173,20 @@ fn Accounts.entries(self, charges: [Charge]) -> List<Entry> {
   entries
 }
 
-// Judges an invoice's charges, and bills them if they clear.
-pub fn Accounts.settle(edit self, charges: [Charge], tolerances: Tolerances) -> Settlement {
+// Judges an invoice's charges, and bills them if they clear. They don't if the invoice `is_held`
+// for something else.
+pub fn Accounts.settle(
+  edit self,
+  charges: [Charge],
+  tolerances: Tolerances,
+  is_held: Bool = false,
+) -> Settlement {
   spec before = old @balances
 
   claim result.entries.size == charges.size
   claim every index, entry in result.entries { is_entry_for(entry, charges, index, before) }
-  claim result.is_clear == policy.clears(result.entries.map(entry => entry.line()), tolerances)
+  claim result.is_clear
+    == (not is_held and policy.clears(result.entries.map(entry => entry.line()), tolerances))
   claim result.entries.map(entry => entry.line()) == lines_for(charges, before)
   claim if not result.is_clear { @balances == before }
   claim if result.is_clear { is_billed(@balances, before, charges) }
@@ -221,7 +228,7 @@ pub fn Accounts.settle(edit self, charges: [Charge], tolerances: Tolerances) -> 
   }
 
   entries = @entries(charges)
-  clears = is_clear(entries.map(entry => entry.line()), tolerances)
+  clears = not is_held and is_clear(entries.map(entry => entry.line()), tolerances)
   prove every later in 0..charges.size {
     every earlier in 0..later {
       if charges[earlier].account is some(at) {

@@ -30,8 +30,8 @@ pub fn Books.decide(self) -> List<Decision> {
   for invoice in @earlier_invoices { ledger.add_earlier_invoice(invoice) }
   var decisions = @invoices.map(invoice => ledger.submit(invoice))
 
-  // A later invoice may have taken a held one's goods or its id. That never clears it, as
-  // `held_stays_held` proves.
+  // A later invoice may have taken a held one's goods, its freight or its id. That never clears it,
+  // as `held_stays_held` proves.
   for index, edit decision in decisions {
     if decision.status == :hold { decision = ledger.submit(@invoices[index]) }
   }

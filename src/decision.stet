@@ -1,6 +1,6 @@
 // What the library answers for an invoice.
 import json { Json }
-import ./documents { CreditLine, LineNumber, ReceiptLine }
+import ./documents { CreditLine, CreditNote, Id, LineNumber, ReceiptLine }
 import ./numbers { Amount, Money }
 import ./refusal { Mismatch }
 import ./units { Measure, Scale }
@@ -11,15 +11,18 @@ pub data Decision {
   supplier: Text,
   invoice: Text,
   status: Status,
-  // Here and in the lines, amounts and quantities are what's left after the credit notes.
+  // This includes the freight. Here and below, amounts and quantities are what's left after the
+  // credit notes.
   amount: Amount,
-  // The sum of the lines' variances.
+  // The sum of the lines' variances, and what the freight is over.
   variance: Money,
   // This is empty if the invoice is clear.
   holds: List<Hold>,
   // Any one of these would clear the invoice. A duplicate has none.
   releases: List<Release>,
   lines: List<LineResult>,
+  // This is none if its amount is zero, and for a duplicate.
+  freight: Freight? = none,
 }
 
 pub Decision is Json
@@ -31,6 +34,7 @@ pub type Hold =
   | not_received(Excess)  // these goods were ordered, but no unbilled receipt has them
   | not_ordered(Excess)   // these goods are more than what's left on the order
   | total(SmallDifferences)
+  | freight(Overage)
 
 pub Hold is Json { tag = :member("reason") }
 
@@ -41,8 +45,22 @@ pub data Excess { line: LineNumber, excess: Measure }
 // The sum of the variances of the lines that pass by themselves.
 pub data SmallDifferences { variance: Money, allowance: Amount }
 
-// The lines of the documents that would clear a held invoice. If both have lines, it takes both.
-pub data Release { receipt: List<ReceiptLine>, credit_note: List<CreditLine> }
+pub data Overage { variance: Money }
+
+// The lines of the documents that would clear a held invoice, and any freight that the credit note
+// takes off. If neither document is empty, it takes both.
+pub data Release {
+  receipt: List<ReceiptLine>,
+  credit_note: List<CreditLine>,
+  freight: Amount? = none,
+}
+
+// Returns the whole credit note, to add to the invoice.
+pub fn Release.note(self, id: Id) -> CreditNote {
+  CreditNote { id, lines: @credit_note, freight: @freight else 0 }
+}
+
+pub data Freight { amount: Amount, allowed: Amount }
 
 pub data LineResult {
   line: LineNumber,

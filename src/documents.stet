@@ -8,7 +8,8 @@ pub type UnitPrice = Decimal(6) where it >= 0
 // A line's position in its document, from 1.
 pub type LineNumber = Int where it >= 1
 
-pub data Order { id: Id, supplier: Text, lines: List<OrderLine> }
+// `freight` is the most that we'll pay over all the order's invoices.
+pub data Order { id: Id, supplier: Text, lines: List<OrderLine>, freight: Amount = 0 }
 
 // The price is for one `unit`.
 pub data OrderLine { item: Text, quantity: Quantity, unit: Text, price: UnitPrice }
@@ -30,6 +31,8 @@ pub data Invoice {
   supplier: Text,
   order: Text? = none,
   lines: List<InvoiceLine>,
+  // This is charged to `order`, whatever orders the lines name.
+  freight: Amount = 0,
   credit_notes: List<CreditNote> = [],
 } where not lines.is_empty(), "an invoice needs at least one line"
 
@@ -43,7 +46,8 @@ pub data InvoiceLine {
   amount: Amount,
 }
 
-pub data CreditNote { id: Id, lines: List<CreditLine> }
+// Its freight comes off the invoice's.
+pub data CreditNote { id: Id, lines: List<CreditLine>, freight: Amount = 0 }
 
 // Takes an amount off a line of the invoice, and with it any goods that are no longer billed.
 pub data CreditLine { line: LineNumber, amount: Amount, goods: Measure? = none }

@@ -1,12 +1,18 @@
 // Says why an invoice is held.
 import ./accounts { Entry }
-import ./decision { Excess, Hold, Overcharge, SmallDifferences, Unpaired }
+import ./decision { Excess, Hold, Overage, Overcharge, SmallDifferences, Unpaired }
 import ./documents { LineNumber }
+import ./extras { Assessment }
 import ./pairing { Paired }
 import ./policy
 import ./variance { Tolerances, small_differences, total_allowance }
 
-pub fn find(paired: [Paired], entries: [Entry], tolerances: Tolerances) -> List<Hold> {
+pub fn find(
+  paired: [Paired],
+  entries: [Entry],
+  assessment: Assessment,
+  tolerances: Tolerances,
+) -> List<Hold> {
   claim result.is_empty() == policy.clears(entries.map(entry => entry.line()), tolerances)
   claim not result.has(:duplicate)
 
@@ -25,6 +31,9 @@ pub fn find(paired: [Paired], entries: [Entry], tolerances: Tolerances) -> List<
   if sum > allowance {
     holds.push(:total(SmallDifferences { variance: sum, allowance }))
   }
+
+  freight = assessment.freight_over()
+  if freight > 0 { holds.push(:freight(Overage { variance: freight })) }
 
   holds
 }

@@ -9,6 +9,7 @@ import ./accounts {
 import ./billing
 import ./decision { Decision, LineResult, Pairing, Support }
 import ./documents { CreditNote, Id, Invoice, InvoiceLine, Order, Receipt, ReceiptLine }
+import ./extras { FreightAccounts }
 import ./holds
 import ./numbers { Amount, Count, cents_for, hundred_percent, max_count }
 import ./orders { Ordered, Orders }
@@ -24,6 +25,7 @@ pub type Ledger {
   tolerances: Tolerances,
   orders: Orders = Orders(),
   accounts: Accounts = Accounts(),
+  freight: FreightAccounts = FreightAccounts(),
   // Ids are kept by their `name_key`, since a document that's typed in twice may differ in case.
   receipt_ids: Set<Text> = Set(),
   // These are suppliers and invoice ids.
@@ -235,6 +237,7 @@ pub fn Ledger.add_earlier_invoice(edit self, invoice: Invoice) {
   }
 
   lines = pairing.pair_invoice(invoice, @orders, @units)
+  freight = pairing.extras_of(invoice).freight
   for index, line in lines {
     invariant every at, left in before.lines_of(invoice)[..index] {
       policy.price_passes(left, @tolerances) or before.is_refunded(invoice, at, left)
@@ -256,6 +259,13 @@ pub fn Ledger.add_earlier_invoice(edit self, invoice: Invoice) {
     }
   }
 
+  // Freight that no order is charged with could be paid again.
+  if freight > 0 {
+    _ = @orders.shipping(invoice.supplier, invoice.order) catch mismatch {
+      fail Refusal { place: "invoice {invoice.id}, freight", cause: :unpaired(mismatch) }
+    }
+  }
+
   prove every index, line in invoice.lines {
     lines[index].charge.amount.units + lines[index].refunded.units <= line.amount.units
   } by {
@@ -263,6 +273,7 @@ pub fn Ledger.add_earlier_invoice(edit self, invoice: Invoice) {
   }
 
   @accounts.bill(lines.map(line => line.charge))
+  @freight.charge(invoice.order, freight)
   _ = @approved.add(key)
 }
 
@@ -287,9 +298,9 @@ spec fn Ledger.names(self, pairing: Pairing, at: Int, start: Int, end: Int) -> B
   }
 }
 
-// Clears or holds a new invoice. One that clears uses up its goods. One that's held changes
-// nothing, and can be submitted again. Its releases are for the ledger as it stands, so ask again
-// if another invoice for the same goods clears.
+// Clears or holds a new invoice. One that clears uses up its goods and its freight. One that's held
+// changes nothing, and can be submitted again. Its releases are for the ledger as it stands, so ask
+// again if another invoice for the same goods or freight clears.
 pub fn Ledger.submit(edit self, invoice: Invoice) -> Decision {
   spec before = old self
   spec lines = before.lines_of(invoice)
@@ -345,12 +356,19 @@ pub fn Ledger.submit(edit self, invoice: Invoice) -> Decision {
   }
 
   paired = pairing.pair_invoice(invoice, @orders, @units)
-  amount = paired.sum(line => line.charge.amount)
+  billed = pairing.extras_of(invoice)
+  amount = paired.sum(line => line.charge.amount) + billed.freight
   key = key_of(invoice)
   if @approved.has(key) { return duplicate(invoice, amount) }
 
-  settlement = @accounts.settle(paired.map(line => line.charge), @tolerances)
-  if settlement.is_clear { _ = @approved.add(key) }
+  charges = paired.map(line => line.charge)
+  terms = @freight.terms_for(invoice.supplier, invoice.order, @orders)
+  assessment = terms.assess(billed, charges, @orders)
+  settlement = @accounts.settle(charges, @tolerances, is_held: assessment.variance() > 0)
+  if settlement.is_clear {
+    @freight.charge(invoice.order, billed.freight)
+    _ = @approved.add(key)
+  }
 
   entries = settlement.entries
   Decision {
@@ -358,17 +376,18 @@ pub fn Ledger.submit(edit self, invoice: Invoice) -> Decision {
     invoice: invoice.id,
     status: if settlement.is_clear { :clear } else { :hold },
     amount,
-    variance: total_variance(entries.map(entry => entry.line())),
-    holds: holds.find(paired, entries, @tolerances),
+    variance: total_variance(entries.map(entry => entry.line())) + assessment.variance(),
+    holds: holds.find(paired, entries, assessment, @tolerances),
     releases: if settlement.is_clear {
       []
     } else {
-      releases.find(paired, entries, @orders, @tolerances)
+      releases.find(paired, entries, billed, terms, @orders, @tolerances)
     },
     lines: List.filled_by(
       paired.size,
       index => @line_result(index + 1, paired[index], entries[index]),
     ),
+    freight: assessment.freight(),
   }
 }
 

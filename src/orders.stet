@@ -2,7 +2,7 @@
 part proofs/orders
 
 import ./documents { LineNumber, Order, OrderLine }
-import ./numbers { Count, LineCount, Price }
+import ./numbers { Amount, Count, LineCount, Price }
 import ./refusal { Mismatch, Refusal }
 import ./units { Units }
 
@@ -105,8 +105,16 @@ pub fn Ordered.receipts_between(self, start: Count, end: Count) -> List<(Text, C
 // What a line says about where it belongs. A receipt names no supplier.
 pub data Reference { supplier: Str?, order: Str?, order_line: LineNumber?, item: Str, unit: Str }
 
+// What an order says about the freight on all its invoices.
+pub data Shipping { most: Amount }
+
 // `first` is the position in `Orders.lines` of the order's first line.
-data Header { supplier: Text, first: Size, numbers_by_item: Map<Text, List<LineNumber>> }
+data Header {
+  supplier: Text,
+  shipping: Shipping,
+  first: Size,
+  numbers_by_item: Map<Text, List<LineNumber>>,
+}
 
 pub type Orders { headers: Map<Text, Header> = Map(), pub readonly lines: List<Ordered> = [] }
   // The headers list each line under its own order and item, and list nothing else.
@@ -241,7 +249,14 @@ pub fn Orders.add(edit self, order: Order, units: Units) {
     numbers_by_item.get_or_insert(line.item, []).push(number)
   }
 
-  @headers[order.id] = Header { supplier: order.supplier, first: @lines.size, numbers_by_item }
+  shipping = Shipping { most: order.freight }
+  @headers[order.id] = Header {
+    supplier: order.supplier,
+    shipping,
+    first: @lines.size,
+    numbers_by_item,
+  }
+
   @lines.append(lines)
 }
 
@@ -272,15 +287,23 @@ pub fn Orders.deliver(edit self, position: Size, receipt: Str, quantity: Count) 
   @lines[position].deliver(receipt, quantity)
 }
 
+fn Orders.header(self, supplier: Str?, order: Str?) -> read Header {
+  id = order else fail Mismatch.no_order
+  header = @headers.get(id) else fail Mismatch.unknown_order
+  if supplier is some(name) and name != header.supplier { fail Mismatch.other_supplier }
+  header
+}
+
+pub fn Orders.shipping(self, supplier: Str, order: Str?) -> Shipping {
+  @header(supplier, order).shipping
+}
+
 // Returns a position in `lines`. It never guesses between two lines, as their prices may differ.
 pub fn Orders.find(self, reference: Reference, units: Units) -> Size {
   claim if succeeds { @own_line(reference, units) == result }
   claim if fails { @own_line(reference, units) is none }
 
-  order = reference.order else fail Mismatch.no_order
-  header = @headers.get(order) else fail Mismatch.unknown_order
-  if reference.supplier is some(name) and name != header.supplier { fail Mismatch.other_supplier }
-
+  header = @header(reference.supplier, reference.order)
   numbers = header.numbers_by_item.get(reference.item) else fail Mismatch.not_on_order
   number = match reference.order_line {
     some(named) if numbers.get(numbers.partition_point(each => each < named)) == named => named

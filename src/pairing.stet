@@ -4,6 +4,7 @@ import unicode
 import ./accounts { Charge }
 import ./billing { Left }
 import ./documents { CreditLine, CreditNote, Invoice, InvoiceLine, Receipt }
+import ./extras { Extras }
 import ./numbers { Amount, Count, Price, cents_for, max_count }
 import ./orders { Orders, Reference }
 import ./policy
@@ -156,12 +157,26 @@ pub fn pair_invoice(invoice: Invoice, orders: Orders, units: Units) -> List<Pair
       ids.has(key) == any each in notes[..done] { unicode.name_key(each.id) == key }
     }
 
-    place = "invoice {invoice.id}, credit note {note.id}"
-    if not ids.add(unicode.name_key(note.id)) { fail Refusal { place, cause: :repeated_id } }
-    apply_all(edit lines, note.lines) catch cause { fail Refusal { place, cause } }
+    if not ids.add(unicode.name_key(note.id)) { fail note_refusal(invoice, note, :repeated_id) }
+    apply_all(edit lines, note.lines) catch cause { fail note_refusal(invoice, note, cause) }
   }
 
   lines
+}
+
+// Returns what's left of the freight after the invoice's credit notes.
+pub fn extras_of(invoice: Invoice) -> Extras {
+  var left = Extras { freight: invoice.freight }
+  for note in invoice.credit_notes {
+    if note.freight > left.freight { fail note_refusal(invoice, note, :too_much_freight) }
+    left.freight -= note.freight
+  }
+
+  left
+}
+
+fn note_refusal(invoice: Invoice, note: CreditNote, cause: Cause) -> Refusal {
+  Refusal { place: "invoice {invoice.id}, credit note {note.id}", cause }
 }
 
 // The credit at `at` fits what the ones before it leave of its line.
@@ -183,7 +198,7 @@ spec fn Paired.is_credited_from(self, before: Paired) -> Bool {
   }) and @charge.quantity + @taken_back == before.charge.quantity + before.taken_back
 }
 
-fn apply_all(edit lines: List<Paired>, credits: [CreditLine]) {
+pub fn apply_all(edit lines: List<Paired>, credits: [CreditLine]) {
   spec before = old lines
 
   claim succeeds == every at in 0..credits.size { credit_fits(before, credits, at) }
@@ -287,6 +302,10 @@ fn pair_lines(invoice: Invoice, orders: Orders, units: Units) -> List<Paired> {
 
     charge = Charge { account, quantity, amount: line.amount, price }
     lines.push(Paired { item: line.item, unit: line.unit, scale, charge, mismatch })
+  }
+
+  if cents + invoice.freight.units > Int.max_value() {
+    fail Refusal { place: "invoice {invoice.id}", cause: :too_large }
   }
 
   lines

@@ -1,7 +1,7 @@
 // Input that can't be matched at all. An invoice that's merely wrong is held, and not refused.
 import ./numbers { Amount }
 
-// Why a line can't be paired with a line of an order.
+// Why a line can't be paired with a line of an order, or freight with an order.
 pub table Mismatch | message: Str {
   no_order         | "it names no order"
   unknown_order    | "there's no such order"
@@ -22,6 +22,7 @@ pub type Cause =
   | repeated_id
   | no_such_line
   | over_credited
+  | too_much_freight
   | unpaired(Mismatch)
   | unrefunded(Refund)
 
@@ -31,6 +32,7 @@ pub table Cause.message(self) -> Text {
   :repeated_id        => "its id is used twice"
   :no_such_line       => "the invoice has no such line"
   :over_credited      => "it credits more than the line bills"
+  :too_much_freight   => "it credits more freight than the invoice bills"
   :unpaired(mismatch) => mismatch.message
   :unrefunded(refund) => "its credit notes take back goods that cost {refund.cost}, "
     + "but refund only {refund.amount} for them"

@@ -4,6 +4,7 @@ import ./billing
 import ./credit
 import ./decision { Release }
 import ./documents { CreditLine, ReceiptLine }
+import ./extras { Extras, Terms }
 import ./numbers { Amount, Count, cents_for }
 import ./orders { Ordered, Orders }
 import ./pairing { Paired, credit_fits }
@@ -15,6 +16,8 @@ import ./variance { Line, Tolerances }
 pub fn find(
   paired: [Paired],
   entries: [Entry],
+  billed: Extras,
+  terms: Terms,
   orders: Orders,
   tolerances: Tolerances,
 ) -> List<Release> {
@@ -24,18 +27,37 @@ pub fn find(
     and is_note_for(release.credit_note, paired, entries.map(entry => entry.line()), tolerances)
 
   lines = entries.map(entry => entry.line())
-  credit_only = Release { receipt: [], credit_note: credit_note(paired, lines, tolerances) }
+  credit_only = release_by(credit_note(paired, lines, tolerances), paired, billed, terms, orders)
   shortfalls =
     find_shortfalls(paired, entries, credit.are_all_lines_at_fault(lines, tolerances), tolerances)
   if shortfalls.is_empty() { return [credit_only] }
 
   delivered = entries.map(entry => after_receipt(entry, shortfalls).line())
   with_receipt = Release {
+    ..release_by(credit_note(paired, delivered, tolerances), paired, billed, terms, orders),
     receipt: shortfalls.map((account, shortfall) => receipt_line(orders.lines[account], shortfall)),
-    credit_note: credit_note(paired, delivered, tolerances),
   }
 
   [with_receipt, credit_only]
+}
+
+// The extras are judged beside the lines as the credits leave them, since those may take back all
+// the goods that the freight came with.
+fn release_by(
+  take credits: List<CreditLine>,
+  paired: [Paired],
+  billed: Extras,
+  terms: Terms,
+  orders: Orders,
+) -> Release {
+  var credited = copy paired
+  pairing.apply_all(edit credited, credits) catch _ { panic("a suggested credit fits its line") }
+  off = terms.credit(billed, credited.map(line => line.charge), orders)
+  Release { receipt: [], credit_note: credits, freight: unless_zero(off.freight) }
+}
+
+fn unless_zero(amount: Amount) -> Amount? {
+  if amount > 0 { amount } else { none }
 }
 
 // The goods that an order line has yet to receive, and the last invoice line that waits for them.

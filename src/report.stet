@@ -9,6 +9,7 @@ pub fn describe(decision: Decision) -> Text {
   title = "{status} {decision.supplier} {decision.invoice}"
   var rows: List<Text> = ["{title}: amount {decision.amount}, variance {decision.variance}"]
   for line in decision.lines { rows.push("  {describe_line(line)}") }
+  if decision.freight is some(it) { rows.push("  freight: {it.amount}; {it.allowed} allowed") }
   for hold in decision.holds { rows.push("  held: {describe_hold(hold)}") }
   for index, release in decision.releases {
     rows.push(if index == 0 { "  released by:" } else { "  or by:" })
@@ -35,16 +36,20 @@ fn describe_hold(hold: Hold) -> Text {
     :not_received(it) => "line {it.line} bills {it.excess} more than is received and unbilled"
     :not_ordered(it) => "line {it.line} bills {it.excess} more than is left on the order"
     :total(it) => "small differences add up to {it.variance} ({it.allowance} allowed)"
+    :freight(it) => "freight is {it.variance} over what's allowed"
   }
 }
 
 fn describe_release(release: Release) -> List<Text> {
   var rows = List<Text>()
   for line in release.receipt { rows.push("a receipt for {describe_goods(line)}") }
-  if not release.credit_note.is_empty() {
+  var credits = release.credit_note.map(credit => describe_credit(credit))
+  if release.freight is some(amount) { credits.push("{amount} off freight") }
+  if not credits.is_empty() {
+    total = release.credit_note.sum(credit => credit.amount) + (release.freight else 0)
     joiner = if rows.is_empty() { "" } else { "and " }
-    rows.push("{joiner}a credit note for {release.credit_note.sum(credit => credit.amount)}")
-    for credit in release.credit_note { rows.push("  {describe_credit(credit)}") }
+    rows.push("{joiner}a credit note for {total}")
+    for credit in credits { rows.push("  {credit}") }
   }
 
   rows

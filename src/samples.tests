@@ -1,4 +1,5 @@
 // Documents for tests. Bolts come in boxes of 12.
+import ./decision { Release }
 import ./documents {
   CreditLine, CreditNote, Invoice, InvoiceLine, Order, OrderLine, Receipt, ReceiptLine,
 }
@@ -42,6 +43,11 @@ pub fn invoice(id: Str, lines: [InvoiceLine]) -> Invoice {
 
 pub fn credited(invoice: Invoice, lines: [CreditLine]) -> Invoice {
   note = CreditNote { id: "C{invoice.credit_notes.size + 1}", lines }
+  Invoice { ..invoice, credit_notes: invoice.credit_notes + [note] }
+}
+
+pub fn with_note(invoice: Invoice, release: Release) -> Invoice {
+  note = release.note("C{invoice.credit_notes.size + 1}")
   Invoice { ..invoice, credit_notes: invoice.credit_notes + [note] }
 }
 

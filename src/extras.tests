@@ -1,0 +1,124 @@
+import ./decision { Overage, Release }
+import ./documents { CreditNote, Invoice, InvoiceLine, Order, OrderLine, Receipt, ReceiptLine }
+import ./ledger { Ledger }
+import ./refusal { Cause, Mismatch, Refusal }
+import ./samples { invoice, line, with_note }
+import ./units { Quantity }
+import ./variance { Tolerance, Tolerances }
+
+// Each order is for 100 boxes of bolts at 6.00, of which 30 have arrived.
+fn shipped(tolerances: Tolerances = Tolerances {}) -> Ledger {
+  var ledger = Ledger([], tolerances)
+  lines = [OrderLine { item: "bolt", quantity: 100, unit: "box", price: 6 }]
+  for order in [
+    Order { id: "PO1", supplier: "Acme", lines, freight: 40 },
+    Order { id: "PO2", supplier: "Acme", lines, freight: 7 },
+    Order { id: "Zed's", supplier: "Zed", lines, freight: 40 },
+  ] {
+    ledger.add_order(order)
+    arrived = ReceiptLine { item: "bolt", quantity: 30, unit: "box" }
+    ledger.add_receipt(Receipt { id: order.id, order: order.id, lines: [arrived] })
+  }
+
+  ledger
+}
+
+fn boxes(count: Size) -> InvoiceLine { line("bolt", Quantity(count), "box", Amount(6 * count)) }
+
+fn bill(id: Str, count: Size, freight: Amount) -> Invoice {
+  Invoice { ..invoice(id, [boxes(count)]), freight }
+}
+
+// Its box of bolts is on PO1, and its freight is charged to `order`.
+fn bill_to(order: Text?, freight: Amount) -> Invoice {
+  Invoice { ..invoice("I1", [InvoiceLine { ..boxes(1), order: "PO1" }]), order, freight }
+}
+
+fn freight_note(id: Str, freight: Amount) -> CreditNote { CreditNote { id, lines: [], freight } }
+
+test "cleared invoices share their order's freight, and a held one takes none" {
+  var ledger = shipped()
+  expect ledger.submit(bill("I1", 1, 25)).freight == Freight { amount: 25, allowed: 40 }
+  expect ledger.submit(bill("I2", 99, 15)).status == :hold
+
+  held = ledger.submit(bill("I3", 1, 15.01))
+  expect (held.amount, held.variance) == (21.01, 0.01)
+  expect held.holds == [:freight(Overage { variance: 0.01 })]
+  expect held.releases == [Release { receipt: [], credit_note: [], freight: 0.01 }]
+
+  expect ledger.submit(bill("I4", 29, 15)).status == :clear
+  expect ledger.submit(Invoice { ..bill("I5", 1, 7), order: "PO2" }).status == :clear
+}
+
+test "freight is only allowed with goods on the invoice's own order" {
+  var ledger = shipped()
+  stray = Invoice { ..invoice("I1", [line("nut", 1, "box", 0)]), freight: 5 }
+  bare = each(bill("I1", 0, 5), stray, bill_to("PO2", 5), bill_to("Zed's", 5), bill_to(none, 5))
+  held = ledger.submit(bare)
+  expect held.freight == Freight { amount: 5, allowed: 0 }
+  expect ledger.submit(with_note(bare, held.releases[0])).status == :clear
+}
+
+test "goods that are free still bring their freight" {
+  var ledger = shipped()
+  expect ledger.submit(Invoice { ..invoice("I1", [line("bolt", 1, "box", 0)]), freight: 5 }).status
+    == :clear
+}
+
+test "a release that takes back all the goods takes off their freight" {
+  var ledger = shipped()
+  ledger.add_earlier_invoice(bill("E1", 30, 0))
+  held = ledger.submit(bill("I1", 1, 45))
+  expect held.releases.map(release => release.freight else 0) == [5, 45]
+}
+
+test "freight gets no tolerance, and isn't a small difference" {
+  var ledger =
+    shipped(Tolerances { price: Tolerance { amount: 1 }, invoice: Tolerance { amount: 1 } })
+  held = ledger.submit(Invoice { ..invoice("I1", [line("bolt", 1, "box", 7)]), freight: 40.01 })
+  expect held.variance == 1.01 and held.holds == [:freight(Overage { variance: 0.01 })]
+  expect held.releases == [Release { receipt: [], credit_note: [], freight: 0.01 }]
+}
+
+test "an earlier invoice's freight counts in full, allowed or not" {
+  var ledger = shipped()
+  ledger.add_earlier_invoice(bill("E1", 0, 30))
+  expect ledger.submit(bill("I1", 1, 11)).freight?.allowed == 10
+
+  for id in ["E2", "E3"] {
+    ledger.add_earlier_invoice(bill(id, 1, 90_000_000_000_000_000))
+  }
+
+  expect ledger.submit(bill("I1", 1, 11)).freight?.allowed == 0
+  expect ledger.submit(bill("I1", 1, 0)).status == :clear
+}
+
+test "an earlier invoice is refused if it has freight left, and no order of its supplier" {
+  (order, mismatch): (Text?, Mismatch) =
+    each((none, :no_order), ("PO9", :unknown_order), ("Zed's", :other_supplier))
+  var ledger = shipped(), paid = bill_to(order, 15)
+  paid.credit_notes.push(freight_note("C1", 14.99))
+  expect ledger.add_earlier_invoice(paid) fails refusal
+    and refusal == Refusal { place: "invoice I1, freight", cause: :unpaired(mismatch) }
+  expect ledger == shipped()
+
+  paid.credit_notes.push(freight_note("C2", 0.01))
+  ledger.add_earlier_invoice(paid)
+}
+
+test "credit notes can't take more freight than is left" {
+  var ledger = shipped()
+  notes = [freight_note("C1", 10), freight_note("C2", 5.01)]
+  over = Invoice { ..bill("I1", 1, 15), credit_notes: notes }
+  expected = Refusal { place: "invoice I1, credit note C2", cause: :too_much_freight }
+  expect ledger.submit(over) fails refusal and refusal == expected
+  expect ledger.add_earlier_invoice(over) fails refusal and refusal == expected
+}
+
+test "freight that would overflow the invoice's amount is refused" {
+  var ledger = shipped()
+  expect ledger.submit(bill("I1", 1, Amount.units(Int.max_value()))) fails Refusal {
+    cause: :too_large,
+    ..,
+  }
+}
