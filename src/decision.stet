@@ -11,18 +11,19 @@ pub data Decision {
   supplier: Text,
   invoice: Text,
   status: Status,
-  // This includes the freight. Here and below, amounts and quantities are what's left after the
-  // credit notes.
+  // This includes the freight and the tax. Here and below, amounts and quantities are what's left
+  // after the credit notes.
   amount: Amount,
-  // The sum of the lines' variances, and what the freight is over.
+  // The sum of the lines' variances, and what the freight and the tax are over if they're held.
   variance: Money,
   // This is empty if the invoice is clear.
   holds: List<Hold>,
   // Any one of these would clear the invoice. A duplicate has none.
   releases: List<Release>,
   lines: List<LineResult>,
-  // This is none if its amount is zero, and for a duplicate.
-  freight: Freight? = none,
+  // Each of these is none if its amount is zero, and for a duplicate.
+  freight: Freight?,
+  tax: Tax?,
 }
 
 pub Decision is Json
@@ -35,6 +36,7 @@ pub type Hold =
   | not_ordered(Excess)   // these goods are more than what's left on the order
   | total(SmallDifferences)
   | freight(Overage)
+  | tax(Overage)
 
 pub Hold is Json { tag = :member("reason") }
 
@@ -47,20 +49,22 @@ pub data SmallDifferences { variance: Money, allowance: Amount }
 
 pub data Overage { variance: Money }
 
-// The lines of the documents that would clear a held invoice, and any freight that the credit note
-// takes off. If neither document is empty, it takes both.
+// The lines of the documents that would clear a held invoice, and any freight and tax that the
+// credit note takes off. If neither document is empty, it takes both.
 pub data Release {
   receipt: List<ReceiptLine>,
   credit_note: List<CreditLine>,
   freight: Amount? = none,
+  tax: Amount? = none,
 }
 
 // Returns the whole credit note, to add to the invoice.
 pub fn Release.note(self, id: Id) -> CreditNote {
-  CreditNote { id, lines: @credit_note, freight: @freight else 0 }
+  CreditNote { id, lines: @credit_note, freight: @freight else 0, tax: @tax else 0 }
 }
 
 pub data Freight { amount: Amount, allowed: Amount }
+pub data Tax { amount: Amount, due: Amount }
 
 pub data LineResult {
   line: LineNumber,

@@ -1,5 +1,5 @@
 // The documents that a match is made from.
-import ./numbers { Amount }
+import ./numbers { Amount, Percent }
 import ./units { Measure, Quantity }
 
 pub type Id = Text where not it.is_blank(), "can't be blank"
@@ -9,10 +9,22 @@ pub type UnitPrice = Decimal(6) where it >= 0
 pub type LineNumber = Int where it >= 1
 
 // `freight` is the most that we'll pay over all the order's invoices.
-pub data Order { id: Id, supplier: Text, lines: List<OrderLine>, freight: Amount = 0 }
+pub data Order {
+  id: Id,
+  supplier: Text,
+  lines: List<OrderLine>,
+  freight: Amount = 0,
+  tax_percent: Percent = 0,
+}
 
-// The price is for one `unit`.
-pub data OrderLine { item: Text, quantity: Quantity, unit: Text, price: UnitPrice }
+// The price is for one `unit`. Without a `tax_percent`, the line has its order's.
+pub data OrderLine {
+  item: Text,
+  quantity: Quantity,
+  unit: Text,
+  price: UnitPrice,
+  tax_percent: Percent? = none,
+}
 
 // In a receipt or an invoice, `order` is the order of each line that doesn't name its own.
 pub data Receipt { id: Id, order: Text? = none, lines: List<ReceiptLine> }
@@ -33,6 +45,7 @@ pub data Invoice {
   lines: List<InvoiceLine>,
   // This is charged to `order`, whatever orders the lines name.
   freight: Amount = 0,
+  tax: Amount = 0,
   credit_notes: List<CreditNote> = [],
 } where not lines.is_empty(), "an invoice needs at least one line"
 
@@ -46,8 +59,8 @@ pub data InvoiceLine {
   amount: Amount,
 }
 
-// Its freight comes off the invoice's.
-pub data CreditNote { id: Id, lines: List<CreditLine>, freight: Amount = 0 }
+// Its freight and tax come off the invoice's.
+pub data CreditNote { id: Id, lines: List<CreditLine>, freight: Amount = 0, tax: Amount = 0 }
 
 // Takes an amount off a line of the invoice, and with it any goods that are no longer billed.
 pub data CreditLine { line: LineNumber, amount: Amount, goods: Measure? = none }

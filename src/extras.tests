@@ -11,9 +11,9 @@ fn shipped(tolerances: Tolerances = Tolerances {}) -> Ledger {
   var ledger = Ledger([], tolerances)
   lines = [OrderLine { item: "bolt", quantity: 100, unit: "box", price: 6 }]
   for order in [
-    Order { id: "PO1", supplier: "Acme", lines, freight: 40 },
-    Order { id: "PO2", supplier: "Acme", lines, freight: 7 },
-    Order { id: "Zed's", supplier: "Zed", lines, freight: 40 },
+    Order { id: "PO1", supplier: "Acme", lines, freight: 40, tax_percent: 20 },
+    Order { id: "PO2", supplier: "Acme", lines, freight: 7, tax_percent: 10 },
+    Order { id: "Zed's", supplier: "Zed", lines, freight: 40, tax_percent: 50 },
   ] {
     ledger.add_order(order)
     arrived = ReceiptLine { item: "bolt", quantity: 30, unit: "box" }
@@ -121,4 +121,58 @@ test "freight that would overflow the invoice's amount is refused" {
     cause: :too_large,
     ..,
   }
+}
+
+test "a line is taxed at its own order's rate, and freight at the rate of the invoice's order" {
+  (order, due): (Text?, Amount) =
+    each(("PO1", 2.20), ("PO2", 1.70), ("Zed's", 1.20), ("PO9", 1.20), (none, 1.20))
+  var ledger = shipped(), taxed = Invoice { ..bill_to(order, 5), tax: 1 }
+  taxed.lines.push(line("nut", 1, "box", 100))
+  expect ledger.submit(taxed).tax == Tax { amount: 1, due }
+}
+
+test "the tax due is rounded once, and its limit has each line and the freight rounded up" {
+  // At 10%, the exact taxes are 0.011, 0.011 and 0.003.
+  var ledger = shipped()
+  cheap = line("bolt", 1, "box", 0.11)
+  taxed = Invoice { ..invoice("I1", [cheap, cheap]), order: "PO2", freight: 0.03, tax: 0.06 }
+  held = ledger.submit(taxed)
+  expect held.tax == Tax { amount: 0.06, due: 0.03 }
+  expect held.variance == 0.03 and held.holds == [:tax(Overage { variance: 0.03 })]
+  expect held.releases == [Release { receipt: [], credit_note: [], tax: 0.03 }]
+
+  cleared = ledger.submit(Invoice { ..taxed, tax: each(0, 0.01, 0.05) })
+  expect (cleared.status, cleared.variance) == (:clear, 0)
+}
+
+test "a release only takes off tax that its other credits leave above the limit" {
+  // The credits leave 0.01 of goods and 40.00 of freight, so 8.00 is due and 8.01 is the limit.
+  (tax, off): (Amount, Amount?) = each((5, none), (8.01, none), (8.02, 0.02))
+  var ledger = shipped()
+  lines = [line("bolt", 1, "box", 0.01), line("bolt", 0, "box", 50)]
+  taxed = Invoice { ..invoice("I1", lines), freight: 45, tax }
+  [release] = ledger.submit(taxed).releases else panic("there's one release")
+  expect release.freight == 5 and release.tax == off
+  expect ledger.submit(with_note(taxed, release)).status == :clear
+}
+
+test "an earlier invoice's tax isn't judged, but its notes can't take more than is left" {
+  var ledger = shipped(), paid = Invoice { ..bill_to(none, 0), tax: 500 }
+  paid.credit_notes = ["C1", "C2"].map(id => CreditNote { id, lines: [], tax: 250.01 })
+  expected = Refusal { place: "invoice I1, credit note C2", cause: :too_much_tax }
+  expect ledger.submit(paid) fails refusal and refusal == expected
+  expect ledger.add_earlier_invoice(paid) fails refusal and refusal == expected
+
+  paid.credit_notes.truncate(1)
+  ledger.add_earlier_invoice(paid)
+}
+
+test "an invoice's amount may be as large as an Amount, with its tax" {
+  // The line's amount and its cost count for 12.00.
+  var ledger = shipped(), taxed = bill("I1", 1, 50_000_000_000_000_000)
+  taxed.tax = Amount.units(Int.max_value()) - taxed.freight - 12
+  expect ledger.submit(taxed).tax?.due == 10_000_000_000_000_001.20
+
+  taxed.tax += 0.01
+  expect ledger.submit(taxed) fails Refusal { place: "invoice I1", cause: :too_large }
 }

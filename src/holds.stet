@@ -35,6 +35,9 @@ pub fn find(
   freight = assessment.freight_over()
   if freight > 0 { holds.push(:freight(Overage { variance: freight })) }
 
+  tax = assessment.tax_over()
+  if tax > 0 { holds.push(:tax(Overage { variance: tax })) }
+
   holds
 }
 

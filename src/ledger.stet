@@ -357,7 +357,7 @@ pub fn Ledger.submit(edit self, invoice: Invoice) -> Decision {
 
   paired = pairing.pair_invoice(invoice, @orders, @units)
   billed = pairing.extras_of(invoice)
-  amount = paired.sum(line => line.charge.amount) + billed.freight
+  amount = paired.sum(line => line.charge.amount) + billed.freight + billed.tax
   key = key_of(invoice)
   if @approved.has(key) { return duplicate(invoice, amount) }
 
@@ -388,6 +388,7 @@ pub fn Ledger.submit(edit self, invoice: Invoice) -> Decision {
       index => @line_result(index + 1, paired[index], entries[index]),
     ),
     freight: assessment.freight(),
+    tax: assessment.tax(),
   }
 }
 
@@ -401,6 +402,8 @@ fn duplicate(invoice: Invoice, amount: Amount) -> Decision {
     holds: [:duplicate],
     releases: [],
     lines: [],
+    freight: none,
+    tax: none,
   }
 }
 

@@ -2,7 +2,7 @@
 part proofs/orders
 
 import ./documents { LineNumber, Order, OrderLine }
-import ./numbers { Amount, Count, LineCount, Price }
+import ./numbers { Amount, Count, LineCount, Percent, Price }
 import ./refusal { Mismatch, Refusal }
 import ./units { Units }
 
@@ -19,6 +19,7 @@ pub type Ordered {
   pub readonly unit: Text,
   pub readonly quantity: LineCount,
   pub readonly price: Price,
+  pub readonly tax_percent: Percent,
   deliveries: List<Delivery> = [],
 }
   claim are_in_order(@deliveries)
@@ -106,7 +107,7 @@ pub fn Ordered.receipts_between(self, start: Count, end: Count) -> List<(Text, C
 pub data Reference { supplier: Str?, order: Str?, order_line: LineNumber?, item: Str, unit: Str }
 
 // What an order says about the freight on all its invoices.
-pub data Shipping { most: Amount }
+pub data Shipping { most: Amount, tax_percent: Percent }
 
 // `first` is the position in `Orders.lines` of the order's first line.
 data Header {
@@ -244,12 +245,13 @@ pub fn Orders.add(edit self, order: Order, units: Units) {
       unit: line.unit,
       quantity,
       price,
+      tax_percent: line.tax_percent else order.tax_percent,
     })
 
     numbers_by_item.get_or_insert(line.item, []).push(number)
   }
 
-  shipping = Shipping { most: order.freight }
+  shipping = Shipping { most: order.freight, tax_percent: order.tax_percent }
   @headers[order.id] = Header {
     supplier: order.supplier,
     shipping,

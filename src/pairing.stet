@@ -164,12 +164,14 @@ pub fn pair_invoice(invoice: Invoice, orders: Orders, units: Units) -> List<Pair
   lines
 }
 
-// Returns what's left of the freight after the invoice's credit notes.
+// Returns what's left of the freight and the tax after the invoice's credit notes.
 pub fn extras_of(invoice: Invoice) -> Extras {
-  var left = Extras { freight: invoice.freight }
+  var left = Extras { freight: invoice.freight, tax: invoice.tax }
   for note in invoice.credit_notes {
     if note.freight > left.freight { fail note_refusal(invoice, note, :too_much_freight) }
+    if note.tax > left.tax { fail note_refusal(invoice, note, :too_much_tax) }
     left.freight -= note.freight
+    left.tax -= note.tax
   }
 
   left
@@ -304,7 +306,7 @@ fn pair_lines(invoice: Invoice, orders: Orders, units: Units) -> List<Paired> {
     lines.push(Paired { item: line.item, unit: line.unit, scale, charge, mismatch })
   }
 
-  if cents + invoice.freight.units > Int.max_value() {
+  if cents + invoice.freight.units + invoice.tax.units > Int.max_value() {
     fail Refusal { place: "invoice {invoice.id}", cause: :too_large }
   }
 

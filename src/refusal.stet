@@ -23,6 +23,7 @@ pub type Cause =
   | no_such_line
   | over_credited
   | too_much_freight
+  | too_much_tax
   | unpaired(Mismatch)
   | unrefunded(Refund)
 
@@ -33,6 +34,7 @@ pub table Cause.message(self) -> Text {
   :no_such_line       => "the invoice has no such line"
   :over_credited      => "it credits more than the line bills"
   :too_much_freight   => "it credits more freight than the invoice bills"
+  :too_much_tax       => "it credits more tax than the invoice bills"
   :unpaired(mismatch) => mismatch.message
   :unrefunded(refund) => "its credit notes take back goods that cost {refund.cost}, "
     + "but refund only {refund.amount} for them"

@@ -41,8 +41,8 @@ pub fn find(
   [with_receipt, credit_only]
 }
 
-// The extras are judged beside the lines as the credits leave them, since those may take back all
-// the goods that the freight came with.
+// The extras are judged beside the lines as the credits leave them, since those lower the tax
+// that's due, and may take back all the goods that the freight came with.
 fn release_by(
   take credits: List<CreditLine>,
   paired: [Paired],
@@ -53,7 +53,12 @@ fn release_by(
   var credited = copy paired
   pairing.apply_all(edit credited, credits) catch _ { panic("a suggested credit fits its line") }
   off = terms.credit(billed, credited.map(line => line.charge), orders)
-  Release { receipt: [], credit_note: credits, freight: unless_zero(off.freight) }
+  Release {
+    receipt: [],
+    credit_note: credits,
+    freight: unless_zero(off.freight),
+    tax: unless_zero(off.tax),
+  }
 }
 
 fn unless_zero(amount: Amount) -> Amount? {

@@ -10,6 +10,7 @@ pub fn describe(decision: Decision) -> Text {
   var rows: List<Text> = ["{title}: amount {decision.amount}, variance {decision.variance}"]
   for line in decision.lines { rows.push("  {describe_line(line)}") }
   if decision.freight is some(it) { rows.push("  freight: {it.amount}; {it.allowed} allowed") }
+  if decision.tax is some(it) { rows.push("  tax: {it.amount}; {it.due} due") }
   for hold in decision.holds { rows.push("  held: {describe_hold(hold)}") }
   for index, release in decision.releases {
     rows.push(if index == 0 { "  released by:" } else { "  or by:" })
@@ -37,6 +38,7 @@ fn describe_hold(hold: Hold) -> Text {
     :not_ordered(it) => "line {it.line} bills {it.excess} more than is left on the order"
     :total(it) => "small differences add up to {it.variance} ({it.allowance} allowed)"
     :freight(it) => "freight is {it.variance} over what's allowed"
+    :tax(it) => "tax is {it.variance} over what's due"
   }
 }
 
@@ -45,8 +47,11 @@ fn describe_release(release: Release) -> List<Text> {
   for line in release.receipt { rows.push("a receipt for {describe_goods(line)}") }
   var credits = release.credit_note.map(credit => describe_credit(credit))
   if release.freight is some(amount) { credits.push("{amount} off freight") }
+  if release.tax is some(amount) { credits.push("{amount} off tax") }
   if not credits.is_empty() {
-    total = release.credit_note.sum(credit => credit.amount) + (release.freight else 0)
+    total = release.credit_note.sum(credit => credit.amount)
+      + (release.freight else 0)
+      + (release.tax else 0)
     joiner = if rows.is_empty() { "" } else { "and " }
     rows.push("{joiner}a credit note for {total}")
     for credit in credits { rows.push("  {credit}") }

@@ -35,21 +35,25 @@ test "each reason is worded with its own numbers, and so is a release that takes
     """
 }
 
-test "freight has a row, a hold and a line of the credit note" {
+test "freight and tax each have a row, a hold and a line of the credit note" {
   var ledger = ordered()
   ledger.add_receipt(receipt("R1", "bolt", 10, "box"))
   var bill = invoice("I1", [line("bolt", 10, "box", 66)])
   bill.freight = 25
+  bill.tax = 2
   expect describe(ledger.submit(bill)) == """
-    HOLD Acme I1: amount 91.00, variance 31.00
+    HOLD Acme I1: amount 93.00, variance 33.00
       line 1: 10 box of bolt for 66.00; PO1 line 1 says 60.00; R1 (10 box)
       freight: 25.00; 0.00 allowed
+      tax: 2.00; 0.00 due
       held: line 1 is 6.00 over the order's price (0.00 allowed)
       held: freight is 25.00 over what's allowed
+      held: tax is 2.00 over what's due
       released by:
-        a credit note for 31.00
+        a credit note for 33.00
           6.00 off line 1
           25.00 off freight
+          2.00 off tax
 
     """
 }
