@@ -1,9 +1,10 @@
 // Tests the library on generated histories, against the model in model.tests.
-import ./documents { CreditLine, InvoiceLine, OrderLine, ReceiptLine, UnitPrice }
+import ./decision { Overage, Release }
+import ./documents { CreditLine, CreditNote, InvoiceLine, OrderLine, ReceiptLine, UnitPrice }
 import ./model { Limits, Model, cost, stated, verdict_of }
-import ./numbers { Amount }
+import ./numbers { Amount, Percent }
 import ./refusal { Mismatch, Refusal }
-import ./samples { credited }
+import ./samples { credited, with_note }
 import ./units { Factor, Measure, Quantity }
 
 // The order lines. Each is in boxes of 4, at a price that's a fraction of a cent for one piece.
@@ -13,6 +14,24 @@ table Part | supplier: Str | order: Str | number: Int | item: Str | boxes: Int |
   dear     | "Acme"        | "twice"    | 1           | "bolt"    | 3          | 603
   cheap    | "Acme"        | "twice"    | 2           | "bolt"    | 6          | 599
   zeds     | "Zed"         | "Zed's"    | 1           | "bolt"    | 4          | 602
+}
+
+table freight_of(order: Str) -> Amount {
+  "PO1"   => 0.40
+  "twice" => 0.15
+  else    => 0
+}
+
+table rate_of(order: Str) -> Percent {
+  "PO1"   => 19
+  "twice" => 8.875
+  else    => 50
+}
+
+table Part.own_rate(self) -> Percent? {
+  :nuts => 7
+  :dear => 0
+  else  => none
 }
 
 type Pieces = Int where 0 <= it <= 16
@@ -34,6 +53,13 @@ type Few = Int where 0 <= it <= 2
 data Portion { pieces: Few, cents: Few }
 data Stray { mismatch: Mismatch, is_first: Bool, credited: Portion, left: Portion? }
 
+// The order that an invoice names, if it isn't that of its first line.
+type Heading = order_of(Part) | unknown | blank
+
+// Freight, and about the tax that's due, if any. A credit note took a few cents off each.
+type Cents = Int where 0 <= it <= 25
+data Surcharge { heading: Heading?, freight: Cents, tax_markup: Markup?, credited: (Few, Few) }
+
 // Some of these are the same id.
 table Number | id: Str {
   first      | "I1"
@@ -49,6 +75,7 @@ data Bill {
   line: Billed,
   others: (Billed?, Billed?),
   stray: Stray?,
+  surcharge: Surcharge? = none,
   is_corrected: Bool,
 }
 
@@ -131,7 +158,40 @@ fn Bill.invoice(self, new_id: Str) -> Invoice {
     if not note.is_empty() { invoice = credited(invoice, note) }
   }
 
-  if @stray is some(extra) { extra.added_to(invoice) } else { invoice }
+  if @stray is some(extra) { invoice = extra.added_to(invoice) }
+  if @surcharge is some(extra) { invoice = extra.added_to(invoice, lines) }
+  invoice
+}
+
+fn Billed.tax_in_millionths(self) -> Int {
+  part = @goods.part
+  part.marked_up(@goods.pieces, @markup) * (part.own_rate() else rate_of(part.order)).units
+}
+
+fn Surcharge.added_to(self, take invoice: Invoice, lines: [Billed]) -> Invoice {
+  if @heading is some(heading) {
+    for edit line in invoice.lines { line.order = line.order else invoice.order }
+    invoice.order = match heading {
+      :order_of(part) => part.order
+      :unknown => "PO9"
+      :blank => none
+    }
+  }
+
+  millionths =
+    lines.sum(line => line.tax_in_millionths()) + @freight * rate_of(invoice.order else "").units
+  tax = @tax_markup.map(markup => max(millionths / 1_000_000 + markup, 0)) else 0
+  note = CreditNote {
+    id: "extras",
+    lines: [],
+    freight: Amount.units(@credited.0),
+    tax: Amount.units(@credited.1),
+  }
+
+  invoice.freight = Amount.units(@freight) + note.freight
+  invoice.tax = Amount.units(tax) + note.tax
+  invoice.credit_notes.push(note)
+  invoice
 }
 
 fn Stray.line(self, supplier: Str) -> InvoiceLine {
@@ -183,7 +243,13 @@ fn orders_of_parts() -> List<Order> {
   var orders = List<Order>()
   for part in Part.all {
     if part.number == 1 {
-      orders.push(Order { id: part.order, supplier: part.supplier, lines: [] })
+      orders.push(Order {
+        id: part.order,
+        supplier: part.supplier,
+        lines: [],
+        freight: freight_of(part.order),
+        tax_percent: rate_of(part.order),
+      })
     }
 
     orders[orders.size - 1].lines.push(OrderLine {
@@ -191,6 +257,7 @@ fn orders_of_parts() -> List<Order> {
       quantity: Quantity(part.boxes),
       unit: "box",
       price: UnitPrice.units(part.cents_a_box * 10_000),
+      tax_percent: part.own_rate(),
     })
   }
 
@@ -211,7 +278,19 @@ fn check_releases(ledger: Ledger, invoice: Invoice, decision: Decision) {
   for release in decision.releases {
     var trial = copy ledger
     trial.add_receipt(Receipt { id: "suggested", lines: release.receipt })
-    released = trial.submit(credited(invoice, release.credit_note))
+
+    // It takes off no more freight than it has to, and no tax that would have passed.
+    if release.freight is some(off) {
+      less = trial.submit(with_note(invoice, Release { ..release, freight: off - 0.01 }))
+      expect less.holds == [:freight(Overage { variance: 0.01 })]
+    }
+
+    if release.tax is some(off) {
+      less = trial.submit(with_note(invoice, Release { ..release, tax: none }))
+      expect less.holds == [:tax(Overage { variance: off })]
+    }
+
+    released = trial.submit(with_note(invoice, release))
     expect released.status == :clear
     for credit in release.credit_note { expect released.lines[credit.line - 1].variance == 0 }
   }
@@ -254,7 +333,7 @@ test "decisions agree with the model, and every release works" (
         expect verdict_of(decision) == model.submit(invoice)
         check_releases(ledger, invoice, decision)
         if bill.is_corrected and decision.releases.last() is some(release) {
-          corrected = credited(invoice, release.credit_note)
+          corrected = with_note(invoice, release)
           expect verdict_of(ledger.submit(corrected)) == model.submit(corrected)
         }
       }
@@ -277,7 +356,7 @@ fn books_of(limits: Limits, deliveries: [Goods], bills: [Bill]) -> Books {
   for index, bill in bills {
     books.invoices.push(bill.invoice("{index}"))
     if bill.is_corrected and books.decide()[index].releases.last() is some(release) {
-      books.invoices[index] = credited(books.invoices[index], release.credit_note)
+      books.invoices[index] = with_note(books.invoices[index], release)
     }
   }
 
@@ -323,6 +402,37 @@ test "moving the invoices that cleared to the earlier ones changes no later deci
     invoice = books.invoices.remove(0)
     if decision.status == :clear { books.earlier_invoices.push(invoice) }
     expect books.decide() == decisions[index + 1..]
+  }
+}
+
+test "however freight is split, none clears that takes an order's total above what it allows" (
+  limits: Limits,
+  bills: List<(Bill, Surcharge, Bool)>,
+) {
+  var ledger = ledger_of_parts(limits), paid = Map<Text?, Amount>()
+  for part in Part.all {
+    goods = Goods { part, pieces: 16, in_boxes: false, is_numbered: false }
+    ledger.add_receipt(receipt_of(part.name, [goods, goods, goods]))
+  }
+
+  for index, (bill, surcharge, is_earlier) in bills {
+    var invoice = Bill { ..bill, surcharge }.invoice("{index}")
+    if is_earlier {
+      ledger.add_earlier_invoice(invoice) catch _ { continue }
+    } else {
+      var decision = ledger.submit(invoice)
+      if decision.releases.last() is some(release) {
+        invoice = with_note(invoice, release)
+        decision = ledger.submit(invoice)
+      }
+
+      if decision.status == :hold { continue }
+    }
+
+    freight = invoice.freight - invoice.credit_notes.sum(note => note.freight)
+    edit total = paid.get_or_insert(invoice.order, 0)
+    total += freight
+    expect is_earlier or freight == 0 or total <= freight_of(invoice.order else "")
   }
 }
 
@@ -391,6 +501,7 @@ test "every release works when quantities don't convert evenly" (
   received: Millionths,
   first: Weighed,
   rest: List<Weighed>,
+  extras: (u8, u16)?,
 ) {
   conversions = [
     Conversion { unit: "lb", equals: 0.45359237, of: "kg" },
@@ -404,7 +515,14 @@ test "every release works when quantities don't convert evenly" (
     price: UnitPrice.units(Int(price) * 1000),
   }
 
-  ledger.add_order(Order { id: "PO1", supplier: "Acme", lines: [resin] })
+  ledger.add_order(Order {
+    id: "PO1",
+    supplier: "Acme",
+    lines: [resin],
+    freight: 1,
+    tax_percent: 19,
+  })
+
   arrived = ReceiptLine { item: "resin", quantity: Quantity.units(received), unit: "kg" }
   ledger.add_receipt(Receipt { id: "R1", order: "PO1", lines: [arrived] })
 
@@ -415,7 +533,16 @@ test "every release works when quantities don't convert evenly" (
     amount: Amount.units(line.cents),
   })
 
-  invoice = Invoice { id: "I1", supplier: "Acme", order: "PO1", lines }
+  (freight, tax) = extras else (0, 0)
+  invoice = Invoice {
+    id: "I1",
+    supplier: "Acme",
+    order: "PO1",
+    lines,
+    freight: Amount.units(freight),
+    tax: Amount.units(tax),
+  }
+
   decision = ledger.submit(invoice)
   check_releases(ledger, invoice, decision)
 }
@@ -483,6 +610,8 @@ test "numbers of any size are matched or refused, and never crash" (
   received: (Quantity, Weight),
   earlier: Quantity,
   billed: List<(Quantity, Weight, Amount)>,
+  shipping: (Amount, Percent),
+  extras: (Amount, Amount)?,
 ) {
   conversions = [
     Conversion { unit: "lb", equals: factors.0, of: "kg" },
@@ -501,10 +630,18 @@ test "numbers of any size are matched or refused, and never crash" (
 
   if lines.is_empty() { return }
 
-  invoice = Invoice { id: "I2", supplier: "Acme", order: "PO1", lines }
+  (freight, tax) = extras else (0, 0)
+  invoice = Invoice { id: "I2", supplier: "Acme", order: "PO1", lines, freight, tax }
   (ledger, decision) = {
     var books = Ledger(conversions, tolerances)
-    books.add_order(Order { id: "PO1", supplier: "Acme", lines: [resin] })
+    books.add_order(Order {
+      id: "PO1",
+      supplier: "Acme",
+      lines: [resin],
+      freight: shipping.0,
+      tax_percent: shipping.1,
+    })
+
     books.add_receipt(Receipt { id: "R1", order: "PO1", lines: [arrived] })
     books.add_earlier_invoice(Invoice { ..invoice, id: "I1", lines: [paid] })
     answer = books.submit(invoice)

@@ -1,9 +1,12 @@
 // A slow, plain version of the matching rules, which follows every single piece. It shares none of
 // the library's logic. A box holds 4 pieces, and nothing converts to any other unit.
-import ./decision { Decision, Excess, Hold, Overcharge, SmallDifferences, Unpaired }
+import ./decision {
+  Decision, Excess, Freight, Hold, Overage, Overcharge, SmallDifferences, Tax, Unpaired,
+}
 import ./documents { CreditLine, Invoice, InvoiceLine, Order, Receipt }
 import ./numbers { Amount, Percent }
 import ./refusal { Mismatch, Refund, Refusal }
+import ./samples { credited }
 import ./units { Measure, Quantity }
 import ./variance { Tolerance, Tolerances }
 
@@ -69,6 +72,7 @@ data Shelf {
   number: Int,
   item: Text,
   cents_a_box: Int,
+  tax_percent: Percent,
   unpaid: List<Text> = [],
   still_ordered: Int,
   paid_ahead: Int = 0,
@@ -99,7 +103,12 @@ fn Shelf.pay(edit self, pieces: Int) -> Picked {
   picked
 }
 
-pub type Model { limits: Limits, shelves: List<Shelf>, paid: List<Invoice> = [] }
+pub type Model {
+  limits: Limits,
+  orders: List<Order>,
+  shelves: List<Shelf>,
+  paid: List<Invoice> = [],
+}
 
 // Every order has to be in boxes, at whole cents.
 pub fn Model.new(limits: Limits, orders: [Order]) -> Model {
@@ -112,12 +121,13 @@ pub fn Model.new(limits: Limits, orders: [Order]) -> Model {
         number: index + 1,
         item: line.item,
         cents_a_box: (line.price * 100).to_int(:down),
+        tax_percent: line.tax_percent else order.tax_percent,
         still_ordered: pieces_in(line.quantity, line.unit),
       })
     }
   }
 
-  Model { limits, shelves }
+  Model { limits, orders, shelves }
 }
 
 // Narrows the shelves down, one fact at a time.
@@ -173,6 +183,51 @@ fn taken_off(invoice: Invoice, index: Int) -> (Int, Int) {
   (pieces, cents)
 }
 
+fn freight_on(invoice: Invoice) -> Amount {
+  invoice.freight - invoice.credit_notes.sum(note => note.freight)
+}
+
+fn tax_on(invoice: Invoice) -> Amount { invoice.tax - invoice.credit_notes.sum(note => note.tax) }
+
+fn Model.order_of(self, invoice: Invoice) -> Order {
+  if invoice.order is none { fail Mismatch.no_order }
+  order = @orders.first_where(each => each.id == invoice.order) else fail Mismatch.unknown_order
+  if order.supplier != invoice.supplier { fail Mismatch.other_supplier }
+  order
+}
+
+fn Model.freight_allowed(self, invoice: Invoice) -> Amount {
+  order = @order_of(invoice) catch _ { return 0 }
+  paid = @paid.filter(each => each.order == order.id).sum(each => freight_on(each))
+  for index, line in invoice.lines {
+    at = @shelf_for(invoice, line) catch _ { continue }
+    if @shelves[at].order == order.id and left_on(invoice, index).0 > 0 and paid < order.freight {
+      return order.freight - paid
+    }
+  }
+
+  0
+}
+
+// These are enough places for any tax on a whole number of cents.
+type Exact = Decimal(8)
+
+// Returns the tax that's due, and the most that passes.
+fn Model.tax_range(self, invoice: Invoice, freight: Amount) -> (Amount, Amount) {
+  var taxes = List<Exact>()
+  {
+    taxes.push(Exact.units(freight.units * @order_of(invoice).tax_percent.units))
+  } catch _ {}
+
+  for index, line in invoice.lines {
+    at = @shelf_for(invoice, line) catch _ { continue }
+    taxes.push(Exact.units(left_on(invoice, index).1 * @shelves[at].tax_percent.units))
+  }
+
+  due = (taxes.sum() * 100).to_int(:half_up)
+  (Amount.units(due), Amount.units(taxes.sum(tax => (tax * 100).to_int(:up))))
+}
+
 fn Model.has_paid(self, invoice: Invoice) -> Bool {
   @paid.any(
     each => each.supplier == invoice.supplier
@@ -205,6 +260,12 @@ pub fn Model.add_earlier_invoice(edit self, invoice: Invoice) {
     _ = trial[at].pay(pieces)
   }
 
+  if freight_on(invoice) > 0 {
+    _ = @order_of(invoice) catch mismatch {
+      fail Refusal { place: "invoice {invoice.id}, freight", cause: :unpaired(mismatch) }
+    }
+  }
+
   @shelves = trial
   @paid.push(invoice)
 }
@@ -218,8 +279,12 @@ pub data Verdict {
   cents_over: Int,
   holds: List<Hold>,
   matches: List<Match?>,
+  freight: Freight? = none,
+  tax: Tax? = none,
   // The one that would release it without a receipt.
   credit_note: List<CreditLine> = [],
+  off_freight: Amount = 0,
+  off_tax: Amount = 0,
 }
 
 // What one line adds to its invoice's verdict. `owed` is what the pieces that were found cost, and
@@ -282,7 +347,10 @@ fn Model.judge_line(edit self, invoice: Invoice, index: Int) -> Finding {
 }
 
 pub fn Model.submit(edit self, invoice: Invoice) -> Verdict {
+  freight = freight_on(invoice)
+  tax = tax_on(invoice)
   cents = List.filled_by(invoice.lines.size, index => left_on(invoice, index).1).sum()
+    + (freight + tax).units
   if @has_paid(invoice) {
     return Verdict { is_clear: false, cents, cents_over: cents, holds: [:duplicate], matches: [] }
   }
@@ -296,6 +364,26 @@ pub fn Model.submit(edit self, invoice: Invoice) -> Verdict {
     holds.push(:total(SmallDifferences { variance: Amount.units(small), allowance: most }))
   }
 
+  var cents_over = findings.sum(each => each.cents_over)
+  allowed = @freight_allowed(invoice)
+  if freight > allowed {
+    holds.push(:freight(Overage { variance: freight - allowed }))
+    cents_over += (freight - allowed).units
+  }
+
+  (due, limit) = @tax_range(invoice, freight)
+  if tax > limit {
+    holds.push(:tax(Overage { variance: tax - due }))
+    cents_over += (tax - due).units
+  }
+
+  credit_note = findings
+    .filter(each => small > most.units or not each.holds.is_empty())
+    .filter_map(each => each.credit)
+  mended = credited(invoice, credit_note)
+  kept_freight = min(freight, @freight_allowed(mended))
+  (due_then, limit_then) = @tax_range(mended, kept_freight)
+
   if holds.is_empty() {
     self = trial
     @paid.push(invoice)
@@ -304,12 +392,14 @@ pub fn Model.submit(edit self, invoice: Invoice) -> Verdict {
   Verdict {
     is_clear: holds.is_empty(),
     cents,
-    cents_over: findings.sum(each => each.cents_over),
+    cents_over,
     holds,
     matches: findings.map(each => each.found),
-    credit_note: findings
-      .filter(each => small > most.units or not each.holds.is_empty())
-      .filter_map(each => each.credit),
+    freight: if freight == 0 { none } else { Freight { amount: freight, allowed } },
+    tax: if tax == 0 { none } else { Tax { amount: tax, due } },
+    credit_note,
+    off_freight: freight - kept_freight,
+    off_tax: if tax > limit_then { tax - due_then } else { 0 },
   }
 }
 
@@ -320,7 +410,11 @@ pub fn verdict_of(decision: Decision) -> Verdict {
     cents: decision.amount.units,
     cents_over: decision.variance.units,
     holds: decision.holds,
+    freight: decision.freight,
+    tax: decision.tax,
     credit_note: decision.releases.last()?.credit_note else [],
+    off_freight: decision.releases.last()?.freight else 0,
+    off_tax: decision.releases.last()?.tax else 0,
     matches: decision.lines.map(line => line.pairing.map(pairing => Match {
       order: pairing.order,
       number: pairing.order_line,
