@@ -2,6 +2,7 @@
 import unicode
 import ./accounts { Charge }
 import ./documents { CreditLine, CreditNote, Invoice, InvoiceLine, Receipt, ReceiptLine }
+import ./extras { Extras }
 import ./numbers { Amount, Price, cents_for }
 import ./orders { Orders, Reference }
 import ./units { Scale, Units, is_countable }
@@ -94,7 +95,10 @@ pub spec fn is_line_in_range(
 // The invoice's numbers are small enough for exact arithmetic.
 pub spec fn is_in_range(invoice: Invoice, orders: Orders, units: Units) -> Bool {
   (every line in invoice.lines { is_line_in_range(invoice, line, orders, units) })
-    and invoice.lines.sum(line => amount_and_cost(invoice, line, orders, units)) <= Int.max_value()
+    and invoice.lines.sum(line => amount_and_cost(invoice, line, orders, units))
+        + invoice.freight.units
+        + invoice.tax.units
+      <= Int.max_value()
     and is_countable(invoice.lines.sum(line => goods_on(line, units)))
 }
 
@@ -181,10 +185,31 @@ pub spec fn is_new_id(id: Str, notes: [CreditNote]) -> Bool {
   every note in notes { unicode.name_key(note.id) != unicode.name_key(id) }
 }
 
-// An invoice that's acceptable is cleared or held, and any other is refused.
-pub spec fn is_acceptable(invoice: Invoice, orders: Orders, units: Units) -> Bool {
+pub spec fn are_lines_acceptable(invoice: Invoice, orders: Orders, units: Units) -> Bool {
   is_in_range(invoice, orders, units) and every at in 0..invoice.credit_notes.size {
     note_fits(invoice.lines, invoice.credit_notes, at, units)
+  }
+}
+
+// The cents of freight and of tax that the notes leave.
+pub spec fn freight_on(invoice: Invoice) -> Int {
+  invoice.freight.units - invoice.credit_notes.sum(note => note.freight.units)
+}
+
+pub spec fn tax_on(invoice: Invoice) -> Int {
+  invoice.tax.units - invoice.credit_notes.sum(note => note.tax.units)
+}
+
+// An invoice that's acceptable is cleared or held, and any other is refused.
+pub spec fn is_acceptable(invoice: Invoice, orders: Orders, units: Units) -> Bool {
+  are_lines_acceptable(invoice, orders, units) and freight_on(invoice) >= 0 and tax_on(invoice) >= 0
+}
+
+// The limits on these numbers only matter if the invoice isn't acceptable.
+pub spec fn extras_on(invoice: Invoice) -> Extras {
+  Extras {
+    freight: Amount.units(min(max(freight_on(invoice), 0), Int.max_value())),
+    tax: Amount.units(min(max(tax_on(invoice), 0), Int.max_value())),
   }
 }
 

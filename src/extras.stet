@@ -3,6 +3,7 @@ import ./accounts { Charge }
 import ./decision { Freight, Tax }
 import ./numbers { Amount, Percent, hundred_percent }
 import ./orders { Orders }
+import ./policy
 
 pub data Extras { freight: Amount, tax: Amount }
 
@@ -10,19 +11,51 @@ pub data Extras { freight: Amount, tax: Amount }
 // rate.
 pub data Terms { order: Text?, freight_left: Amount = 0, tax_percent: Percent = 0 }
 
-// The cents of freight that earlier and cleared invoices charged to each order.
-pub type FreightAccounts { by_order: Map<Text, i128> = Map() }
+type Cents = i128 where it >= 0
+
+// The freight that earlier and cleared invoices charged to each order.
+pub type FreightAccounts { by_order: Map<Text, Cents> = Map() }
+
+pub spec fn FreightAccounts.charged_to(self, order: Text) -> Int { @by_order.get(order) else 0 }
+
+// It's `before`, with the cents charged to the order.
+pub spec fn FreightAccounts.has_charged(
+  self,
+  order: Text?,
+  cents: Int,
+  before: FreightAccounts,
+) -> Bool {
+  every id: Text {
+    @charged_to(id) == before.charged_to(id) + if order == id { cents } else { 0 }
+  }
+}
+
+pub spec fn FreightAccounts.terms_of(self, supplier: Text, order: Text?, orders: Orders) -> Terms {
+  if order is some(id)
+      and orders.supplier_of(id) == supplier
+      and orders.shipping_of(id) is some(shipping) {
+    freight_left = Amount.units(max(shipping.most.units - @charged_to(id), 0))
+    Terms { order, freight_left, tax_percent: shipping.tax_percent }
+  } else {
+    Terms { order, freight_left: 0, tax_percent: 0 }
+  }
+}
 
 pub fn FreightAccounts.new() -> FreightAccounts { FreightAccounts {} }
 
 pub fn FreightAccounts.charge(edit self, order: Str?, freight: Amount) {
+  proved require freight == 0 or order is not none
+  claim @has_charged(order, freight.units, old self)
+
   if freight == 0 { return }
-  id = order else panic("freight with no order is held or refused")
+  id = order else never
   @by_order.get_or_insert(id, 0) += freight.units
 }
 
 // An invoice that has no order of its own supplier is allowed no freight, and no tax on it.
 pub fn FreightAccounts.terms_for(self, supplier: Str, order: Str?, orders: Orders) -> Terms {
+  claim result == @terms_of(supplier, order, orders)
+
   id = order else return Terms { order }
   shipping = orders.shipping(supplier, id) catch _ { return Terms { order } }
   cents_left = max(shipping.most.units - (@by_order.get(id) else 0), 0)
@@ -33,9 +66,23 @@ pub fn FreightAccounts.terms_for(self, supplier: Str, order: Str?, orders: Order
 pub data Assessment { billed: Extras, freight_allowed: Amount, tax_due: Amount, tax_limit: Amount }
 
 pub fn Terms.assess(self, billed: Extras, charges: [Charge], orders: Orders) -> Assessment {
+  claim result.billed == billed
+  claim result.freight_allowed.units == policy.freight_allowed(self, charges, orders)
+  claim result.tax_due.units == policy.tax_due(billed.freight.units, self, charges, orders)
+  claim result.tax_limit.units == policy.tax_limit(billed.freight.units, self, charges, orders)
+  claim result.tax_due <= result.tax_limit
+
+  proof policy.due_is_within_limit(billed.freight.units, self, charges, orders)
   var taxes = Taxes {}
   taxes.add(billed.freight, @tax_percent)
-  for charge in charges {
+  spec on_freight = taxes
+  for done, charge in charges {
+    invariant taxes.exact
+      == on_freight.exact + charges[..done].sum(each => policy.exact_tax(each, orders))
+    invariant taxes.rounded_up
+      == on_freight.rounded_up
+        + charges[..done].sum(each => policy.exact_tax(each, orders).ceil_div(hundred_percent))
+
     if charge.account is some(at) { taxes.add(charge.amount, orders.lines[at].tax_percent) }
   }
 
@@ -59,6 +106,8 @@ fn Taxes.add(edit self, amount: Amount, rate: Percent) {
 
 // Freight is only paid along with some of its order's goods.
 fn Terms.freight_allowed(self, charges: [Charge], orders: Orders) -> Amount {
+  claim result.units == policy.freight_allowed(self, charges, orders)
+
   has_goods = charges.any(charge => {
     charge.quantity > 0 and charge.account is some(at) and @order == orders.lines[at].order
   })
@@ -68,6 +117,8 @@ fn Terms.freight_allowed(self, charges: [Charge], orders: Orders) -> Amount {
 
 // Returns what a credit note has to take off the extras, if it leaves the lines as `charges`.
 pub fn Terms.credit(self, billed: Extras, charges: [Charge], orders: Orders) -> Extras {
+  claim policy.is_extras_credit(result, billed, self, charges, orders)
+
   freight = min(billed.freight, @freight_allowed(charges, orders))
   kept = @assess(Extras { ..billed, freight }, charges, orders)
   Extras { freight: billed.freight - freight, tax: kept.tax_over() }

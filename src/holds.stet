@@ -13,7 +13,10 @@ pub fn find(
   assessment: Assessment,
   tolerances: Tolerances,
 ) -> List<Hold> {
-  claim result.is_empty() == policy.clears(entries.map(entry => entry.line()), tolerances)
+  claim result.is_empty()
+    == (policy.clears(entries.map(entry => entry.line()), tolerances)
+      and assessment.freight_over() == 0
+      and assessment.tax_over() == 0)
   claim not result.has(:duplicate)
 
   var holds = List<Hold>()

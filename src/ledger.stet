@@ -9,10 +9,10 @@ import ./accounts {
 import ./billing
 import ./decision { Decision, LineResult, Pairing, Support }
 import ./documents { CreditNote, Id, Invoice, InvoiceLine, Order, Receipt, ReceiptLine }
-import ./extras { FreightAccounts }
+import ./extras { FreightAccounts, Terms }
 import ./holds
 import ./numbers { Amount, Count, cents_for, hundred_percent, max_count }
-import ./orders { Ordered, Orders }
+import ./orders { Ordered, Orders, Shipping }
 import ./pairing { Paired }
 import ./policy
 import ./refusal { Refusal }
@@ -44,6 +44,9 @@ pub type Ledger {
     }
   }
 
+  // An order's supplier, freight and rate never change.
+  claim every pub method { @orders.keeps_terms(old @orders) }
+
   // An id that's used stays used.
   claim every pub method {
     @approved.has_all(old @approved) and @receipt_ids.has_all(old @receipt_ids)
@@ -65,6 +68,10 @@ pub fn Ledger.new(conversions: [Conversion], tolerances: Tolerances) -> Ledger {
     result.orders.lines.is_empty() and result.approved.is_empty()
   }
 
+  claim if succeeds {
+    every id: Text { result.freight.charged_to(id) == 0 }
+  }
+
   Ledger { units: Units(conversions), tolerances }
 }
 
@@ -82,13 +89,18 @@ pub fn Ledger.add_order(edit self, order: Order) {
       ordered = @orders.lines[before.size + index]
       ordered.order == order.id
         and ordered.number == index + 1
-        and ordered.records(line, @units)
+        and ordered.records(line, order, @units)
         and @accounts.balances[before.size + index].billed == 0
     }
   }
 
   claim if succeeds { @orders.supplier_of(order.id) == order.supplier }
-  claim @approved == old @approved
+  claim if succeeds {
+    @orders.shipping_of(order.id)
+      == Shipping { most: order.freight, tax_percent: order.tax_percent }
+  }
+
+  claim @approved == old @approved and identical(@freight, old @freight)
 
   @orders.add(order, @units)
   for done, line in @orders.lines.last_items(order.lines.size) {
@@ -125,6 +137,7 @@ pub fn Ledger.add_receipt(edit self, receipt: Receipt) {
 
   claim if fails { identical(self, before) }
   claim @orders.is_same_book(before.orders) and @approved == before.approved
+  claim identical(@freight, before.freight)
 
   // Each line's goods go to its own order line, and nothing else arrives or is billed.
   claim if succeeds {
@@ -177,14 +190,19 @@ spec fn Ledger.lines_of(self, invoice: Invoice) -> [Line] {
   lines_for(@charges_of(invoice), @accounts.balances)
 }
 
+spec fn Ledger.terms_of(self, invoice: Invoice) -> Terms {
+  @freight.terms_of(invoice.supplier, invoice.order, @orders)
+}
+
 spec fn Ledger.has_approved(self, invoice: Invoice) -> Bool {
   @approved.has((invoice.supplier, unicode.name_key(invoice.id)))
 }
 
-// It's `before`, with the invoice's goods billed and its id used up.
+// It's `before`, with the invoice's goods billed, its freight charged and its id used up.
 spec fn Ledger.has_added(self, invoice: Invoice, before: Ledger) -> Bool {
   identical(@orders, before.orders)
     and is_billed(@accounts.balances, before.accounts.balances, before.charges_of(invoice))
+    and @freight.has_charged(invoice.order, billing.freight_on(invoice), before.freight)
     and @has_approved(invoice)
     and every key: (Text, Text) {
       key == key_of(invoice) or @approved.has(key) == before.approved.has(key)
@@ -210,6 +228,8 @@ pub fn Ledger.add_earlier_invoice(edit self, invoice: Invoice) {
   claim succeeds
     == (billing.is_acceptable(invoice, @orders, @units)
       and not before.has_approved(invoice)
+      and (billing.freight_on(invoice) == 0
+        or invoice.order is some(id) and @orders.supplier_of(id) == invoice.supplier)
       and every charge in before.charges_of(invoice) {
         match charge.account {
           none => charge.quantity == 0 and charge.amount == 0
@@ -305,16 +325,32 @@ pub fn Ledger.submit(edit self, invoice: Invoice) -> Decision {
   spec before = old self
   spec lines = before.lines_of(invoice)
   spec is_new = not before.has_approved(invoice)
+  spec left = billing.extras_on(invoice)
+  spec agreed = before.terms_of(invoice)
+  spec goods = before.charges_of(invoice)
 
   claim succeeds == billing.is_acceptable(invoice, before.orders, @units)
   claim if succeeds {
-    (result.status == :clear) == (is_new and policy.clears(lines, @tolerances))
+    (result.status == :clear)
+      == (is_new
+        and policy.clears(lines, @tolerances)
+        and policy.extras_pass(left, agreed, goods, @orders))
   }
 
   claim if succeeds { result.holds.is_empty() == (result.status == :clear) }
   claim if succeeds { result.holds.has(:duplicate) == not is_new }
-  claim if succeeds { result.amount.units == lines.sum(line => line.amount.units) }
-  claim if succeeds and is_new { result.variance.units == policy.total_overcharge(lines) }
+  claim if succeeds {
+    result.amount.units
+      == lines.sum(line => line.amount.units) + left.freight.units + left.tax.units
+  }
+
+  claim if succeeds and is_new {
+    result.variance.units
+      == policy.total_overcharge(lines)
+        + policy.freight_over(left, agreed, goods, @orders)
+        + policy.tax_over(left, agreed, goods, @orders)
+  }
+
   claim if succeeds and not is_new { result.variance == result.amount }
   claim if succeeds {
     result.supplier == invoice.supplier and result.invoice == invoice.id
@@ -333,18 +369,44 @@ pub fn Ledger.submit(edit self, invoice: Invoice) -> Decision {
     }
   }
 
+  claim if succeeds {
+    match result.freight {
+      none => not is_new or left.freight == 0
+      some(it) => is_new
+        and it.amount == left.freight
+        and it.amount > 0
+        and it.allowed.units == policy.freight_allowed(agreed, goods, @orders)
+    }
+  }
+
+  claim if succeeds {
+    match result.tax {
+      none => not is_new or left.tax == 0
+      some(it) => is_new
+        and it.amount == left.tax
+        and it.amount > 0
+        and it.due.units == policy.tax_due(left.freight.units, agreed, goods, @orders)
+    }
+  }
+
   claim if succeeds and is_new and result.status == :hold {
     if pairing.pair_invoice(invoice, before.orders, @units) returns paired {
       result.releases.last() is some(release)
         and release.receipt.is_empty()
         and releases.is_note_for(release.credit_note, paired, lines, @tolerances)
+        and releases.credits_extras(release, paired, left, agreed, before.orders)
     }
   }
 
-  // The amount to pay is within the invoice tolerance of what the matched goods cost.
+  // Apart from freight and tax, the amount to pay is within the invoice tolerance of what the
+  // matched goods cost.
   claim if succeeds and result.status == :clear {
     owed = policy.total_owed(lines)
-    policy.allows(@tolerances.invoice, result.amount.units - owed, owed)
+    policy.allows(
+      @tolerances.invoice,
+      result.amount.units - left.freight.units - left.tax.units - owed,
+      owed,
+    )
   }
 
   // On each order line, it pays for no more than the unbilled goods, plus the tolerance.

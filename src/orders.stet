@@ -52,6 +52,7 @@ pub spec fn Ordered.continues(self, before: Ordered) -> Bool {
   @order == before.order
     and @number == before.number
     and @item == before.item
+    and @tax_percent == before.tax_percent
     and before.deliveries.is_prefix_of(@deliveries)
 }
 
@@ -150,6 +151,17 @@ spec fn is_rising(numbers: [LineNumber]) -> Bool {
 
 pub spec fn Orders.supplier_of(self, order: Text) -> Text? { @headers.get(order)?.supplier }
 
+pub spec fn Orders.shipping_of(self, order: Text) -> Shipping? { @headers.get(order)?.shipping }
+
+// Each order that `before` has is still with the same supplier, and allows the same freight.
+pub spec fn Orders.keeps_terms(self, before: Orders) -> Bool {
+  every id: Text {
+    if before.shipping_of(id) is not none {
+      @supplier_of(id) == before.supplier_of(id) and @shipping_of(id) == before.shipping_of(id)
+    }
+  }
+}
+
 // The line at `position` has the order and the item, and any supplier and number that are given.
 spec fn Orders.fits(self, reference: Reference, position: Int) -> Bool {
   @lines.get(position) is some(line)
@@ -177,7 +189,7 @@ pub spec fn Orders.own_line(self, reference: Reference, units: Units) -> Int? {
 }
 
 // It has the line's goods, none of which have arrived, and its price is for exactly one `unit`.
-pub spec fn Ordered.records(self, line: OrderLine, units: Units) -> Bool {
+pub spec fn Ordered.records(self, line: OrderLine, order: Order, units: Units) -> Bool {
   scale = units.scale(line.item)
   @item == line.item
     and @unit == line.unit
@@ -185,6 +197,7 @@ pub spec fn Ordered.records(self, line: OrderLine, units: Units) -> Bool {
     and @quantity == scale.steps(line.quantity, line.unit)
     and @price.cents == line.price.units
     and @price.per == scale.steps(1, line.unit) * 10_000
+    and @tax_percent == (line.tax_percent else order.tax_percent)
 }
 
 pub fn Orders.new() -> Orders { Orders {} }
@@ -201,11 +214,18 @@ pub fn Orders.add(edit self, order: Order, units: Units) {
   claim if succeeds {
     every index, line in order.lines {
       ordered = @lines[first + index]
-      ordered.order == order.id and ordered.number == index + 1 and ordered.records(line, units)
+      ordered.order == order.id
+        and ordered.number == index + 1
+        and ordered.records(line, order, units)
     }
   }
 
   claim if succeeds { @supplier_of(order.id) == order.supplier }
+  claim if succeeds {
+    @shipping_of(order.id) == Shipping { most: order.freight, tax_percent: order.tax_percent }
+  }
+
+  claim @keeps_terms(old self)
   claim every line in old @lines {
     @supplier_of(line.order) == (old self).supplier_of(line.order)
   }
@@ -220,7 +240,7 @@ pub fn Orders.add(edit self, order: Order, units: Units) {
     invariant every at, ordered in lines {
       ordered.order == order.id
         and ordered.number == at + 1
-        and ordered.records(order.lines[at], units)
+        and ordered.records(order.lines[at], order, units)
     }
 
     invariant every ordered in lines {
@@ -297,6 +317,9 @@ fn Orders.header(self, supplier: Str?, order: Str?) -> read Header {
 }
 
 pub fn Orders.shipping(self, supplier: Str, order: Str?) -> Shipping {
+  claim succeeds == (order is some(id) and @supplier_of(id) == supplier)
+  claim if succeeds { order is some(id) and @shipping_of(id) == result }
+
   @header(supplier, order).shipping
 }
 

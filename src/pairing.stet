@@ -131,7 +131,7 @@ pub fn pair_invoice(invoice: Invoice, orders: Orders, units: Units) -> List<Pair
     every line in result { (line.mismatch is none) == (line.charge.account is not none) }
   }
 
-  claim succeeds == billing.is_acceptable(invoice, orders, units)
+  claim succeeds == billing.are_lines_acceptable(invoice, orders, units)
   claim if succeeds {
     every index, line in invoice.lines {
       result[index].is_for(invoice, line, orders, units)
@@ -166,6 +166,9 @@ pub fn pair_invoice(invoice: Invoice, orders: Orders, units: Units) -> List<Pair
 
 // Returns what's left of the freight and the tax after the invoice's credit notes.
 pub fn extras_of(invoice: Invoice) -> Extras {
+  claim succeeds == (billing.freight_on(invoice) >= 0 and billing.tax_on(invoice) >= 0)
+  claim if succeeds { result == billing.extras_on(invoice) }
+
   var left = Extras { freight: invoice.freight, tax: invoice.tax }
   for note in invoice.credit_notes {
     if note.freight > left.freight { fail note_refusal(invoice, note, :too_much_freight) }

@@ -1,5 +1,8 @@
 // The rules for clearing an invoice, in exact cents. Only claims use these.
+import ./accounts { Charge }
+import ./extras { Extras, Terms }
 import ./numbers { Price, cents_for, hundred_percent }
+import ./orders { Orders }
 import ./variance { Line, Tolerance, Tolerances }
 
 // An overcharge is allowed if the tolerance has a limit, and it's within each one that it has.
@@ -46,6 +49,81 @@ pub spec fn passing_overcharge(lines: [Line], tolerances: Tolerances) -> Int {
 pub spec fn clears(lines: [Line], tolerances: Tolerances) -> Bool {
   (every line in lines { passes(line, tolerances) })
     and allows(tolerances.invoice, total_overcharge(lines), total_owed(lines))
+}
+
+// The charge still bills some goods on a line of the order.
+pub spec fn has_goods_on(order: Text?, charge: Charge, orders: Orders) -> Bool {
+  charge.quantity > 0
+    and charge.account is some(at)
+    and orders.lines.get(at) is some(line)
+    and order == line.order
+}
+
+pub spec fn freight_allowed(terms: Terms, charges: [Charge], orders: Orders) -> Int {
+  if any charge in charges { has_goods_on(terms.order, charge, orders) } {
+    terms.freight_left.units
+  } else {
+    0
+  }
+}
+
+// This is in millionths of a cent.
+pub spec fn exact_tax(charge: Charge, orders: Orders) -> Int {
+  at = charge.account else return 0
+  line = orders.lines.get(at) else return 0
+  charge.amount.units * line.tax_percent.units
+}
+
+pub spec fn tax_due(freight: Int, terms: Terms, charges: [Charge], orders: Orders) -> Int {
+  exact = freight * terms.tax_percent.units + charges.sum(charge => exact_tax(charge, orders))
+  (2 * exact + hundred_percent) / (2 * hundred_percent)
+}
+
+pub spec fn tax_limit(freight: Int, terms: Terms, charges: [Charge], orders: Orders) -> Int {
+  (freight * terms.tax_percent.units).ceil_div(hundred_percent)
+    + charges.sum(charge => exact_tax(charge, orders).ceil_div(hundred_percent))
+}
+
+pub spec fn freight_over(billed: Extras, terms: Terms, charges: [Charge], orders: Orders) -> Int {
+  max(billed.freight.units - freight_allowed(terms, charges, orders), 0)
+}
+
+pub spec fn tax_over(billed: Extras, terms: Terms, charges: [Charge], orders: Orders) -> Int {
+  if billed.tax.units > tax_limit(billed.freight.units, terms, charges, orders) {
+    billed.tax.units - tax_due(billed.freight.units, terms, charges, orders)
+  } else {
+    0
+  }
+}
+
+pub spec fn extras_pass(billed: Extras, terms: Terms, charges: [Charge], orders: Orders) -> Bool {
+  billed.freight.units <= freight_allowed(terms, charges, orders)
+    and billed.tax.units <= tax_limit(billed.freight.units, terms, charges, orders)
+}
+
+// `off` takes the freight down to what's allowed. It takes the tax down to what's then due, but
+// only if it's above its limit.
+pub spec fn is_extras_credit(
+  off: Extras,
+  billed: Extras,
+  terms: Terms,
+  charges: [Charge],
+  orders: Orders,
+) -> Bool {
+  freight = billed.freight.units - off.freight.units
+  off.freight.units == freight_over(billed, terms, charges, orders)
+    and off.tax <= billed.tax
+    and if billed.tax.units > tax_limit(freight, terms, charges, orders) {
+      billed.tax.units - off.tax.units == tax_due(freight, terms, charges, orders)
+    } else {
+      off.tax == 0
+    }
+}
+
+// So the tax that's due always passes.
+pub proof fn due_is_within_limit(freight: Int, terms: Terms, charges: [Charge], orders: Orders) {
+  require freight >= 0
+  claim 0 <= tax_due(freight, terms, charges, orders) <= tax_limit(freight, terms, charges, orders)
 }
 
 pub proof fn more_goods_cost_more(price: Price, fewer: Int, more: Int) {

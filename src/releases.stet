@@ -1,5 +1,5 @@
 // Says what would release a held invoice.
-import ./accounts { Entry }
+import ./accounts { Charge, Entry }
 import ./billing
 import ./credit
 import ./decision { Release }
@@ -25,6 +25,7 @@ pub fn find(
   claim result.last() is some(release)
     and release.receipt.is_empty()
     and is_note_for(release.credit_note, paired, entries.map(entry => entry.line()), tolerances)
+    and credits_extras(release, paired, billed, terms, orders)
 
   lines = entries.map(entry => entry.line())
   credit_only = release_by(credit_note(paired, lines, tolerances), paired, billed, terms, orders)
@@ -50,9 +51,16 @@ fn release_by(
   terms: Terms,
   orders: Orders,
 ) -> Release {
+  proved require every at in 0..credits.size { credit_fits(paired, credits, at) }
+  claim result.receipt.is_empty() and result.credit_note == old credits
+  claim credits_extras(result, paired, billed, terms, orders)
+
   var credited = copy paired
   pairing.apply_all(edit credited, credits) catch _ { panic("a suggested credit fits its line") }
-  off = terms.credit(billed, credited.map(line => line.charge), orders)
+  charges = credited.map(line => line.charge)
+  prove charges == charges_after(paired, credits)
+
+  off = terms.credit(billed, charges, orders)
   Release {
     receipt: [],
     credit_note: credits,
@@ -134,6 +142,37 @@ pub spec fn all_credited(lines: [Line], paired: [Paired], note: [CreditLine]) ->
 
   range_list(0, min(lines.size, paired.size))
     .map(index => left_by(lines[index], paired[index], note, index))
+}
+
+// The charge at `index` as the note leaves it.
+pub spec fn charge_after(paired: Paired, note: [CreditLine], index: Int) -> Charge {
+  left = paired.left().less(note, index, paired.scale)
+  Charge {
+    ..paired.charge,
+    quantity: left.goods,
+    amount: Amount.units(min(max(left.cents, 0), Int.max_value())),
+  }
+}
+
+pub spec fn charges_after(paired: [Paired], note: [CreditLine]) -> [Charge] {
+  opaque
+
+  claim result.size == paired.size
+  claim every index, line in paired { result[index] == charge_after(line, note, index) }
+
+  range_list(0, paired.size).map(index => charge_after(paired[index], note, index))
+}
+
+// The release takes off the freight and the tax that would be over once its lines are credited.
+pub spec fn credits_extras(
+  release: Release,
+  paired: [Paired],
+  billed: Extras,
+  terms: Terms,
+  orders: Orders,
+) -> Bool {
+  off = Extras { freight: release.freight else 0, tax: release.tax else 0 }
+  policy.is_extras_credit(off, billed, terms, charges_after(paired, release.credit_note), orders)
 }
 
 // `after` has no variance, and has lost goods only if some were missing. Unless the line was

@@ -183,17 +183,14 @@ pub fn suggested_credit_clears(start: Ledger, invoice: Invoice, id: Id) -> Proof
 
   release = held.releases.last() else return proof_only(false)
   note = release.credit_note
-  again = Invoice {
-    ..invoice,
-    credit_notes: invoice.credit_notes + [CreditNote { id, lines: note }],
-  }
+  again = Invoice { ..invoice, credit_notes: invoice.credit_notes + [release.note(id)] }
 
   // These steps show that the note leaves just the lines that `is_note_for` says will clear.
   paired = pairing.pair_invoice(invoice, start.orders, start.units)
   spec before = start.lines_of(invoice)
   spec after = start.lines_of(again)
   spec promised = releases.all_credited(before, paired, note)
-  proof note_is_accepted(start, invoice, again, paired, CreditNote { id, lines: note })
+  proof note_is_accepted(start, invoice, again, paired, release.note(id))
   repaired = pairing.pair_invoice(again, start.orders, start.units)
   spec charges = start.charges_of(invoice)
   spec credited = start.charges_of(again)
@@ -216,6 +213,15 @@ pub fn suggested_credit_clears(start: Ledger, invoice: Invoice, id: Id) -> Proof
   }
 
   proof policy.more_goods_still_clear(promised, after, start.tolerances)
+
+  // It leaves just the charges that its freight and tax were worked out for.
+  prove credited == releases.charges_after(paired, note)
+  proof policy.due_is_within_limit(
+    billing.freight_on(again),
+    start.terms_of(again),
+    credited,
+    start.orders,
+  )
 
   released = ledger.submit(again)
   prove every credit in note {
@@ -245,6 +251,9 @@ proof fn note_is_accepted(
   require again.supplier == invoice.supplier,
     again.order == invoice.order,
     again.lines == invoice.lines
+  require again.freight == invoice.freight, again.tax == invoice.tax
+  require note.freight.units <= billing.freight_on(invoice),
+    note.tax.units <= billing.tax_on(invoice)
   require again.credit_notes == notes + [note], billing.is_new_id(note.id, notes)
   require billing.is_acceptable(invoice, ledger.orders, ledger.units),
     paired.size == invoice.lines.size
@@ -287,6 +296,7 @@ pub fn units_change_nothing(start: Ledger, boxes: Invoice, pieces: Invoice) -> P
   proved require pieces.id == boxes.id
     and pieces.supplier == boxes.supplier
     and pieces.order == boxes.order
+  proved require pieces.freight == boxes.freight and pieces.tax == boxes.tax
   proved require pieces.credit_notes == boxes.credit_notes and pieces.lines.size == boxes.lines.size
   proved require every index, line in boxes.lines {
     is_restated(line, pieces.lines[index], start.units)
@@ -317,6 +327,7 @@ proof fn charges_are_the_same(ledger: Ledger, boxes: Invoice, pieces: Invoice) {
   spec units = ledger.units
 
   require pieces.supplier == boxes.supplier, pieces.order == boxes.order
+  require pieces.freight == boxes.freight, pieces.tax == boxes.tax
   require pieces.credit_notes == notes, pieces.lines.size == boxes.lines.size
   require every index, line in boxes.lines { is_restated(line, pieces.lines[index], units) }
 
