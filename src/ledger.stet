@@ -394,7 +394,9 @@ pub fn Ledger.submit(edit self, invoice: Invoice) -> Decision {
       result.releases.last() is some(release)
         and release.receipt.is_empty()
         and releases.is_note_for(release.credit_note, paired, lines, @tolerances)
-        and releases.credits_extras(release, paired, left, agreed, before.orders)
+        and every each in result.releases {
+          releases.credits_extras(each, paired, left, agreed, before.orders)
+        }
     }
   }
 
@@ -407,6 +409,21 @@ pub fn Ledger.submit(edit self, invoice: Invoice) -> Decision {
       result.amount.units - left.freight.units - left.tax.units - owed,
       owed,
     )
+  }
+
+  // Freight is only paid with goods that arrived for the invoice's own order, and weren't billed.
+  claim if succeeds and result.status == :clear and left.freight > 0 {
+    any index, charge in goods {
+      charge.account is some(at)
+        and invoice.order == @orders.lines[at].order
+        and charge.quantity > 0
+        and lines[index].available > 0
+    }
+  }
+
+  // Rounding gains a supplier at most a cent of tax for each line, and one for the freight.
+  claim if succeeds and result.status == :clear and result.tax is some(tax) {
+    tax.amount.units <= tax.due.units + invoice.lines.size + 1
   }
 
   // On each order line, it pays for no more than the unbilled goods, plus the tolerance.
@@ -426,6 +443,7 @@ pub fn Ledger.submit(edit self, invoice: Invoice) -> Decision {
   charges = paired.map(line => line.charge)
   terms = @freight.terms_for(invoice.supplier, invoice.order, @orders)
   assessment = terms.assess(billed, charges, @orders)
+  proof policy.limit_is_near_due(billed.freight.units, terms, charges, @orders)
   settlement = @accounts.settle(charges, @tolerances, is_held: assessment.variance() > 0)
   if settlement.is_clear {
     @freight.charge(invoice.order, billed.freight)

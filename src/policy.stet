@@ -126,6 +126,12 @@ pub proof fn due_is_within_limit(freight: Int, terms: Terms, charges: [Charge], 
   claim 0 <= tax_due(freight, terms, charges, orders) <= tax_limit(freight, terms, charges, orders)
 }
 
+pub proof fn limit_is_near_due(freight: Int, terms: Terms, charges: [Charge], orders: Orders) {
+  require freight >= 0
+  claim tax_limit(freight, terms, charges, orders)
+    <= tax_due(freight, terms, charges, orders) + charges.size + 1
+}
+
 pub proof fn more_goods_cost_more(price: Price, fewer: Int, more: Int) {
   require 0 <= fewer <= more
   claim 0 <= cents_for(price, fewer) <= cents_for(price, more)

@@ -25,7 +25,7 @@ pub fn find(
   claim result.last() is some(release)
     and release.receipt.is_empty()
     and is_note_for(release.credit_note, paired, entries.map(entry => entry.line()), tolerances)
-    and credits_extras(release, paired, billed, terms, orders)
+  claim every release in result { credits_extras(release, paired, billed, terms, orders) }
 
   lines = entries.map(entry => entry.line())
   credit_only = release_by(credit_note(paired, lines, tolerances), paired, billed, terms, orders)

@@ -140,6 +140,47 @@ proof fn lines_take_turns(
   }
 }
 
+// Whatever documents come, in whatever order, no invoice clears with freight that takes the order's
+// total above what it allows. The total is added up here, from the invoices themselves.
+pub fn freight_is_never_overpaid(
+  start: Ledger,
+  order: Order,
+  documents: [Document],
+) -> ProofOnly<Bool> {
+  claim if succeeds { result }
+
+  spec var total = 0
+  spec var is_overpaid = false
+  var ledger = copy start
+  ledger.add_order(order)
+  for document in documents {
+    invariant ledger.orders.shipping_of(order.id)?.most == order.freight
+    invariant not is_overpaid and total <= ledger.freight.charged_to(order.id)
+
+    match document {
+      :order(other) => ledger.add_order(other) catch _ {}
+      :receipt(receipt) => ledger.add_receipt(receipt) catch _ {}
+      :earlier(invoice) => {
+        ledger.add_earlier_invoice(invoice) catch _ { continue }
+        spec total += freight_to(order, invoice)
+      }
+      :invoice(invoice) => {
+        decision = ledger.submit(invoice) catch _ { continue }
+        if decision.status == :hold { continue }
+        spec total += freight_to(order, invoice)
+        spec is_overpaid =
+          is_overpaid or freight_to(order, invoice) > 0 and total > order.freight.units
+      }
+    }
+  }
+
+  proof_only(not is_overpaid)
+}
+
+spec fn freight_to(order: Order, invoice: Invoice) -> Int {
+  if invoice.order == order.id { billing.freight_on(invoice) } else { 0 }
+}
+
 // An invoice that clears is accepted as an earlier one, and that leaves the ledger just as clearing
 // it did. So the invoices after it get the same answers either way.
 pub fn cleared_can_be_moved(ledger: Ledger, invoice: Invoice) -> ProofOnly<Bool> {
