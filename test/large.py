@@ -90,3 +90,34 @@ refused = run_on(books)
 assert (refused.returncode, refused.stdout) == (2, "")
 assert refused.stderr == (f"invoice-match: invoice E2, line {SIZE}: its credit notes take back goods "
                           "that cost 3.00, but refund only 2.98 for them\n"), refused.stderr
+
+# Many invoices share one order's freight, and one has a rate on each of its many lines.
+blanket, wide = books["orders"]
+blanket.update(freight=SIZE - 1, tax_percent=20)
+wide.update(freight=10, tax_percent=20)
+for line in wide["lines"]:
+    line["tax_percent"] = 7.1
+
+books["earlier_invoices"] = []
+books["invoices"] = [
+    document(f"I{n}", "blanket", [goods("bolt", 1, "dozen", amount=6)], supplier="Acme", freight=1, tax=1.4)
+    for n in range(SIZE)
+] + [
+    document("all", "wide", [goods(item, 1, "box", amount=7) for item in items], supplier="Acme",
+             freight=SIZE + 15, tax=SIZE,
+             credit_notes=[{"id": f"C{n}", "lines": [], "freight": 1} for n in range(SIZE)])
+]
+*cleared, last, dear = decide(books)
+assert all(decision["status"] == "clear" for decision in cleared)
+assert [each["freight"]["allowed"] for each in cleared + [last]] == list(reversed(range(SIZE)))
+assert last["releases"] == [{"receipt": [], "credit_note": [], "freight": 1, "tax": Decimal("0.20")}]
+assert dear["tax"] == {"amount": SIZE, "due": Decimal("0.497") * SIZE + 3}
+
+books["earlier_invoices"], books["invoices"] = books["invoices"][:-2], books["invoices"][-2:]
+for invoice, held in zip(books["invoices"], [last, dear]):
+    [release] = held["releases"]
+    note = {"id": "whole", "lines": release["credit_note"], "freight": release["freight"], "tax": release["tax"]}
+    invoice.setdefault("credit_notes", []).append(note)
+
+released = [(each["status"], each["amount"]) for each in decide(books)]
+assert released == [("clear", Decimal("7.20")), ("clear", Decimal("6.426") * SIZE + 12)], released

@@ -22,6 +22,9 @@ examples=$(dirname "$0")/../examples
 expect_exit 1 "$PROGRAM" "$examples/books.json"
 diff "$examples/books.txt" out
 
+expect_exit 1 "$PROGRAM" "$examples/freight.json"
+diff "$examples/freight.txt" out
+
 expect_exit 2 "$PROGRAM" missing
 expect_text err 'no such file or folder'
 
