@@ -55,6 +55,10 @@ fn release_by(
   claim result.receipt.is_empty() and result.credit_note == old credits
   claim credits_extras(result, paired, billed, terms, orders)
 
+  if billed.freight == 0 and billed.tax == 0 {
+    return Release { receipt: [], credit_note: credits }
+  }
+
   var credited = copy paired
   pairing.apply_all(edit credited, credits) catch _ { panic("a suggested credit fits its line") }
   charges = credited.map(line => line.charge)
