@@ -1,6 +1,6 @@
 # Three Way Invoice Match
 
-A library that clears or holds supplier invoices by comparing them with purchase orders and goods received, and a small command that drives it. A hold states the variance, and the receipt or credit note that would release it.
+A library that clears or holds supplier invoices by comparing them with purchase orders and goods received, freight and tax included, and a small command that drives it. A hold states the variance, and the receipt or credit note that would release it.
 
 ## The command
 
@@ -31,23 +31,48 @@ Goods that an earlier invoice's credit notes take back can be billed again. So i
 |-|-|
 | `conversions`? | `item`?, `unit`, `equals`, `of`. They chain and work both ways. One with no item holds for every item. |
 | `tolerances`? | `price`? for each line and `invoice`? for the sum of all the differences, each with `percent`? and `amount`?; and `quantity_percent`? for each line. If a tolerance has both limits, both apply. If it has neither, it's zero, so the line tolerances need an `invoice` one to be of use. |
-| `orders` | `id`, `supplier`, and `lines` of `item`, `quantity`, `unit` and the `price` of one unit |
+| `orders` | `id`, `supplier`, `freight`?, `tax_percent`?, and `lines` of `item`, `quantity`, `unit`, the `price` of one unit and `tax_percent`? |
 | `receipts` | `id`, `order`?, and `lines` of `item`, `quantity` and `unit` |
-| `earlier_invoices`, `invoices` | `id`, `supplier`, `order`?, `credit_notes`?, and `lines` of `item`, `quantity`, `unit` and the line's whole `amount` |
-| An invoice's `credit_notes` | `id`, and `lines` of `line`, `amount` and `goods`?, which has a `quantity` and a `unit` |
+| `earlier_invoices`, `invoices` | `id`, `supplier`, `order`?, `freight`?, `tax`?, `credit_notes`?, and `lines` of `item`, `quantity`, `unit` and the line's whole `amount` |
+| An invoice's `credit_notes` | `id`, `freight`?, `tax`?, and `lines`, which may be empty, of `line`, `amount` and `goods`?, which has a `quantity` and a `unit` |
 
-A line of a receipt or an invoice may name its own `order`, and needs an `order_line` if the order has several lines for its item. Lines count from 1. Amounts have up to 2 decimal places, percentages 4, quantities and prices 6, and conversions 9. With `--json`, a release's `receipt` and `credit_note` can be used as the `lines` of those documents.
+A line of a receipt or an invoice may name its own `order`, and needs an `order_line` if the order has several lines for its item. Lines count from 1. Amounts have up to 2 decimal places, percentages 4, quantities and prices 6, and conversions 9. With `--json`, a release's `receipt` and `credit_note` can be used as the `lines` of those documents, and its `freight` and `tax` go on the credit note too.
 
 Give a tolerance a `percent` as well as an `amount`. An amount alone isn't limited by the line's cost, so with price and invoice tolerances of 5.00, any number of invoices for a millionth of a piece clear at 5.00 each.
 
 With the exact pound and gallon and units from g to t, a million kg, lb, l or gal fit for a density from 0.5 to 9 with nine places (seven in lb to the liter), and a finer density or more units can get the input refused as too large.
 
+## Freight and tax
+
+Enter them in an invoice's `freight` and `tax`, and not as lines. An order's `freight` is the most that's paid over all its invoices, and its `tax_percent` is for that freight and for each line that has no rate of its own. All of these default to zero, so an order that gives neither allows no freight and no tax.
+
+In [examples/freight.json](examples/freight.json), the order allows 40.00 of freight and has 20% tax, and I1 clears with 25.00 of that freight. [The report](examples/freight.txt) goes on:
+
+    HOLD Acme I2: amount 104.00, variance 12.00
+      line 1: 10 box of bolt for 60.00; PO1 line 1 says 60.00; R1 (10 box)
+      freight: 25.00; 15.00 allowed
+      tax: 19.00; 17.00 due
+      held: freight is 10.00 over what's allowed
+      held: tax is 2.00 over what's due
+      released by:
+        a credit note for 14.00
+          10.00 off freight
+          4.00 off tax
+
+The note takes off 4.00 of tax, since the freight that it takes off was taxed too.
+
+- **Freight** is charged to the invoice's own `order`, and is only allowed while the invoice bills some of that order's goods. However few those are, they can bring all the freight that's left. An earlier invoice's freight counts in full, and the books are refused if it has no order of its supplier to count against.
+- **Tax** is due on what's billed, and is rounded once. It passes up to the sum with each line's tax, and the freight's, rounded up to the cent. Too little tax is never a hold.
+- Neither gets any of the tolerances, or uses them up.
+
+With `--json`, a decision ends with `freight` (`amount`, `allowed`) and `tax` (`amount`, `due`), and a release with the amounts `freight` and `tax`. Each is left out if its amount is zero, and a duplicate has neither. Their holds have the `reason` "freight" or "tax", and a `variance`.
+
 ## The library
 
-The library is the modules in src/ apart from main, and does no input or output. `Books.decide` in src/books.stet matches a batch, and a `Ledger` takes one document at a time. Its answer is the `Decision` in src/decision.stet. A hold is for the ledger as it stands, so submit the invoice again if another clears for the same goods, as `Books.decide` does. This program can go in src/:
+The library is the modules in src/ apart from main, and does no input or output. `Books.decide` in src/books.stet matches a batch, and a `Ledger` takes one document at a time. Its answer is the `Decision` in src/decision.stet. A hold is for the ledger as it stands, so submit the invoice again if another clears for the same goods or freight, as `Books.decide` does. `Release.note` gives a release's whole credit note, with its freight and tax. This program can go in src/:
 
 ```stet
-import ./documents { CreditNote, Invoice, InvoiceLine, Order, OrderLine, Receipt, ReceiptLine }
+import ./documents { Invoice, InvoiceLine, Order, OrderLine, Receipt, ReceiptLine }
 import ./ledger { Ledger }
 import ./report
 import ./units { Conversion }
@@ -64,7 +89,7 @@ fn main() {
   var invoice = Invoice { id: "I1", supplier: "Acme", order: "PO1", lines: [billed] }
   held = ledger.submit(invoice)  // It's 1.10 over the order's price.
 
-  invoice.credit_notes.push(CreditNote { id: "C1", lines: held.releases[0].credit_note })
+  invoice.credit_notes.push(held.releases[0].note("C1"))
   Console.print(report.describe(ledger.submit(invoice)))  // It's clear at 24.00.
 }
 ```
@@ -76,18 +101,20 @@ These are proved of a `Ledger`, from the documents that it's given to the `Decis
 | Rule | What's proved | Where it stops |
 |-|-|-|
 | Pairing | A line of a receipt or an invoice goes to the one order line that fits it, if there's exactly one and their units convert. An invoice's line is judged at that order line's price, less its credit notes. | Which reason is given for a line that can't be paired is only tested. |
-| Clear or hold | An invoice clears exactly when it isn't a duplicate, and each line and the sum of the differences are within their tolerances. So one that agrees with its orders and receipts clears. Its amount and its variances are right, and it has a reason for a hold exactly when it's held. | Apart from "duplicate", which reasons are given is only tested. So are their numbers, and a line's other details, such as how its variance is split. Ids are compared by the standard library's `name_key`. |
-| Small differences | What a cleared invoice charges is within the invoice tolerance of what its matched goods cost, however the differences are spread over its lines. | The cost is rounded to the cent on each line, so an invoice may gain half a cent a line beyond the tolerance. |
+| Clear or hold | An invoice clears exactly when it isn't a duplicate, each line and the sum of the differences are within their tolerances, its freight is allowed and its tax is within its limit. So one that agrees with its orders and receipts clears. Its amount and its variances are right, and it has a reason for a hold exactly when it's held. | Apart from "duplicate", which reasons are given is only tested. So are their numbers, and a line's other details, such as how its variance is split. Ids are compared by the standard library's `name_key`. |
+| Small differences | What a cleared invoice charges for its lines is within the invoice tolerance of what its matched goods cost, however the differences are spread over its lines. | The cost is rounded to the cent on each line, so an invoice may gain half a cent a line beyond the tolerance. |
 | Goods are paid for once | On each order line, a cleared invoice bills no more than the unbilled goods that were ordered and arrived, plus the quantity tolerance. They stay billed, and a held or refused invoice changes nothing. Whatever documents come, in any order, the cleared invoices name no more of a receipt's goods than it brought, less what was billed before. | A named quantity that no unit can state is rounded up in its sixth place, and the sum allows for that. Goods that an earlier invoice's credit notes take back count as unbilled, on the terms of the next row. |
 | Goods that are taken back | An earlier invoice is accepted only if, on each line, the goods that its notes take back were refunded at the order's price to within a cent, or what's left is within the price tolerance. So unless what's left is within it, the line and its freed goods at the order's price come to at most a cent more than it first billed. | The cent and the tolerance are for each line. A credit note that's entered on two invoices counts on both. |
-| The credit note | Every hold but a duplicate offers a credit note that needs no receipt. Added as it's written, under a new id and with nothing else changed, it's accepted and the invoice clears. Each line that it names then has no variance, and unless it was undercharged, comes to exactly the order's price. It takes back only the missing goods, rounded up in the line's sixth place. It names the lines that pass by themselves only if their sum is over the invoice tolerance on what's then owed. | A release that has a receipt is only tested, and so is the credit note that comes with it. That an undercharged line keeps its own price is proved where it's worked out, but only tested of the note as it's written. |
+| Freight | The freight allowed is the order's, less what earlier and cleared invoices charged to it, and none without goods on that order. Whatever documents come, in any order, no invoice clears with freight that takes its order's total above what the order allows. One that clears with freight bills some goods that arrived for that order. | Earlier invoices may take the total above it by themselves. |
+| Tax | The tax due and its limit are worked out as above, at the rates that the orders gave. A cleared invoice's tax is above what's due by at most a cent for each line, and one for the freight. | Too little tax, and an earlier invoice's, aren't judged. |
+| The credit note | Every hold but a duplicate offers a credit note that needs no receipt. Added as it's written, under a new id and with nothing else changed, it's accepted and the invoice clears. Each line that it names then has no variance, and unless it was undercharged, comes to exactly the order's price. It takes back only the missing goods, rounded up in the line's sixth place. It names the lines that pass by themselves only if their sum is over the invoice tolerance on what's then owed. Every release takes off just the freight that its credited lines would leave over, and brings the tax down to what's then due only if it would be above its limit. | That a release with a receipt clears the invoice is only tested, and so are the lines of its credit note. That an undercharged line keeps its own price is proved where it's worked out, but only tested of the note as it's written. |
 | Units | Each conversion holds exactly, for its item or for every item. An invoice that bills the same goods in other units gets the same status, amount and variances, and leaves the same ledger. | That nothing else converts is only tested. The suggested releases aren't compared. |
 | Moving an invoice | One that clears is accepted unchanged as an earlier invoice in its place, and leaves the ledger just as clearing it did. So the invoices after it get the same answers. | |
 | Holds | Submitting another invoice never clears a held one. | That a run's holds allow for the invoices that clear after them is only tested. |
-| Refusals | A new invoice is refused only for a number that's too large, or a credit note that's repeated on it or doesn't fit. An earlier one is also refused if it's repeated, bills something on a line that can't be paired, adds to a total that's too large, or breaks the rule on goods that are taken back, and for nothing else. A repeated receipt is refused. | That good orders, receipts and conversions are accepted is only tested. So are that everyday quantities aren't too large, the size at which a line's cost is too large, and the causes that refusals give. |
+| Refusals | A new invoice is refused only for a number that's too large, or a credit note that's repeated on it or doesn't fit. An earlier one is also refused if it's repeated, bills something on a line that can't be paired, has freight left and no order of its supplier, adds to a total that's too large, or breaks the rule on goods that are taken back, and for nothing else. A repeated receipt is refused. | That good orders, receipts and conversions are accepted is only tested. So are that everyday quantities aren't too large, the size at which a line's cost is too large, and the causes that refusals give. |
 
 The proofs are about calls that return, so they don't rule out a crash. Arithmetic is checked for overflow at run time, and numbers of any size are tested. `Books`, the report and the command are only tested.
 
-Generated histories are compared with a model that follows every piece, in src/model.tests. They have several suppliers and orders, an item on two lines of an order, duplicates, credit notes and lines that can't be paired. The model gives each earlier invoice's refusal, each status, the reasons for a hold, the receipts and the credit note. Each release is also applied, to see that it clears, a run's holds are tried again once its clear invoices are paid, and generated books are decided again as their cleared invoices are moved to the earlier ones.
+Generated histories are compared with a model that follows every piece, in src/model.tests. They have several suppliers and orders, an item on two lines of an order, duplicates, credit notes, freight, tax and lines that can't be paired. The model gives each earlier invoice's refusal, each status, the reasons for a hold, the receipts, the freight allowed, the tax due and the credit note. Each release is also applied, to see that it clears, a run's holds are tried again once its clear invoices are paid, and generated books are decided again as their cleared invoices are moved to the earlier ones.
 
 NOTES.md has the decisions that were made where SPEC.md is silent.
