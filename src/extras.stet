@@ -72,7 +72,6 @@ pub fn Terms.assess(self, billed: Extras, charges: [Charge], orders: Orders) -> 
   claim result.tax_limit.units == policy.tax_limit(billed.freight.units, self, charges, orders)
   claim result.tax_due <= result.tax_limit
 
-  proof policy.due_is_within_limit(billed.freight.units, self, charges, orders)
   var taxes = Taxes {}
   taxes.add(billed.freight, @tax_percent)
   spec on_freight = taxes

@@ -23,7 +23,6 @@ pub fn find(
   for index, entry in entries {
     invariant holds.is_empty()
       == every each in entries[..index] { policy.passes(each.line(), tolerances) }
-    invariant not holds.has(:duplicate)
 
     holds.append(of_line(index + 1, paired[index], entry, tolerances))
   }

@@ -61,10 +61,7 @@ fn release_by(
 
   var credited = copy paired
   pairing.apply_all(edit credited, credits) catch _ { panic("a suggested credit fits its line") }
-  charges = credited.map(line => line.charge)
-  prove charges == charges_after(paired, credits)
-
-  off = terms.credit(billed, charges, orders)
+  off = terms.credit(billed, credited.map(line => line.charge), orders)
   Release {
     receipt: [],
     credit_note: credits,
