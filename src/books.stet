@@ -14,6 +14,8 @@ pub data Books {
   // Those that are already paid or approved. There's no default, so that they can't be forgotten.
   earlier_invoices: List<Invoice>,
   invoices: List<Invoice>,
+  // Whether to say what can be paid now on each held invoice.
+  short_pay: Bool = false,
 }
 
 pub Books is Json
@@ -34,6 +36,12 @@ pub fn Books.decide(self) -> List<Decision> {
   // as `held_stays_held` proves.
   for index, edit decision in decisions {
     if decision.status == :hold { decision = ledger.submit(@invoices[index]) }
+  }
+
+  if @short_pay {
+    for edit decision in decisions {
+      if decision.status == :hold { decision.pay_now = decision.undisputed() }
+    }
   }
 
   decisions

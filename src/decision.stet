@@ -24,9 +24,19 @@ pub data Decision {
   // Each of these is none if its amount is zero, and for a duplicate.
   freight: Freight?,
   tax: Tax?,
+  // The part of a held invoice that can be paid now. Only Books with `short_pay` give it.
+  pay_now: Amount? = none,
 }
 
 pub Decision is Json
+
+// The amount that the credit note with no receipt leaves. None of a duplicate is undisputed.
+pub fn Decision.undisputed(self) -> Amount {
+  require @status == :hold
+
+  release = @releases.last() else return 0
+  @amount - release.total()
+}
 
 pub type Hold =
   | duplicate  // the supplier's invoice with this id was already approved
@@ -61,6 +71,11 @@ pub data Release {
 // Returns the whole credit note, to add to the invoice.
 pub fn Release.note(self, id: Id) -> CreditNote {
   CreditNote { id, lines: @credit_note, freight: @freight else 0, tax: @tax else 0 }
+}
+
+// What the credit note takes off, with its freight and tax.
+pub fn Release.total(self) -> Amount {
+  @credit_note.sum(credit => credit.amount) + (@freight else 0) + (@tax else 0)
 }
 
 pub data Freight { amount: Amount, allowed: Amount }

@@ -17,6 +17,8 @@ pub fn describe(decision: Decision) -> Text {
     for row in describe_release(release) { rows.push("    {row}") }
   }
 
+  if decision.pay_now is some(amount) { rows.push("  pay now: {amount}") }
+
   // Names come from suppliers, and a line break in one could forge a CLEAR.
   rows.map(row => "{printf.replace_control_chars(row)}\n").join("")
 }
@@ -49,11 +51,8 @@ fn describe_release(release: Release) -> List<Text> {
   if release.freight is some(amount) { credits.push("{amount} off freight") }
   if release.tax is some(amount) { credits.push("{amount} off tax") }
   if not credits.is_empty() {
-    total = release.credit_note.sum(credit => credit.amount)
-      + (release.freight else 0)
-      + (release.tax else 0)
     joiner = if rows.is_empty() { "" } else { "and " }
-    rows.push("{joiner}a credit note for {total}")
+    rows.push("{joiner}a credit note for {release.total()}")
     for credit in credits { rows.push("  {credit}") }
   }
 
