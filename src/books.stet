@@ -38,9 +38,12 @@ pub fn Books.decide(self) -> List<Decision> {
     if decision.status == :hold { decision = ledger.submit(@invoices[index]) }
   }
 
+  // The holds are final by now, so these payments change nothing else that a decision says.
   if @short_pay {
-    for edit decision in decisions {
-      if decision.status == :hold { decision.pay_now = decision.undisputed() }
+    for index, edit decision in decisions {
+      if decision.status == :hold {
+        decision.pay_now = ledger.short_pay(@invoices[index], decision)?.amount else 0
+      }
     }
   }
 

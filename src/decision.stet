@@ -30,14 +30,6 @@ pub data Decision {
 
 pub Decision is Json
 
-// The amount that the credit note with no receipt leaves. None of a duplicate is undisputed.
-pub fn Decision.undisputed(self) -> Amount {
-  require @status == :hold
-
-  release = @releases.last() else return 0
-  @amount - release.total()
-}
-
 pub type Hold =
   | duplicate  // the supplier's invoice with this id was already approved
   | unpaired(Unpaired)

@@ -487,6 +487,38 @@ fn duplicate(invoice: Invoice, amount: Amount) -> Decision {
   }
 }
 
+// The part of a held invoice that's paid. `invoice` has what's withheld among its credit notes.
+pub data Payment { invoice: Invoice, amount: Amount }
+
+// Pays what's left of a held invoice after the suggested credit note that needs no receipt. That
+// uses up its goods, its freight and its id, as clearing does. If other payments have taken some of
+// those since it was `held`, more is withheld. Returns none if that leaves nothing to pay.
+pub fn Ledger.short_pay(edit self, invoice: Invoice, held: Decision) -> Payment? {
+  require held.status == :hold
+
+  // The second note is for the ledger as it stands, so there's never a third.
+  var rest = copy invoice, decision = copy held
+  while decision.status == :hold {
+    release = decision.releases.last() else return none
+    if release.total() == decision.amount { return none }
+
+    rest.credit_notes.push(release.note(unused_id(rest.credit_notes)))
+    decision = @submit(rest)
+  }
+
+  Payment { invoice: rest, amount: decision.amount }
+}
+
+fn unused_id(notes: [CreditNote]) -> Id {
+  used = Set.of(notes.map(note => unicode.name_key(note.id)))
+  var number = 1
+  loop {
+    id: Id = "withheld {number}"
+    if not used.has(unicode.name_key(id)) { return id }
+    number += 1
+  }
+}
+
 fn Ledger.line_result(self, number: Int, paired: Paired, entry: Entry) -> LineResult {
   proved require if entry.charge.account is some(at) {
     at < @orders.lines.size and identical(paired.scale, @units.scale(@orders.lines[at].item))

@@ -821,3 +821,72 @@ test "--json ends a held decision with pay_now, and leaves it out of a clear one
     }
   })
 }
+
+// Returns each hold's figure.
+fn paid_now(books: Str) -> List<Text> {
+  stdout = run_command("", input: with_short_pay(books)).stdout
+  stdout.lines().filter_map(row => row.strip_prefix("  pay now: ").map(amount => "{amount}"))
+}
+
+test "two holds aren't paid now for the same goods" with scenarios {
+  invoices = [bolt_invoice("I1", 10, "box", "65"), bolt_invoice("I2", 120, "piece", "66")]
+  with_tool(() => {
+    expect paid_now(taxed_books(10, [], invoices)) == ["60.00", "0.00"]
+    expect paid_now(taxed_books(15, [], invoices)) == ["60.00", "30.00"]
+    expect paid_now(taxed_books(20, [], invoices)) == ["60.00", "60.00"]
+  })
+}
+
+test "a hold isn't paid now for goods that a later invoice clears with" with scenarios {
+  invoices = [bolt_invoice("I1", 10, "box", "65"), bolt_invoice("I2", 10, "box", "60")]
+  with_tool(() => { expect paid_now(taxed_books(15, [], invoices)) == ["30.00"] })
+}
+
+test "two holds aren't paid now for more freight than their order allows" with scenarios {
+  invoices = ["I1", "I2"].map(id => whole_invoice(id, "65", `"freight":25,"tax":18`))
+  with_tool(() => {
+    expect paid_now(taxed_books(20, [], invoices)) == ["102.00", "90.00"]
+  })
+}
+
+test "a hold that's listed twice is paid now only once" with scenarios {
+  invoices = ["I1", " i1"].map(id => bolt_invoice(id, 10, "box", "65"))
+  with_tool(() => {
+    expect paid_now(taxed_books(20, [], invoices)) == ["60.00", "0.00"]
+  })
+}
+
+test "a hold that's paid nothing leaves its id and its goods for the next" with scenarios {
+  unpaid = each(bolt_invoice("I1", 10, "sack", "65"), whole_invoice("I1", "0", `"tax":1`))
+  books = taxed_books(10, [], [unpaid, bolt_invoice("I1", 10, "box", "65")])
+  with_tool(() => { expect paid_now(books) == ["0.00", "60.00"] })
+}
+
+test "a hold is paid now whatever its own credit notes are called" with scenarios {
+  notes = `"credit_notes":[{"id":"Withheld 1","lines":[]},{"id":" withheld 3","lines":[]}]`
+  invoices = [bolt_invoice("I1", 10, "box", "65"), whole_invoice("I2", "66", notes)]
+  with_tool(() => {
+    expect paid_now(taxed_books(15, [], invoices)) == ["60.00", "30.00"]
+  })
+}
+
+test "a hold that loses goods to another isn't paid what its suggested note takes off"
+    with scenarios {
+  // Without the resin, I2's paint would be within the invoice tolerance.
+  books = `
+    {"tolerances":{"price":{"percent":2},"invoice":{"amount":5}},
+    "orders":[{"id":"PO1","supplier":"Acme","lines":[
+      {"item":"resin","quantity":100,"unit":"kg","price":2.5},
+      {"item":"paint","quantity":40,"unit":"l","price":8}]}],
+    "receipts":[{"id":"R1","order":"PO1","lines":[
+      {"item":"resin","quantity":100,"unit":"kg"},{"item":"paint","quantity":40,"unit":"l"}]}],
+    "earlier_invoices":[],
+    "invoices":[
+      {"id":"I1","supplier":"Acme","order":"PO1","lines":[
+        {"item":"resin","quantity":100,"unit":"kg","amount":300}]},
+      {"id":"I2","supplier":"Acme","order":"PO1","lines":[
+        {"item":"resin","quantity":100,"unit":"kg","amount":253},
+        {"item":"paint","quantity":40,"unit":"l","amount":324.10}]}]}
+    `
+  with_tool(() => { expect paid_now(books) == ["250.00", "320.00"] })
+}
