@@ -1,7 +1,7 @@
 // Tests the library on generated histories, against the model in model.tests.
 import ./decision { Overage, Release }
 import ./documents { CreditLine, CreditNote, InvoiceLine, OrderLine, ReceiptLine, UnitPrice }
-import ./model { Limits, Model, cost, stated, verdict_of }
+import ./model { Limits, Model, cents_on, cost, stated, verdict_of }
 import ./numbers { Amount, Percent }
 import ./refusal { Mismatch, Refusal }
 import ./samples { credited, with_note }
@@ -294,6 +294,13 @@ fn check_releases(ledger: Ledger, invoice: Invoice, decision: Decision) {
     expect released.status == :clear
     for credit in release.credit_note { expect released.lines[credit.line - 1].variance == 0 }
   }
+
+  // A hold that's paid by itself gets all but the credit note that needs no receipt.
+  if decision.releases.last() is some(release) {
+    var trial = copy ledger
+    paid = trial.short_pay(invoice, decision)?.amount else 0
+    expect paid == decision.amount - release.total()
+  }
 }
 
 test "decisions agree with the model, and every release works" (
@@ -434,6 +441,105 @@ test "however freight is split, none clears that takes an order's total above wh
     total += freight
     expect is_earlier or freight == 0 or total <= freight_of(invoice.order else "")
   }
+}
+
+// Some of every part has arrived, so that holds often have something to pay, and compete for it.
+fn short_paid_books(limits: Limits, stock: [Pieces; 5], bills: [Bill]) -> Books {
+  deliveries = Part.all.map(part => {
+    Goods { part, pieces: stock[Int(part)], in_boxes: false, is_numbered: false }
+  })
+
+  Books { ..books_of(limits, deliveries, bills), short_pay: true }
+}
+
+test "short_pay adds the model's figure to each hold, and changes nothing else" (
+  limits: Limits,
+  stock: [Pieces; 5],
+  bills: Bills,
+) {
+  books = short_paid_books(limits, stock, bills)
+  var model = Model(limits, books.orders)
+  for receipt in books.receipts { model.add_receipt(receipt) }
+  held = books.invoices.map(invoice => not model.submit(invoice).is_clear)
+  var unpaid = copy model, expected = Books { ..books, short_pay: false }.decide()
+  for index, invoice in books.invoices {
+    expect expected[index].pay_now is none
+    if held[index] {
+      expected[index].pay_now = Amount.units(model.short_pay(invoice, unpaid.submit(invoice)))
+    }
+  }
+
+  expect books.decide() == expected
+}
+
+test "payments that are recorded as README.md says leave just what was paid on the books" (
+  limits: Limits,
+  stock: [Pieces; 5],
+  bills: Bills,
+) {
+  books = short_paid_books(limits, stock, bills)
+  decisions = books.decide()
+  var next = Books { ..books, invoices: [] }
+  for index, invoice in books.invoices {
+    if decisions[index].status == :clear { next.earlier_invoices.push(invoice) }
+  }
+
+  for index, decision in decisions {
+    paid = decision.pay_now else continue
+    if paid == 0 { continue }
+
+    var invoice = with_note(books.invoices[index], decision.releases[decision.releases.size - 1])
+    expect paid.units <= cents_on(invoice)
+    if paid.units < cents_on(invoice) {
+      again = Books { ..next, invoices: [invoice] }.decide()[0]
+      invoice = with_note(invoice, again.releases[again.releases.size - 1])
+    }
+
+    cleared = Books { ..next, invoices: [invoice] }.decide()[0]
+    expect (cleared.status, cleared.amount) == (:clear, paid)
+    next.earlier_invoices.push(invoice)
+  }
+
+  expect next.decide().is_empty()
+}
+
+test "moving the invoices that cleared changes nothing that's paid now" (
+  limits: Limits,
+  stock: [Pieces; 5],
+  bills: Bills,
+) {
+  books = short_paid_books(limits, stock, bills)
+  decisions = books.decide()
+  var next = Books { ..books, invoices: [] }
+  for index, invoice in books.invoices {
+    is_clear = decisions[index].status == :clear
+    if is_clear { next.earlier_invoices.push(invoice) } else { next.invoices.push(invoice) }
+  }
+
+  expect next.decide() == decisions.filter(decision => decision.status == :hold)
+}
+
+test "however many holds bill one delivery, no more is paid than it cost, with its freight" (
+  arrived: Pieces,
+  billed: List<(Pieces, Markup, Cents)>,
+) {
+  resin = OrderLine { item: "resin", quantity: 100, unit: "kg", price: 2 }
+  invoices = List.filled_by(billed.size, index => {
+    (kilos, markup, freight) = billed[index]
+    line = samples.line("resin", Quantity(kilos), "kg", Amount.units(max(200 * kilos + markup, 0)))
+    Invoice { ..samples.invoice("I{index}", [line]), freight: Amount.units(freight) }
+  })
+
+  books = Books {
+    orders: [Order { id: "PO1", supplier: "Acme", lines: [resin], freight: 0.20 }],
+    receipts: [samples.receipt("R1", "resin", Quantity(arrived), "kg")],
+    earlier_invoices: [],
+    invoices,
+    short_pay: true,
+  }
+
+  paid = books.decide().sum(decision => decision.pay_now else decision.amount)
+  expect paid.units <= 200 * arrived + 20
 }
 
 // A credit note that asks for more than its line has left takes all of it.

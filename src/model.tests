@@ -3,7 +3,7 @@
 import ./decision {
   Decision, Excess, Freight, Hold, Overage, Overcharge, SmallDifferences, Tax, Unpaired,
 }
-import ./documents { CreditLine, Invoice, InvoiceLine, Order, Receipt }
+import ./documents { CreditLine, CreditNote, Invoice, InvoiceLine, Order, Receipt }
 import ./numbers { Amount, Percent }
 import ./refusal { Mismatch, Refund, Refusal }
 import ./samples { credited }
@@ -189,6 +189,11 @@ fn freight_on(invoice: Invoice) -> Amount {
 
 fn tax_on(invoice: Invoice) -> Amount { invoice.tax - invoice.credit_notes.sum(note => note.tax) }
 
+pub fn cents_on(invoice: Invoice) -> Int {
+  List.filled_by(invoice.lines.size, index => left_on(invoice, index).1).sum()
+    + (freight_on(invoice) + tax_on(invoice)).units
+}
+
 fn Model.order_of(self, invoice: Invoice) -> Order {
   if invoice.order is none { fail Mismatch.no_order }
   order = @orders.first_where(each => each.id == invoice.order) else fail Mismatch.unknown_order
@@ -349,8 +354,7 @@ fn Model.judge_line(edit self, invoice: Invoice, index: Int) -> Finding {
 pub fn Model.submit(edit self, invoice: Invoice) -> Verdict {
   freight = freight_on(invoice)
   tax = tax_on(invoice)
-  cents = List.filled_by(invoice.lines.size, index => left_on(invoice, index).1).sum()
-    + (freight + tax).units
+  cents = cents_on(invoice)
   if @has_paid(invoice) {
     return Verdict { is_clear: false, cents, cents_over: cents, holds: [:duplicate], matches: [] }
   }
@@ -401,6 +405,25 @@ pub fn Model.submit(edit self, invoice: Invoice) -> Verdict {
     off_freight: freight - kept_freight,
     off_tax: if tax > limit_then { tax - due_then } else { 0 },
   }
+}
+
+fn Verdict.withheld_from(self, take invoice: Invoice) -> Invoice {
+  note = CreditNote { id: "withheld", lines: @credit_note, freight: @off_freight, tax: @off_tax }
+  invoice.credit_notes.push(note)
+  invoice
+}
+
+// Returns the cents that a clerk pays now on a hold, and records the payment if there is one.
+pub fn Model.short_pay(edit self, invoice: Invoice, held: Verdict) -> Int {
+  if @has_paid(invoice) { return 0 }
+
+  // Whatever was paid for on other holds is withheld too.
+  undisputed = held.withheld_from(invoice)
+  var trial = copy self
+  rest = trial.submit(undisputed).withheld_from(undisputed)
+  cents = cents_on(rest)
+  if cents > 0 { @add_earlier_invoice(rest) }
+  cents
 }
 
 // Puts the library's answer in the model's terms.
