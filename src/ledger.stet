@@ -7,7 +7,7 @@ import ./accounts {
   Accounts, Balance, Charge, Entry, available_to, drawn, is_billed, lines_for, unbilled,
 }
 import ./billing
-import ./decision { Decision, LineResult, Pairing, Support }
+import ./decision { Decision, LineResult, Pairing, Release, Support }
 import ./documents { CreditNote, Id, Invoice, InvoiceLine, Order, Receipt, ReceiptLine }
 import ./extras { FreightAccounts, Terms }
 import ./holds
@@ -487,6 +487,29 @@ fn duplicate(invoice: Invoice, amount: Amount) -> Decision {
   }
 }
 
+// What the invoice's credit notes leave of it, with its freight and tax.
+spec fn Ledger.cents_on(self, invoice: Invoice) -> Int {
+  left = billing.extras_on(invoice)
+  @lines_of(invoice).sum(line => line.amount.units) + left.freight.units + left.tax.units
+}
+
+spec fn Ledger.would_clear(self, invoice: Invoice) -> Bool {
+  left = billing.extras_on(invoice)
+  billing.is_acceptable(invoice, @orders, @units)
+    and not @has_approved(invoice)
+    and policy.clears(@lines_of(invoice), @tolerances)
+    and policy.extras_pass(left, @terms_of(invoice), @charges_of(invoice), @orders)
+}
+
+// `rest` is the invoice with more credit notes, and the first of those is the release's.
+spec fn is_withheld_from(rest: Invoice, invoice: Invoice, release: Release) -> Bool {
+  count = invoice.credit_notes.size
+  rest == Invoice { ..invoice, credit_notes: rest.credit_notes }
+    and rest.credit_notes.get(count) is some(note)
+    and note == release.note(note.id)
+    and rest.credit_notes[..count] == invoice.credit_notes
+}
+
 // The part of a held invoice that's paid. `invoice` has what's withheld among its credit notes.
 pub data Payment { invoice: Invoice, amount: Amount }
 
@@ -496,9 +519,49 @@ pub data Payment { invoice: Invoice, amount: Amount }
 pub fn Ledger.short_pay(edit self, invoice: Invoice, held: Decision) -> Payment? {
   require held.status == :hold
 
+  spec before = old self
+
+  // Only what would clear is paid, and it's on the books just as if it had.
+  claim if succeeds and result is some(paid) {
+    before.would_clear(paid.invoice)
+      and paid.amount.units == before.cents_on(paid.invoice)
+      and @has_added(paid.invoice, before)
+  } else {
+    identical(self, before)
+  }
+
+  // Nothing that the suggested note takes off is paid.
+  claim if succeeds and result is some(paid) {
+    held.releases.last() is some(release) and is_withheld_from(paid.invoice, invoice, release)
+  }
+
+  // It pays no id twice, and no goods beyond the unbilled ones and the tolerance.
+  claim if succeeds and result is some(paid) {
+    not before.has_approved(invoice)
+      and @has_approved(invoice)
+      and every at, balance in before.accounts.balances {
+        drawn(before.charges_of(paid.invoice), at) * hundred_percent
+          <= unbilled(balance) * (hundred_percent + @tolerances.quantity_percent.units)
+      }
+  }
+
   // The second note is for the ledger as it stands, so there's never a third.
   var rest = copy invoice, decision = copy held
   while decision.status == :hold {
+    invariant identical(rest, invoice) and identical(decision, held)
+      or held.releases.last() is some(first) and is_withheld_from(rest, invoice, first)
+    invariant if decision.status == :hold {
+      identical(self, before)
+    } else {
+      before.would_clear(rest)
+        and decision.amount.units == before.cents_on(rest)
+        and @has_added(rest, before)
+        and every at, balance in before.accounts.balances {
+          drawn(before.charges_of(rest), at) * hundred_percent
+            <= unbilled(balance) * (hundred_percent + @tolerances.quantity_percent.units)
+        }
+    }
+
     release = decision.releases.last() else return none
     if release.total() == decision.amount { return none }
 

@@ -1,7 +1,12 @@
 // Rules that take several calls of a Ledger to state. These functions are only here to be proved.
 part of ledger
 
-pub type Document = order(Order) | receipt(Receipt) | earlier(Invoice) | invoice(Invoice)
+pub type Document =
+  | order(Order)
+  | receipt(Receipt)
+  | earlier(Invoice)
+  | invoice(Invoice)
+  | short_paid(Invoice, Decision)
 
 // The goods of one receipt that some lines of a decision name on one order line.
 spec fn named_on(lines: [LineResult], ordered: Ordered, receipt: Text, scale: Scale) -> Int {
@@ -77,6 +82,7 @@ fn Ledger.enter(edit self, document: Document) -> List<LineResult> {
       :order(order) => @add_order(order)
       :receipt(receipt) => @add_receipt(receipt)
       :earlier(invoice) => @add_earlier_invoice(invoice)
+      :short_paid(invoice, held) => { _ = @short_pay(invoice, held) }
       :invoice(invoice) => {
         decision = @submit(invoice)
         if decision.status == :clear {
@@ -140,8 +146,9 @@ proof fn lines_take_turns(
   }
 }
 
-// Whatever documents come, in whatever order, no invoice clears with freight that takes the order's
-// total above what it allows. The total is added up here, from the invoices themselves.
+// Whatever documents come, in whatever order, no invoice clears or is paid in part with freight
+// that takes the order's total above what it allows. The total is added up here, from the invoices
+// themselves.
 pub fn freight_is_never_overpaid(
   start: Ledger,
   order: Order,
@@ -170,6 +177,13 @@ pub fn freight_is_never_overpaid(
         spec total += freight_to(order, invoice)
         spec is_overpaid =
           is_overpaid or freight_to(order, invoice) > 0 and total > order.freight.units
+      }
+      :short_paid(invoice, held) => {
+        payment = ledger.short_pay(invoice, held) catch _ { continue }
+        paid = payment else continue
+        spec total += freight_to(order, paid.invoice)
+        spec is_overpaid =
+          is_overpaid or freight_to(order, paid.invoice) > 0 and total > order.freight.units
       }
     }
   }
