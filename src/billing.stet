@@ -191,6 +191,56 @@ pub spec fn are_lines_acceptable(invoice: Invoice, orders: Orders, units: Units)
   }
 }
 
+// The notes that fit leave no line below zero.
+pub proof fn no_line_is_overdrawn(
+  lines: [InvoiceLine],
+  notes: [CreditNote],
+  count: Int,
+  index: Int,
+  units: Units,
+) {
+  require 0 <= index < lines.size, 0 <= count <= notes.size
+  require every at in 0..notes.size { note_fits(lines, notes, at, units) }
+  claim 0 <= left_on(lines[index], index, notes[..count], units).cents <= lines[index].amount.units
+
+  if count > 0 {
+    no_line_is_overdrawn(lines, notes, count - 1, index, units)
+    left = left_on(lines[index], index, notes[..count - 1], units)
+    credits = notes[count - 1].lines
+    prove note_fits(lines, notes, count - 1, units)
+    credits_stay_within(left.cents, credits, credits.size, index)
+  }
+}
+
+proof fn credits_stay_within(cents: Int, credits: [CreditLine], count: Int, index: Int) {
+  require cents >= 0, 0 <= count <= credits.size
+  require every done, credit in credits {
+    if credit.line == index + 1 {
+      credit.amount.units <= cents - cents_off(credits[..done], index)
+    }
+  }
+
+  claim 0 <= cents_off(credits[..count], index) <= cents
+
+  if count > 0 { credits_stay_within(cents, credits, count - 1, index) }
+}
+
+// Each credit comes off just one of the first `count` lines.
+pub proof fn credits_add_up(credits: [CreditLine], count: Int) {
+  require count >= 0
+  claim range_list(0, count).sum(index => cents_off(credits, index))
+    == credits.sum(credit => if credit.line <= count { credit.amount.units } else { 0 })
+
+  if count > 0 { credits_add_up(credits, count - 1) }
+}
+
+// All that a note takes off.
+pub spec fn cents_in(note: CreditNote) -> Int {
+  claim result >= 0
+
+  note.lines.sum(credit => credit.amount.units) + note.freight.units + note.tax.units
+}
+
 // The cents of freight and of tax that the notes leave.
 pub spec fn freight_on(invoice: Invoice) -> Int {
   invoice.freight.units - invoice.credit_notes.sum(note => note.freight.units)

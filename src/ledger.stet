@@ -8,7 +8,7 @@ import ./accounts {
 }
 import ./billing
 import ./decision { Decision, LineResult, Pairing, Release, Support }
-import ./documents { CreditNote, Id, Invoice, InvoiceLine, Order, Receipt, ReceiptLine }
+import ./documents { CreditLine, CreditNote, Id, Invoice, InvoiceLine, Order, Receipt, ReceiptLine }
 import ./extras { FreightAccounts, Terms }
 import ./holds
 import ./numbers { Amount, Count, cents_for, hundred_percent, max_count }
@@ -352,6 +352,7 @@ pub fn Ledger.submit(edit self, invoice: Invoice) -> Decision {
   }
 
   claim if succeeds and not is_new { result.variance == result.amount }
+  claim if succeeds and not is_new { result.releases.is_empty() }
   claim if succeeds {
     result.supplier == invoice.supplier and result.invoice == invoice.id
   }
@@ -501,6 +502,8 @@ spec fn Ledger.would_clear(self, invoice: Invoice) -> Bool {
     and policy.extras_pass(left, @terms_of(invoice), @charges_of(invoice), @orders)
 }
 
+spec fn cents_in(release: Release) -> Int { billing.cents_in(release.note("any")) }
+
 // `rest` is the invoice with more credit notes, and the first of those is the release's.
 spec fn is_withheld_from(rest: Invoice, invoice: Invoice, release: Release) -> Bool {
   count = invoice.credit_notes.size
@@ -532,7 +535,20 @@ pub fn Ledger.short_pay(edit self, invoice: Invoice, held: Decision) -> Payment?
 
   // Nothing that the suggested note takes off is paid.
   claim if succeeds and result is some(paid) {
-    held.releases.last() is some(release) and is_withheld_from(paid.invoice, invoice, release)
+    held.releases.last() is some(release)
+      and is_withheld_from(paid.invoice, invoice, release)
+      and paid.amount.units <= before.cents_on(invoice) - cents_in(release)
+  }
+
+  // It's paid all the rest, if that would clear.
+  claim if held.releases.last() is some(release) and cents_in(release) != held.amount.units {
+    if before.would_clear(withhold(invoice, release)) {
+      succeeds
+        and result is some(paid)
+        and paid.amount.units == before.cents_on(invoice) - cents_in(release)
+    }
+  } else {
+    succeeds and result is none
   }
 
   // It pays no id twice, and no goods beyond the unbilled ones and the tolerance.
@@ -545,34 +561,28 @@ pub fn Ledger.short_pay(edit self, invoice: Invoice, held: Decision) -> Payment?
       }
   }
 
-  // The second note is for the ledger as it stands, so there's never a third.
-  var rest = copy invoice, decision = copy held
-  while decision.status == :hold {
-    invariant identical(rest, invoice) and identical(decision, held)
-      or held.releases.last() is some(first) and is_withheld_from(rest, invoice, first)
-    invariant if decision.status == :hold {
-      identical(self, before)
-    } else {
-      before.would_clear(rest)
-        and decision.amount.units == before.cents_on(rest)
-        and @has_added(rest, before)
-        and every at, balance in before.accounts.balances {
-          drawn(before.charges_of(rest), at) * hundred_percent
-            <= unbilled(balance) * (hundred_percent + @tolerances.quantity_percent.units)
-        }
-    }
+  release = held.releases.last() else return none
+  if release.total() == held.amount { return none }
 
-    release = decision.releases.last() else return none
-    if release.total() == decision.amount { return none }
+  rest = withhold(invoice, release)
+  decision = @submit(rest)
+  proof note_comes_off(before, invoice, rest, rest.credit_notes[invoice.credit_notes.size])
 
-    rest.credit_notes.push(release.note(unused_id(rest.credit_notes)))
-    decision = @submit(rest)
-  }
+  // This decision's note is for the ledger as it stands, so there's never a third.
+  if decision.status == :hold { return @short_pay(rest, decision) }
 
   Payment { invoice: rest, amount: decision.amount }
 }
 
+fn withhold(take invoice: Invoice, release: Release) -> Invoice {
+  note = release.note(unused_id(invoice.credit_notes))
+  invoice.credit_notes.push(note)
+  invoice
+}
+
 fn unused_id(notes: [CreditNote]) -> Id {
+  claim billing.is_new_id(result, notes)
+
   used = Set.of(notes.map(note => unicode.name_key(note.id)))
   var number = 1
   loop {

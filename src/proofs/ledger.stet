@@ -240,10 +240,71 @@ pub fn suggested_credit_clears(start: Ledger, invoice: Invoice, id: Id) -> Proof
   note = release.credit_note
   again = Invoice { ..invoice, credit_notes: invoice.credit_notes + [release.note(id)] }
 
-  // These steps show that the note leaves just the lines that `is_note_for` says will clear.
-  paired = pairing.pair_invoice(invoice, start.orders, start.units)
+  note_clears(start, invoice, again, release, id)
   spec before = start.lines_of(invoice)
   spec after = start.lines_of(again)
+  released = ledger.submit(again)
+  proof_only(
+    release.receipt.is_empty() and released.status == :clear and every credit in note {
+      index = credit.line - 1
+      released.lines[index].variance == 0
+        and released.lines[index].amount == after[index].amount
+        and releases.is_mended(after[index], before[index])
+    }
+  )
+}
+
+// If nothing else is paid in between, a hold is paid exactly its amount less the suggested credit
+// note that needs no receipt, and a duplicate is paid nothing.
+pub fn undisputed_part_is_paid(start: Ledger, invoice: Invoice) -> ProofOnly<Bool> {
+  claim succeeds and result
+
+  var ledger = copy start
+  held = ledger.submit(invoice) catch _ { return proof_only(true) }
+  if held.status == :clear { return proof_only(true) }
+
+  if held.holds.has(:duplicate) {
+    payment = ledger.short_pay(invoice, held)
+    return proof_only(payment is none)
+  }
+
+  release = held.releases.last() else return proof_only(false)
+  again = withhold(invoice, release)
+  note_clears(start, invoice, again, release, again.credit_notes[invoice.credit_notes.size].id)
+  paid = ledger.short_pay(invoice, held)?.amount else 0
+  proof_only(paid.units == held.amount.units - cents_in(release))
+}
+
+// `again` is the invoice with the note that `submit` suggests.
+fn note_clears(start: Ledger, invoice: Invoice, again: Invoice, release: Release, id: Id) {
+  spec before = start.lines_of(invoice)
+  spec after = start.lines_of(again)
+
+  proved require billing.is_acceptable(invoice, start.orders, start.units)
+    and not start.has_approved(invoice)
+  proved require billing.is_new_id(id, invoice.credit_notes)
+    and again == Invoice { ..invoice, credit_notes: again.credit_notes }
+    and again.credit_notes == invoice.credit_notes + [release.note(id)]
+  proved require if pairing.pair_invoice(invoice, start.orders, start.units) returns paired {
+    releases.is_note_for(release.credit_note, paired, before, start.tolerances)
+      and releases.credits_extras(
+        release,
+        paired,
+        billing.extras_on(invoice),
+        start.terms_of(invoice),
+        start.orders,
+      )
+  }
+
+  claim succeeds and start.would_clear(again)
+  claim every credit in release.credit_note {
+    credit.line <= after.size
+      and releases.is_mended(after[credit.line - 1], before[credit.line - 1])
+  }
+
+  // These steps show that the note leaves just the lines that `is_note_for` says will clear.
+  note = release.credit_note
+  paired = pairing.pair_invoice(invoice, start.orders, start.units)
   spec promised = releases.all_credited(before, paired, note)
   proof note_is_accepted(start, invoice, again, paired, release.note(id))
   repaired = pairing.pair_invoice(again, start.orders, start.units)
@@ -276,20 +337,6 @@ pub fn suggested_credit_clears(start: Ledger, invoice: Invoice, id: Id) -> Proof
     start.terms_of(again),
     credited,
     start.orders,
-  )
-
-  released = ledger.submit(again)
-  prove every credit in note {
-    releases.is_mended(after[credit.line - 1], before[credit.line - 1])
-  }
-
-  proof_only(
-    release.receipt.is_empty() and released.status == :clear and every credit in note {
-      index = credit.line - 1
-      released.lines[index].variance == 0
-        and released.lines[index].amount == after[index].amount
-        and releases.is_mended(after[index], before[index])
-    }
   )
 }
 
@@ -325,6 +372,51 @@ proof fn note_is_accepted(
 
   prove billing.note_fits(invoice.lines, again.credit_notes, notes.size, ledger.units)
   prove billing.is_in_range(again, ledger.orders, ledger.units)
+}
+
+// One more note takes its total off the invoice's amount.
+proof fn note_comes_off(ledger: Ledger, invoice: Invoice, again: Invoice, note: CreditNote) {
+  spec notes = again.credit_notes
+  spec count = invoice.credit_notes.size
+  spec units = ledger.units
+
+  require again == Invoice { ..invoice, credit_notes: notes },
+    notes == invoice.credit_notes + [note]
+  require billing.is_acceptable(again, ledger.orders, units)
+
+  claim ledger.cents_on(again) == ledger.cents_on(invoice) - billing.cents_in(note)
+
+  prove notes[..count] == invoice.credit_notes
+  before = ledger.lines_of(invoice)
+  after = ledger.lines_of(again)
+  prove every index, line in before {
+    line.amount.units == after[index].amount.units + billing.cents_off(note.lines, index)
+  } by {
+    billing.no_line_is_overdrawn(again.lines, notes, count, index, units)
+    billing.no_line_is_overdrawn(again.lines, notes, count + 1, index, units)
+  }
+
+  prove billing.note_fits(again.lines, notes, count, units)
+  prove every credit in note.lines { credit.line <= before.size }
+  billing.credits_add_up(note.lines, before.size)
+  credits_come_off(before, after, note.lines, before.size)
+  prove note.lines.sum(credit => if credit.line <= before.size { credit.amount.units } else { 0 })
+    == note.lines.sum(credit => credit.amount.units)
+  prove billing.freight_on(again) == billing.freight_on(invoice) - note.freight.units
+  prove billing.tax_on(again) == billing.tax_on(invoice) - note.tax.units
+}
+
+proof fn credits_come_off(before: [Line], after: [Line], credits: [CreditLine], count: Int) {
+  require 0 <= count <= before.size == after.size
+  require every index, line in before {
+    line.amount.units == after[index].amount.units + billing.cents_off(credits, index)
+  }
+
+  claim before[..count].sum(line => line.amount.units)
+    == after[..count].sum(line => line.amount.units)
+      + range_list(0, count).sum(index => billing.cents_off(credits, index))
+
+  if count > 0 { credits_come_off(before, after, credits, count - 1) }
 }
 
 proof fn less_is_drawn(charges: [Charge], credited: [Charge], account: Int, count: Int) {
