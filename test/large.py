@@ -121,3 +121,22 @@ for invoice, held in zip(books["invoices"], [last, dear]):
 
 released = [(each["status"], each["amount"]) for each in decide(books)]
 assert released == [("clear", Decimal("7.20")), ("clear", Decimal("6.426") * SIZE + 12)], released
+
+# Many holds bill the same goods and freight, and two wide ones bill the same items. The second of
+# those has many notes, with the ids that the library would give its own.
+blanket.update(freight=10)
+books.update(short_pay=True, earlier_invoices=[])
+books["receipts"] = [document("half", "blanket", [goods("bolt", SIZE + 1, "dozen")]),
+                     document("all", "wide", [goods(item, 3, "dozen") for item in items])]
+wide["lines"] = [goods(item, 2, "box", price=6) for item in items]
+books["invoices"] = [
+    document(f"I{n}", "blanket", [goods("bolt", 2, "dozen", amount=13)], supplier="Acme", freight=4)
+    for n in range(SIZE)
+] + [
+    document(id, "wide", [goods(item, 1, "box", amount=7) for item in items], supplier="Acme",
+             credit_notes=[{"id": f"withheld {n + 1}", "lines": []} for n in range(notes)])
+    for id, notes in [("first", 0), ("second", SIZE)]
+]
+*narrow, first, second = [decision["pay_now"] for decision in decide(books)]
+assert narrow == [16, 16, 14] + [12] * (SIZE // 2 - 3) + [6] + [0] * (SIZE // 2 - 1)
+assert (first, second) == (6 * SIZE, 3 * SIZE)

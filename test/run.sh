@@ -25,6 +25,9 @@ diff "$examples/books.txt" out
 expect_exit 1 "$PROGRAM" "$examples/freight.json"
 diff "$examples/freight.txt" out
 
+expect_exit 1 "$PROGRAM" "$examples/short_pay.json"
+diff "$examples/short_pay.txt" out
+
 expect_exit 2 "$PROGRAM" missing
 expect_text err 'no such file or folder'
 
