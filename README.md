@@ -35,6 +35,7 @@ Goods that an earlier invoice's credit notes take back can be billed again. So i
 | `receipts` | `id`, `order`?, and `lines` of `item`, `quantity` and `unit` |
 | `earlier_invoices`, `invoices` | `id`, `supplier`, `order`?, `freight`?, `tax`?, `credit_notes`?, and `lines` of `item`, `quantity`, `unit` and the line's whole `amount` |
 | An invoice's `credit_notes` | `id`, `freight`?, `tax`?, and `lines`, which may be empty, of `line`, `amount` and `goods`?, which has a `quantity` and a `unit` |
+| `short_pay`? | `true` to say what can be paid now on each hold, or `false` |
 
 A line of a receipt or an invoice may name its own `order`, and needs an `order_line` if the order has several lines for its item. Lines count from 1. Amounts have up to 2 decimal places, percentages 4, quantities and prices 6, and conversions 9. With `--json`, a release's `receipt` and `credit_note` can be used as the `lines` of those documents, and its `freight` and `tax` go on the credit note too.
 
@@ -67,9 +68,27 @@ The note takes off 4.00 of tax, since the freight that it takes off was taxed to
 
 With `--json`, a decision ends with `freight` (`amount`, `allowed`) and `tax` (`amount`, `due`), and a release with the amounts `freight` and `tax`. Each is left out if its amount is zero, and a duplicate has neither. Their holds have the `reason` "freight" or "tax", and a `variance`.
 
+## Paying part of a held invoice
+
+With `"short_pay": true` in the books, each hold ends with its undisputed part. [examples/short_pay.json](examples/short_pay.json) gives [a report](examples/short_pay.txt) that begins:
+
+    HOLD Acme I1: amount 65.00, variance 5.00
+      line 1: 10 box of bolt for 65.00; PO1 line 1 says 60.00; R1 (10 box)
+      held: line 1 is 5.00 over the order's price (0.00 allowed)
+      released by:
+        a credit note for 5.00
+          5.00 off line 1
+      pay now: 60.00
+
+That's the amount less the suggested credit note that needs no receipt, which is the last one, with its freight and tax. It's 0.00 for a duplicate, and if the whole invoice is in dispute. With `--json`, a held decision ends with `pay_now`. Nothing else changes, so the exit code is still 1.
+
+**To record the payment, enter what was withheld as a credit note on the invoice, and move it to `earlier_invoices`,** after those that cleared. Enter the suggested note as it's written, with its goods, freight and tax, and don't enter it again if the supplier sends its own. Goods that it takes back can be billed on a new invoice when they arrive. Don't move an invoice that was paid 0.00.
+
+**Two holds are never paid for the same goods or freight, or under the same id.** The one that's listed first gets them, so a later one's figure can be lower than its amount less its note. In the example, 15 boxes arrived and I1 is paid for 10. So I2, which also bills 10, is paid 30.00 for the other 5, though its note only takes 6.00 off 66.00. To record such a payment, move the ones before it, enter its suggested note, and run it again by itself. It's then held for the rest of what was withheld. Enter the note that's suggested for that too, and move it without paying again.
+
 ## The library
 
-The library is the modules in src/ apart from main, and does no input or output. `Books.decide` in src/books.stet matches a batch, and a `Ledger` takes one document at a time. Its answer is the `Decision` in src/decision.stet. A hold is for the ledger as it stands, so submit the invoice again if another clears for the same goods or freight, as `Books.decide` does. `Release.note` gives a release's whole credit note, with its freight and tax. This program can go in src/:
+The library is the modules in src/ apart from main, and does no input or output. `Books.decide` in src/books.stet matches a batch, and a `Ledger` takes one document at a time. Its answer is the `Decision` in src/decision.stet. A hold is for the ledger as it stands, so submit the invoice again if another clears for the same goods or freight, as `Books.decide` does. `Release.note` gives a release's whole credit note, with its freight and tax. Books with `short_pay` fill in each hold's `pay_now`, by `Ledger.short_pay`, which records the payment and returns the invoice with what was withheld. This program can go in src/:
 
 ```stet
 import ./documents { Invoice, InvoiceLine, Order, OrderLine, Receipt, ReceiptLine }
@@ -105,9 +124,10 @@ These are proved of a `Ledger`, from the documents that it's given to the `Decis
 | Small differences | What a cleared invoice charges for its lines is within the invoice tolerance of what its matched goods cost, however the differences are spread over its lines. | The cost is rounded to the cent on each line, so an invoice may gain half a cent a line beyond the tolerance. |
 | Goods are paid for once | On each order line, a cleared invoice bills no more than the unbilled goods that were ordered and arrived, plus the quantity tolerance. They stay billed, and a held or refused invoice changes nothing. Whatever documents come, in any order, the cleared invoices name no more of a receipt's goods than it brought, less what was billed before. | A named quantity that no unit can state is rounded up in its sixth place, and the sum allows for that. Goods that an earlier invoice's credit notes take back count as unbilled, on the terms of the next row. |
 | Goods that are taken back | An earlier invoice is accepted only if, on each line, the goods that its notes take back were refunded at the order's price to within a cent, or what's left is within the price tolerance. So unless what's left is within it, the line and its freed goods at the order's price come to at most a cent more than it first billed. | The cent and the tolerance are for each line. A credit note that's entered on two invoices counts on both. |
-| Freight | The freight allowed is the order's, less what earlier and cleared invoices charged to it, and none without goods on that order. Whatever documents come, in any order, no invoice clears with freight that takes its order's total above what the order allows. One that clears with freight bills some goods that arrived for that order. | Earlier invoices may take the total above it by themselves. |
+| Freight | The freight allowed is the order's, less what earlier and cleared invoices charged to it, and none without goods on that order. Whatever documents come, in any order, no invoice clears or is paid in part with freight that takes its order's total above what the order allows. One that clears with freight bills some goods that arrived for that order. | Earlier invoices may take the total above it by themselves. |
 | Tax | The tax due and its limit are worked out as above, at the rates that the orders gave. A cleared invoice's tax is above what's due by at most a cent for each line, and one for the freight. | Too little tax, and an earlier invoice's, aren't judged. |
 | The credit note | Every hold but a duplicate offers a credit note that needs no receipt. Added as it's written, under a new id and with nothing else changed, it's accepted and the invoice clears. Each line that it names then has no variance, and unless it was undercharged, comes to exactly the order's price. It takes back only the missing goods, rounded up in the line's sixth place. It names the lines that pass by themselves only if their sum is over the invoice tolerance on what's then owed. Every release takes off just the freight that its credited lines would leave over, and brings the tax down to what's then due only if it would be above its limit. | That a release with a receipt clears the invoice is only tested, and so are the lines of its credit note. That an undercharged line keeps its own price is proved where it's worked out, but only tested of the note as it's written. |
+| Paying part of a hold | If nothing else is paid in between, a hold is paid exactly its amount less the suggested credit note that needs no receipt, and a duplicate nothing. Whatever is paid in between, it's paid no less than zero and no more than that. What's paid is the invoice with that note on it, and perhaps more. That would clear, and it uses up its goods, its freight and its id as if it had. | That a hold is paid all that the other holds leave is only tested. So are that `Books` pays the holds in their order, after the invoices that clear, and that `short_pay` changes nothing else in the output. |
 | Units | Each conversion holds exactly, for its item or for every item. An invoice that bills the same goods in other units gets the same status, amount and variances, and leaves the same ledger. | That nothing else converts is only tested. The suggested releases aren't compared. |
 | Moving an invoice | One that clears is accepted unchanged as an earlier invoice in its place, and leaves the ledger just as clearing it did. So the invoices after it get the same answers. | |
 | Holds | Submitting another invoice never clears a held one. | That a run's holds allow for the invoices that clear after them is only tested. |
@@ -115,6 +135,6 @@ These are proved of a `Ledger`, from the documents that it's given to the `Decis
 
 The proofs are about calls that return, so they don't rule out a crash. Arithmetic is checked for overflow at run time, and numbers of any size are tested. `Books`, the report and the command are only tested.
 
-Generated histories are compared with a model that follows every piece, in src/model.tests. They have several suppliers and orders, an item on two lines of an order, duplicates, credit notes, freight, tax and lines that can't be paired. The model gives each earlier invoice's refusal, each status, the reasons for a hold, the receipts, the freight allowed, the tax due and the credit note. Each release is also applied, to see that it clears, a run's holds are tried again once its clear invoices are paid, and generated books are decided again as their cleared invoices are moved to the earlier ones.
+Generated histories are compared with a model that follows every piece, in src/model.tests. They have several suppliers and orders, an item on two lines of an order, duplicates, credit notes, freight, tax and lines that can't be paired. The model gives each earlier invoice's refusal, each status, the reasons for a hold, the receipts, the freight allowed, the tax due, the credit note and what's paid now. Each release is also applied, to see that it clears, a run's holds are tried again once its clear invoices are paid, and generated books are decided again as their cleared invoices are moved to the earlier ones. Short payments are recorded as above, to see that each leaves just what was paid on the books.
 
 NOTES.md has the decisions that were made where SPEC.md is silent.
