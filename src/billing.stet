@@ -207,7 +207,6 @@ pub proof fn no_line_is_overdrawn(
     no_line_is_overdrawn(lines, notes, count - 1, index, units)
     left = left_on(lines[index], index, notes[..count - 1], units)
     credits = notes[count - 1].lines
-    prove note_fits(lines, notes, count - 1, units)
     credits_stay_within(left.cents, credits, credits.size, index)
   }
 }
