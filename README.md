@@ -84,7 +84,7 @@ That's the amount less the suggested credit note that needs no receipt, which is
 
 **To record the payment, enter what was withheld as a credit note on the invoice, and move it to `earlier_invoices`,** after those that cleared. Enter the suggested note as it's written, with its goods, freight and tax, and don't enter it again if the supplier sends its own. Goods that it takes back can be billed on a new invoice when they arrive. Don't move an invoice that was paid 0.00.
 
-**Two holds are never paid for the same goods or freight, or under the same id.** The one that's listed first gets them, so a later one's figure can be lower than its amount less its note. In the example, 15 boxes arrived and I1 is paid for 10. So I2, which also bills 10, is paid 30.00 for the other 5, though its note only takes 6.00 off 66.00. To record such a payment, move the ones before it, enter its suggested note, and run it again by itself. It's then held for the rest of what was withheld. Enter the note that's suggested for that too, and move it without paying again.
+**Two holds are never paid for the same goods or freight, or under the same id.** The one that's listed first gets them, so a later one's figure can be lower than its amount less its note. In the example, 15 boxes arrived and I1 is paid for 10. So I2, which also bills 10, is paid 30.00 for the other 5, though its note only takes 6.00 off 66.00. To record such a payment, move the ones before it, enter its suggested note, and run it again by itself. It's then held for the rest of what was withheld. Enter the note that's suggested for that too, and move it without paying again. **Do that before you add any receipts,** or it may clear in full though part of it is paid.
 
 ## The library
 
@@ -115,25 +115,26 @@ fn main() {
 
 ## What's proved and what's tested
 
-These are proved of a `Ledger`, from the documents that it's given to the `Decision` that it returns. The rules that they refer to are in src/policy.stet and src/billing.stet.
+The proofs are about the library's `Ledger`, which matches one document at a time. **Reading the books, running a whole batch (`Books`) and printing the report are only tested.** That includes the order in which invoices are decided and paid, that a run's holds allow for the invoices that clear after them, and that `short_pay` changes nothing else. The proofs don't rule out a crash either, though numbers of any size are tested. The exact rules are in src/policy.stet and src/billing.stet.
 
 | Rule | What's proved | Where it stops |
 |-|-|-|
-| Pairing | A line of a receipt or an invoice goes to the one order line that fits it, if there's exactly one and their units convert. An invoice's line is judged at that order line's price, less its credit notes. | Which reason is given for a line that can't be paired is only tested. |
-| Clear or hold | An invoice clears exactly when it isn't a duplicate, each line and the sum of the differences are within their tolerances, its freight is allowed and its tax is within its limit. So one that agrees with its orders and receipts clears. Its amount and its variances are right, and it has a reason for a hold exactly when it's held. | Apart from "duplicate", which reasons are given is only tested. So are their numbers, and a line's other details, such as how its variance is split. Ids are compared by the standard library's `name_key`. |
-| Small differences | What a cleared invoice charges for its lines is within the invoice tolerance of what its matched goods cost, however the differences are spread over its lines. | The cost is rounded to the cent on each line, so an invoice may gain half a cent a line beyond the tolerance. |
-| Goods are paid for once | On each order line, a cleared invoice bills no more than the unbilled goods that were ordered and arrived, plus the quantity tolerance. They stay billed, and a held or refused invoice changes nothing. Whatever documents come, in any order, the cleared invoices name no more of a receipt's goods than it brought, less what was billed before. | A named quantity that no unit can state is rounded up in its sixth place, and the sum allows for that. Goods that an earlier invoice's credit notes take back count as unbilled, on the terms of the next row. |
-| Goods that are taken back | An earlier invoice is accepted only if, on each line, the goods that its notes take back were refunded at the order's price to within a cent, or what's left is within the price tolerance. So unless what's left is within it, the line and its freed goods at the order's price come to at most a cent more than it first billed. | The cent and the tolerance are for each line. A credit note that's entered on two invoices counts on both. |
-| Freight | The freight allowed is the order's, less what earlier and cleared invoices charged to it, and none without goods on that order. Whatever documents come, in any order, no invoice clears or is paid in part with freight that takes its order's total above what the order allows. One that clears with freight bills some goods that arrived for that order. | Earlier invoices may take the total above it by themselves. |
-| Tax | The tax due and its limit are worked out as above, at the rates that the orders gave. A cleared invoice's tax is above what's due by at most a cent for each line, and one for the freight. | Too little tax, and an earlier invoice's, aren't judged. |
-| The credit note | Every hold but a duplicate offers a credit note that needs no receipt. Added as it's written, under a new id and with nothing else changed, it's accepted and the invoice clears. Each line that it names then has no variance, and unless it was undercharged, comes to exactly the order's price. It takes back only the missing goods, rounded up in the line's sixth place. It names the lines that pass by themselves only if their sum is over the invoice tolerance on what's then owed. Every release takes off just the freight that its credited lines would leave over, and brings the tax down to what's then due only if it would be above its limit. | That a release with a receipt clears the invoice is only tested, and so are the lines of its credit note. That an undercharged line keeps its own price is proved where it's worked out, but only tested of the note as it's written. |
-| Paying part of a hold | If nothing else is paid in between, a hold is paid exactly its amount less the suggested credit note that needs no receipt, and a duplicate nothing. Whatever is paid in between, it's paid no less than zero and no more than that. What's paid is the invoice with that note on it, and perhaps more. That would clear, and it uses up its goods, its freight and its id as if it had. | That a hold is paid all that the other holds leave is only tested. So are that `Books` pays the holds in their order, after the invoices that clear, and that `short_pay` changes nothing else in the output. |
-| Units | Each conversion holds exactly, for its item or for every item. An invoice that bills the same goods in other units gets the same status, amount and variances, and leaves the same ledger. | That nothing else converts is only tested. The suggested releases aren't compared. |
-| Moving an invoice | One that clears is accepted unchanged as an earlier invoice in its place, and leaves the ledger just as clearing it did. So the invoices after it get the same answers. | |
-| Holds | Submitting another invoice never clears a held one. | That a run's holds allow for the invoices that clear after them is only tested. |
-| Refusals | A new invoice is refused only for a number that's too large, or a credit note that's repeated on it or doesn't fit. An earlier one is also refused if it's repeated, bills something on a line that can't be paired, has freight left and no order of its supplier, adds to a total that's too large, or breaks the rule on goods that are taken back, and for nothing else. A repeated receipt is refused. | That good orders, receipts and conversions are accepted is only tested. So are that everyday quantities aren't too large, the size at which a line's cost is too large, and the causes that refusals give. |
+| Pairing | A line of a receipt or an invoice goes to the order line that fits it, if just one does and their units convert. What's left of an invoice's line after its credit notes is judged at that order line's price. | |
+| Clear or hold | An invoice clears exactly when it isn't a duplicate, each line and the sum of the differences are within tolerance, and its freight and tax pass. So one that agrees with its orders and receipts clears. Its amount and variances are right, and every hold has a reason. | Ids are compared by the standard library's `name_key`, which ignores case and spaces at the ends. |
+| Small differences | A cleared invoice's lines together charge no more than their matched goods cost, plus the invoice tolerance. | Each line's cost is rounded to the cent, so a supplier may gain another half a cent a line. |
+| Goods are paid for once | A cleared invoice bills only goods that were ordered, arrived and weren't billed yet, plus the quantity tolerance. They then stay billed. Cleared invoices together never name more of a receipt's goods than it had left. Holding or refusing an invoice uses up nothing. | A quantity that no unit can state is shown rounded up in its sixth place. Goods that a credit note takes back can be billed again, as in the next row. |
+| Goods that are taken back | An earlier invoice's credit notes free a line's goods only if they refund the order's price for them, or what's left of the line is within the price tolerance. | The refund may be a cent short on each line. A credit that's entered on two invoices, or under two ids, counts twice. |
+| Freight | No invoice clears, or is paid in part, with more freight than its order has left. One that clears with freight bills some goods that arrived for that order. | Earlier invoices may go over the order's freight by themselves. |
+| Tax | The tax due and its limit are worked out as above, at the orders' rates. A cleared invoice's tax is over what's due by at most a cent for each line, and one for the freight. | Too little tax, and an earlier invoice's, aren't judged. |
+| The credit note | Every hold but a duplicate offers a credit note that needs no receipt. Added under a new id, with nothing else changed, it clears the invoice. | That a release with a receipt clears the invoice is only tested, and so are the lines of its note. |
+| What that note takes off | It takes back only missing goods, and brings each line that it names to the order's price for what's left, or less if the line was undercharged. It doesn't touch lines that are within tolerance, unless their differences add up to too much. It takes off just the freight that would still be over, and lowers the tax to what's due only if it would be above its limit. | Missing goods may be rounded up in the sixth place. That an undercharged line keeps its own price in the note is only tested. |
+| Paying part of a hold | A hold is paid its amount less that note, and a duplicate nothing. If other invoices are paid first, it may get less, but never more, and never less than zero. The part that's paid would clear as an invoice, and uses up its goods, its freight and its id. | When it gets less, that it gets all that the others leave is only tested. |
+| Units | Each conversion holds exactly. The same goods, billed in other units, get the same status, amount and variances, and use up the same receipts. | The suggested note, and so what's paid now, may differ by the rounding of missing goods. That units convert only as the conversions say is only tested. |
+| Moving an invoice | One that clears is accepted unchanged as an earlier invoice. If it keeps its place in the order, the invoices after it get the same answers. | |
+| Holds | Submitting another invoice never clears a held one. | |
+| Refusals | A new invoice is refused only for a number that's too large, or a credit note that's repeated on it or doesn't fit. An earlier one is refused for those, and otherwise only if it's repeated, bills something on a line that can't be paired, has freight but no order of its supplier, adds to a total that's too large, or takes goods back unrefunded. A repeated receipt is refused. | That good orders, receipts and conversions are accepted is only tested. So is the size at which a cost is too large, and that everyday quantities fit. |
 
-The proofs are about calls that return, so they don't rule out a crash. Arithmetic is checked for overflow at run time, and numbers of any size are tested. `Books`, the report and the command are only tested.
+The explanations are only tested: which reasons a hold or a refusal gives (apart from "duplicate"), the figures in those reasons, and a line's other details, such as how its variance is split.
 
 Generated histories are compared with a model that follows every piece, in src/model.tests. They have several suppliers and orders, an item on two lines of an order, duplicates, credit notes, freight, tax and lines that can't be paired. The model gives each earlier invoice's refusal, each status, the reasons for a hold, the receipts, the freight allowed, the tax due, the credit note and what's paid now. Each release is also applied, to see that it clears, a run's holds are tried again once its clear invoices are paid, and generated books are decided again as their cleared invoices are moved to the earlier ones. Short payments are recorded as above, to see that each leaves just what was paid on the books.
 
