@@ -890,3 +890,55 @@ test "a hold that loses goods to another isn't paid what its suggested note take
     `
   with_tool(() => { expect paid_now(books) == ["250.00", "320.00"] })
 }
+
+test "a payment that other holds lower shows the second note" with scenarios {
+  invoices = [bolt_invoice("I1", 10, "box", "65"), bolt_invoice("I2", 10, "box", "66")]
+  report = """
+    HOLD Acme I1: amount 65.00, variance 5.00
+      line 1: 10 box of bolt for 65.00; PO1 line 1 says 60.00; R1 (10 box)
+      held: line 1 is 5.00 over the order's price (0.00 allowed)
+      released by:
+        a credit note for 5.00
+          5.00 off line 1
+      pay now: 60.00
+    HOLD Acme I2: amount 66.00, variance 6.00
+      line 1: 10 box of bolt for 66.00; PO1 line 1 says 60.00; R1 (10 box)
+      held: line 1 is 6.00 over the order's price (0.00 allowed)
+      released by:
+        a credit note for 6.00
+          6.00 off line 1
+      pay now: 30.00
+        other holds are paid first, so also withhold 30.00
+          30.00 and 5 box off line 1
+
+    """
+  expect_report(with_short_pay(taxed_books(15, [], invoices)), 1, report)
+}
+
+test "the second note has freight and tax, and ends its decision in --json" with scenarios {
+  invoices = [
+    whole_invoice("I1", "65", `"freight":25,"tax":18`),
+    whole_invoice("I2", "66", `"freight":25,"tax":18.20`),
+  ]
+  books = with_short_pay(taxed_books(15, [], invoices))
+  rows = """
+      pay now: 54.00
+        other holds are paid first, so also withhold 48.00
+          30.00 and 5 box off line 1
+          10.00 off freight
+          8.00 off tax
+
+    """
+  ending = `
+    "pay_now":54.00,"also_withhold":{"receipt":[],
+    "credit_note":[{"line":1,"amount":30.00,"goods":{"quantity":5.000000,"unit":"box"}}],
+    "freight":10.00,"tax":8.00}}
+    `
+  with_tool(() => {
+    expect run_command("", input: books).stdout.ends_with(rows)
+
+    decisions = json.parse(run_command("--json", input: books).stdout).root()
+    expect decisions.item(0).json().ends_with(`"pay_now":102.00}`)
+    expect decisions.item(1).json().ends_with(ending.words().list().join(""))
+  })
+}
