@@ -4,6 +4,7 @@ import ./documents { CreditLine, CreditNote, InvoiceLine, OrderLine, ReceiptLine
 import ./model { Limits, Model, cents_on, cost, stated, verdict_of }
 import ./numbers { Amount, Percent }
 import ./refusal { Mismatch, Refusal }
+import ./report
 import ./samples { credited, with_note }
 import ./units { Factor, Measure, Quantity }
 
@@ -472,7 +473,37 @@ test "short_pay adds the model's figure to each hold, and changes nothing else" 
   expect books.decide() == expected
 }
 
-test "payments that are recorded as README.md says leave just what was paid on the books" (
+// Reads the credit notes that the report shows, from the one that needs no receipt on.
+fn notes_shown(printed: Str) -> List<CreditNote> {
+  var notes = List<CreditNote>()
+  for row in printed.lines() {
+    match row.words().list() {
+      ["or", "by:"] => notes.clear()
+      [.., "note", "for", _] | [.., "withhold", _] => {
+        notes.push(CreditNote { id: "shown {notes.size}", lines: [] })
+      }
+      [amount, "off", "freight"] => notes[notes.size - 1].freight = printed_amount(amount)
+      [amount, "off", "tax"] => notes[notes.size - 1].tax = printed_amount(amount)
+      [amount, "off", "line", line] =>
+        notes[notes.size - 1].lines.push(printed_credit(line, amount))
+      [amount, "and", quantity, unit, "off", "line", line] => {
+        goods = Measure { quantity: json.decode<Quantity>(quantity), unit }
+        notes[notes.size - 1].lines.push(CreditLine { ..printed_credit(line, amount), goods })
+      }
+      else => {}
+    }
+  }
+
+  notes
+}
+
+fn printed_amount(word: Str) -> Amount { json.decode<Amount>(word) }
+
+fn printed_credit(line: Str, amount: Str) -> CreditLine {
+  CreditLine { line: json.decode<Int>(line), amount: printed_amount(amount) }
+}
+
+test "payments that are recorded with the notes shown leave just what was paid on the books" (
   limits: Limits,
   stock: [Pieces; 5],
   bills: Bills,
@@ -488,12 +519,9 @@ test "payments that are recorded as README.md says leave just what was paid on t
     paid = decision.pay_now else continue
     if paid == 0 { continue }
 
-    var invoice = with_note(books.invoices[index], decision.releases[decision.releases.size - 1])
-    expect paid.units <= cents_on(invoice)
-    if paid.units < cents_on(invoice) {
-      again = Books { ..next, invoices: [invoice] }.decide()[0]
-      invoice = with_note(invoice, again.releases[again.releases.size - 1])
-    }
+    var invoice = copy books.invoices[index]
+    invoice.credit_notes += notes_shown(report.describe(decision))
+    expect cents_on(invoice) == paid.units
 
     cleared = Books { ..next, invoices: [invoice] }.decide()[0]
     expect (cleared.status, cleared.amount) == (:clear, paid)
