@@ -1,8 +1,5 @@
 # Notes
 
-## Open questions
-- What should be paid now on two holds that bill the same goods or freight, or have the same id? Each one's amount less its suggested credit note would pay twice, against rules 1, 2 and 9. So the one that's listed first gets them, and the later one's `pay now` is lower than that. Should the report also say what else is withheld? It doesn't, because of rule 10, so the clerk needs another run to see it.
-
 ## Rules that must always hold
 1. We pay only for goods that were ordered and arrived, give or take the quantity tolerance, and for their freight and tax.
 2. A received unit never supports payment on two invoices. An earlier invoice's goods are freed only if they were refunded, to within a cent, or what's left of the line is within the price tolerance.
@@ -13,8 +10,9 @@
 7. An invoice that agrees with its order and receipts is cleared.
 8. An invoice that clears can be moved, unchanged, to the earlier invoices, and the invoices after it then get the same answers as they would have in the same run. Cleared invoices are moved in their order.
 9. No invoice clears, or is paid in part, with freight that takes its order's total above what the order allows, however it's split among invoices.
-10. Turning on `short_pay` changes nothing in the output but the new figure.
+10. Turning on `short_pay` changes nothing in the output but the new figure, and the second note that goes with a lowered one.
 11. What's paid now is never below zero, and never includes anything that the suggested credit note takes off.
+12. A part-paid hold, recorded with the notes shown, leaves exactly its `pay now` on the books.
 
 ## Other rules
 - A tax rate above 100% is refused.
@@ -30,7 +28,7 @@
 - Each release's credit note takes off the freight that would still be over once its lines are credited. If the tax would then be above its limit, the note brings it down to the tax due. A hold for freight or tax alone has one release, a note with no lines.
 - A credit note that takes more freight or tax than is left is refused, on a new invoice or an earlier one. A note for freight or tax alone still has `lines`, which is empty.
 - New invoices are decided in the order that they're listed, and the first to clear gets the goods. Receipts are used up in the order that they're listed. A held invoice reserves nothing, so its hold allows for every invoice that clears in the run, even a later one. It doesn't allow for other holds: if two wait for the same goods, one receipt may release only the first.
-- With `short_pay`, what's paid now on a hold is its amount less the suggested credit note that needs no receipt, freight and tax included, and 0.00 for a duplicate. Holds are paid in the order that they're listed, after every invoice that clears. If one is paid anything, it uses up its id and the goods and freight that it's paid for. A later hold that needed those is paid what would clear with its suggested note and then a second one, or 0.00 if it has the same id.
+- With `short_pay`, what's paid now on a hold is its amount less the suggested credit note that needs no receipt, freight and tax included, and 0.00 for a duplicate. Holds are paid in the order that they're listed, after every invoice that clears. If one is paid anything, it uses up its id and the goods and freight that it's paid for. A later hold that needed those is paid what would clear with its suggested note and then a second one, or 0.00 if it has the same id. The second note is shown if it lowers the payment, and something is still paid.
 - An earlier invoice is accepted even if it overcharged. If it billed more than has arrived, the next receipts go to it first.
 - An earlier invoice's paired line is refused, and all the input with it, if both of these are true. A new invoice with such notes is judged on what's left of it.
   - What's left after all its credit notes is over the price tolerance. A line with no goods left has none, and the invoice tolerance plays no part.

@@ -80,15 +80,21 @@ With `"short_pay": true` in the books, each hold ends with its undisputed part. 
           5.00 off line 1
       pay now: 60.00
 
-That's the amount less the suggested credit note that needs no receipt, which is the last one, with its freight and tax. It's 0.00 for a duplicate, and if the whole invoice is in dispute. With `--json`, a held decision ends with `pay_now`. Nothing else changes, so the exit code is still 1.
+That's the amount less the suggested credit note that needs no receipt, which is the last one, with its freight and tax. It's 0.00 for a duplicate, and if the whole invoice is in dispute. With `--json`, a held decision ends with `pay_now`, and any `also_withhold` after it. Nothing else changes, so the exit code is still 1.
 
 **To record the payment, enter what was withheld as a credit note on the invoice, and move it to `earlier_invoices`,** after those that cleared. Enter the suggested note as it's written, with its goods, freight and tax, and don't enter it again if the supplier sends its own. Goods that it takes back can be billed on a new invoice when they arrive. Don't move an invoice that was paid 0.00.
 
-**Two holds are never paid for the same goods or freight, or under the same id.** The one that's listed first gets them, so a later one's figure can be lower than its amount less its note. In the example, 15 boxes arrived and I1 is paid for 10. So I2, which also bills 10, is paid 30.00 for the other 5, though its note only takes 6.00 off 66.00. To record such a payment, move the ones before it, enter its suggested note, and run it again by itself. It's then held for the rest of what was withheld. Enter the note that's suggested for that too, and move it without paying again. **Do that before you add any receipts,** or it may clear in full though part of it is paid.
+**Two holds are never paid for the same goods or freight, or under the same id.** The one that's listed first gets them, so a later one's figure can be lower than its amount less its note. In the example, 15 boxes arrived and I1 is paid for 10. So I2, which also bills 10, is paid 30.00 for the other 5, though its note only takes 6.00 off 66.00. The report shows the rest as a second note:
+
+      pay now: 30.00
+        other holds are paid first, so also withhold 30.00
+          30.00 and 5 box off line 1
+
+**Enter both notes, the suggested one first, and move part-paid invoices in their order.** With `--json`, the second note is `also_withhold`, in the form of a release.
 
 ## The library
 
-The library is the modules in src/ apart from main, and does no input or output. `Books.decide` in src/books.stet matches a batch, and a `Ledger` takes one document at a time. Its answer is the `Decision` in src/decision.stet. A hold is for the ledger as it stands, so submit the invoice again if another clears for the same goods or freight, as `Books.decide` does. `Release.note` gives a release's whole credit note, with its freight and tax. Books with `short_pay` fill in each hold's `pay_now`, by `Ledger.short_pay`, which records the payment and returns the invoice with what was withheld. This program can go in src/:
+The library is the modules in src/ apart from main, and does no input or output. `Books.decide` in src/books.stet matches a batch, and a `Ledger` takes one document at a time. Its answer is the `Decision` in src/decision.stet. A hold is for the ledger as it stands, so submit the invoice again if another clears for the same goods or freight, as `Books.decide` does. `Release.note` gives a release's whole credit note, with its freight and tax. Books with `short_pay` fill in each hold's `pay_now` and `also_withhold`, by `Ledger.short_pay`, which records the payment and returns the invoice with what was withheld. This program can go in src/:
 
 ```stet
 import ./documents { Invoice, InvoiceLine, Order, OrderLine, Receipt, ReceiptLine }
@@ -136,6 +142,6 @@ The proofs are about the library's `Ledger`, which matches one document at a tim
 
 The explanations are only tested: which reasons a hold or a refusal gives (apart from "duplicate"), the figures in those reasons, and a line's other details, such as how its variance is split.
 
-Generated histories are compared with a model that follows every piece, in src/model.tests. They have several suppliers and orders, an item on two lines of an order, duplicates, credit notes, freight, tax and lines that can't be paired. The model gives each earlier invoice's refusal, each status, the reasons for a hold, the receipts, the freight allowed, the tax due, the credit note and what's paid now. Each release is also applied, to see that it clears, a run's holds are tried again once its clear invoices are paid, and generated books are decided again as their cleared invoices are moved to the earlier ones. Short payments are recorded as above, to see that each leaves just what was paid on the books.
+Generated histories are compared with a model that follows every piece, in src/model.tests. They have several suppliers and orders, an item on two lines of an order, duplicates, credit notes, freight, tax and lines that can't be paired. The model gives each earlier invoice's refusal, each status, the reasons for a hold, the receipts, the freight allowed, the tax due, the credit note and what's paid now. Each release is also applied, to see that it clears, a run's holds are tried again once its clear invoices are paid, and generated books are decided again as their cleared invoices are moved to the earlier ones. Short payments are recorded from the printed report, to see that each leaves just what was paid on the books.
 
 NOTES.md has the decisions that were made where SPEC.md is silent.

@@ -12,3 +12,5 @@ HOLD Acme I2: amount 66.00, variance 6.00
     a credit note for 6.00
       6.00 off line 1
   pay now: 30.00
+    other holds are paid first, so also withhold 30.00
+      30.00 and 5 box off line 1

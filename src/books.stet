@@ -42,7 +42,9 @@ pub fn Books.decide(self) -> List<Decision> {
   if @short_pay {
     for index, edit decision in decisions {
       if decision.status == :hold {
-        decision.pay_now = ledger.short_pay(@invoices[index], decision)?.amount else 0
+        payment = ledger.short_pay(@invoices[index], decision)
+        decision.pay_now = payment?.amount else 0
+        decision.also_withhold = payment?.also_withhold
       }
     }
   }

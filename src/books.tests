@@ -453,7 +453,7 @@ fn short_paid_books(limits: Limits, stock: [Pieces; 5], bills: [Bill]) -> Books 
   Books { ..books_of(limits, deliveries, bills), short_pay: true }
 }
 
-test "short_pay adds the model's figure to each hold, and changes nothing else" (
+test "short_pay adds the model's figure and note to each hold, and changes nothing else" (
   limits: Limits,
   stock: [Pieces; 5],
   bills: Bills,
@@ -466,7 +466,9 @@ test "short_pay adds the model's figure to each hold, and changes nothing else" 
   for index, invoice in books.invoices {
     expect expected[index].pay_now is none
     if held[index] {
-      expected[index].pay_now = Amount.units(model.short_pay(invoice, unpaid.submit(invoice)))
+      (amount, second_note) = model.short_pay(invoice, unpaid.submit(invoice))
+      expected[index].pay_now = amount
+      expected[index].also_withhold = second_note
     }
   }
 

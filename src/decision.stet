@@ -26,6 +26,8 @@ pub data Decision {
   tax: Tax?,
   // The part of a held invoice that can be paid now. Only Books with `short_pay` give it.
   pay_now: Amount? = none,
+  // If other holds are paid first and lower that, this comes off as well as the last release.
+  also_withhold: Release? = none,
 }
 
 pub Decision is Json

@@ -514,7 +514,8 @@ spec fn is_withheld_from(rest: Invoice, invoice: Invoice, release: Release) -> B
 }
 
 // The part of a held invoice that's paid. `invoice` has what's withheld among its credit notes.
-pub data Payment { invoice: Invoice, amount: Amount }
+// `also_withhold` is the second of those, if other payments made this one lower.
+pub data Payment { invoice: Invoice, amount: Amount, also_withhold: Release? = none }
 
 // Pays what's left of a held invoice after the suggested credit note that needs no receipt. That
 // uses up its goods, its freight and its id, as clearing does. If other payments have taken some of
@@ -538,6 +539,17 @@ pub fn Ledger.short_pay(edit self, invoice: Invoice, held: Decision) -> Payment?
     held.releases.last() is some(release)
       and is_withheld_from(paid.invoice, invoice, release)
       and paid.amount.units <= before.cents_on(invoice) - cents_in(release)
+  }
+
+  // The suggested note and the second one account for every cent that isn't paid.
+  claim if succeeds and result is some(paid) and held.releases.last() is some(release) {
+    rest = before.cents_on(invoice) - cents_in(release)
+    match paid.also_withhold {
+      none => paid.amount.units == rest
+      some(more) => paid.amount.units == rest - cents_in(more)
+        and more.receipt.is_empty()
+        and paid.invoice == withhold(withhold(invoice, release), more)
+    }
   }
 
   // It's paid all the rest, if that would clear.
@@ -567,11 +579,25 @@ pub fn Ledger.short_pay(edit self, invoice: Invoice, held: Decision) -> Payment?
   rest = withhold(invoice, release)
   decision = @submit(rest)
   proof note_comes_off(before, invoice, rest, rest.credit_notes[invoice.credit_notes.size])
+  if decision.status == :clear { return Payment { invoice: rest, amount: decision.amount } }
 
-  // This decision's note is for the ledger as it stands, so there's never a third.
-  if decision.status == :hold { return @short_pay(rest, decision) }
+  more = decision.releases.last() else return none
+  if more.total() == decision.amount { return none }
 
-  Payment { invoice: rest, amount: decision.amount }
+  // This note is for the ledger as it stands, so there's never a third.
+  spec once = rest
+  less = withhold(rest, more)
+  lowered = @submit(less)
+  proof note_comes_off(before, once, less, less.credit_notes[once.credit_notes.size])
+  if lowered.status == :hold {
+    panic("a suggested note clears, as `suggested_credit_clears` proves")
+  }
+
+  Payment {
+    invoice: less,
+    amount: lowered.amount,
+    also_withhold: if more.total() > 0 { more } else { none },
+  }
 }
 
 fn withhold(take invoice: Invoice, release: Release) -> Invoice {

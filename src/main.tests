@@ -942,3 +942,22 @@ test "the second note has freight and tax, and ends its decision in --json" with
     expect decisions.item(1).json().ends_with(ending.words().list().join(""))
   })
 }
+
+test "no second note is shown if the payment isn't lowered, or nothing is paid" with scenarios {
+  // I2's bolts are free, so losing five boxes of them to I1 costs it nothing.
+  with_bolts = `"lines":[{"item":"nut","quantity":1,"unit":"box","amount":3},`
+  nuts = `{"item":"nut","quantity":1,"unit":"box"}`
+  first = bolt_invoice("I1", 10, "box", "65")
+  free = taxed_books(
+    15,
+    [],
+    [first, bolt_invoice("I2", 10, "box", "0").replace(`"lines":[`, with_bolts)],
+  )
+    .replace(`"price":6}`, `"price":6},` + nuts.replace("}", `,"price":2}`))
+    .replace(`15,"unit":"box"}`, `15,"unit":"box"},` + nuts)
+  gone = taxed_books(10, [], [first, bolt_invoice("I2", 10, "box", "66")])
+  with_tool(() => {
+    expect run_command("", input: with_short_pay(free)).stdout.ends_with("  pay now: 2.00\n")
+    expect run_command("", input: with_short_pay(gone)).stdout.ends_with("  pay now: 0.00\n")
+  })
+}

@@ -1,7 +1,7 @@
 // A slow, plain version of the matching rules, which follows every single piece. It shares none of
 // the library's logic. A box holds 4 pieces, and nothing converts to any other unit.
 import ./decision {
-  Decision, Excess, Freight, Hold, Overage, Overcharge, SmallDifferences, Tax, Unpaired,
+  Decision, Excess, Freight, Hold, Overage, Overcharge, Release, SmallDifferences, Tax, Unpaired,
 }
 import ./documents { CreditLine, CreditNote, Invoice, InvoiceLine, Order, Receipt }
 import ./numbers { Amount, Percent }
@@ -407,23 +407,36 @@ pub fn Model.submit(edit self, invoice: Invoice) -> Verdict {
   }
 }
 
+fn Verdict.release(self) -> Release {
+  Release {
+    receipt: [],
+    credit_note: @credit_note,
+    freight: if @off_freight > 0 { @off_freight } else { none },
+    tax: if @off_tax > 0 { @off_tax } else { none },
+  }
+}
+
 fn Verdict.withheld_from(self, take invoice: Invoice) -> Invoice {
   note = CreditNote { id: "withheld", lines: @credit_note, freight: @off_freight, tax: @off_tax }
   invoice.credit_notes.push(note)
   invoice
 }
 
-// Returns the cents that a clerk pays now on a hold, and records the payment if there is one.
-pub fn Model.short_pay(edit self, invoice: Invoice, held: Verdict) -> Int {
-  if @has_paid(invoice) { return 0 }
+// Returns what a clerk pays now on a hold, and the second note if that lowers a payment. It records
+// the payment if there is one.
+pub fn Model.short_pay(edit self, invoice: Invoice, held: Verdict) -> (Amount, Release?) {
+  if @has_paid(invoice) { return (0, none) }
 
   // Whatever was paid for on other holds is withheld too.
   undisputed = held.withheld_from(invoice)
   var trial = copy self
-  rest = trial.submit(undisputed).withheld_from(undisputed)
+  again = trial.submit(undisputed)
+  rest = again.withheld_from(undisputed)
   cents = cents_on(rest)
-  if cents > 0 { @add_earlier_invoice(rest) }
-  cents
+  if cents == 0 { return (0, none) }
+
+  @add_earlier_invoice(rest)
+  (Amount.units(cents), if cents < cents_on(undisputed) { again.release() } else { none })
 }
 
 // Puts the library's answer in the model's terms.

@@ -18,6 +18,10 @@ pub fn describe(decision: Decision) -> Text {
   }
 
   if decision.pay_now is some(amount) { rows.push("  pay now: {amount}") }
+  if decision.also_withhold is some(more) {
+    rows.push("    other holds are paid first, so also withhold {more.total()}")
+    for row in describe_credits(more) { rows.push("      {row}") }
+  }
 
   // Names come from suppliers, and a line break in one could forge a CLEAR.
   rows.map(row => "{printf.replace_control_chars(row)}\n").join("")
@@ -47,15 +51,20 @@ fn describe_hold(hold: Hold) -> Text {
 fn describe_release(release: Release) -> List<Text> {
   var rows = List<Text>()
   for line in release.receipt { rows.push("a receipt for {describe_goods(line)}") }
-  var credits = release.credit_note.map(credit => describe_credit(credit))
-  if release.freight is some(amount) { credits.push("{amount} off freight") }
-  if release.tax is some(amount) { credits.push("{amount} off tax") }
+  credits = describe_credits(release)
   if not credits.is_empty() {
     joiner = if rows.is_empty() { "" } else { "and " }
     rows.push("{joiner}a credit note for {release.total()}")
     for credit in credits { rows.push("  {credit}") }
   }
 
+  rows
+}
+
+fn describe_credits(release: Release) -> List<Text> {
+  var rows = release.credit_note.map(credit => describe_credit(credit))
+  if release.freight is some(amount) { rows.push("{amount} off freight") }
+  if release.tax is some(amount) { rows.push("{amount} off tax") }
   rows
 }
 
