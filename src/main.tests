@@ -961,3 +961,25 @@ test "no second note is shown if the payment isn't lowered, or nothing is paid" 
     expect run_command("", input: with_short_pay(gone)).stdout.ends_with("  pay now: 0.00\n")
   })
 }
+
+test "an invoice id with a space left out is a duplicate, but one with a hyphen isn't"
+    with scenarios {
+  invoices = ["INV1", "INV-1"].map(id => bolt_invoice(id, 10, "box", "60"))
+  report = """
+    HOLD Acme INV1: amount 60.00, variance 60.00
+      held: this supplier's invoice with the same id was already approved
+    CLEAR Acme INV-1: amount 60.00, variance 0.00
+      line 1: 10 box of bolt for 60.00; PO1 line 1 says 60.00; R1 (10 box)
+
+    """
+  expect_report(taxed_books(20, [bolt_invoice("INV 1", 10, "box", "60")], invoices), 1, report)
+}
+
+test "a receipt that's entered again with a zero-width space is refused" with scenarios {
+  books = bolt_books(["R1", `R1\u200b`], [], [bolt_invoice("I1", 20, "box", "120")])
+  with_tool(() => {
+    result = run_command("", input: books)
+    expect (result.exit_code, result.stdout) == (2, "")
+    expect result.stderr.contains("receipt R1") and result.stderr.contains("its id is used twice")
+  })
+}
