@@ -245,3 +245,75 @@ test "a credit for all of a line's goods may be rounded up, but no further" {
   expect ledger.submit(credited(bill, [more])) fails Refusal { cause: :over_credited, .. }
   expect ledger.submit(credited(bill, [all])).status == :clear
 }
+
+// What a reader sees in an id. Each has two spellings, which differ in case or in how an accent is
+// typed.
+table Sign | one: Str   | other: Str {
+  letter   | "i"        | "I"
+  accented | "\u{e9}"   | "E\u{301}"
+  plain    | "e"        | "E"
+  greek    | "\u{3c2}"  | "\u{3a3}"
+  digit    | "1"        | "1"
+  zero     | "0"        | "0"
+  hyphen   | "-"        | "-"
+  dash     | "\u{2013}" | "\u{2013}"
+  slash    | "/"        | "/"
+  dot      | "."        | "."
+  bar      | "_"        | "_"
+}
+
+// White space, and then default ignorable characters, from all over Unicode.
+const unseen = " \t\n\u{b}\r\u{85}\u{a0}\u{1680}\u{2003}\u{2028}\u{202f}\u{3000}"
+  + "\u{ad}\u{34f}\u{61c}\u{115f}\u{180e}\u{200b}\u{200d}\u{200e}\u{202e}\u{2060}\u{3164}"
+  + "\u{fe0f}\u{feff}\u{ffa0}\u{1d173}\u{e0001}\u{e0100}"
+
+// Which signs have their other spelling, and where unseen characters go.
+data Typing { respelled: [Bool; 4], slips: List<(u8, u8)> }
+type Signs = List<Sign> where 1 <= it.size <= 4
+
+fn Typing.id(self, signs: Signs) -> Id {
+  var chars = List<Char>()
+  for index, sign in signs {
+    chars += (if @respelled[index] { sign.other } else { sign.one }).char_list()
+  }
+
+  choices = unseen.char_list()
+  for (at, which) in @slips {
+    chars.insert(Int(at) % (chars.size + 1), choices[Int(which) % choices.size])
+  }
+
+  chars.map(char => "{char}").join("")
+}
+
+fn is_repeat(enter: fn() fails Refusal) -> Bool {
+  enter() catch refusal {
+    expect refusal.cause == :repeated_id
+    return true
+  }
+
+  false
+}
+
+test "two documents have the same id exactly when a reader sees the same signs" (
+  signs: Signs,
+  others: Signs?,
+  typings: (Typing, Typing),
+) {
+  first = typings.0.id(signs)
+  second = typings.1.id(others else signs)
+  is_same = signs == (others else signs)
+
+  var ledger = ordered()
+  ledger.add_receipt(receipt(first, "bolt", 5, "box"))
+  expect is_repeat(() => ledger.add_receipt(receipt(second, "bolt", 5, "box"))) == is_same
+
+  bolts = [line("bolt", 1, "box", 6)]
+  notes = [first, second].map(id => CreditNote { id, lines: [] })
+  noted = Invoice { ..invoice("noted", bolts), credit_notes: notes }
+  expect is_repeat(() => { _ = ledger.submit(noted) }) == is_same
+
+  expect ledger.submit(invoice(first, bolts)).status == :clear
+  var next_run = copy ledger
+  expect ledger.submit(invoice(second, bolts)).holds.has(:duplicate) == is_same
+  expect is_repeat(() => next_run.add_earlier_invoice(invoice(second, bolts))) == is_same
+}
