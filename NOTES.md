@@ -36,7 +36,7 @@
 - One credit note may be entered on several invoices. It's the clerk's job to enter each part of it once.
 - A fixed tolerance isn't limited by the line's cost.
 - An invoice is held as a duplicate if the same supplier has an approved one with the same id. Nothing releases it.
-- The ids of invoices, receipts and credit notes are compared without case or spaces at their ends. Orders, suppliers, items and units have to be spelled exactly.
+- The ids of invoices, receipts and credit notes are compared without case, white space or invisible characters (Unicode's default ignorable ones), wherever they are. Hyphens and other marks count. Orders, suppliers, items and units have to be spelled exactly.
 - A new invoice's line that can't be paired, such as freight that's entered as a line, is a hold, and the suggested credit note cancels it. Where the records are at fault, as with a missing conversion, mending them is the better way.
 - An earlier invoice's line that can't be paired, for whatever reason, is accepted if it has no goods and no amount left after its credit notes, or never had any. It uses up nothing, and the invoice's other lines and its id count as usual.
 - All the input is refused if an earlier invoice has any other line that can't be paired, if a receipt has one at all, if either has a repeated id, if an order's id is repeated, if conversions contradict one another, or if a credit note is repeated on its invoice or doesn't fit it. An item's own conversion doesn't override a general one.

@@ -1,7 +1,6 @@
 // What the documents say that each of their lines is for. Only claims use these.
-import unicode
 import ./accounts { Charge }
-import ./documents { CreditLine, CreditNote, Invoice, InvoiceLine, Receipt, ReceiptLine }
+import ./documents { CreditLine, CreditNote, Invoice, InvoiceLine, Receipt, ReceiptLine, id_key }
 import ./extras { Extras }
 import ./numbers { Amount, Price, cents_for }
 import ./orders { Orders, Reference }
@@ -182,7 +181,7 @@ pub spec fn note_fits(lines: [InvoiceLine], notes: [CreditNote], at: Int, units:
 }
 
 pub spec fn is_new_id(id: Str, notes: [CreditNote]) -> Bool {
-  every note in notes { unicode.name_key(note.id) != unicode.name_key(id) }
+  every note in notes { id_key(note.id) != id_key(id) }
 }
 
 pub spec fn are_lines_acceptable(invoice: Invoice, orders: Orders, units: Units) -> Bool {

@@ -66,6 +66,7 @@ table Number | id: Str {
   first      | "I1"
   retyped    | " i1"
   second     | "I2"
+  spaced     | "I \u{200b}2"
   third      | "I3"
   fourth     | "I4"
 }

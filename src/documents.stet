@@ -1,9 +1,21 @@
 // The documents that a match is made from.
+import unicode
 import ./numbers { Amount, Percent }
 import ./units { Measure, Quantity }
 
 pub type Id = Text where not it.is_blank(), "can't be blank"
 pub type UnitPrice = Decimal(6) where it >= 0
+
+// Two ids are the same if their keys are. A document that's typed in twice may differ in case,
+// white space or invisible characters.
+pub fn id_key(id: Str) -> Text {
+  var visible = ""
+  for char in id.chars {
+    if not char.is_space() and not unicode.is_default_ignorable(char) { visible.push_char(char) }
+  }
+
+  unicode.name_key(visible)
+}
 
 // A line's position in its document, from 1.
 pub type LineNumber = Int where it >= 1

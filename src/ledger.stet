@@ -2,13 +2,14 @@
 // submit each new invoice. A call that's refused changes nothing.
 part proofs/ledger
 
-import unicode
 import ./accounts {
   Accounts, Balance, Charge, Entry, available_to, drawn, is_billed, lines_for, unbilled,
 }
 import ./billing
 import ./decision { Decision, LineResult, Pairing, Release, Support }
-import ./documents { CreditLine, CreditNote, Id, Invoice, InvoiceLine, Order, Receipt, ReceiptLine }
+import ./documents {
+  CreditLine, CreditNote, Id, Invoice, InvoiceLine, Order, Receipt, ReceiptLine, id_key,
+}
 import ./extras { FreightAccounts, Terms }
 import ./holds
 import ./numbers { Amount, Count, cents_for, hundred_percent, max_count }
@@ -26,7 +27,7 @@ pub type Ledger {
   orders: Orders = Orders(),
   accounts: Accounts = Accounts(),
   freight: FreightAccounts = FreightAccounts(),
-  // Ids are kept by their `name_key`, since a document that's typed in twice may differ in case.
+  // Ids are kept by their `id_key`.
   receipt_ids: Set<Text> = Set(),
   // These are suppliers and invoice ids.
   approved: Set<(Text, Text)> = Set(),
@@ -153,10 +154,10 @@ pub fn Ledger.add_receipt(edit self, receipt: Receipt) {
   }
 
   // A receipt that's entered twice doesn't bring its goods twice.
-  spec key = unicode.name_key(receipt.id)
+  spec key = id_key(receipt.id)
   claim if succeeds { not before.receipt_ids.has(key) and @receipt_ids.has(key) }
 
-  id = unicode.name_key(receipt.id)
+  id = id_key(receipt.id)
   if @receipt_ids.has(id) {
     fail Refusal { place: "receipt {receipt.id}", cause: :repeated_id }
   }
@@ -179,7 +180,7 @@ pub fn Ledger.add_receipt(edit self, receipt: Receipt) {
   _ = @receipt_ids.add(id)
 }
 
-fn key_of(invoice: Invoice) -> (Text, Text) { (invoice.supplier, unicode.name_key(invoice.id)) }
+fn key_of(invoice: Invoice) -> (Text, Text) { (invoice.supplier, id_key(invoice.id)) }
 
 spec fn Ledger.charges_of(self, invoice: Invoice) -> [Charge] {
   billing.charges_of(invoice, @orders, @units)
@@ -195,7 +196,7 @@ spec fn Ledger.terms_of(self, invoice: Invoice) -> Terms {
 }
 
 spec fn Ledger.has_approved(self, invoice: Invoice) -> Bool {
-  @approved.has((invoice.supplier, unicode.name_key(invoice.id)))
+  @approved.has((invoice.supplier, id_key(invoice.id)))
 }
 
 // It's `before`, with the invoice's goods billed, its freight charged and its id used up.
@@ -609,11 +610,11 @@ fn withhold(take invoice: Invoice, release: Release) -> Invoice {
 fn unused_id(notes: [CreditNote]) -> Id {
   claim billing.is_new_id(result, notes)
 
-  used = Set.of(notes.map(note => unicode.name_key(note.id)))
+  used = Set.of(notes.map(note => id_key(note.id)))
   var number = 1
   loop {
     id: Id = "withheld {number}"
-    if not used.has(unicode.name_key(id)) { return id }
+    if not used.has(id_key(id)) { return id }
     number += 1
   }
 }

@@ -863,7 +863,10 @@ test "a hold that's paid nothing leaves its id and its goods for the next" with 
 }
 
 test "a hold is paid now whatever its own credit notes are called" with scenarios {
-  notes = `"credit_notes":[{"id":"Withheld 1","lines":[]},{"id":" withheld 3","lines":[]}]`
+  notes = `"credit_notes":[{"id":"Withheld 1","lines":[]},{"id":" withheld 3","lines":[]}]`.replace(
+    "Withheld 1",
+    each("Withheld 1", "withheld1"),
+  )
   invoices = [bolt_invoice("I1", 10, "box", "65"), whole_invoice("I2", "66", notes)]
   with_tool(() => {
     expect paid_now(taxed_books(15, [], invoices)) == ["60.00", "30.00"]

@@ -233,11 +233,11 @@ fn Model.tax_range(self, invoice: Invoice, freight: Amount) -> (Amount, Amount) 
   (Amount.units(due), Amount.units(taxes.sum(tax => (tax * 100).to_int(:up))))
 }
 
+// The only invisible character that the model knows is the zero-width space.
+fn spelling(id: Str) -> Text { id.replace(" ", "").replace("\u{200b}", "").lower_ascii() }
+
 fn Model.has_paid(self, invoice: Invoice) -> Bool {
-  @paid.any(
-    each => each.supplier == invoice.supplier
-      and each.id.trim().equals_no_case_ascii(invoice.id.trim())
-  )
+  @paid.any(each => each.supplier == invoice.supplier and spelling(each.id) == spelling(invoice.id))
 }
 
 pub fn Model.add_earlier_invoice(edit self, invoice: Invoice) {

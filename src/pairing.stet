@@ -1,9 +1,8 @@
 // Turns the lines of receipts and invoices into counts on accounts, and checks their numbers'
 // ranges.
-import unicode
 import ./accounts { Charge }
 import ./billing { Left }
-import ./documents { CreditLine, CreditNote, Invoice, InvoiceLine, Receipt }
+import ./documents { CreditLine, CreditNote, Invoice, InvoiceLine, Receipt, id_key }
 import ./extras { Extras }
 import ./numbers { Amount, Count, Price, cents_for, max_count }
 import ./orders { Orders, Reference }
@@ -154,10 +153,10 @@ pub fn pair_invoice(invoice: Invoice, orders: Orders, units: Units) -> List<Pair
 
     invariant every at in 0..done { billing.note_fits(invoice.lines, notes, at, units) }
     invariant every key: Text {
-      ids.has(key) == any each in notes[..done] { unicode.name_key(each.id) == key }
+      ids.has(key) == any each in notes[..done] { id_key(each.id) == key }
     }
 
-    if not ids.add(unicode.name_key(note.id)) { fail note_refusal(invoice, note, :repeated_id) }
+    if not ids.add(id_key(note.id)) { fail note_refusal(invoice, note, :repeated_id) }
     apply_all(edit lines, note.lines) catch cause { fail note_refusal(invoice, note, cause) }
   }
 
