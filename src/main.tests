@@ -986,3 +986,70 @@ test "a receipt that's entered again with a zero-width space is refused" with sc
     expect result.stderr.contains("receipt R1") and result.stderr.contains("its id is used twice")
   })
 }
+
+test "what rounding leaves of a delivery doesn't get the next invoice's freight paid"
+    with scenarios {
+  books = `
+    {"short_pay":true,"conversions":[{"unit":"lb","equals":0.45359237,"of":"kg"}],
+    "orders":[{"id":"PO1","supplier":"Acme","freight":80,"tax_percent":20,"lines":[
+      {"item":"steel","quantity":2000,"unit":"kg","price":2}]}],
+    "receipts":[{"id":"R1","order":"PO1","lines":[{"item":"steel","quantity":1000,"unit":"lb"}]}],
+    "earlier_invoices":[],
+    "invoices":[
+      {"id":"I1","supplier":"Acme","order":"PO1","freight":40,"tax":189.44,"lines":[
+        {"item":"steel","quantity":453.59,"unit":"kg","amount":907.18}]},
+      {"id":"I2","supplier":"Acme","order":"PO1","freight":40,"tax":408,"lines":[
+        {"item":"steel","quantity":1000,"unit":"kg","amount":2000}]}]}
+    `
+  report = """
+    CLEAR Acme I1: amount 1136.62, variance 0.00
+      line 1: 453.59 kg of steel for 907.18; PO1 line 1 says 907.18; R1 (453.59 kg)
+      freight: 40.00; 80.00 allowed
+      tax: 189.44; 189.44 due
+    HOLD Acme I2: amount 2448.00, variance 2000.00
+      line 1: 1000 kg of steel for 2000.00; PO1 line 1 says 2000.00; R1 (0.00237 kg)
+      freight: 40.00; 40.00 allowed
+      tax: 408.00; 408.00 due
+      held: line 1 bills 999.99763 kg more than is received and unbilled
+      released by:
+        a receipt for 999.99763 kg of steel on PO1 line 1
+      or by:
+        a credit note for 2400.00
+          2000.00 and 999.99763 kg off line 1
+          400.00 off tax
+      pay now: 0.00
+
+    """
+  expect_report(books, 1, report)
+}
+
+test "a hold is paid for 1% of its goods, and for less it leaves them to the next" with scenarios {
+  books = `
+    {"orders":[
+      {"id":"PO1","supplier":"Acme","freight":10,"lines":[
+        {"item":"bolt","quantity":100,"unit":"box","price":6}]},
+      {"id":"PO2","supplier":"Acme","freight":10,"lines":[
+        {"item":"bolt","quantity":100,"unit":"box","price":6}]}],
+    "receipts":[
+      {"id":"R1","order":"PO1","lines":[{"item":"bolt","quantity":1,"unit":"box"}]},
+      {"id":"R2","order":"PO2","lines":[{"item":"bolt","quantity":0.99,"unit":"box"}]}],
+    "earlier_invoices":[],
+    "invoices":[
+      {"id":"I1","supplier":"Acme","order":"PO1","freight":10,"lines":[
+        {"item":"bolt","quantity":100,"unit":"box","amount":600}]},
+      {"id":"I2","supplier":"Acme","order":"PO2","freight":10,"lines":[
+        {"item":"bolt","quantity":100,"unit":"box","amount":600}]},
+      {"id":"I3","supplier":"Acme","order":"PO2","freight":10,"lines":[
+        {"item":"bolt","quantity":0.99,"unit":"box","amount":7}]}]}
+    `
+  with_tool(() => { expect paid_now(books) == ["16.00", "0.00", "15.94"] })
+}
+
+test "what other holds leave has to be 1% of all that a hold bills" with scenarios {
+  // I2's own note leaves 20 boxes, and I1 leaves it 11 pieces of those, or 12.
+  (pieces, paid) = each((229, ["114.50", "0.00"]), (228, ["114.00", "6.00"]))
+  invoices = [bolt_invoice("I1", pieces, "piece", "200"), bolt_invoice("I2", 100, "box", "600")]
+  with_tool(() => {
+    expect paid_now(taxed_books(20, [], invoices)) == [paid[0], paid[1]]
+  })
+}
