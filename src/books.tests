@@ -297,12 +297,22 @@ fn check_releases(ledger: Ledger, invoice: Invoice, decision: Decision) {
     for credit in release.credit_note { expect released.lines[credit.line - 1].variance == 0 }
   }
 
-  // A hold that's paid by itself gets all but the credit note that needs no receipt.
+  // A hold that's paid by itself gets all but the credit note that needs no receipt, unless that
+  // leaves less than 1% of its goods. Then it gets nothing, and uses up nothing.
   if decision.releases.last() is some(release) {
-    var trial = copy ledger
+    var trial = copy ledger, credited_in_full = copy ledger
     paid = trial.short_pay(invoice, decision)?.amount else 0
-    expect paid == decision.amount - release.total()
+    kept = goods_cents(credited_in_full.submit(with_note(invoice, release)))
+    if 100 * kept < goods_cents(decision) {
+      expect paid == 0 and trial == ledger
+    } else {
+      expect paid == decision.amount - release.total()
+    }
   }
+}
+
+fn goods_cents(decision: Decision) -> i128 {
+  decision.lines.sum(line => line.pairing?.expected else 0).units
 }
 
 test "decisions agree with the model, and every release works" (

@@ -503,6 +503,11 @@ spec fn Ledger.would_clear(self, invoice: Invoice) -> Bool {
     and policy.extras_pass(left, @terms_of(invoice), @charges_of(invoice), @orders)
 }
 
+// `part` has at least 1% of the invoice's goods, by their cost.
+spec fn Ledger.is_worth_paying(self, part: Invoice, invoice: Invoice) -> Bool {
+  100 * policy.goods_cost(@charges_of(part)) >= policy.goods_cost(@charges_of(invoice))
+}
+
 spec fn cents_in(release: Release) -> Int { billing.cents_in(release.note("any")) }
 
 // `rest` is the invoice with more credit notes, and the first of those is the release's.
@@ -534,6 +539,9 @@ pub fn Ledger.short_pay(edit self, invoice: Invoice, held: Decision) -> Payment?
   } else {
     identical(self, before)
   }
+
+  // A trace of goods never gets a hold paid, or uses up its id and its freight.
+  claim if succeeds and result is some(paid) { before.is_worth_paying(paid.invoice, invoice) }
 
   // Nothing that the suggested note takes off is paid.
   claim if succeeds and result is some(paid) {

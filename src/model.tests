@@ -422,6 +422,16 @@ fn Verdict.withheld_from(self, take invoice: Invoice) -> Invoice {
   invoice
 }
 
+fn Model.goods_cost(self, invoice: Invoice) -> Int {
+  var cents = 0
+  for index, line in invoice.lines {
+    at = @shelf_for(invoice, line) catch _ { continue }
+    cents += cost(@shelves[at].cents_a_box, left_on(invoice, index).0)
+  }
+
+  cents
+}
+
 // Returns what a clerk pays now on a hold, and the second note if that lowers a payment. It records
 // the payment if there is one.
 pub fn Model.short_pay(edit self, invoice: Invoice, held: Verdict) -> (Amount, Release?) {
@@ -433,7 +443,7 @@ pub fn Model.short_pay(edit self, invoice: Invoice, held: Verdict) -> (Amount, R
   again = trial.submit(undisputed)
   rest = again.withheld_from(undisputed)
   cents = cents_on(rest)
-  if cents == 0 { return (0, none) }
+  if cents == 0 or 100 * @goods_cost(rest) < @goods_cost(invoice) { return (0, none) }
 
   @add_earlier_invoice(rest)
   (Amount.units(cents), if cents < cents_on(undisputed) { again.release() } else { none })

@@ -51,6 +51,11 @@ pub spec fn clears(lines: [Line], tolerances: Tolerances) -> Bool {
     and allows(tolerances.invoice, total_overcharge(lines), total_owed(lines))
 }
 
+// What the billed goods cost at their orders' prices, with each line rounded to the cent.
+pub spec fn goods_cost(charges: [Charge]) -> Int {
+  charges.sum(charge => cents_for(charge.price, charge.quantity))
+}
+
 // The charge still bills some goods on a line of the order.
 pub spec fn has_goods_on(order: Text?, charge: Charge, orders: Orders) -> Bool {
   charge.quantity > 0
