@@ -82,7 +82,7 @@ With `"short_pay": true` in the books, each hold ends with its undisputed part. 
           5.00 off line 1
       pay now: 60.00
 
-That's the amount less the suggested credit note that needs no receipt, which is the last one, with its freight and tax. It's 0.00 for a duplicate, and if the whole invoice is in dispute. With `--json`, a held decision ends with `pay_now`, and any `also_withhold` after it. Nothing else changes, so the exit code is still 1.
+That's the amount less the suggested credit note that needs no receipt, which is the last one, with its freight and tax. It's 0.00 for a duplicate, and if the whole invoice is in dispute. It's also 0.00 if the goods that would be paid for cost less than 1% of those that are billed, at the order's price, so that what rounding leaves of a delivery doesn't get freight paid. With `--json`, a held decision ends with `pay_now`, and any `also_withhold` after it. Nothing else changes, so the exit code is still 1.
 
 **To record the payment, enter what was withheld as a credit note on the invoice, and move it to `earlier_invoices`,** after those that cleared. Enter the suggested note as it's written, with its goods, freight and tax, and don't enter it again if the supplier sends its own. Goods that it takes back can be billed on a new invoice when they arrive. Don't move an invoice that was paid 0.00.
 
@@ -136,7 +136,7 @@ The proofs are about the library's `Ledger`, which matches one document at a tim
 | Tax | The tax due and its limit are worked out as above, at the orders' rates. A cleared invoice's tax is over what's due by at most a cent for each line, and one for the freight. | Too little tax, and an earlier invoice's, aren't judged. |
 | The credit note | Every hold but a duplicate offers a credit note that needs no receipt. Added under a new id, with nothing else changed, it clears the invoice. | That a release with a receipt clears the invoice is only tested, and so are the lines of its note. |
 | What that note takes off | It takes back only missing goods, and brings each line that it names to the order's price for what's left, or less if the line was undercharged. It doesn't touch lines that are within tolerance, unless their differences add up to too much. It takes off just the freight that would still be over, and lowers the tax to what's due only if it would be above its limit. | Missing goods may be rounded up in the sixth place. That an undercharged line keeps its own price in the note is only tested. |
-| Paying part of a hold | A hold is paid its amount less that note, and a duplicate nothing. If other invoices are paid first, it may get less, but never more, and never less than zero. The part that's paid would clear as an invoice, and uses up its goods, its freight and its id. | When it gets less, that it gets all that the others leave is only tested. |
+| Paying part of a hold | A hold is paid its amount less that note. It's paid nothing if it's a duplicate, or would be paid for less than 1% of its goods. If other invoices are paid first, it may get less, but never more, and never less than zero. The part that's paid would clear as an invoice, and uses up its goods, its freight and its id. | When it gets less, that it gets all that the others leave is only tested. |
 | Units | Each conversion holds exactly. The same goods, billed in other units, get the same status, amount and variances, and use up the same receipts. | The suggested note, and so what's paid now, may differ by the rounding of missing goods. That units convert only as the conversions say is only tested. |
 | Moving an invoice | One that clears is accepted unchanged as an earlier invoice. If it keeps its place in the order, the invoices after it get the same answers. | |
 | Holds | Submitting another invoice never clears a held one. | |

@@ -525,7 +525,8 @@ pub data Payment { invoice: Invoice, amount: Amount, also_withhold: Release? = n
 
 // Pays what's left of a held invoice after the suggested credit note that needs no receipt. That
 // uses up its goods, its freight and its id, as clearing does. If other payments have taken some of
-// those since it was `held`, more is withheld. Returns none if that leaves nothing to pay.
+// those since it was `held`, more is withheld. Returns none if that leaves nothing to pay, or less
+// than 1% of the goods.
 pub fn Ledger.short_pay(edit self, invoice: Invoice, held: Decision) -> Payment? {
   require held.status == :hold
 
@@ -561,9 +562,10 @@ pub fn Ledger.short_pay(edit self, invoice: Invoice, held: Decision) -> Payment?
     }
   }
 
-  // It's paid all the rest, if that would clear.
+  // It's paid all the rest, if that would clear and has 1% of the goods.
   claim if held.releases.last() is some(release) and cents_in(release) != held.amount.units {
-    if before.would_clear(withhold(invoice, release)) {
+    if before.would_clear(withhold(invoice, release))
+        and before.is_worth_paying(withhold(invoice, release), invoice) {
       succeeds
         and result is some(paid)
         and paid.amount.units == before.cents_on(invoice) - cents_in(release)
@@ -586,6 +588,9 @@ pub fn Ledger.short_pay(edit self, invoice: Invoice, held: Decision) -> Payment?
   if release.total() == held.amount { return none }
 
   rest = withhold(invoice, release)
+  billed = @goods_cost(invoice)
+  if is_trace(@goods_cost(rest), billed) { return none }
+
   decision = @submit(rest)
   proof note_comes_off(before, invoice, rest, rest.credit_notes[invoice.credit_notes.size])
   if decision.status == :clear { return Payment { invoice: rest, amount: decision.amount } }
@@ -596,6 +601,8 @@ pub fn Ledger.short_pay(edit self, invoice: Invoice, held: Decision) -> Payment?
   // This note is for the ledger as it stands, so there's never a third.
   spec once = rest
   less = withhold(rest, more)
+  if is_trace(@goods_cost(less), billed) { return none }
+
   lowered = @submit(less)
   proof note_comes_off(before, once, less, less.credit_notes[once.credit_notes.size])
   if lowered.status == :hold {
@@ -608,6 +615,17 @@ pub fn Ledger.short_pay(edit self, invoice: Invoice, held: Decision) -> Payment?
     also_withhold: if more.total() > 0 { more } else { none },
   }
 }
+
+// What the goods that the invoice still bills cost at their orders' prices.
+fn Ledger.goods_cost(self, invoice: Invoice) -> Amount {
+  claim succeeds == billing.are_lines_acceptable(invoice, @orders, @units)
+  claim if succeeds { result.units == policy.goods_cost(@charges_of(invoice)) }
+
+  pairing.pair_invoice(invoice, @orders, @units).sum(line => line.as_line().expected())
+}
+
+// Rounding can leave a trace of a delivery unbilled, and that mustn't bring a hold all its freight.
+fn is_trace(kept: Amount, billed: Amount) -> Bool { 100 * i128(kept.units) < billed.units }
 
 fn withhold(take invoice: Invoice, release: Release) -> Invoice {
   note = release.note(unused_id(invoice.credit_notes))

@@ -104,7 +104,7 @@ pub fn Paired.measure(self, count: Count) -> Measure {
 }
 
 // What's left of the line, as if all its goods had arrived.
-fn Paired.as_line(self) -> Line {
+pub fn Paired.as_line(self) -> Line {
   Charge { quantity, amount, price, .. } = @charge
   Line { quantity, amount, price, available: quantity }
 }

@@ -255,7 +255,8 @@ pub fn suggested_credit_clears(start: Ledger, invoice: Invoice, id: Id) -> Proof
 }
 
 // If nothing else is paid in between, a hold is paid exactly its amount less the suggested credit
-// note that needs no receipt, and a duplicate is paid nothing.
+// note that needs no receipt. It's paid nothing if that leaves less than 1% of its goods, or if
+// it's a duplicate.
 pub fn undisputed_part_is_paid(start: Ledger, invoice: Invoice) -> ProofOnly<Bool> {
   claim succeeds and result
 
@@ -272,7 +273,8 @@ pub fn undisputed_part_is_paid(start: Ledger, invoice: Invoice) -> ProofOnly<Boo
   again = withhold(invoice, release)
   note_clears(start, invoice, again, release, again.credit_notes[invoice.credit_notes.size].id)
   paid = ledger.short_pay(invoice, held)?.amount else 0
-  proof_only(paid.units == held.amount.units - cents_in(release))
+  spec undisputed = held.amount.units - cents_in(release)
+  proof_only(paid.units == if start.is_worth_paying(again, invoice) { undisputed } else { 0 })
 }
 
 // `again` is the invoice with the note that `submit` suggests.
