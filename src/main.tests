@@ -556,16 +556,88 @@ test "the tolerances are about the lines alone" with scenarios {
   expect_report(books, 1, report)
 }
 
-test "an earlier invoice with freight and no order of its own is refused" with scenarios {
+test "an earlier invoice's freight goes to the order that its lines name" with scenarios {
   paid = `
     {"id":"E1","supplier":"Acme","freight":15,"lines":[
       {"item":"bolt","quantity":10,"unit":"box","amount":60,"order":"PO1"}]}
     `
   books = taxed_books(20, [paid], [whole_invoice("I2", "60", `"freight":40`)])
     .replace(`,"tax_percent":20`, "")
+  report = """
+    HOLD Acme I2: amount 100.00, variance 15.00
+      line 1: 10 box of bolt for 60.00; PO1 line 1 says 60.00; R1 (10 box)
+      freight: 40.00; 25.00 allowed
+      held: freight is 15.00 over what's allowed
+      released by:
+        a credit note for 15.00
+          15.00 off freight
+
+    """
+  expect_report(books, 1, report)
+}
+
+test "an earlier invoice with freight, and no goods or order of its own, is refused"
+    with scenarios {
+  paid = `
+    {"id":"E1","supplier":"Acme","freight":15,"lines":[
+      {"item":"bolt","quantity":0,"unit":"box","amount":0,"order":"PO1"}]}
+    `
   with_tool(() => {
-    expect run_command("", input: books) == refused("invoice E1, freight: it names no order")
+    expect run_command("", input: taxed_books(20, [paid], []))
+      == refused("invoice E1, freight: it names no order")
   })
+}
+
+test "freight is charged to the orders whose goods are billed, the invoice's own first"
+    with scenarios {
+  books = `
+    {"orders":[
+      {"id":"PO1","supplier":"Acme","freight":40,"tax_percent":20,"lines":[
+        {"item":"bolt","quantity":20,"unit":"box","price":6}]},
+      {"id":"PO2","supplier":"Acme","freight":40,"tax_percent":10,"lines":[
+        {"item":"bolt","quantity":20,"unit":"box","price":6}]}],
+    "receipts":[
+      {"id":"R1","order":"PO1","lines":[{"item":"bolt","quantity":20,"unit":"box"}]},
+      {"id":"R2","order":"PO2","lines":[{"item":"bolt","quantity":20,"unit":"box"}]}],
+    "earlier_invoices":[],
+    "invoices":[
+      {"id":"I1","supplier":"Acme","order":"PO2","freight":50,"tax":14,"lines":[
+        {"item":"bolt","quantity":5,"unit":"box","order":"PO1","amount":30},
+        {"item":"bolt","quantity":5,"unit":"box","amount":30}]},
+      {"id":"I2","supplier":"Acme","freight":20,"tax":10,"lines":[
+        {"item":"bolt","quantity":5,"unit":"box","order":"PO1","amount":30}]},
+      {"id":"I3","supplier":"Acme","order":"PO2","freight":5,"lines":[
+        {"item":"bolt","quantity":5,"unit":"box","amount":30}]},
+      {"id":"I4","supplier":"Acme","order":"PO1","freight":15,"lines":[
+        {"item":"bolt","quantity":5,"unit":"box","amount":30}]}]}
+    `
+  report = """
+    CLEAR Acme I1: amount 124.00, variance 0.00
+      line 1: 5 box of bolt for 30.00; PO1 line 1 says 30.00; R1 (5 box)
+      line 2: 5 box of bolt for 30.00; PO2 line 1 says 30.00; R2 (5 box)
+      freight: 50.00; 80.00 allowed
+      tax: 14.00; 14.00 due
+    CLEAR Acme I2: amount 60.00, variance 0.00
+      line 1: 5 box of bolt for 30.00; PO1 line 1 says 30.00; R1 (5 box)
+      freight: 20.00; 30.00 allowed
+      tax: 10.00; 10.00 due
+    HOLD Acme I3: amount 35.00, variance 5.00
+      line 1: 5 box of bolt for 30.00; PO2 line 1 says 30.00; R2 (5 box)
+      freight: 5.00; 0.00 allowed
+      held: freight is 5.00 over what's allowed
+      released by:
+        a credit note for 5.00
+          5.00 off freight
+    HOLD Acme I4: amount 45.00, variance 5.00
+      line 1: 5 box of bolt for 30.00; PO1 line 1 says 30.00; R1 (5 box)
+      freight: 15.00; 10.00 allowed
+      held: freight is 5.00 over what's allowed
+      released by:
+        a credit note for 5.00
+          5.00 off freight
+
+    """
+  expect_report(books, 1, report)
 }
 
 test "a credit note for more freight or tax than is left is refused" with scenarios {
