@@ -57,6 +57,12 @@ data Stray { mismatch: Mismatch, is_first: Bool, credited: Portion, left: Portio
 // The order that an invoice names, if it isn't that of its first line.
 type Heading = order_of(Part) | unknown | blank
 
+table Heading.order(self) -> Text? {
+  :order_of(part) => part.order
+  :unknown        => "PO9"
+  :blank          => none
+}
+
 // Freight, and about the tax that's due, if any. A credit note took a few cents off each.
 type Cents = Int where 0 <= it <= 25
 data Surcharge { heading: Heading?, freight: Cents, tax_markup: Markup?, credited: (Few, Few) }
@@ -173,11 +179,7 @@ fn Billed.tax_in_millionths(self) -> Int {
 fn Surcharge.added_to(self, take invoice: Invoice, lines: [Billed]) -> Invoice {
   if @heading is some(heading) {
     for edit line in invoice.lines { line.order = line.order else invoice.order }
-    invoice.order = match heading {
-      :order_of(part) => part.order
-      :unknown => "PO9"
-      :blank => none
-    }
+    invoice.order = heading.order()
   }
 
   millionths =
@@ -453,6 +455,46 @@ test "however freight is split, none clears that takes an order's total above wh
     total += freight
     expect is_earlier or freight == 0 or total <= freight_of(invoice.order else "")
   }
+}
+
+type Shipped = List<Part> where 1 <= it.size <= 4
+
+test "an invoice clears with all the freight that its goods' orders allow, wherever it names them" (
+  parts: Shipped,
+  heading: Heading,
+) {
+  deliveries = parts
+    .filter(part => part.supplier == parts[0].supplier)
+    .map(part => Goods { part, pieces: 1, in_boxes: false, is_numbered: true })
+  var ledger = ledger_of_parts(Limits {
+    price_percent: none,
+    price_cents: none,
+    quantity_percent: 0,
+    total_percent: none,
+    total_cents: none,
+  })
+
+  ledger.add_receipt(receipt_of("R1", deliveries))
+  lines = deliveries.map(goods => InvoiceLine {
+    ..samples.line(goods.part.item, 1, "piece", Amount.units(cost(goods.part.cents_a_box, 1))),
+    order: goods.part.order,
+    order_line: goods.part.number,
+  })
+
+  freight = orders_of_parts()
+    .filter(order => lines.any(line => line.order == order.id))
+    .sum(order => order.freight)
+  invoice = Invoice {
+    id: "I1",
+    supplier: parts[0].supplier,
+    order: heading.order(),
+    lines,
+    freight,
+  }
+
+  expect ledger.submit(Invoice { ..invoice, freight: freight + 0.01 }).holds
+    == [:freight(Overage { variance: 0.01 })]
+  expect ledger.submit(invoice).status == :clear
 }
 
 // Some of every part has arrived, so that holds often have something to pay, and compete for it.
