@@ -9,7 +9,7 @@
 6. The same goods get the same status, amount and variance, whether they're billed as boxes or as pieces. The suggested credit only has to clear the invoice.
 7. An invoice that agrees with its order and receipts is cleared.
 8. An invoice that clears can be moved, unchanged, to the earlier invoices, and the invoices after it then get the same answers as they would have in the same run. Cleared invoices are moved in their order.
-9. No invoice clears, or is paid in part, with freight that takes its order's total above what the order allows, however it's split among invoices.
+9. No invoice clears, or is paid in part, with freight that takes any order's total above what that order allows, however it's split among invoices.
 10. Turning on `short_pay` changes nothing in the output but the new figure, and the second note that goes with a lowered one.
 11. What's paid now is never below zero, and never includes anything that the suggested credit note takes off.
 12. A part-paid hold, recorded with the notes shown, leaves exactly its `pay now` on the books.
@@ -20,9 +20,9 @@
 - A credit is for the whole overcharge, and not the least that gets under the tolerance. A credited line comes to exactly the order's price.
 - Undercharges offset nothing. Only differences against the buyer are added up, and an undercharge never causes a hold.
 - Currencies and returns aren't handled. Amounts are in one currency, a line's amount and an order's price and freight are before tax, and a receipt gives the quantity that was accepted and kept.
-- Freight is charged to the invoice's own `order`, whatever orders its lines name. It's allowed what earlier and cleared invoices have left of that order's, but none unless the invoice still bills some goods on a paired line of that order. Any quantity above zero is some goods, even if they're free.
-- An earlier invoice's freight counts in full, allowed or not. It's refused if it has freight left after its credit notes, and its `order` is missing, unknown or another supplier's. Its tax isn't judged.
-- A paired line is taxed on its amount at its order line's rate, and freight at its order's rate, even if they're overcharged. An unpaired line has no tax, nor has freight with no order of this supplier. The tax due is the exact sum, rounded once, with half a cent going up.
+- Freight is charged to the orders whose goods the invoice still bills on paired lines, each up to what earlier and cleared invoices have left of it. The invoice's own `order` goes first if it's one of them, and the others follow the order of those lines. The freight allowed is the sum of what they have left. Any quantity above zero is some goods, even if they're free.
+- An earlier invoice's freight is spread likewise, and any rest goes to its own order, if that's its supplier's. It's refused only if it has freight left after its credit notes, and neither such goods nor an `order` of its supplier. Its tax isn't judged.
+- A paired line is taxed on its amount at its order line's rate, and freight at the rate of the invoice's own order, even if they're overcharged. With no `order` of its supplier, freight has the rate of the first paired line's order, even if that line has no goods left. An unpaired line has no tax, nor has freight with neither. The tax due is the exact sum, rounded once, with half a cent going up.
 - Tax passes up to the sum with each line's tax, and the freight's, rounded up to the cent. Above that, it's over by its difference from the tax due. Too little tax is never a hold.
 - Freight and tax get no tolerance, and count in neither the small differences nor their allowance. A decision's amount includes both, and its variance includes what each is over, if it's held for that.
 - Each release's credit note takes off the freight that would still be over once its lines are credited. If the tax would then be above its limit, the note brings it down to the tax due. A hold for freight or tax alone has one release, a note with no lines.

@@ -64,8 +64,8 @@ In [examples/freight.json](examples/freight.json), the order allows 40.00 of fre
 
 The note takes off 4.00 of tax, since the freight that it takes off was taxed too.
 
-- **Freight** is charged to the invoice's own `order`, and is only allowed while the invoice bills some of that order's goods. However few those are, they can bring all the freight that's left. An earlier invoice's freight counts in full, and the books are refused if it has no order of its supplier to count against.
-- **Tax** is due on what's billed, and is rounded once. It passes up to the sum with each line's tax, and the freight's, rounded up to the cent. Too little tax is never a hold.
+- **Freight** is charged to the orders whose goods the invoice bills, each up to what it has left, so an invoice for two orders is allowed the freight of both. Its own `order` goes first if it's one of them, and the others follow the order of its lines. An earlier invoice's freight is spread in the same way, and any rest goes to its own order. The books are refused if it has neither such goods nor an order of its supplier.
+- **Tax** is due on what's billed, and is rounded once. It passes up to the sum with each line's tax, and the freight's, rounded up to the cent. Too little tax is never a hold. Freight has the rate of the invoice's own `order`, or with no order of its supplier, that of its first paired line's order.
 - Neither gets any of the tolerances, or uses them up.
 
 With `--json`, a decision ends with `freight` (`amount`, `allowed`) and `tax` (`amount`, `due`), and a release with the amounts `freight` and `tax`. Each is left out if its amount is zero, and a duplicate has neither. Their holds have the `reason` "freight" or "tax", and a `variance`.
@@ -132,7 +132,7 @@ The proofs are about the library's `Ledger`, which matches one document at a tim
 | Small differences | A cleared invoice's lines together charge no more than their matched goods cost, plus the invoice tolerance. | Each line's cost is rounded to the cent, so a supplier may gain another half a cent a line. |
 | Goods are paid for once | A cleared invoice bills only goods that were ordered, arrived and weren't billed yet, plus the quantity tolerance. They then stay billed. Cleared invoices together never name more of a receipt's goods than it had left. Holding or refusing an invoice uses up nothing. | A quantity that no unit can state is shown rounded up in its sixth place. Goods that a credit note takes back can be billed again, as in the next row. |
 | Goods that are taken back | An earlier invoice's credit notes free a line's goods only if they refund the order's price for them, or what's left of the line is within the price tolerance. | The refund may be a cent short on each line. A credit that's entered on two invoices, or under two ids, counts twice. |
-| Freight | No invoice clears, or is paid in part, with more freight than its order has left. One that clears with freight bills some goods that arrived for that order. | Earlier invoices may go over the order's freight by themselves. |
+| Freight | Freight is allowed and spread over the orders as above. No invoice that clears, or is paid in part, takes an order's total above what it allows. One that clears only charges an order whose goods it bills, and some of those arrived. | Earlier invoices may go over an order's freight by themselves. |
 | Tax | The tax due and its limit are worked out as above, at the orders' rates. A cleared invoice's tax is over what's due by at most a cent for each line, and one for the freight. | Too little tax, and an earlier invoice's, aren't judged. |
 | The credit note | Every hold but a duplicate offers a credit note that needs no receipt. Added under a new id, with nothing else changed, it clears the invoice. | That a release with a receipt clears the invoice is only tested, and so are the lines of its note. |
 | What that note takes off | It takes back only missing goods, and brings each line that it names to the order's price for what's left, or less if the line was undercharged. It doesn't touch lines that are within tolerance, unless their differences add up to too much. It takes off just the freight that would still be over, and lowers the tax to what's due only if it would be above its limit. | Missing goods may be rounded up in the sixth place. That an undercharged line keeps its own price in the note is only tested. |
@@ -140,7 +140,7 @@ The proofs are about the library's `Ledger`, which matches one document at a tim
 | Units | Each conversion holds exactly. The same goods, billed in other units, get the same status, amount and variances, and use up the same receipts. | The suggested note, and so what's paid now, may differ by the rounding of missing goods. That units convert only as the conversions say is only tested. |
 | Moving an invoice | One that clears is accepted unchanged as an earlier invoice. If it keeps its place in the order, the invoices after it get the same answers. | |
 | Holds | Submitting another invoice never clears a held one. | |
-| Refusals | A new invoice is refused only for a number that's too large, or a credit note that's repeated on it or doesn't fit. An earlier one is refused for those, and otherwise only if it's repeated, bills something on a line that can't be paired, has freight but no order of its supplier, adds to a total that's too large, or takes goods back unrefunded. A repeated receipt is refused. | That good orders, receipts and conversions are accepted is only tested. So is the size at which a cost is too large, and that everyday quantities fit. |
+| Refusals | A new invoice is refused only for a number that's too large, or a credit note that's repeated on it or doesn't fit. An earlier one is refused for those, and otherwise only if it's repeated, bills something on a line that can't be paired, has freight but neither paired goods nor an order of its supplier, adds to a total that's too large, or takes goods back unrefunded. A repeated receipt is refused. | That good orders, receipts and conversions are accepted is only tested. So is the size at which a cost is too large, and that everyday quantities fit. |
 
 The explanations are only tested: which reasons a hold or a refusal gives (apart from "duplicate"), the figures in those reasons, and a line's other details, such as how its variance is split.
 

@@ -426,11 +426,19 @@ test "moving the invoices that cleared to the earlier ones changes no later deci
   }
 }
 
-test "however freight is split, none clears that takes an order's total above what it allows" (
+// An invoice's freight, and the orders that it could be charged to.
+data Carried { freight: Amount, reach: Set<Text>, is_earlier: Bool }
+
+fn is_own_order(id: Str, invoice: Invoice) -> Bool {
+  Part.all.any(part => part.order == id and part.supplier == invoice.supplier)
+}
+
+test "however freight is split, none clears that takes its orders' total above what they allow" (
   limits: Limits,
   bills: List<(Bill, Surcharge, Bool)>,
 ) {
-  var ledger = ledger_of_parts(limits), paid = Map<Text?, Amount>()
+  var ledger = ledger_of_parts(limits), paid = List<Carried>()
+  model = Model(limits, orders_of_parts())
   for part in Part.all {
     goods = Goods { part, pieces: 16, in_boxes: false, is_numbered: false }
     ledger.add_receipt(receipt_of(part.name, [goods, goods, goods]))
@@ -450,10 +458,19 @@ test "however freight is split, none clears that takes an order's total above wh
       if decision.status == :hold { continue }
     }
 
+    // Freight that has only one order to go to is all that order's, even on an earlier invoice.
     freight = invoice.freight - invoice.credit_notes.sum(note => note.freight)
-    edit total = paid.get_or_insert(invoice.order, 0)
-    total += freight
-    expect is_earlier or freight == 0 or total <= freight_of(invoice.order else "")
+    var reach = Set.of(model.shippers(invoice))
+    if is_earlier and invoice.order is some(own) and is_own_order(own, invoice) {
+      _ = reach.add(own)
+    }
+
+    if not is_earlier or reach.size == 1 { paid.push(Carried { freight, reach, is_earlier }) }
+    if is_earlier or freight == 0 { continue }
+
+    within =
+      paid.filter(each => reach.has_all(each.reach) and (reach.size == 1 or not each.is_earlier))
+    expect within.sum(each => each.freight) <= reach.keys().sum(id => freight_of(id))
   }
 }
 

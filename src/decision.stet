@@ -1,7 +1,7 @@
 // What the library answers for an invoice.
 import json { Json }
 import ./documents { CreditLine, CreditNote, Id, LineNumber, ReceiptLine }
-import ./numbers { Amount, Money }
+import ./numbers { Amount, Money, Total }
 import ./refusal { Mismatch }
 import ./units { Measure, Scale }
 
@@ -72,7 +72,7 @@ pub fn Release.total(self) -> Amount {
   @credit_note.sum(credit => credit.amount) + (@freight else 0) + (@tax else 0)
 }
 
-pub data Freight { amount: Amount, allowed: Amount }
+pub data Freight { amount: Amount, allowed: Total }
 pub data Tax { amount: Amount, due: Amount }
 
 pub data LineResult {

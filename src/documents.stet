@@ -55,7 +55,7 @@ pub data Invoice {
   supplier: Text,
   order: Text? = none,
   lines: List<InvoiceLine>,
-  // This is charged to `order`, whatever orders the lines name.
+  // This is charged to the orders whose goods the lines bill, and to `order` first.
   freight: Amount = 0,
   tax: Amount = 0,
   credit_notes: List<CreditNote> = [],

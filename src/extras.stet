@@ -1,79 +1,131 @@
 // Judges what an invoice charges besides its lines, which is freight and tax. No tolerance applies.
 import ./accounts { Charge }
 import ./decision { Freight, Tax }
-import ./numbers { Amount, Percent, hundred_percent }
+import ./numbers { Amount, Cents, Percent, Total, hundred_percent }
 import ./orders { Orders }
 import ./policy
 
 pub data Extras { freight: Amount, tax: Amount }
 
-// The invoice's own order, the freight that other invoices have left on it, and that freight's
-// rate.
-pub data Terms { order: Text?, freight_left: Amount = 0, tax_percent: Percent = 0 }
+// The invoice's own order, if it's one of its supplier's, and the freight on other invoices.
+pub data Terms { order: Text?, accounts: read FreightAccounts }
 
-type Cents = i128 where it >= 0
+// The part of an invoice's freight that one order is charged.
+pub data Share { order: Text, amount: Amount }
 
 // The freight that earlier and cleared invoices charged to each order.
 pub type FreightAccounts { by_order: Map<Text, Cents> = Map() }
 
 pub spec fn FreightAccounts.charged_to(self, order: Text) -> Int { @by_order.get(order) else 0 }
 
-// It's `before`, with the cents charged to the order.
-pub spec fn FreightAccounts.has_charged(
-  self,
-  order: Text?,
-  cents: Int,
-  before: FreightAccounts,
-) -> Bool {
-  every id: Text {
-    @charged_to(id) == before.charged_to(id) + if order == id { cents } else { 0 }
-  }
+pub spec fn FreightAccounts.terms_of(self, supplier: Text, order: Text?, orders: Orders) -> Terms {
+  is_own = order is some(id) and orders.supplier_of(id) == supplier
+  Terms { order: if is_own { order } else { none }, accounts: self }
 }
 
-pub spec fn FreightAccounts.terms_of(self, supplier: Text, order: Text?, orders: Orders) -> Terms {
-  if order is some(id)
-      and orders.supplier_of(id) == supplier
-      and orders.shipping_of(id) is some(shipping) {
-    freight_left = Amount.units(max(shipping.most.units - @charged_to(id), 0))
-    Terms { order, freight_left, tax_percent: shipping.tax_percent }
-  } else {
-    Terms { order, freight_left: 0, tax_percent: 0 }
-  }
+spec fn cents_to(order: Text, shares: [Share]) -> Int {
+  shares.sum(share => if share.order == order { share.amount.units } else { 0 })
 }
 
 pub fn FreightAccounts.new() -> FreightAccounts { FreightAccounts {} }
 
-pub fn FreightAccounts.charge(edit self, order: Str?, freight: Amount) {
-  proved require freight == 0 or order is not none
-  claim @has_charged(order, freight.units, old self)
+pub fn FreightAccounts.charge(edit self, shares: [Share]) {
+  claim every id: Text {
+    @charged_to(id) == (old self).charged_to(id) + cents_to(id, shares)
+  }
 
-  if freight == 0 { return }
-  id = order else never
-  @by_order.get_or_insert(id, 0) += freight.units
+  for share in shares {
+    @by_order.get_or_insert(share.order, 0) += share.amount.units
+  }
 }
 
-// An invoice that has no order of its own supplier is allowed no freight, and no tax on it.
 pub fn FreightAccounts.terms_for(self, supplier: Str, order: Str?, orders: Orders) -> Terms {
-  claim result == @terms_of(supplier, order, orders)
+  claim identical(result, @terms_of(supplier, order, orders))
 
-  id = order else return Terms { order }
-  shipping = orders.shipping(supplier, id) catch _ { return Terms { order } }
-  cents_left = max(shipping.most.units - (@by_order.get(id) else 0), 0)
-  Terms { order, freight_left: Amount.units(Int(cents_left)), tax_percent: shipping.tax_percent }
+  _ = orders.shipping(supplier, order) catch _ { return Terms { order: none, accounts: self } }
+  Terms { order, accounts: self }
+}
+
+fn FreightAccounts.left_on(self, order: Str, orders: Orders) -> Amount {
+  claim result.units == policy.freight_left(order, self, orders)
+
+  cents = orders.known_shipping(order).most.units - (@by_order.get(order) else 0)
+  Amount.units(Int(max(cents, 0)))
+}
+
+// Returns the orders whose goods are billed, in the order that they take the freight.
+pub fn Terms.carriers(self, charges: [Charge], orders: Orders) -> List<Text> {
+  claim result == policy.carriers(self, charges, orders)
+
+  var found = List<Text>(), seen = Set<Text>()
+  if @order is some(own) and charges.any(charge => order_billed(charge, orders) == own) {
+    found.push(own)
+    _ = seen.add(own)
+  }
+
+  spec first = found
+  for done, charge in charges {
+    invariant found == policy.followed_by(first, charges[..done], orders)
+    invariant every id: Text { seen.has(id) == found.has(id) }
+
+    if order_billed(charge, orders) is some(id) and seen.add(id) { found.push(id) }
+  }
+
+  found
+}
+
+fn order_billed(charge: Charge, orders: Orders) -> Str? {
+  claim result == policy.order_billed(charge, orders)
+
+  if charge.quantity > 0 and charge.account is some(at) { orders.lines[at].order } else { none }
+}
+
+// Each carrier takes what it has left. Only an earlier invoice can have more freight than that.
+pub fn Terms.spread(self, freight: Amount, charges: [Charge], orders: Orders) -> List<Share> {
+  claim every id: Text {
+    cents_to(id, result) == policy.freight_to(id, freight.units, self, charges, orders)
+  }
+
+  // No freight goes unrecorded.
+  claim result.sum(share => share.amount.units) == freight.units
+
+  if freight == 0 { return [] }
+
+  var shares = List<Share>(), rest = freight
+  carriers = @carriers(charges, orders)
+  for done, order in carriers {
+    invariant rest.units
+      == max(freight.units - policy.total_left(carriers[..done], @accounts, orders), 0)
+    invariant shares.sum(share => share.amount.units) + rest.units == freight.units
+    invariant every id: Text {
+      cents_to(id, shares)
+        == policy.share_of(id, freight.units, carriers[..done], @accounts, orders)
+    }
+
+    amount = min(rest, @accounts.left_on(order, orders))
+    if amount > 0 { shares.push(Share { order, amount }) }
+    rest -= amount
+  }
+
+  if rest > 0 {
+    shares.push(Share { order: @order else carriers[0], amount: rest })
+  }
+
+  shares
 }
 
 // An invoice's extras, beside what its orders allow.
-pub data Assessment { billed: Extras, freight_allowed: Amount, tax_due: Amount, tax_limit: Amount }
+pub data Assessment { billed: Extras, freight_allowed: Cents, tax_due: Amount, tax_limit: Amount }
 
 pub fn Terms.assess(self, billed: Extras, charges: [Charge], orders: Orders) -> Assessment {
   claim result.billed == billed
-  claim result.freight_allowed.units == policy.freight_allowed(self, charges, orders)
+  claim result.freight_allowed == policy.freight_allowed(self, charges, orders)
   claim result.tax_due.units == policy.tax_due(billed.freight.units, self, charges, orders)
   claim result.tax_limit.units == policy.tax_limit(billed.freight.units, self, charges, orders)
   claim result.tax_due <= result.tax_limit
 
   var taxes = Taxes {}
-  taxes.add(billed.freight, @tax_percent)
+  taxes.add(billed.freight, @freight_rate(charges, orders))
   spec on_freight = taxes
   for done, charge in charges {
     invariant taxes.exact
@@ -103,27 +155,35 @@ fn Taxes.add(edit self, amount: Amount, rate: Percent) {
   @rounded_up += (tax + hundred_percent - 1) / hundred_percent
 }
 
-// Freight is only paid along with some of its order's goods.
-fn Terms.freight_allowed(self, charges: [Charge], orders: Orders) -> Amount {
-  claim result.units == policy.freight_allowed(self, charges, orders)
+// Freight is only paid along with some of its orders' goods.
+fn Terms.freight_allowed(self, charges: [Charge], orders: Orders) -> Cents {
+  claim result == policy.freight_allowed(self, charges, orders)
 
-  has_goods = charges.any(charge => {
-    charge.quantity > 0 and charge.account is some(at) and @order == orders.lines[at].order
-  })
+  @carriers(charges, orders).sum(order => i128(@accounts.left_on(order, orders).units))
+}
 
-  if has_goods { @freight_left } else { 0 }
+fn Terms.freight_rate(self, charges: [Charge], orders: Orders) -> Percent {
+  claim result.units == policy.freight_rate(self, charges, orders)
+
+  if @order is some(own) { return orders.known_shipping(own).tax_percent }
+  at = charges.first_where(charge => charge.account is not none)?.account else return 0
+  orders.known_shipping(orders.lines[at].order).tax_percent
+}
+
+fn excess_of(freight: Amount, allowed: Cents) -> Amount {
+  Amount.units(Int(max(freight.units - allowed, 0)))
 }
 
 // Returns what a credit note has to take off the extras, if it leaves the lines as `charges`.
 pub fn Terms.credit(self, billed: Extras, charges: [Charge], orders: Orders) -> Extras {
   claim policy.is_extras_credit(result, billed, self, charges, orders)
 
-  freight = min(billed.freight, @freight_allowed(charges, orders))
-  kept = @assess(Extras { ..billed, freight }, charges, orders)
-  Extras { freight: billed.freight - freight, tax: kept.tax_over() }
+  excess = excess_of(billed.freight, @freight_allowed(charges, orders))
+  kept = @assess(Extras { ..billed, freight: billed.freight - excess }, charges, orders)
+  Extras { freight: excess, tax: kept.tax_over() }
 }
 
-pub fn Assessment.freight_over(self) -> Amount { max(@billed.freight - @freight_allowed, 0) }
+pub fn Assessment.freight_over(self) -> Amount { excess_of(@billed.freight, @freight_allowed) }
 
 // Suppliers round differently, so tax is only over if it's above its limit.
 pub fn Assessment.tax_over(self) -> Amount {
@@ -135,7 +195,7 @@ pub fn Assessment.variance(self) -> Amount { @freight_over() + @tax_over() }
 
 pub fn Assessment.freight(self) -> Freight? {
   if @billed.freight > 0 {
-    Freight { amount: @billed.freight, allowed: @freight_allowed }
+    Freight { amount: @billed.freight, allowed: Total { cents: @freight_allowed } }
   } else {
     none
   }

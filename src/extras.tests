@@ -1,3 +1,4 @@
+import json
 import ./decision { Overage, Release }
 import ./documents { CreditNote, Invoice, InvoiceLine, Order, OrderLine, Receipt, ReceiptLine }
 import ./ledger { Ledger }
@@ -29,16 +30,25 @@ fn bill(id: Str, count: Size, freight: Amount) -> Invoice {
   Invoice { ..invoice(id, [boxes(count)]), freight }
 }
 
-// Its box of bolts is on PO1, and its freight is charged to `order`.
+// Its box of bolts is on PO1, whatever `order` it names itself.
 fn bill_to(order: Text?, freight: Amount) -> Invoice {
   Invoice { ..invoice("I1", [InvoiceLine { ..boxes(1), order: "PO1" }]), order, freight }
+}
+
+fn boxes_on(order: Str, count: Size) -> InvoiceLine { InvoiceLine { ..boxes(count), order } }
+
+// What PO1 and PO2 have left, as an invoice for more than that finds out.
+fn freight_left(take ledger: Ledger) -> List<Total> {
+  ["PO1", "PO2"].filter_map(order => {
+    ledger.submit(Invoice { ..bill("too much", 1, 100), order }).freight?.allowed
+  })
 }
 
 fn freight_note(id: Str, freight: Amount) -> CreditNote { CreditNote { id, lines: [], freight } }
 
 test "cleared invoices share their order's freight, and a held one takes none" {
   var ledger = shipped()
-  expect ledger.submit(bill("I1", 1, 25)).freight == Freight { amount: 25, allowed: 40 }
+  expect ledger.submit(bill("I1", 1, 25)).freight == Freight { amount: 25, allowed: Total(40) }
   expect ledger.submit(bill("I2", 99, 15)).status == :hold
 
   held = ledger.submit(bill("I3", 1, 15.01))
@@ -50,13 +60,50 @@ test "cleared invoices share their order's freight, and a held one takes none" {
   expect ledger.submit(Invoice { ..bill("I5", 1, 7), order: "PO2" }).status == :clear
 }
 
-test "freight is only allowed with goods on the invoice's own order" {
+test "freight is only allowed with goods on a paired line" {
   var ledger = shipped()
   stray = Invoice { ..invoice("I1", [line("nut", 1, "box", 0)]), freight: 5 }
-  bare = each(bill("I1", 0, 5), stray, bill_to("PO2", 5), bill_to("Zed's", 5), bill_to(none, 5))
+  bare = each(bill("I1", 0, 5), stray)
   held = ledger.submit(bare)
-  expect held.freight == Freight { amount: 5, allowed: 0 }
+  expect held.freight == Freight { amount: 5, allowed: Total(0) }
   expect ledger.submit(with_note(bare, held.releases[0])).status == :clear
+}
+
+test "an order that the invoice names, but whose goods it doesn't bill, allows and takes nothing" {
+  var ledger = shipped()
+  order: Text? = each("PO2", "Zed's", "PO9", none)
+  expect ledger.submit(bill_to(order, 5)).freight == Freight { amount: 5, allowed: Total(40) }
+  expect freight_left(ledger) == [Total(35), Total(7)]
+}
+
+test "the other orders take freight in the order of the lines that still bill their goods" {
+  var ledger = shipped()
+  lines = [boxes_on("PO1", 0), boxes_on("PO2", 1), boxes_on("PO1", 1), boxes_on("PO2", 1)]
+  decision = ledger.submit(Invoice { ..invoice("I1", lines), order: none, freight: 10 })
+  expect decision.status == :clear and decision.freight?.allowed == Total(47)
+  expect freight_left(ledger) == [Total(37), Total(0)]
+}
+
+test "a release that takes back one order's goods takes off the freight that it allowed" {
+  var ledger = shipped()
+  ledger.add_earlier_invoice(bill("E1", 30, 0))
+  both = Invoice { ..invoice("I1", [boxes(1), boxes_on("PO2", 1)]), freight: 47 }
+  held = ledger.submit(both)
+  expect held.releases.map(release => release.freight else 0) == [0, 40]
+  expect ledger.submit(with_note(both, held.releases[1])).status == :clear
+}
+
+test "the freight that's allowed may add up to more than an Amount" {
+  var ledger = Ledger([], Tolerances {})
+  lines = [OrderLine { item: "bolt", quantity: 1, unit: "box", price: 6 }]
+  for id in ["PO1", "PO2"] {
+    ledger.add_order(Order { id, supplier: "Acme", lines, freight: 90_000_000_000_000_000.01 })
+    ledger.add_receipt(Receipt { ..samples.receipt(id, "bolt", 1, "box"), order: id })
+  }
+
+  decision = ledger.submit(Invoice { ..invoice("I1", [boxes(1), boxes_on("PO2", 1)]), freight: 5 })
+  expect decision.status == :clear
+  expect json.encode(decision).contains(`"allowed":180000000000000000.02}`)
 }
 
 test "goods that are free still bring their freight" {
@@ -83,20 +130,30 @@ test "freight gets no tolerance, and isn't a small difference" {
 test "an earlier invoice's freight counts in full, allowed or not" {
   var ledger = shipped()
   ledger.add_earlier_invoice(bill("E1", 0, 30))
-  expect ledger.submit(bill("I1", 1, 11)).freight?.allowed == 10
+  expect ledger.submit(bill("I1", 1, 11)).freight?.allowed == Total(10)
 
   for id in ["E2", "E3"] {
     ledger.add_earlier_invoice(bill(id, 1, 90_000_000_000_000_000))
   }
 
-  expect ledger.submit(bill("I1", 1, 11)).freight?.allowed == 0
+  expect ledger.submit(bill("I1", 1, 11)).freight?.allowed == Total(0)
   expect ledger.submit(bill("I1", 1, 0)).status == :clear
 }
 
-test "an earlier invoice is refused if it has freight left, and no order of its supplier" {
+test "the rest of an earlier invoice's freight goes to its own order, but never another supplier's" {
+  (order, left): (Text?, Amount) = each(("PO2", 2), ("Zed's", 7), ("PO9", 7), (none, 7))
+  var ledger = shipped()
+  ledger.add_earlier_invoice(bill_to(order, 45))
+  expect freight_left(ledger) == [Total(0), Total(left)]
+
+  zeds = Invoice { ..bill("Z1", 1, 40), supplier: "Zed", order: "Zed's" }
+  expect ledger.submit(zeds).status == :clear
+}
+
+test "an earlier invoice is refused if it has freight left, and no goods or order of its supplier" {
   (order, mismatch): (Text?, Mismatch) =
     each((none, :no_order), ("PO9", :unknown_order), ("Zed's", :other_supplier))
-  var ledger = shipped(), paid = bill_to(order, 15)
+  var ledger = shipped(), paid = Invoice { ..bill_to(order, 15), lines: [boxes_on("PO1", 0)] }
   paid.credit_notes.push(freight_note("C1", 14.99))
   expect ledger.add_earlier_invoice(paid) fails refusal
     and refusal == Refusal { place: "invoice I1, freight", cause: :unpaired(mismatch) }
@@ -125,10 +182,26 @@ test "freight that would overflow the invoice's amount is refused" {
 
 test "a line is taxed at its own order's rate, and freight at the rate of the invoice's order" {
   (order, due): (Text?, Amount) =
-    each(("PO1", 2.20), ("PO2", 1.70), ("Zed's", 1.20), ("PO9", 1.20), (none, 1.20))
+    each(("PO1", 2.20), ("PO2", 1.70), ("Zed's", 2.20), ("PO9", 2.20), (none, 2.20))
   var ledger = shipped(), taxed = Invoice { ..bill_to(order, 5), tax: 1 }
   taxed.lines.push(line("nut", 1, "box", 100))
   expect ledger.submit(taxed).tax == Tax { amount: 1, due }
+}
+
+test "with no order of its own, freight has the rate of the first paired line's order" {
+  // That line has no goods, and a rate of its own.
+  var ledger = shipped()
+  exempt = OrderLine { item: "bolt", quantity: 1, unit: "box", price: 6, tax_percent: 0 }
+  ledger.add_order(Order { id: "PO3", supplier: "Acme", lines: [exempt], tax_percent: 8 })
+  stray = line("nut", 1, "box", 100)
+  taxed = Invoice {
+    ..bill_to(none, 5),
+    lines: [stray, boxes_on("PO3", 0), boxes_on("PO1", 1)],
+    tax: 1,
+  }
+
+  expect ledger.submit(taxed).tax?.due == 1.60
+  expect ledger.submit(Invoice { ..taxed, lines: [stray] }).tax?.due == 0
 }
 
 test "the tax due is rounded once, and its limit has each line and the freight rounded up" {

@@ -195,6 +195,12 @@ spec fn Ledger.terms_of(self, invoice: Invoice) -> Terms {
   @freight.terms_of(invoice.supplier, invoice.order, @orders)
 }
 
+// The part of the invoice's freight that the order would be charged.
+spec fn Ledger.freight_to(self, order: Text, invoice: Invoice) -> Int {
+  freight = billing.extras_on(invoice).freight.units
+  policy.freight_to(order, freight, @terms_of(invoice), @charges_of(invoice), @orders)
+}
+
 spec fn Ledger.has_approved(self, invoice: Invoice) -> Bool {
   @approved.has((invoice.supplier, id_key(invoice.id)))
 }
@@ -203,7 +209,9 @@ spec fn Ledger.has_approved(self, invoice: Invoice) -> Bool {
 spec fn Ledger.has_added(self, invoice: Invoice, before: Ledger) -> Bool {
   identical(@orders, before.orders)
     and is_billed(@accounts.balances, before.accounts.balances, before.charges_of(invoice))
-    and @freight.has_charged(invoice.order, billing.freight_on(invoice), before.freight)
+    and (every id: Text {
+      @freight.charged_to(id) == before.freight.charged_to(id) + before.freight_to(id, invoice)
+    })
     and @has_approved(invoice)
     and every key: (Text, Text) {
       key == key_of(invoice) or @approved.has(key) == before.approved.has(key)
@@ -230,7 +238,10 @@ pub fn Ledger.add_earlier_invoice(edit self, invoice: Invoice) {
     == (billing.is_acceptable(invoice, @orders, @units)
       and not before.has_approved(invoice)
       and (billing.freight_on(invoice) == 0
-        or invoice.order is some(id) and @orders.supplier_of(id) == invoice.supplier)
+        or invoice.order is some(id) and @orders.supplier_of(id) == invoice.supplier
+        or any charge in before.charges_of(invoice) {
+          charge.account is not none and charge.quantity > 0
+        })
       and every charge in before.charges_of(invoice) {
         match charge.account {
           none => charge.quantity == 0 and charge.amount == 0
@@ -281,7 +292,9 @@ pub fn Ledger.add_earlier_invoice(edit self, invoice: Invoice) {
   }
 
   // Freight that no order is charged with could be paid again.
-  if freight > 0 {
+  charges = lines.map(line => line.charge)
+  terms = @freight.terms_for(invoice.supplier, invoice.order, @orders)
+  if freight > 0 and terms.carriers(charges, @orders).is_empty() {
     _ = @orders.shipping(invoice.supplier, invoice.order) catch mismatch {
       fail Refusal { place: "invoice {invoice.id}, freight", cause: :unpaired(mismatch) }
     }
@@ -293,8 +306,9 @@ pub fn Ledger.add_earlier_invoice(edit self, invoice: Invoice) {
     billing.refunds_come_off(line, index, invoice.credit_notes, @units)
   }
 
-  @accounts.bill(lines.map(line => line.charge))
-  @freight.charge(invoice.order, freight)
+  shares = terms.spread(freight, charges, @orders)
+  @accounts.bill(charges)
+  @freight.charge(shares)
   _ = @approved.add(key)
 }
 
@@ -377,7 +391,7 @@ pub fn Ledger.submit(edit self, invoice: Invoice) -> Decision {
       some(it) => is_new
         and it.amount == left.freight
         and it.amount > 0
-        and it.allowed.units == policy.freight_allowed(agreed, goods, @orders)
+        and it.allowed.cents == policy.freight_allowed(agreed, goods, @orders)
     }
   }
 
@@ -413,13 +427,15 @@ pub fn Ledger.submit(edit self, invoice: Invoice) -> Decision {
     )
   }
 
-  // Freight is only paid with goods that arrived for the invoice's own order, and weren't billed.
-  claim if succeeds and result.status == :clear and left.freight > 0 {
-    any index, charge in goods {
-      charge.account is some(at)
-        and invoice.order == @orders.lines[at].order
-        and charge.quantity > 0
-        and lines[index].available > 0
+  // An order is only charged freight that it allows, and with goods of its own that arrived and
+  // weren't billed.
+  claim every id: Text {
+    if @freight.charged_to(id) != before.freight.charged_to(id) {
+      @orders.shipping_of(id) is some(shipping)
+        and @freight.charged_to(id) <= shipping.most.units
+        and any index, charge in goods {
+          policy.order_billed(charge, @orders) == id and lines[index].available > 0
+        }
     }
   }
 
@@ -447,12 +463,16 @@ pub fn Ledger.submit(edit self, invoice: Invoice) -> Decision {
   assessment = terms.assess(billed, charges, @orders)
   proof policy.limit_is_near_due(billed.freight.units, terms, charges, @orders)
   settlement = @accounts.settle(charges, @tolerances, is_held: assessment.variance() > 0)
+  entries = settlement.entries
+  var suggested = List<Release>()
   if settlement.is_clear {
-    @freight.charge(invoice.order, billed.freight)
+    shares = terms.spread(billed.freight, charges, @orders)
+    @freight.charge(shares)
     _ = @approved.add(key)
+  } else {
+    suggested = releases.find(paired, entries, billed, terms, @orders, @tolerances)
   }
 
-  entries = settlement.entries
   Decision {
     supplier: invoice.supplier,
     invoice: invoice.id,
@@ -460,11 +480,7 @@ pub fn Ledger.submit(edit self, invoice: Invoice) -> Decision {
     amount,
     variance: total_variance(entries.map(entry => entry.line())) + assessment.variance(),
     holds: holds.find(paired, entries, assessment, @tolerances),
-    releases: if settlement.is_clear {
-      []
-    } else {
-      releases.find(paired, entries, billed, terms, @orders, @tolerances)
-    },
+    releases: suggested,
     lines: List.filled_by(
       paired.size,
       index => @line_result(index + 1, paired[index], entries[index]),

@@ -4,7 +4,7 @@ import ./decision {
   Decision, Excess, Freight, Hold, Overage, Overcharge, Release, SmallDifferences, Tax, Unpaired,
 }
 import ./documents { CreditLine, CreditNote, Invoice, InvoiceLine, Order, Receipt }
-import ./numbers { Amount, Percent }
+import ./numbers { Amount, Percent, Total }
 import ./refusal { Mismatch, Refund, Refusal }
 import ./samples { credited }
 import ./units { Measure, Quantity }
@@ -108,6 +108,8 @@ pub type Model {
   orders: List<Order>,
   shelves: List<Shelf>,
   paid: List<Invoice> = [],
+  // The order that each cent of freight was charged to.
+  freight_cents: List<Text> = [],
 }
 
 // Every order has to be in boxes, at whole cents.
@@ -201,14 +203,49 @@ fn Model.order_of(self, invoice: Invoice) -> Order {
   order
 }
 
-fn Model.freight_allowed(self, invoice: Invoice) -> Amount {
-  order = @order_of(invoice) catch _ { return 0 }
-  paid = @paid.filter(each => each.order == order.id).sum(each => freight_on(each))
+// The orders whose goods the invoice still bills. Its own goes first.
+pub fn Model.shippers(self, invoice: Invoice) -> List<Text> {
+  var ids = List<Text>()
   for index, line in invoice.lines {
     at = @shelf_for(invoice, line) catch _ { continue }
-    if @shelves[at].order == order.id and left_on(invoice, index).0 > 0 and paid < order.freight {
-      return order.freight - paid
+    if left_on(invoice, index).0 > 0 { ids.push_unique(@shelves[at].order) }
+  }
+
+  ids.sorted_by(id => id != invoice.order)
+}
+
+fn Model.order_called(self, id: Str) -> Order {
+  @orders.first_where(order => order.id == id) else panic("a shelf has an order")
+}
+
+fn Model.freight_left(self, id: Str) -> Int {
+  max(@order_called(id).freight.units - @freight_cents.count(each => each == id), 0)
+}
+
+fn Model.freight_allowed(self, invoice: Invoice) -> Amount {
+  Amount.units(@shippers(invoice).sum(id => @freight_left(id)))
+}
+
+// Gives each cent of freight to the first order that has room for it, or else to the invoice's own.
+fn Model.record(edit self, invoice: Invoice) {
+  shippers = @shippers(invoice)
+  for _ in 0..freight_on(invoice).units {
+    if shippers.first_where(id => @freight_left(id) > 0) is some(id) {
+      @freight_cents.push(id)
+    } else {
+      own = @order_of(invoice) catch _ { continue }
+      @freight_cents.push(own.id)
     }
+  }
+
+  @paid.push(invoice)
+}
+
+fn Model.freight_rate(self, invoice: Invoice) -> Percent {
+  { return @order_of(invoice).tax_percent } catch _ {}
+  for line in invoice.lines {
+    at = @shelf_for(invoice, line) catch _ { continue }
+    return @order_called(@shelves[at].order).tax_percent
   }
 
   0
@@ -219,11 +256,7 @@ type Exact = Decimal(8)
 
 // Returns the tax that's due, and the most that passes.
 fn Model.tax_range(self, invoice: Invoice, freight: Amount) -> (Amount, Amount) {
-  var taxes = List<Exact>()
-  {
-    taxes.push(Exact.units(freight.units * @order_of(invoice).tax_percent.units))
-  } catch _ {}
-
+  var taxes: List<Exact> = [Exact.units(freight.units * @freight_rate(invoice).units)]
   for index, line in invoice.lines {
     at = @shelf_for(invoice, line) catch _ { continue }
     taxes.push(Exact.units(left_on(invoice, index).1 * @shelves[at].tax_percent.units))
@@ -265,14 +298,14 @@ pub fn Model.add_earlier_invoice(edit self, invoice: Invoice) {
     _ = trial[at].pay(pieces)
   }
 
-  if freight_on(invoice) > 0 {
+  if freight_on(invoice) > 0 and @shippers(invoice).is_empty() {
     _ = @order_of(invoice) catch mismatch {
       fail Refusal { place: "invoice {invoice.id}, freight", cause: :unpaired(mismatch) }
     }
   }
 
   @shelves = trial
-  @paid.push(invoice)
+  @record(invoice)
 }
 
 // An invoice line's order line, and the receipt of each piece that supports it.
@@ -390,7 +423,7 @@ pub fn Model.submit(edit self, invoice: Invoice) -> Verdict {
 
   if holds.is_empty() {
     self = trial
-    @paid.push(invoice)
+    @record(invoice)
   }
 
   Verdict {
@@ -399,7 +432,7 @@ pub fn Model.submit(edit self, invoice: Invoice) -> Verdict {
     cents_over,
     holds,
     matches: findings.map(each => each.found),
-    freight: if freight == 0 { none } else { Freight { amount: freight, allowed } },
+    freight: if freight == 0 { none } else { Freight { amount: freight, allowed: Total(allowed) } },
     tax: if tax == 0 { none } else { Tax { amount: tax, due } },
     credit_note,
     off_freight: freight - kept_freight,

@@ -1,8 +1,29 @@
 // The exact numbers that matching works with. Nothing here is a float.
+import json { Json, RawJson }
 
 pub type Money = Decimal(2)
 pub type Amount = Money where it >= 0
 pub type Percent = Decimal(4) where 0 <= it <= 100
+
+pub type Cents = i128 where it >= 0
+
+// A sum of amounts, which may be too much for an Amount. It's written in the same way.
+pub data Total { cents: Cents }
+
+pub fn Total.new(amount: Amount) -> Total { Total { cents: amount.units } }
+
+pub Total is Shown {
+  fn text(self) -> Text { "{@cents / 100}.{Int(@cents % 100).zero_pad(2)}" }
+}
+
+pub Total is StandIn {
+  fn stand_in(self) -> RawJson { RawJson.read_json("{self}") else panic("a number is JSON") }
+
+  // Only as much as an Amount can be read back.
+  fn from_stand_in(take number: RawJson) -> Total? {
+    Total(number.decode<Amount>() catch _ { return none })
+  }
+}
 
 // A quantity of goods, in steps so fine that every unit of the item is a whole number of them.
 pub type Count = i128 where it >= 0

@@ -323,6 +323,12 @@ pub fn Orders.shipping(self, supplier: Str, order: Str?) -> Shipping {
   @header(supplier, order).shipping
 }
 
+pub fn Orders.known_shipping(self, order: Str) -> Shipping {
+  claim @shipping_of(order) == result
+
+  @headers.get(order)?.shipping else panic("the order has been looked up before")
+}
+
 // Returns a position in `lines`. It never guesses between two lines, as their prices may differ.
 pub fn Orders.find(self, reference: Reference, units: Units) -> Size {
   claim if succeeds { @own_line(reference, units) == result }

@@ -1,6 +1,6 @@
 // The rules for clearing an invoice, in exact cents. Only claims use these.
 import ./accounts { Charge }
-import ./extras { Extras, Terms }
+import ./extras { Extras, FreightAccounts, Terms }
 import ./numbers { Price, cents_for, hundred_percent }
 import ./orders { Orders }
 import ./variance { Line, Tolerance, Tolerances }
@@ -56,20 +56,91 @@ pub spec fn goods_cost(charges: [Charge]) -> Int {
   charges.sum(charge => cents_for(charge.price, charge.quantity))
 }
 
-// The charge still bills some goods on a line of the order.
-pub spec fn has_goods_on(order: Text?, charge: Charge, orders: Orders) -> Bool {
-  charge.quantity > 0
-    and charge.account is some(at)
-    and orders.lines.get(at) is some(line)
-    and order == line.order
+// The order whose goods the charge still bills, if it bills any.
+pub spec fn order_billed(charge: Charge, orders: Orders) -> Text? {
+  at = charge.account else return none
+  if charge.quantity > 0 { orders.lines.get(at)?.order } else { none }
+}
+
+pub spec fn bills_goods_of(order: Text, charges: [Charge], orders: Orders) -> Bool {
+  any charge in charges { order_billed(charge, orders) == order }
+}
+
+// The orders that an invoice's freight is charged to, with its own first if it's one of them.
+pub spec fn carriers(terms: Terms, charges: [Charge], orders: Orders) -> [Text] {
+  claim every id: Text {
+    result.count(each => each == id) == if bills_goods_of(id, charges, orders) { 1 } else { 0 }
+  }
+
+  if terms.order is some(own) and bills_goods_of(own, charges, orders) {
+    followed_by([own], charges, orders)
+  } else {
+    followed_by([], charges, orders)
+  }
+}
+
+// Adds the other orders whose goods are billed, in the order of their lines.
+pub spec fn followed_by(first: [Text], charges: [Charge], orders: Orders) -> [Text] {
+  claim every id: Text {
+    result.count(each => each == id) == max(
+      first.count(each => each == id),
+      if bills_goods_of(id, charges, orders) { 1 } else { 0 },
+    )
+  }
+
+  last = charges.last() else return first
+  before = followed_by(first, charges[..charges.size - 1], orders)
+  if order_billed(last, orders) is some(id) and not before.has(id) { before + [id] } else { before }
+}
+
+pub spec fn freight_left(order: Text, accounts: FreightAccounts, orders: Orders) -> Int {
+  max((orders.shipping_of(order)?.most.units else 0) - accounts.charged_to(order), 0)
+}
+
+pub spec fn total_left(ids: [Text], accounts: FreightAccounts, orders: Orders) -> Int {
+  ids.sum(id => freight_left(id, accounts, orders))
 }
 
 pub spec fn freight_allowed(terms: Terms, charges: [Charge], orders: Orders) -> Int {
-  if any charge in charges { has_goods_on(terms.order, charge, orders) } {
-    terms.freight_left.units
-  } else {
-    0
-  }
+  total_left(carriers(terms, charges, orders), terms.accounts, orders)
+}
+
+// An order takes the freight that those ahead of it don't, up to what it has left.
+pub spec fn share_of(
+  order: Text,
+  freight: Int,
+  ids: [Text],
+  accounts: FreightAccounts,
+  orders: Orders,
+) -> Int {
+  at = ids.find(order) else return 0
+  min(
+    max(freight - total_left(ids[..at], accounts, orders), 0),
+    freight_left(order, accounts, orders),
+  )
+}
+
+// What one order is charged. Any rest goes to the invoice's own, or else to the first that it
+// bills.
+pub spec fn freight_to(
+  order: Text,
+  freight: Int,
+  terms: Terms,
+  charges: [Charge],
+  orders: Orders,
+) -> Int {
+  ids = carriers(terms, charges, orders)
+  rest = max(freight - freight_allowed(terms, charges, orders), 0)
+  share_of(order, freight, ids, terms.accounts, orders)
+    + if (terms.order else ids.first()) == order { rest } else { 0 }
+}
+
+// Freight has the rate of the invoice's own order, or else that of its first paired line's order.
+pub spec fn freight_rate(terms: Terms, charges: [Charge], orders: Orders) -> Int {
+  if terms.order is some(own) { return orders.shipping_of(own)?.tax_percent.units else 0 }
+  at = charges.first_where(charge => charge.account is not none)?.account else return 0
+  line = orders.lines.get(at) else return 0
+  orders.shipping_of(line.order)?.tax_percent.units else 0
 }
 
 // This is in millionths of a cent.
@@ -80,12 +151,13 @@ pub spec fn exact_tax(charge: Charge, orders: Orders) -> Int {
 }
 
 pub spec fn tax_due(freight: Int, terms: Terms, charges: [Charge], orders: Orders) -> Int {
-  exact = freight * terms.tax_percent.units + charges.sum(charge => exact_tax(charge, orders))
+  exact = freight * freight_rate(terms, charges, orders)
+    + charges.sum(charge => exact_tax(charge, orders))
   (2 * exact + hundred_percent) / (2 * hundred_percent)
 }
 
 pub spec fn tax_limit(freight: Int, terms: Terms, charges: [Charge], orders: Orders) -> Int {
-  (freight * terms.tax_percent.units).ceil_div(hundred_percent)
+  (freight * freight_rate(terms, charges, orders)).ceil_div(hundred_percent)
     + charges.sum(charge => exact_tax(charge, orders).ceil_div(hundred_percent))
 }
 

@@ -147,8 +147,8 @@ proof fn lines_take_turns(
 }
 
 // Whatever documents come, in whatever order, no invoice clears or is paid in part with freight
-// that takes the order's total above what it allows. The total is added up here, from the invoices
-// themselves.
+// that takes the order's total above what it allows. The total is added up here, from the order's
+// share of each invoice.
 pub fn freight_is_never_overpaid(
   start: Ledger,
   order: Order,
@@ -164,35 +164,32 @@ pub fn freight_is_never_overpaid(
     invariant ledger.orders.shipping_of(order.id)?.most == order.freight
     invariant not is_overpaid and total <= ledger.freight.charged_to(order.id)
 
+    spec before = ledger
     match document {
       :order(other) => ledger.add_order(other) catch _ {}
       :receipt(receipt) => ledger.add_receipt(receipt) catch _ {}
       :earlier(invoice) => {
         ledger.add_earlier_invoice(invoice) catch _ { continue }
-        spec total += freight_to(order, invoice)
+        spec total += before.freight_to(order.id, invoice)
       }
       :invoice(invoice) => {
         decision = ledger.submit(invoice) catch _ { continue }
         if decision.status == :hold { continue }
-        spec total += freight_to(order, invoice)
+        spec total += before.freight_to(order.id, invoice)
         spec is_overpaid =
-          is_overpaid or freight_to(order, invoice) > 0 and total > order.freight.units
+          is_overpaid or before.freight_to(order.id, invoice) > 0 and total > order.freight.units
       }
       :short_paid(invoice, held) => {
         payment = ledger.short_pay(invoice, held) catch _ { continue }
         paid = payment else continue
-        spec total += freight_to(order, paid.invoice)
-        spec is_overpaid =
-          is_overpaid or freight_to(order, paid.invoice) > 0 and total > order.freight.units
+        spec total += before.freight_to(order.id, paid.invoice)
+        spec is_overpaid = is_overpaid
+          or before.freight_to(order.id, paid.invoice) > 0 and total > order.freight.units
       }
     }
   }
 
   proof_only(not is_overpaid)
-}
-
-spec fn freight_to(order: Order, invoice: Invoice) -> Int {
-  if invoice.order == order.id { billing.freight_on(invoice) } else { 0 }
 }
 
 // An invoice that clears is accepted as an earlier one, and that leaves the ledger just as clearing
