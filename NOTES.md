@@ -28,7 +28,7 @@
 - Each release's credit note takes off the freight that would still be over once its lines are credited. If the tax would then be above its limit, the note brings it down to the tax due. A hold for freight or tax alone has one release, a note with no lines.
 - A credit note that takes more freight or tax than is left is refused, on a new invoice or an earlier one. A note for freight or tax alone still has `lines`, which is empty.
 - New invoices are decided in the order that they're listed, and the first to clear gets the goods. Receipts are used up in the order that they're listed. A held invoice reserves nothing, so its hold allows for every invoice that clears in the run, even a later one. It doesn't allow for other holds: if two wait for the same goods, one receipt may release only the first.
-- With `short_pay`, what's paid now on a hold is its amount less the suggested credit note that needs no receipt, freight and tax included, and 0.00 for a duplicate. Holds are paid in the order that they're listed, after every invoice that clears. If one is paid anything, it uses up its id and the goods and freight that it's paid for. A later hold that needed those is paid what would clear with its suggested note and then a second one, or 0.00 if it has the same id. The second note is shown if it lowers the payment, and something is still paid.
+- With `short_pay`, what's paid now on a hold is its amount less the suggested credit note that needs no receipt, freight and tax included, and 0.00 for a duplicate. Holds are paid in the order that they're listed, after every invoice that clears. If one is paid anything, it uses up its id and the goods and freight that it's paid for. A later hold that needed those is paid what would clear with its suggested note and then a second one, or 0.00 if it has the same id. The second note is shown if it lowers the payment, and something is still paid. One for 0.00, which only takes back free goods, is shown only if it moves the freight to another order, since rule 9 could be broken without it.
 - A hold is paid 0.00, and uses up nothing, if the goods that it would be paid for cost less than 1% of the goods that it bills. Both are taken over its paired lines, after its entered notes, at the order's price, with each line rounded to the cent. The goods that it would be paid for are all that its one or two notes leave, a tolerated excess included. Its releases don't change.
 - An earlier invoice is accepted even if it overcharged. If it billed more than has arrived, the next receipts go to it first.
 - An earlier invoice's paired line is refused, and all the input with it, if both of these are true. A new invoice with such notes is judged on what's left of it.

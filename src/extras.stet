@@ -23,7 +23,7 @@ pub spec fn FreightAccounts.terms_of(self, supplier: Text, order: Text?, orders:
   Terms { order: if is_own { order } else { none }, accounts: self }
 }
 
-spec fn cents_to(order: Text, shares: [Share]) -> Int {
+pub spec fn cents_to(order: Text, shares: [Share]) -> Int {
   shares.sum(share => if share.order == order { share.amount.units } else { 0 })
 }
 

@@ -10,7 +10,7 @@ import ./decision { Decision, LineResult, Pairing, Release, Support }
 import ./documents {
   CreditLine, CreditNote, Id, Invoice, InvoiceLine, Order, Receipt, ReceiptLine, id_key,
 }
-import ./extras { FreightAccounts, Terms }
+import ./extras { FreightAccounts, Share, Terms }
 import ./holds
 import ./numbers { Amount, Count, cents_for, hundred_percent, max_count }
 import ./orders { Ordered, Orders, Shipping }
@@ -536,7 +536,8 @@ spec fn is_withheld_from(rest: Invoice, invoice: Invoice, release: Release) -> B
 }
 
 // The part of a held invoice that's paid. `invoice` has what's withheld among its credit notes.
-// `also_withhold` is the second of those, if other payments made this one lower.
+// `also_withhold` is the second of those, if other payments made this one lower, or moved its
+// freight.
 pub data Payment { invoice: Invoice, amount: Amount, also_withhold: Release? = none }
 
 // Pays what's left of a held invoice after the suggested credit note that needs no receipt. That
@@ -567,11 +568,14 @@ pub fn Ledger.short_pay(edit self, invoice: Invoice, held: Decision) -> Payment?
       and paid.amount.units <= before.cents_on(invoice) - cents_in(release)
   }
 
-  // The suggested note and the second one account for every cent that isn't paid.
+  // The suggested note and the second one account for every cent that isn't paid, and for where
+  // the freight is charged.
   claim if succeeds and result is some(paid) and held.releases.last() is some(release) {
     rest = before.cents_on(invoice) - cents_in(release)
     match paid.also_withhold {
-      none => paid.amount.units == rest
+      none => paid.amount.units == rest and every id: Text {
+        before.freight_to(id, paid.invoice) == before.freight_to(id, withhold(invoice, release))
+      }
       some(more) => paid.amount.units == rest - cents_in(more)
         and more.receipt.is_empty()
         and paid.invoice == withhold(withhold(invoice, release), more)
@@ -615,12 +619,13 @@ pub fn Ledger.short_pay(edit self, invoice: Invoice, held: Decision) -> Payment?
   if more.total() == decision.amount { return none }
 
   // This note is for the ledger as it stands, so there's never a third.
-  spec once = rest
   less = withhold(rest, more)
   if is_trace(@goods_cost(less), billed) { return none }
 
+  // A note for free goods only has to be entered if it moves the freight to another order.
+  is_needed = more.total() > 0 or @freight_shares(less) != @freight_shares(rest)
   lowered = @submit(less)
-  proof note_comes_off(before, once, less, less.credit_notes[once.credit_notes.size])
+  proof note_comes_off(before, rest, less, less.credit_notes[rest.credit_notes.size])
   if lowered.status == :hold {
     panic("a suggested note clears, as `suggested_credit_clears` proves")
   }
@@ -628,7 +633,7 @@ pub fn Ledger.short_pay(edit self, invoice: Invoice, held: Decision) -> Payment?
   Payment {
     invoice: less,
     amount: lowered.amount,
-    also_withhold: if more.total() > 0 { more } else { none },
+    also_withhold: if is_needed { more } else { none },
   }
 }
 
@@ -638,6 +643,16 @@ fn Ledger.goods_cost(self, invoice: Invoice) -> Amount {
   claim if succeeds { result.units == policy.goods_cost(@charges_of(invoice)) }
 
   pairing.pair_invoice(invoice, @orders, @units).sum(line => line.as_line().expected())
+}
+
+fn Ledger.freight_shares(self, invoice: Invoice) -> List<Share> {
+  claim if succeeds {
+    every id: Text { extras.cents_to(id, result) == @freight_to(id, invoice) }
+  }
+
+  charges = pairing.pair_invoice(invoice, @orders, @units).map(line => line.charge)
+  terms = @freight.terms_for(invoice.supplier, invoice.order, @orders)
+  terms.spread(pairing.extras_of(invoice).freight, charges, @orders)
 }
 
 // Rounding can leave a trace of a delivery unbilled, and that mustn't bring a hold all its freight.

@@ -1125,3 +1125,48 @@ test "what other holds leave has to be 1% of all that a hold bills" with scenari
     expect paid_now(taxed_books(20, [], invoices)) == [paid[0], paid[1]]
   })
 }
+
+test "a second note for 0.00 is shown if it moves the freight to another order" with scenarios {
+  // I1 gets the sample, so I2's freight goes to PO2. Without the note, it would be recorded on PO1,
+  // whose freight I3 is paid, and PO2's could be paid again.
+  books = `
+    {"short_pay":true,"orders":[
+      {"id":"PO1","supplier":"Acme","freight":10,"lines":[
+        {"item":"sample","quantity":1,"unit":"box","price":0},
+        {"item":"nut","quantity":2,"unit":"box","price":2}]},
+      {"id":"PO2","supplier":"Acme","freight":10,"lines":[
+        {"item":"bolt","quantity":2,"unit":"box","price":6}]}],
+    "receipts":[{"id":"R1","order":"PO1","lines":[
+      {"item":"sample","quantity":1,"unit":"box"},{"item":"nut","quantity":2,"unit":"box"},
+      {"order":"PO2","item":"bolt","quantity":2,"unit":"box"}]}],
+    "earlier_invoices":[],
+    "invoices":[
+      {"id":"I1","supplier":"Acme","order":"PO1","lines":[
+        {"item":"sample","quantity":1,"unit":"box","amount":0},
+        {"item":"nut","quantity":1,"unit":"box","amount":3}]},
+      {"id":"I2","supplier":"Acme","order":"PO1","freight":10,"lines":[
+        {"item":"sample","quantity":1,"unit":"box","amount":0},
+        {"order":"PO2","item":"bolt","quantity":1,"unit":"box","amount":7}]},
+      {"id":"I3","supplier":"Acme","order":"PO1","freight":10,"lines":[
+        {"item":"nut","quantity":1,"unit":"box","amount":3}]}]}
+    `
+  rows = """
+      pay now: 16.00
+        other holds are paid first, so also withhold 0.00
+          0.00 and 1 box off line 1
+
+    """
+  with_tool(() => {
+    stdout = run_command("", input: books).stdout
+    expect stdout.contains(rows) and stdout.ends_with("  pay now: 12.00\n")
+
+    // If the freight goes to PO2 either way, the note changes nothing that's paid.
+    own = books
+      .replace(`"I2","supplier":"Acme","order":"PO1"`, `"I2","supplier":"Acme","order":"PO2"`)
+      .replace(
+        `{"item":"sample","quantity":1,"unit":"box","amount"`,
+        `{"order":"PO1","item":"sample","quantity":1,"unit":"box","amount"`,
+      )
+    expect run_command("", input: own).stdout.contains("  pay now: 16.00\nHOLD")
+  })
+}
