@@ -72,6 +72,18 @@ test "an invoice that was paid ahead of its goods takes the next receipt" {
   expect ledger.submit(invoice("I2", [line("bolt", 5, "box", 30)])).status == :hold
 }
 
+test "an excess that costs nothing comes out of the next delivery, and needs some goods behind it" {
+  var ledger = ordered()
+  ledger.add_receipt(receipt("R1", "resin", 100, "kg"))
+  expect ledger.submit(invoice("I1", [line("resin", 100.004, "kg", 100)])).status == :clear
+  expect ledger.submit(invoice("I2", [line("resin", 0.001, "kg", 0)])).status == :hold
+
+  ledger.add_receipt(receipt("R2", "resin", 10, "kg"))
+  held = ledger.submit(invoice("I3", [line("resin", 10.005, "kg", 10.01)]))
+  expect held.holds
+    == [:not_received(Excess { line: 1, excess: Measure { quantity: 0.009, unit: "kg" } })]
+}
+
 test "a record that can't be trusted is refused whole" {
   var ledger = ordered()
   ledger.add_receipt(receipt("R1", "bolt", 1, "box"))

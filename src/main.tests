@@ -1170,3 +1170,43 @@ test "a second note for 0.00 is shown if it moves the freight to another order" 
     expect run_command("", input: own).stdout.contains("  pay now: 16.00\nHOLD")
   })
 }
+
+test "an excess that costs nothing to the cent clears, unless the goods are free" with scenarios {
+  books = `
+    {"conversions":[{"unit":"lb","equals":0.45359237,"of":"kg"}],
+    "orders":[
+      {"id":"PO1","supplier":"Acme","lines":[{"item":"steel","quantity":100,"unit":"kg","price":2}]},
+      {"id":"PO2","supplier":"Acme","lines":[{"item":"steel","quantity":100,"unit":"kg","price":2}]},
+      {"id":"PO3","supplier":"Acme","lines":[{"item":"bolt","quantity":10,"unit":"box","price":0}]}],
+    "receipts":[
+      {"id":"R1","order":"PO1","lines":[{"item":"steel","quantity":100,"unit":"kg"}]},
+      {"id":"R2","order":"PO2","lines":[{"item":"steel","quantity":100,"unit":"kg"}]},
+      {"id":"R3","order":"PO3","lines":[{"item":"bolt","quantity":10,"unit":"box"}]}],
+    "earlier_invoices":[],
+    "invoices":[
+      {"id":"I1","supplier":"Acme","order":"PO1","lines":[
+        {"item":"steel","quantity":220.4623,"unit":"lb","amount":200}]},
+      {"id":"I2","supplier":"Acme","order":"PO2","lines":[
+        {"item":"steel","quantity":220.47,"unit":"lb","amount":200.01}]},
+      {"id":"I3","supplier":"Acme","order":"PO3","lines":[
+        {"item":"bolt","quantity":11,"unit":"box","amount":0}]}]}
+    `
+  report = """
+    CLEAR Acme I1: amount 200.00, variance 0.00
+      line 1: 220.4623 lb of steel for 200.00; PO1 line 1 says 200.00; R1 (100 kg)
+    HOLD Acme I2: amount 200.01, variance 0.01
+      line 1: 220.47 lb of steel for 200.01; PO2 line 1 says 200.01; R2 (100 kg)
+      held: line 1 bills 0.007738 lb more than is left on the order
+      released by:
+        a credit note for 0.01
+          0.01 and 0.007738 lb off line 1
+    HOLD Acme I3: amount 0.00, variance 0.00
+      line 1: 11 box of bolt for 0.00; PO3 line 1 says 0.00; R3 (10 box)
+      held: line 1 bills 1 box more than is left on the order
+      released by:
+        a credit note for 0.00
+          0.00 and 1 box off line 1
+
+    """
+  expect_report(books, 1, report)
+}
