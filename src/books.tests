@@ -753,6 +753,40 @@ test "every release works when quantities don't convert evenly" (
   check_releases(ledger, invoice, decision)
 }
 
+type Grams = Int where 1 <= it <= 900_000
+type Places = Int where 0 <= it <= 6
+
+test "a weight that's billed in rounded pounds is held exactly when that costs a cent more" (
+  grams: Grams,
+  places: Places,
+  price: u16,
+  is_all_that_was_ordered: Bool,
+) {
+  // A pound is 453.59237 g, and the supplier rounds up.
+  step = 10.pow(6 - places)
+  millionths = (grams * 100_000_000_000).ceil_div(45_359_237).round_up(step)
+  cents_a_kilo = i128(price) + 1
+  owed = (cents_a_kilo * grams + 500) / 1000
+  billed = (cents_a_kilo * millionths * 45_359_237 + 50_000_000_000_000) / 100_000_000_000_000
+
+  var ledger = Ledger(weights_and_volumes(), Tolerances {})
+  kilos = Quantity.units(grams * 1000)
+  resin = OrderLine {
+    item: "resin",
+    quantity: if is_all_that_was_ordered { kilos } else { 1000 },
+    unit: "kg",
+    price: UnitPrice.units(Int(cents_a_kilo) * 10_000),
+  }
+
+  ledger.add_order(Order { id: "PO1", supplier: "Acme", lines: [resin] })
+  ledger.add_receipt(samples.receipt("R1", "resin", kilos, "kg"))
+  line = samples.line("resin", Quantity.units(millionths), "lb", Amount.units(Int(billed)))
+  invoice = samples.invoice("I1", [line])
+  decision = ledger.submit(invoice)
+  expect (decision.status == :hold) == (billed > owed)
+  check_releases(ledger, invoice, decision)
+}
+
 // The exact definitions that a factory would list.
 fn weights_and_volumes() -> List<Conversion> {
   [

@@ -118,6 +118,13 @@ pub fn is_clear(lines: [Line], tolerances: Tolerances) -> Bool {
   // An invoice that agrees with its orders and receipts is cleared, whatever the tolerances.
   claim if every line in lines { policy.agrees(line) } { result }
 
+  // So is one that only rounds its quantities, so that no cent is in dispute.
+  claim if every line in lines {
+    line.available > 0 and line.price.cents > 0 and policy.overcharge(line) == 0
+  } {
+    result
+  }
+
   // However the differences are spread over the lines, what's paid is within the invoice tolerance
   // of what the matched goods cost.
   spec paid = lines.sum(line => line.amount.units)
