@@ -1,7 +1,7 @@
 # Notes
 
 ## Rules that must always hold
-1. We pay only for goods that were ordered and arrived, give or take the quantity tolerance, and for their freight and tax.
+1. We pay only for goods that were ordered and arrived, give or take the quantity tolerance or less than a cent's worth, and for their freight and tax.
 2. A received unit never supports payment on two invoices. An earlier invoice's goods are freed only if they were refunded, to within a cent, or what's left of the line is within the price tolerance.
 3. Small differences that pass line by line still cause a hold when their sum exceeds the invoice tolerance.
 4. Applying the suggested credit note clears the price hold to the cent.
@@ -17,6 +17,7 @@
 ## Other rules
 - A tax rate above 100% is refused.
 - A quantity tolerance may pay for a small excess, which counts as billed and comes out of the next delivery. It's a percentage of the goods that the line itself is matched with, so goods that were already paid for earn no more of it. A supplier who always bills 1% over is therefore held in the end, even under a 2% tolerance.
+- A line also passes on quantity if it's matched with some goods, its order price is above zero, and its matched goods and its billed goods cost the same, each rounded to the cent. The excess is treated as a tolerated one: it counts as billed, and a note that credits the line for another reason takes it back too.
 - A credit is for the whole overcharge, and not the least that gets under the tolerance. A credited line comes to exactly the order's price.
 - Undercharges offset nothing. Only differences against the buyer are added up, and an undercharge never causes a hold.
 - Currencies and returns aren't handled. Amounts are in one currency, a line's amount and an order's price and freight are before tax, and a receipt gives the quantity that was accepted and kept.

@@ -41,6 +41,8 @@ A line of a receipt or an invoice may name its own `order`, and needs an `order_
 
 The ids of invoices, receipts and credit notes are compared without case, white space or invisible characters, so `INV1` repeats `inv 1`. Hyphens and other marks count, so `INV-1` is another invoice, as is one with a look-alike letter.
 
+A line that bills a little more than arrived needs no tolerance if both quantities cost the same to the cent, as when 100 kg at 2.00 are billed as 220.4623 lb. The excess comes out of the next delivery. That doesn't apply to free goods, or if none have arrived.
+
 Give a tolerance a `percent` as well as an `amount`. An amount alone isn't limited by the line's cost, so with price and invoice tolerances of 5.00, any number of invoices for a millionth of a piece clear at 5.00 each.
 
 With the exact pound and gallon and units from g to t, a million kg, lb, l or gal fit for a density from 0.5 to 9 with nine places (seven in lb to the liter), and a finer density or more units can get the input refused as too large.
@@ -128,9 +130,9 @@ The proofs are about the library's `Ledger`, which matches one document at a tim
 | Rule | What's proved | Where it stops |
 |-|-|-|
 | Pairing | A line of a receipt or an invoice goes to the order line that fits it, if just one does and their units convert. What's left of an invoice's line after its credit notes is judged at that order line's price. | |
-| Clear or hold | An invoice clears exactly when it isn't a duplicate, each line and the sum of the differences are within tolerance, and its freight and tax pass. So one that agrees with its orders and receipts clears. Its amount and variances are right, and every hold has a reason. | That ids are compared without case, white space or invisible characters is only tested. |
+| Clear or hold | An invoice clears exactly when it isn't a duplicate, each line and the sum of the differences are within tolerance, and its freight and tax pass. So one that agrees with its orders and receipts clears, even if it rounds its quantities as above. Its amount and variances are right, and every hold has a reason. | That ids are compared without case, white space or invisible characters is only tested. |
 | Small differences | A cleared invoice's lines together charge no more than their matched goods cost, plus the invoice tolerance. | Each line's cost is rounded to the cent, so a supplier may gain another half a cent a line. |
-| Goods are paid for once | A cleared invoice bills only goods that were ordered, arrived and weren't billed yet, plus the quantity tolerance. They then stay billed. Cleared invoices together never name more of a receipt's goods than it had left. Holding or refusing an invoice uses up nothing. | A quantity that no unit can state is shown rounded up in its sixth place. Goods that a credit note takes back can be billed again, as in the next row. |
+| Goods are paid for once | A cleared invoice bills only goods that were ordered, arrived and weren't billed yet, plus the quantity tolerance or less than a cent's worth on each order line. They then stay billed. Cleared invoices together never name more of a receipt's goods than it had left. Holding or refusing an invoice uses up nothing. | A quantity that no unit can state is shown rounded up in its sixth place. Goods that a credit note takes back can be billed again, as in the next row. |
 | Goods that are taken back | An earlier invoice's credit notes free a line's goods only if they refund the order's price for them, or what's left of the line is within the price tolerance. | The refund may be a cent short on each line. A credit that's entered on two invoices, or under two ids, counts twice. |
 | Freight | Freight is allowed and spread over the orders as above. No invoice that clears, or is paid in part, takes an order's total above what it allows. One that clears only charges an order whose goods it bills, and some of those arrived. | Earlier invoices may go over an order's freight by themselves. |
 | Tax | The tax due and its limit are worked out as above, at the orders' rates. A cleared invoice's tax is over what's due by at most a cent for each line, and one for the freight. | Too little tax, and an earlier invoice's, aren't judged. |

@@ -2,7 +2,7 @@
 //
 // Think of an order line's goods as laid end to end, in the order that they were received. Invoices
 // use them up from the start, so one number says which of them are already billed.
-import ./numbers { Amount, Count, LineCount, Price, hundred_percent, max_count }
+import ./numbers { Amount, Count, LineCount, Price, max_count }
 import ./policy
 import ./variance { Line, Tolerances, is_clear }
 
@@ -219,11 +219,14 @@ pub fn Accounts.settle(
   }
 
   // However it's split into lines, a cleared invoice bills no more than the unbilled goods that
-  // were ordered and arrived, plus the tolerance.
+  // were ordered and arrived, plus the tolerance or less than a cent's worth.
   claim if result.is_clear {
     every at, balance in before {
-      drawn(charges, at) * hundred_percent
-        <= unbilled(balance) * (hundred_percent + tolerances.quantity_percent.units)
+      every price: Price {
+        if is_priced(charges, at, price) {
+          policy.is_covered(drawn(charges, at), unbilled(balance), price, tolerances)
+        }
+      }
     }
   }
 
@@ -239,9 +242,13 @@ pub fn Accounts.settle(
 
   if clears {
     prove every at, balance in before {
-      is_tolerated(drawn(charges, at), unbilled(balance), tolerances.quantity_percent.units)
+      every price: Price {
+        if is_priced(charges, at, price) {
+          policy.is_covered(drawn(charges, at), unbilled(balance), price, tolerances)
+        }
+      }
     } by {
-      excesses_add_up(entries, charges, before, at, tolerances.quantity_percent.units, charges.size)
+      excesses_add_up(entries, charges, before, at, price, tolerances, charges.size)
     }
 
     @bill(charges)
@@ -250,30 +257,33 @@ pub fn Accounts.settle(
   Settlement { is_clear: clears, entries }
 }
 
-spec fn is_tolerated(quantity: Int, available: Int, percent_units: Int) -> Bool {
-  (quantity - min(quantity, available)) * hundred_percent
-    <= min(quantity, available) * percent_units
+// All the charges on the account have this price.
+pub spec fn is_priced(charges: [Charge], account: Int, price: Price) -> Bool {
+  every charge in charges {
+    if charge.account == account { charge.price == price }
+  }
 }
 
-// If each charge's quantity is tolerated, so is the sum of the first `count` on one account.
+// If each charge's quantity passes, the sum of the first `count` on one account is covered.
 proof fn excesses_add_up(
   entries: [Entry],
   charges: [Charge],
   balances: [Balance],
   at: Int,
-  percent_units: Int,
+  price: Price,
+  tolerances: Tolerances,
   count: Int,
 ) {
-  require 0 <= count <= entries.size == charges.size, 0 <= at < balances.size, percent_units >= 0
+  require 0 <= count <= entries.size == charges.size, 0 <= at < balances.size
   require every index, entry in entries { is_entry_for(entry, charges, index, balances) }
-  require every entry in entries {
-    is_tolerated(entry.charge.quantity, unbilled(entry.balance), percent_units)
-  }
+  require every entry in entries { policy.quantity_passes(entry.line(), tolerances) }
 
   claim drawn(charges[..count], at) >= 0
-  claim is_tolerated(drawn(charges[..count], at), unbilled(balances[at]), percent_units)
+  claim if is_priced(charges, at, price) {
+    policy.is_covered(drawn(charges[..count], at), unbilled(balances[at]), price, tolerances)
+  }
 
   if count > 0 {
-    excesses_add_up(entries, charges, balances, at, percent_units, count - 1)
+    excesses_add_up(entries, charges, balances, at, price, tolerances, count - 1)
   }
 }

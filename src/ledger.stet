@@ -12,7 +12,7 @@ import ./documents {
 }
 import ./extras { FreightAccounts, Share, Terms }
 import ./holds
-import ./numbers { Amount, Count, cents_for, hundred_percent, max_count }
+import ./numbers { Amount, Count, cents_for, max_count }
 import ./orders { Ordered, Orders, Shipping }
 import ./pairing { Paired }
 import ./policy
@@ -333,6 +333,15 @@ spec fn Ledger.names(self, pairing: Pairing, at: Int, start: Int, end: Int) -> B
   }
 }
 
+// On each order line, the invoice bills no more than the unbilled goods, plus the tolerance or less
+// than a cent's worth.
+spec fn Ledger.has_goods_for(self, invoice: Invoice) -> Bool {
+  every at, balance in @accounts.balances {
+    price = billing.order_price(at, @orders)
+    policy.is_covered(drawn(@charges_of(invoice), at), unbilled(balance), price, @tolerances)
+  }
+}
+
 // Clears or holds a new invoice. One that clears uses up its goods and its freight. One that's held
 // changes nothing, and can be submitted again. Its releases are for the ledger as it stands, so ask
 // again if another invoice for the same goods or freight clears.
@@ -444,13 +453,7 @@ pub fn Ledger.submit(edit self, invoice: Invoice) -> Decision {
     tax.amount.units <= tax.due.units + invoice.lines.size + 1
   }
 
-  // On each order line, it pays for no more than the unbilled goods, plus the tolerance.
-  claim if succeeds and result.status == :clear {
-    every at, balance in before.accounts.balances {
-      drawn(before.charges_of(invoice), at) * hundred_percent
-        <= unbilled(balance) * (hundred_percent + @tolerances.quantity_percent.units)
-    }
-  }
+  claim if succeeds and result.status == :clear { before.has_goods_for(invoice) }
 
   paired = pairing.pair_invoice(invoice, @orders, @units)
   billed = pairing.extras_of(invoice)
@@ -594,14 +597,11 @@ pub fn Ledger.short_pay(edit self, invoice: Invoice, held: Decision) -> Payment?
     succeeds and result is none
   }
 
-  // It pays no id twice, and no goods beyond the unbilled ones and the tolerance.
+  // It pays no id twice, and no goods that aren't there.
   claim if succeeds and result is some(paid) {
     not before.has_approved(invoice)
       and @has_approved(invoice)
-      and every at, balance in before.accounts.balances {
-        drawn(before.charges_of(paid.invoice), at) * hundred_percent
-          <= unbilled(balance) * (hundred_percent + @tolerances.quantity_percent.units)
-      }
+      and before.has_goods_for(paid.invoice)
   }
 
   release = held.releases.last() else return none

@@ -363,7 +363,9 @@ fn Model.judge_line(edit self, invoice: Invoice, index: Int) -> Finding {
     holds.push(:price(Overcharge { line, variance: Amount.units(over), allowance: most }))
   }
 
-  if (pieces - found.size) * 100 > found.size * @limits.quantity_percent {
+  owed = cost(shelf.cents_a_box, found.size)
+  is_rounding = not found.is_empty() and shelf.cents_a_box > 0 and owed == expected
+  if not is_rounding and (pieces - found.size) * 100 > found.size * @limits.quantity_percent {
     if not_received > 0 {
       holds.push(:not_received(Excess { line, excess: stated(not_received, unit) }))
     }
@@ -373,7 +375,6 @@ fn Model.judge_line(edit self, invoice: Invoice, index: Int) -> Finding {
     }
   }
 
-  owed = cost(shelf.cents_a_box, found.size)
   fair = if over >= 0 { owed } else { min((2 * cents * found.size + pieces) / (2 * pieces), owed) }
   Finding {
     cents_over: max(over, 0) + expected - owed,

@@ -32,10 +32,20 @@ pub spec fn price_passes(line: Line, tolerances: Tolerances) -> Bool {
     and (line.quantity > 0 or line.amount == 0)
 }
 
-pub spec fn passes(line: Line, tolerances: Tolerances) -> Bool {
+pub spec fn quantity_passes(line: Line, tolerances: Tolerances) -> Bool {
   matched = min(line.quantity, line.available)
-  price_passes(line, tolerances)
-    and (line.quantity - matched) * hundred_percent <= matched * tolerances.quantity_percent.units
+  (line.quantity - matched) * hundred_percent <= matched * tolerances.quantity_percent.units
+    or matched > 0 and line.price.cents > 0 and owed(line) == cents_for(line.price, line.quantity)
+}
+
+pub spec fn passes(line: Line, tolerances: Tolerances) -> Bool {
+  price_passes(line, tolerances) and quantity_passes(line, tolerances)
+}
+
+// The goods are no more than those available, plus the tolerance or less than a cent's worth.
+pub spec fn is_covered(goods: Int, available: Int, price: Price, tolerances: Tolerances) -> Bool {
+  goods * hundred_percent <= available * (hundred_percent + tolerances.quantity_percent.units)
+    or available > 0 and price.cents > 0 and (goods - available) * price.cents < price.per
 }
 
 pub spec fn total_owed(lines: [Line]) -> Int { lines.sum(line => owed(line)) }

@@ -72,10 +72,16 @@ pub fn Line.is_price_within(self, tolerances: Tolerances) -> Bool {
 }
 
 pub fn Line.is_quantity_within(self, tolerances: Tolerances) -> Bool {
-  claim result == (@excess() * hundred_percent <= @matched() * tolerances.quantity_percent.units)
+  claim result == policy.quantity_passes(self, tolerances)
 
   percent = tolerances.quantity_percent
   @excess() <= (@matched().mul_div(percent.units, hundred_percent, :down) else never)
+    or @is_only_rounded()
+}
+
+// Its excess costs nothing, to the cent. Any excess of free goods would, so they don't count.
+fn Line.is_only_rounded(self) -> Bool {
+  @matched() > 0 and @price.cents > 0 and @quantity_variance() == 0
 }
 
 pub fn Line.is_within(self, tolerances: Tolerances) -> Bool {
