@@ -102,6 +102,7 @@ pub fn Terms.spread(self, freight: Amount, charges: [Charge], orders: Orders) ->
         == policy.share_of(id, freight.units, carriers[..done], @accounts, orders)
     }
 
+    proof policy.next_share(freight.units, carriers, done, @accounts, orders)
     amount = min(rest, @accounts.left_on(order, orders))
     if amount > 0 { shares.push(Share { order, amount }) }
     rest -= amount

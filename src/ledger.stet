@@ -233,7 +233,10 @@ pub fn Ledger.add_earlier_invoice(edit self, invoice: Invoice) {
   spec before = old self
 
   claim if fails { identical(self, before) }
-  claim if succeeds { @has_added(invoice, before) }
+  claim if succeeds {
+    @has_added(invoice, before) and @is_in_order_after(invoice, before)
+  }
+
   claim succeeds
     == (billing.is_acceptable(invoice, @orders, @units)
       and not before.has_approved(invoice)
@@ -294,6 +297,11 @@ pub fn Ledger.add_earlier_invoice(edit self, invoice: Invoice) {
   // Freight that no order is charged with could be paid again.
   charges = lines.map(line => line.charge)
   terms = @freight.terms_for(invoice.supplier, invoice.order, @orders)
+  prove every charge in charges {
+    (policy.order_billed(charge, @orders) is not none)
+      == (charge.account is not none and charge.quantity > 0)
+  }
+
   if freight > 0 and terms.carriers(charges, @orders).is_empty() {
     _ = @orders.shipping(invoice.supplier, invoice.order) catch mismatch {
       fail Refusal { place: "invoice {invoice.id}, freight", cause: :unpaired(mismatch) }
@@ -336,6 +344,8 @@ spec fn Ledger.names(self, pairing: Pairing, at: Int, start: Int, end: Int) -> B
 // On each order line, the invoice bills no more than the unbilled goods, plus the tolerance or less
 // than a cent's worth.
 spec fn Ledger.has_goods_for(self, invoice: Invoice) -> Bool {
+  opaque
+
   every at, balance in @accounts.balances {
     price = billing.order_price(at, @orders)
     policy.is_covered(drawn(@charges_of(invoice), at), unbilled(balance), price, @tolerances)
@@ -382,7 +392,7 @@ pub fn Ledger.submit(edit self, invoice: Invoice) -> Decision {
   }
 
   claim if succeeds and result.status == :clear {
-    @has_added(invoice, before)
+    @has_added(invoice, before) and @is_in_order_after(invoice, before)
   } else {
     identical(self, before)
   }
@@ -462,14 +472,33 @@ pub fn Ledger.submit(edit self, invoice: Invoice) -> Decision {
   if @approved.has(key) { return duplicate(invoice, amount) }
 
   charges = paired.map(line => line.charge)
+  prove every at in 0..@accounts.balances.size {
+    accounts.is_priced(charges, at, billing.order_price(at, @orders))
+  }
+
   terms = @freight.terms_for(invoice.supplier, invoice.order, @orders)
+  prove identical(terms, agreed) and charges == goods and billed == left
   assessment = terms.assess(billed, charges, @orders)
   proof policy.limit_is_near_due(billed.freight.units, terms, charges, @orders)
   settlement = @accounts.settle(charges, @tolerances, is_held: assessment.variance() > 0)
+  prove paired.sum(line => line.charge.amount.units) == lines.sum(line => line.amount.units)
+  prove lines.sum(line => line.amount.units) - policy.total_owed(lines)
+    <= policy.total_overcharge(lines)
   entries = settlement.entries
   var suggested = List<Release>()
   if settlement.is_clear {
+    prove every index, charge in goods {
+      if charge.quantity > 0 { lines[index].available > 0 }
+    }
+
     shares = terms.spread(billed.freight, charges, @orders)
+    prove every id: Text {
+      if extras.cents_to(id, shares) != 0 {
+        policy.bills_goods_of(id, goods, @orders)
+          and 0 < extras.cents_to(id, shares) <= policy.freight_left(id, before.freight, @orders)
+      }
+    }
+
     @freight.charge(shares)
     _ = @approved.add(key)
   } else {
@@ -515,6 +544,8 @@ spec fn Ledger.cents_on(self, invoice: Invoice) -> Int {
 }
 
 spec fn Ledger.would_clear(self, invoice: Invoice) -> Bool {
+  opaque
+
   left = billing.extras_on(invoice)
   billing.is_acceptable(invoice, @orders, @units)
     and not @has_approved(invoice)
@@ -524,6 +555,8 @@ spec fn Ledger.would_clear(self, invoice: Invoice) -> Bool {
 
 // `part` has at least 1% of the invoice's goods, by their cost.
 spec fn Ledger.is_worth_paying(self, part: Invoice, invoice: Invoice) -> Bool {
+  opaque
+
   100 * policy.goods_cost(@charges_of(part)) >= policy.goods_cost(@charges_of(invoice))
 }
 
@@ -587,11 +620,13 @@ pub fn Ledger.short_pay(edit self, invoice: Invoice, held: Decision) -> Payment?
 
   // It's paid all the rest, if that would clear and has 1% of the goods.
   claim if held.releases.last() is some(release) and cents_in(release) != held.amount.units {
-    if before.would_clear(withhold(invoice, release))
-        and before.is_worth_paying(withhold(invoice, release), invoice) {
+    if before.would_clear(withhold(invoice, release)) {
       succeeds
-        and result is some(paid)
-        and paid.amount.units == before.cents_on(invoice) - cents_in(release)
+        and if before.is_worth_paying(withhold(invoice, release), invoice) {
+          result is some(paid) and paid.amount.units == before.cents_on(invoice) - cents_in(release)
+        } else {
+          result is none
+        }
     }
   } else {
     succeeds and result is none
@@ -646,6 +681,7 @@ fn Ledger.goods_cost(self, invoice: Invoice) -> Amount {
 }
 
 fn Ledger.freight_shares(self, invoice: Invoice) -> List<Share> {
+  claim succeeds == billing.is_acceptable(invoice, @orders, @units)
   claim if succeeds {
     every id: Text { extras.cents_to(id, result) == @freight_to(id, invoice) }
   }

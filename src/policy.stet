@@ -78,6 +78,9 @@ pub spec fn bills_goods_of(order: Text, charges: [Charge], orders: Orders) -> Bo
 
 // The orders that an invoice's freight is charged to, with its own first if it's one of them.
 pub spec fn carriers(terms: Terms, charges: [Charge], orders: Orders) -> [Text] {
+  opaque
+
+  claim result.is_empty() == every charge in charges { order_billed(charge, orders) is none }
   claim every id: Text {
     result.count(each => each == id) == if bills_goods_of(id, charges, orders) { 1 } else { 0 }
   }
@@ -139,6 +142,14 @@ pub spec fn freight_to(
   charges: [Charge],
   orders: Orders,
 ) -> Int {
+  opaque
+
+  claim if freight >= 0 { result >= 0 }
+  claim if result != 0 and freight <= freight_allowed(terms, charges, orders) {
+    0 < result <= freight_left(order, terms.accounts, orders)
+      and bills_goods_of(order, charges, orders)
+  }
+
   ids = carriers(terms, charges, orders)
   rest = max(freight - freight_allowed(terms, charges, orders), 0)
   share_of(order, freight, ids, terms.accounts, orders)
@@ -147,6 +158,10 @@ pub spec fn freight_to(
 
 // Freight has the rate of the invoice's own order, or else that of its first paired line's order.
 pub spec fn freight_rate(terms: Terms, charges: [Charge], orders: Orders) -> Int {
+  opaque
+
+  claim 0 <= result <= hundred_percent
+
   if terms.order is some(own) { return orders.shipping_of(own)?.tax_percent.units else 0 }
   at = charges.first_where(charge => charge.account is not none)?.account else return 0
   line = orders.lines.get(at) else return 0
@@ -222,6 +237,49 @@ pub proof fn limit_is_near_due(freight: Int, terms: Terms, charges: [Charge], or
 pub proof fn more_goods_cost_more(price: Price, fewer: Int, more: Int) {
   require 0 <= fewer <= more
   claim 0 <= cents_for(price, fewer) <= cents_for(price, more)
+}
+
+pub proof fn same_cost_is_near(price: Price, fewer: Int, more: Int) {
+  require 0 <= fewer <= more
+  claim if cents_for(price, fewer) == cents_for(price, more) {
+    (more - fewer) * price.cents < price.per
+  }
+}
+
+// Charging more freight never allows an invoice more.
+pub proof fn less_is_left(
+  ids: [Text],
+  before: FreightAccounts,
+  after: FreightAccounts,
+  orders: Orders,
+) {
+  require every id: Text { before.charged_to(id) <= after.charged_to(id) }
+  claim total_left(ids, after, orders) <= total_left(ids, before, orders)
+}
+
+// The order at `at` takes its share, and those ahead of it keep theirs.
+pub proof fn next_share(
+  freight: Int,
+  ids: [Text],
+  at: Int,
+  accounts: FreightAccounts,
+  orders: Orders,
+) {
+  require 0 <= at < ids.size, every id: Text { ids.count(each => each == id) <= 1 }
+
+  spec rest = max(freight - total_left(ids[..at], accounts, orders), 0)
+  claim every id: Text {
+    share_of(id, freight, ids[..at + 1], accounts, orders)
+      == share_of(id, freight, ids[..at], accounts, orders)
+        + if id == ids[at] { min(rest, freight_left(id, accounts, orders)) } else { 0 }
+  }
+
+  spec next = ids[at]
+  prove ids.count(each => each == next) <= 1
+  prove not ids[..at].has(ids[at])
+  prove every id: Text {
+    ids[..at + 1].find(id) == if id == ids[at] { some(at) } else { ids[..at].find(id) }
+  }
 }
 
 // The lines are the same, but `more` may have more goods behind it.

@@ -192,6 +192,18 @@ pub fn freight_is_never_overpaid(
   proof_only(not is_overpaid)
 }
 
+// Even the order of the ids and of the freight's accounts follows from `before` and the invoice.
+spec fn Ledger.is_in_order_after(self, invoice: Invoice, before: Ledger) -> Bool {
+  @approved.keys() == before.approved.keys() + [key_of(invoice)]
+    and if before.freight_after(invoice) returns after { identical(@freight, after) }
+}
+
+fn Ledger.freight_after(self, invoice: Invoice) -> FreightAccounts {
+  var after = copy @freight
+  after.charge(@freight_shares(invoice))
+  after
+}
+
 // An invoice that clears is accepted as an earlier one, and that leaves the ledger just as clearing
 // it did. So the invoices after it get the same answers either way.
 pub fn cleared_can_be_moved(ledger: Ledger, invoice: Invoice) -> ProofOnly<Bool> {
@@ -203,6 +215,8 @@ pub fn cleared_can_be_moved(ledger: Ledger, invoice: Invoice) -> ProofOnly<Bool>
   if decision.status == :hold { return proof_only(true) }
 
   next_run.add_earlier_invoice(invoice)
+  freight = ledger.freight_after(invoice)
+  prove identical(next_run.freight, freight) and identical(same_run.freight, freight)
 
   // Both add the same id last, so even the sets' orders agree.
   prove identical(next_run.approved, same_run.approved)
@@ -219,6 +233,9 @@ pub fn held_stays_held(start: Ledger, held: Invoice, other: Invoice) -> ProofOnl
 
   _ = ledger.submit(other) catch _ { return proof_only(true) }
   proof policy.more_goods_still_clear(ledger.lines_of(held), start.lines_of(held), start.tolerances)
+  spec carriers = policy.carriers(start.terms_of(held), start.charges_of(held), start.orders)
+  prove policy.carriers(ledger.terms_of(held), ledger.charges_of(held), ledger.orders) == carriers
+  proof policy.less_is_left(carriers, start.freight, ledger.freight, start.orders)
   again = ledger.submit(held)
   proof_only(again.status == :hold)
 }
@@ -330,6 +347,7 @@ fn note_clears(start: Ledger, invoice: Invoice, again: Invoice, release: Release
   proof policy.more_goods_still_clear(promised, after, start.tolerances)
 
   // It leaves just the charges that its freight and tax were worked out for.
+  prove identical(start.terms_of(again), start.terms_of(invoice))
   prove credited == releases.charges_after(paired, note)
   proof policy.due_is_within_limit(
     billing.freight_on(again),
@@ -459,6 +477,12 @@ pub fn units_change_nothing(start: Ledger, boxes: Invoice, pieces: Invoice) -> P
   }
 
   by_piece = other.submit(pieces)
+  if by_box.status == :clear {
+    one_freight = start.freight_after(boxes)
+    other_freight = start.freight_after(pieces)
+    prove identical(one_freight, other_freight)
+  }
+
   proof_only(
     by_box.status == by_piece.status
       and by_box.amount == by_piece.amount
