@@ -285,6 +285,8 @@ proof fn excesses_add_up(
 
   if count > 0 {
     excesses_add_up(entries, charges, balances, at, price, tolerances, count - 1)
+
+    // Only the charge that uses up the account's goods can have an excess.
     line = entries[count - 1].line()
     policy.same_cost_is_near(line.price, min(line.quantity, line.available), line.quantity)
     earlier = drawn(charges[..count - 1], at)
@@ -292,12 +294,6 @@ proof fn excesses_add_up(
       prove drawn(charges[..count], at) == earlier + line.quantity
       prove line.available == max(unbilled(balances[at]) - earlier, 0)
       prove if is_priced(charges, at, price) { line.price == price }
-      if line.quantity > line.available {
-        prove line.available > 0
-        prove drawn(charges[..count], at) - unbilled(balances[at]) == line.quantity - line.available
-      }
-    } else {
-      prove drawn(charges[..count], at) == earlier
     }
   }
 }

@@ -129,6 +129,7 @@ pub fn Terms.assess(self, billed: Extras, charges: [Charge], orders: Orders) -> 
   taxes.add(billed.freight, @freight_rate(charges, orders))
   spec on_freight = taxes
   for done, charge in charges {
+    // Both sums have the freight's tax, and that of each line so far.
     invariant taxes.exact
       == on_freight.exact + charges[..done].sum(each => policy.exact_tax(each, orders))
     invariant taxes.rounded_up

@@ -165,6 +165,8 @@ pub fn Ledger.add_receipt(edit self, receipt: Receipt) {
   for done, (account, quantity) in pairing.pair_receipt(receipt, @orders, @units) {
     // Each line's goods go both on its account and among its order line's deliveries.
     invariant are_traced(@orders, before.orders, receipt, receipt.lines[..done], @units)
+
+    // The two stay in step, and nothing else about the orders changes.
     invariant are_in_step(@accounts.balances, @orders.lines) and @orders.is_same_book(before.orders)
     invariant every at, balance in before.accounts.balances {
       @accounts.balances[at].billed == balance.billed
