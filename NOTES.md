@@ -1,5 +1,8 @@
 # Notes
 
+## Open questions
+- Should a second note for 0.00 be shown? Only one that lowers the payment was asked for, but one that takes back free goods can move the freight to another order, and rule 9 could be broken if it weren't entered. So it's shown in just that case.
+
 ## Rules that must always hold
 1. We pay only for goods that were ordered and arrived, give or take the quantity tolerance or less than a cent's worth, and for their freight and tax.
 2. A received unit never supports payment on two invoices. An earlier invoice's goods are freed only if they were refunded, to within a cent, or what's left of the line is within the price tolerance.

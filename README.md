@@ -43,10 +43,6 @@ The ids of invoices, receipts and credit notes are compared without case, white 
 
 A line that bills a little more than arrived needs no tolerance if both quantities cost the same to the cent, as when 100 kg at 2.00 are billed as 220.4623 lb. The excess comes out of the next delivery. That doesn't apply to free goods, or if none have arrived.
 
-Give a tolerance a `percent` as well as an `amount`. An amount alone isn't limited by the line's cost, so with price and invoice tolerances of 5.00, any number of invoices for a millionth of a piece clear at 5.00 each.
-
-With the exact pound and gallon and units from g to t, a million kg, lb, l or gal fit for a density from 0.5 to 9 with nine places (seven in lb to the liter), and a finer density or more units can get the input refused as too large.
-
 ## Freight and tax
 
 Enter them in an invoice's `freight` and `tax`, and not as lines. An order's `freight` is the most that's paid over all its invoices, and its `tax_percent` is for that freight and for each line that has no rate of its own. All of these default to zero, so an order that gives neither allows no freight and no tax.
@@ -96,9 +92,35 @@ That's the amount less the suggested credit note that needs no receipt, which is
 
 **Enter both notes, the suggested one first, and move part-paid invoices in their order.** With `--json`, the second note is `also_withhold`, in the form of a release.
 
+## Limits
+
+**Credit notes and short payments**
+- A credit that's entered twice, under two ids or on two invoices, frees its goods twice. So don't enter the supplier's note as well as the one that you withheld.
+- A note only frees the goods that it names. If you enter just the amount that was withheld, or leave out a second note, the unpaid goods count as paid for, and a later invoice for them is held.
+- An overcharged earlier invoice can free goods that it's still paid for. If it bills 10 boxes at twice their price, and a note takes off half the amount and all 10 boxes, they can be billed again. Enter a price credit without `goods`.
+- Money that's withheld on price can't be paid later through the program, even if the order's price is corrected. An invoice for just the difference, with no goods, is held.
+
+**Freight**
+- The 1% rule only applies to `pay now`. Any goods at all bring an invoice that clears all the freight that's left, and so does a suggested note that leaves a trace of them, if the supplier sends it.
+- From 1% of its goods up, a hold is paid all the freight that's allowed, and not a share. Below 1% it's paid nothing, even for a real delivery. A hold whose goods are all free is never below 1%.
+- The 1% is taken over the whole invoice, so a trace of a second order's goods brings that order's freight.
+- Freight isn't divided by the goods, and is never moved once it's charged. An invoice for two orders can use up the first one's freight, and a later invoice for that order is then held, though the second has some left. The report gives only the sum that's allowed.
+- All of an invoice's freight is taxed at one rate, even if its orders' rates differ.
+
+**Tax, tolerances and rounding**
+- A note only takes off tax that would be above the limit. So on a long or an undertaxed invoice, `pay now` can include tax on goods that haven't come. That tax can be paid again when they're billed again, as can any that an earlier invoice's note didn't take back.
+- Give a tolerance a `percent` as well as an `amount`. An amount alone isn't limited by the line's cost, so with price and invoice tolerances of 5.00, any number of invoices for a millionth of a piece clear at 5.00 each.
+- Rounding adds up over many lines, outside every tolerance. 1,000 pieces at 0.005 with 20% tax cost 6.00, but as 1,000 lines of 0.01 they clear at 20.00.
+- `pay now` can differ by cents with the unit that's billed, since a note rounds missing goods up in the sixth place. Right at 1% of the goods, that can decide whether anything is paid.
+
+**Input**
+- One entry that's refused stops the whole run. A discount line with a negative amount does that, and so do an earlier invoice's refunds that are each rounded correctly, but together are more than a cent short.
+- With the exact pound and gallon and units from g to t, a million kg, lb, l or gal fit for a density from 0.5 to 9 with nine places (seven in lb to the liter). A finer density, more units or rounded factors such as 2.20462262 lb to the kg can get the input refused as too large, and the conversion that's named may not be the one to change.
+- Time grows with the square of one item's own conversions, and 16,000 take about a minute.
+
 ## The library
 
-The library is the modules in src/ apart from main, and does no input or output. `Books.decide` in src/books.stet matches a batch, and a `Ledger` takes one document at a time. Its answer is the `Decision` in src/decision.stet. A hold is for the ledger as it stands, so submit the invoice again if another clears for the same goods or freight, as `Books.decide` does. `Release.note` gives a release's whole credit note, with its freight and tax. Books with `short_pay` fill in each hold's `pay_now` and `also_withhold`, by `Ledger.short_pay`, which records the payment and returns the invoice with what was withheld. This program can go in src/:
+The library is the modules in src/ apart from main, and does no input or output. `Books.decide` in src/books.stet matches a batch, and a `Ledger` takes one document at a time. Its answer is the `Decision` in src/decision.stet. A hold is for the ledger as it stands, so submit the invoice again if another clears for the same goods or freight, as `Books.decide` does. `Release.note` gives a release's whole credit note, with its freight and tax. Books with `short_pay` fill in each hold's `pay_now` and `also_withhold`, by `Ledger.short_pay`, which records the payment and returns the invoice with what was withheld. It trusts the decision that it's given, so submit the invoice again if its credit notes have changed, or a credit may come off twice. This program can go in src/:
 
 ```stet
 import ./documents { Invoice, InvoiceLine, Order, OrderLine, Receipt, ReceiptLine }
@@ -138,7 +160,7 @@ The proofs are about the library's `Ledger`, which matches one document at a tim
 | Tax | The tax due and its limit are worked out as above, at the orders' rates. A cleared invoice's tax is over what's due by at most a cent for each line, and one for the freight. | Too little tax, and an earlier invoice's, aren't judged. |
 | The credit note | Every hold but a duplicate offers a credit note that needs no receipt. Added under a new id, with nothing else changed, it clears the invoice. | That a release with a receipt clears the invoice is only tested, and so are the lines of its note. |
 | What that note takes off | It takes back only missing goods, and brings each line that it names to the order's price for what's left, or less if the line was undercharged. It doesn't touch lines that are within tolerance, unless their differences add up to too much. It takes off just the freight that would still be over, and lowers the tax to what's due only if it would be above its limit. | Missing goods may be rounded up in the sixth place. That an undercharged line keeps its own price in the note is only tested. |
-| Paying part of a hold | A hold is paid its amount less that note. It's paid nothing if it's a duplicate, or would be paid for less than 1% of its goods. If other invoices are paid first, it may get less, but never more, and never less than zero. The part that's paid would clear as an invoice, and uses up its goods, its freight and its id. | When it gets less, that it gets all that the others leave is only tested. |
+| Paying part of a hold | A hold is paid its amount less that note. It's paid nothing if it's a duplicate, or would be paid for less than 1% of its goods. If other invoices are paid first, it may get less, but never more, and never less than zero. The second note is then for all the rest. The part that's paid would clear as an invoice, and uses up its goods, its freight and its id. | When it gets less, that it gets all that the others leave is only tested, and so is recording it from the report. |
 | Units | Each conversion holds exactly. The same goods, billed in other units, get the same status, amount and variances, and use up the same receipts. | The suggested note, and so what's paid now, may differ by the rounding of missing goods. That units convert only as the conversions say is only tested. |
 | Moving an invoice | One that clears is accepted unchanged as an earlier invoice. If it keeps its place in the order, the invoices after it get the same answers. | |
 | Holds | Submitting another invoice never clears a held one. | |
