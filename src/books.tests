@@ -460,7 +460,7 @@ test "however freight is split, none clears that takes its orders' total above w
 
     // Freight that has only one order to go to is all that order's, even on an earlier invoice.
     freight = invoice.freight - invoice.credit_notes.sum(note => note.freight)
-    var reach = Set.of(model.shippers(invoice))
+    var reach = Set.of(model.billed_orders(invoice))
     if is_earlier and invoice.order is some(own) and is_own_order(own, invoice) {
       _ = reach.add(own)
     }

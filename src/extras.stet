@@ -42,20 +42,20 @@ pub fn FreightAccounts.charge(edit self, shares: [Share]) {
 pub fn FreightAccounts.terms_for(self, supplier: Str, order: Str?, orders: Orders) -> Terms {
   claim identical(result, @terms_of(supplier, order, orders))
 
-  _ = orders.shipping(supplier, order) catch _ { return Terms { order: none, accounts: self } }
-  Terms { order, accounts: self }
+  is_own = orders.mismatch(supplier, order) is none
+  Terms { order: if is_own { order } else { none }, accounts: self }
 }
 
 fn FreightAccounts.left_on(self, order: Str, orders: Orders) -> Amount {
   claim result.units == policy.freight_left(order, self, orders)
 
-  cents = orders.known_shipping(order).most.units - (@by_order.get(order) else 0)
+  cents = orders.terms(order).most_freight.units - (@by_order.get(order) else 0)
   Amount.units(Int(max(cents, 0)))
 }
 
 // Returns the orders whose goods are billed, in the order that they take the freight.
-pub fn Terms.carriers(self, charges: [Charge], orders: Orders) -> List<Text> {
-  claim result == policy.carriers(self, charges, orders)
+pub fn Terms.billed_orders(self, charges: [Charge], orders: Orders) -> List<Text> {
+  claim result == policy.billed_orders(self, charges, orders)
 
   var found = List<Text>(), seen = Set<Text>()
   if @order is some(own) and charges.any(charge => order_billed(charge, orders) == own) {
@@ -80,7 +80,8 @@ fn order_billed(charge: Charge, orders: Orders) -> Str? {
   if charge.quantity > 0 and charge.account is some(at) { orders.lines[at].order } else { none }
 }
 
-// Each carrier takes what it has left. Only an earlier invoice can have more freight than that.
+// Each billed order takes what it has left. Only an earlier invoice can have more freight than
+// that.
 pub fn Terms.spread(self, freight: Amount, charges: [Charge], orders: Orders) -> List<Share> {
   claim every id: Text {
     cents_to(id, result) == policy.freight_to(id, freight.units, self, charges, orders)
@@ -92,24 +93,24 @@ pub fn Terms.spread(self, freight: Amount, charges: [Charge], orders: Orders) ->
   if freight == 0 { return [] }
 
   var shares = List<Share>(), rest = freight
-  carriers = @carriers(charges, orders)
-  for done, order in carriers {
+  ids = @billed_orders(charges, orders)
+  for done, order in ids {
     invariant rest.units
-      == max(freight.units - policy.total_left(carriers[..done], @accounts, orders), 0)
+      == max(freight.units - policy.total_left(ids[..done], @accounts, orders), 0)
     invariant shares.sum(share => share.amount.units) + rest.units == freight.units
     invariant every id: Text {
       cents_to(id, shares)
-        == policy.share_of(id, freight.units, carriers[..done], @accounts, orders)
+        == policy.freight_share(id, freight.units, ids[..done], @accounts, orders)
     }
 
-    proof policy.next_share(freight.units, carriers, done, @accounts, orders)
+    proof policy.next_share(freight.units, ids, done, @accounts, orders)
     amount = min(rest, @accounts.left_on(order, orders))
     if amount > 0 { shares.push(Share { order, amount }) }
     rest -= amount
   }
 
   if rest > 0 {
-    shares.push(Share { order: @order else carriers[0], amount: rest })
+    shares.push(Share { order: @order else ids[0], amount: rest })
   }
 
   shares
@@ -161,15 +162,15 @@ fn Taxes.add(edit self, amount: Amount, rate: Percent) {
 fn Terms.freight_allowed(self, charges: [Charge], orders: Orders) -> Cents {
   claim result == policy.freight_allowed(self, charges, orders)
 
-  @carriers(charges, orders).sum(order => i128(@accounts.left_on(order, orders).units))
+  @billed_orders(charges, orders).sum(order => i128(@accounts.left_on(order, orders).units))
 }
 
 fn Terms.freight_rate(self, charges: [Charge], orders: Orders) -> Percent {
   claim result.units == policy.freight_rate(self, charges, orders)
 
-  if @order is some(own) { return orders.known_shipping(own).tax_percent }
+  if @order is some(own) { return orders.terms(own).tax_percent }
   at = charges.first_where(charge => charge.account is not none)?.account else return 0
-  orders.known_shipping(orders.lines[at].order).tax_percent
+  orders.terms(orders.lines[at].order).tax_percent
 }
 
 fn excess_of(freight: Amount, allowed: Cents) -> Amount {

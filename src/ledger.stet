@@ -13,7 +13,7 @@ import ./documents {
 import ./extras { FreightAccounts, Share, Terms }
 import ./holds
 import ./numbers { Amount, Count, cents_for, max_count }
-import ./orders { Ordered, Orders, Shipping }
+import ./orders { Ordered, Orders, OrderTerms }
 import ./pairing { Paired }
 import ./policy
 import ./refusal { Refusal }
@@ -97,8 +97,8 @@ pub fn Ledger.add_order(edit self, order: Order) {
 
   claim if succeeds { @orders.supplier_of(order.id) == order.supplier }
   claim if succeeds {
-    @orders.shipping_of(order.id)
-      == Shipping { most: order.freight, tax_percent: order.tax_percent }
+    @orders.terms_of(order.id)
+      == OrderTerms { most_freight: order.freight, tax_percent: order.tax_percent }
   }
 
   claim @approved == old @approved and identical(@freight, old @freight)
@@ -304,8 +304,8 @@ pub fn Ledger.add_earlier_invoice(edit self, invoice: Invoice) {
       == (charge.account is not none and charge.quantity > 0)
   }
 
-  if freight > 0 and terms.carriers(charges, @orders).is_empty() {
-    _ = @orders.shipping(invoice.supplier, invoice.order) catch mismatch {
+  if freight > 0 and terms.billed_orders(charges, @orders).is_empty() {
+    if @orders.mismatch(invoice.supplier, invoice.order) is some(mismatch) {
       fail Refusal { place: "invoice {invoice.id}, freight", cause: :unpaired(mismatch) }
     }
   }
@@ -452,8 +452,8 @@ pub fn Ledger.submit(edit self, invoice: Invoice) -> Decision {
   // weren't billed.
   claim every id: Text {
     if @freight.charged_to(id) != before.freight.charged_to(id) {
-      @orders.shipping_of(id) is some(shipping)
-        and @freight.charged_to(id) <= shipping.most.units
+      @orders.terms_of(id) is some(allowed)
+        and @freight.charged_to(id) <= allowed.most_freight.units
         and any index, charge in goods {
           policy.order_billed(charge, @orders) == id and lines[index].available > 0
         }

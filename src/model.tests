@@ -204,7 +204,7 @@ fn Model.order_of(self, invoice: Invoice) -> Order {
 }
 
 // The orders whose goods the invoice still bills. Its own goes first.
-pub fn Model.shippers(self, invoice: Invoice) -> List<Text> {
+pub fn Model.billed_orders(self, invoice: Invoice) -> List<Text> {
   var ids = List<Text>()
   for index, line in invoice.lines {
     at = @shelf_for(invoice, line) catch _ { continue }
@@ -223,14 +223,14 @@ fn Model.freight_left(self, id: Str) -> Int {
 }
 
 fn Model.freight_allowed(self, invoice: Invoice) -> Amount {
-  Amount.units(@shippers(invoice).sum(id => @freight_left(id)))
+  Amount.units(@billed_orders(invoice).sum(id => @freight_left(id)))
 }
 
 // Gives each cent of freight to the first order that has room for it, or else to the invoice's own.
 fn Model.record(edit self, invoice: Invoice) {
-  shippers = @shippers(invoice)
+  billed_orders = @billed_orders(invoice)
   for _ in 0..freight_on(invoice).units {
-    if shippers.first_where(id => @freight_left(id) > 0) is some(id) {
+    if billed_orders.first_where(id => @freight_left(id) > 0) is some(id) {
       @freight_cents.push(id)
     } else {
       own = @order_of(invoice) catch _ { continue }
@@ -298,7 +298,7 @@ pub fn Model.add_earlier_invoice(edit self, invoice: Invoice) {
     _ = trial[at].pay(pieces)
   }
 
-  if freight_on(invoice) > 0 and @shippers(invoice).is_empty() {
+  if freight_on(invoice) > 0 and @billed_orders(invoice).is_empty() {
     _ = @order_of(invoice) catch mismatch {
       fail Refusal { place: "invoice {invoice.id}, freight", cause: :unpaired(mismatch) }
     }

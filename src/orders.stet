@@ -107,13 +107,13 @@ pub fn Ordered.receipts_between(self, start: Count, end: Count) -> List<(Text, C
 // What a line says about where it belongs. A receipt names no supplier.
 pub data Reference { supplier: Str?, order: Str?, order_line: LineNumber?, item: Str, unit: Str }
 
-// What an order says about the freight on all its invoices.
-pub data Shipping { most: Amount, tax_percent: Percent }
+// What a whole order says: the most freight on all its invoices, and the rate that it's taxed at.
+pub data OrderTerms { most_freight: Amount, tax_percent: Percent }
 
 // `first` is the position in `Orders.lines` of the order's first line.
 data Header {
   supplier: Text,
-  shipping: Shipping,
+  terms: OrderTerms,
   first: Size,
   numbers_by_item: Map<Text, List<LineNumber>>,
 }
@@ -151,13 +151,13 @@ spec fn is_rising(numbers: [LineNumber]) -> Bool {
 
 pub spec fn Orders.supplier_of(self, order: Text) -> Text? { @headers.get(order)?.supplier }
 
-pub spec fn Orders.shipping_of(self, order: Text) -> Shipping? { @headers.get(order)?.shipping }
+pub spec fn Orders.terms_of(self, order: Text) -> OrderTerms? { @headers.get(order)?.terms }
 
-// Each order that `before` has is still with the same supplier, and allows the same freight.
+// Each order that `before` has is still with the same supplier, on the same terms.
 pub spec fn Orders.keeps_terms(self, before: Orders) -> Bool {
   every id: Text {
-    if before.shipping_of(id) is not none {
-      @supplier_of(id) == before.supplier_of(id) and @shipping_of(id) == before.shipping_of(id)
+    if before.terms_of(id) is not none {
+      @supplier_of(id) == before.supplier_of(id) and @terms_of(id) == before.terms_of(id)
     }
   }
 }
@@ -222,7 +222,8 @@ pub fn Orders.add(edit self, order: Order, units: Units) {
 
   claim if succeeds { @supplier_of(order.id) == order.supplier }
   claim if succeeds {
-    @shipping_of(order.id) == Shipping { most: order.freight, tax_percent: order.tax_percent }
+    @terms_of(order.id)
+      == OrderTerms { most_freight: order.freight, tax_percent: order.tax_percent }
   }
 
   claim @keeps_terms(old self)
@@ -271,10 +272,10 @@ pub fn Orders.add(edit self, order: Order, units: Units) {
     numbers_by_item.get_or_insert(line.item, []).push(number)
   }
 
-  shipping = Shipping { most: order.freight, tax_percent: order.tax_percent }
+  terms = OrderTerms { most_freight: order.freight, tax_percent: order.tax_percent }
   @headers[order.id] = Header {
     supplier: order.supplier,
-    shipping,
+    terms,
     first: @lines.size,
     numbers_by_item,
   }
@@ -316,17 +317,20 @@ fn Orders.header(self, supplier: Str?, order: Str?) -> read Header {
   header
 }
 
-pub fn Orders.shipping(self, supplier: Str, order: Str?) -> Shipping {
-  claim succeeds == (order is some(id) and @supplier_of(id) == supplier)
-  claim if succeeds { order is some(id) and @shipping_of(id) == result }
+// Says why `order` isn't one of the supplier's, or returns none if it is.
+pub fn Orders.mismatch(self, supplier: Str, order: Str?) -> Mismatch? {
+  claim (result is none) == (order is some(id) and @supplier_of(id) == supplier)
+  claim if result is none { order is some(id) and @terms_of(id) is not none }
 
-  @header(supplier, order).shipping
+  _ = @header(supplier, order) catch mismatch { return mismatch }
+  none
 }
 
-pub fn Orders.known_shipping(self, order: Str) -> Shipping {
-  claim @shipping_of(order) == result
+// The order has to be a known one.
+pub fn Orders.terms(self, order: Str) -> OrderTerms {
+  claim @terms_of(order) == result
 
-  @headers.get(order)?.shipping else panic("the order has been looked up before")
+  @headers.get(order)?.terms else panic("the order has been looked up before")
 }
 
 // Returns a position in `lines`. It never guesses between two lines, as their prices may differ.

@@ -77,7 +77,7 @@ pub spec fn bills_goods_of(order: Text, charges: [Charge], orders: Orders) -> Bo
 }
 
 // The orders that an invoice's freight is charged to, with its own first if it's one of them.
-pub spec fn carriers(terms: Terms, charges: [Charge], orders: Orders) -> [Text] {
+pub spec fn billed_orders(terms: Terms, charges: [Charge], orders: Orders) -> [Text] {
   opaque
 
   claim result.is_empty() == every charge in charges { order_billed(charge, orders) is none }
@@ -107,7 +107,7 @@ pub spec fn followed_by(first: [Text], charges: [Charge], orders: Orders) -> [Te
 }
 
 pub spec fn freight_left(order: Text, accounts: FreightAccounts, orders: Orders) -> Int {
-  max((orders.shipping_of(order)?.most.units else 0) - accounts.charged_to(order), 0)
+  max((orders.terms_of(order)?.most_freight.units else 0) - accounts.charged_to(order), 0)
 }
 
 pub spec fn total_left(ids: [Text], accounts: FreightAccounts, orders: Orders) -> Int {
@@ -115,11 +115,11 @@ pub spec fn total_left(ids: [Text], accounts: FreightAccounts, orders: Orders) -
 }
 
 pub spec fn freight_allowed(terms: Terms, charges: [Charge], orders: Orders) -> Int {
-  total_left(carriers(terms, charges, orders), terms.accounts, orders)
+  total_left(billed_orders(terms, charges, orders), terms.accounts, orders)
 }
 
 // An order takes the freight that those ahead of it don't, up to what it has left.
-pub spec fn share_of(
+pub spec fn freight_share(
   order: Text,
   freight: Int,
   ids: [Text],
@@ -150,9 +150,9 @@ pub spec fn freight_to(
       and bills_goods_of(order, charges, orders)
   }
 
-  ids = carriers(terms, charges, orders)
+  ids = billed_orders(terms, charges, orders)
   rest = max(freight - freight_allowed(terms, charges, orders), 0)
-  share_of(order, freight, ids, terms.accounts, orders)
+  freight_share(order, freight, ids, terms.accounts, orders)
     + if (terms.order else ids.first()) == order { rest } else { 0 }
 }
 
@@ -162,10 +162,10 @@ pub spec fn freight_rate(terms: Terms, charges: [Charge], orders: Orders) -> Int
 
   claim 0 <= result <= hundred_percent
 
-  if terms.order is some(own) { return orders.shipping_of(own)?.tax_percent.units else 0 }
+  if terms.order is some(own) { return orders.terms_of(own)?.tax_percent.units else 0 }
   at = charges.first_where(charge => charge.account is not none)?.account else return 0
   line = orders.lines.get(at) else return 0
-  orders.shipping_of(line.order)?.tax_percent.units else 0
+  orders.terms_of(line.order)?.tax_percent.units else 0
 }
 
 // This is in millionths of a cent.
@@ -269,8 +269,8 @@ pub proof fn next_share(
 
   spec rest = max(freight - total_left(ids[..at], accounts, orders), 0)
   claim every id: Text {
-    share_of(id, freight, ids[..at + 1], accounts, orders)
-      == share_of(id, freight, ids[..at], accounts, orders)
+    freight_share(id, freight, ids[..at + 1], accounts, orders)
+      == freight_share(id, freight, ids[..at], accounts, orders)
         + if id == ids[at] { min(rest, freight_left(id, accounts, orders)) } else { 0 }
   }
 

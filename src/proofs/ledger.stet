@@ -161,7 +161,7 @@ pub fn freight_is_never_overpaid(
   var ledger = copy start
   ledger.add_order(order)
   for document in documents {
-    invariant ledger.orders.shipping_of(order.id)?.most == order.freight
+    invariant ledger.orders.terms_of(order.id)?.most_freight == order.freight
     invariant not is_overpaid and total <= ledger.freight.charged_to(order.id)
 
     spec before = ledger
@@ -233,9 +233,9 @@ pub fn held_stays_held(start: Ledger, held: Invoice, other: Invoice) -> ProofOnl
 
   _ = ledger.submit(other) catch _ { return proof_only(true) }
   proof policy.more_goods_still_clear(ledger.lines_of(held), start.lines_of(held), start.tolerances)
-  spec carriers = policy.carriers(start.terms_of(held), start.charges_of(held), start.orders)
-  prove policy.carriers(ledger.terms_of(held), ledger.charges_of(held), ledger.orders) == carriers
-  proof policy.less_is_left(carriers, start.freight, ledger.freight, start.orders)
+  spec ids = policy.billed_orders(start.terms_of(held), start.charges_of(held), start.orders)
+  prove policy.billed_orders(ledger.terms_of(held), ledger.charges_of(held), ledger.orders) == ids
+  proof policy.less_is_left(ids, start.freight, ledger.freight, start.orders)
   again = ledger.submit(held)
   proof_only(again.status == :hold)
 }
