@@ -1,7 +1,7 @@
 // What the documents say that each of their lines is for. Only claims use these.
 import ./accounts { Charge }
+import ./bill { Bill, Extras }
 import ./documents { CreditLine, CreditNote, Invoice, InvoiceLine, Receipt, ReceiptLine, id_key }
-import ./extras { Extras }
 import ./numbers { Amount, Price, cents_for }
 import ./orders { Orders, Reference }
 import ./units { Scale, Units, is_countable }
@@ -261,7 +261,16 @@ pub spec fn extras_on(invoice: Invoice) -> Extras {
   }
 }
 
-// What the invoice charges. The limits on its numbers only matter if it isn't acceptable.
+pub spec fn bill_of(invoice: Invoice, orders: Orders, units: Units) -> Bill {
+  is_own = invoice.order is some(id) and orders.supplier_of(id) == invoice.supplier
+  Bill {
+    charges: charges_of(invoice, orders, units),
+    extras: extras_on(invoice),
+    own_order: if is_own { invoice.order } else { none },
+  }
+}
+
+// What the invoice's lines charge. The limits on its numbers only matter if it isn't acceptable.
 pub spec fn charges_of(invoice: Invoice, orders: Orders, units: Units) -> [Charge] {
   opaque
 

@@ -5,12 +5,14 @@ part proofs/ledger
 import ./accounts {
   Accounts, Balance, Charge, Entry, available_to, drawn, is_billed, lines_for, unbilled,
 }
+import ./bill { Bill }
 import ./billing
 import ./decision { Decision, LineResult, Pairing, Release, Support }
 import ./documents {
   CreditLine, CreditNote, Id, Invoice, InvoiceLine, Order, Receipt, ReceiptLine, id_key,
 }
-import ./extras { FreightAccounts, Share, Terms }
+import ./extras
+import ./freight { FreightAccounts, Share, cents_to }
 import ./holds
 import ./numbers { Amount, Count, cents_for, max_count }
 import ./orders { Ordered, Orders, OrderTerms }
@@ -193,14 +195,11 @@ spec fn Ledger.lines_of(self, invoice: Invoice) -> [Line] {
   lines_for(@charges_of(invoice), @accounts.balances)
 }
 
-spec fn Ledger.terms_of(self, invoice: Invoice) -> Terms {
-  @freight.terms_of(invoice.supplier, invoice.order, @orders)
-}
+spec fn Ledger.bill_of(self, invoice: Invoice) -> Bill { billing.bill_of(invoice, @orders, @units) }
 
 // The part of the invoice's freight that the order would be charged.
 spec fn Ledger.freight_to(self, order: Text, invoice: Invoice) -> Int {
-  freight = billing.extras_on(invoice).freight.units
-  policy.freight_to(order, freight, @terms_of(invoice), @charges_of(invoice), @orders)
+  policy.freight_to(order, @bill_of(invoice), @freight, @orders)
 }
 
 spec fn Ledger.has_approved(self, invoice: Invoice) -> Bool {
@@ -273,8 +272,7 @@ pub fn Ledger.add_earlier_invoice(edit self, invoice: Invoice) {
     fail Refusal { place: "invoice {invoice.id}", cause: :repeated_id }
   }
 
-  lines = pairing.pair_invoice(invoice, @orders, @units)
-  freight = pairing.extras_of(invoice).freight
+  (lines, bill) = pairing.read_invoice(invoice, @orders, @units)
   for index, line in lines {
     invariant every at, left in before.lines_of(invoice)[..index] {
       policy.price_passes(left, @tolerances) or before.is_refunded(invoice, at, left)
@@ -297,14 +295,12 @@ pub fn Ledger.add_earlier_invoice(edit self, invoice: Invoice) {
   }
 
   // Freight that no order is charged with could be paid again.
-  charges = lines.map(line => line.charge)
-  terms = @freight.terms_for(invoice.supplier, invoice.order, @orders)
-  prove every charge in charges {
+  prove every charge in bill.charges {
     (policy.order_billed(charge, @orders) is not none)
       == (charge.account is not none and charge.quantity > 0)
   }
 
-  if freight > 0 and terms.billed_orders(charges, @orders).is_empty() {
+  if bill.extras.freight > 0 and bill.billed_orders(@orders).is_empty() {
     if @orders.mismatch(invoice.supplier, invoice.order) is some(mismatch) {
       fail Refusal { place: "invoice {invoice.id}, freight", cause: :unpaired(mismatch) }
     }
@@ -316,8 +312,8 @@ pub fn Ledger.add_earlier_invoice(edit self, invoice: Invoice) {
     billing.refunds_come_off(line, index, invoice.credit_notes, @units)
   }
 
-  shares = terms.spread(freight, charges, @orders)
-  @accounts.bill(charges)
+  shares = @freight.spread(bill, @orders)
+  @accounts.bill(bill.charges)
   @freight.charge(shares)
   _ = @approved.add(key)
 }
@@ -362,7 +358,7 @@ pub fn Ledger.submit(edit self, invoice: Invoice) -> Decision {
   spec lines = before.lines_of(invoice)
   spec is_new = not before.has_approved(invoice)
   spec left = billing.extras_on(invoice)
-  spec agreed = before.terms_of(invoice)
+  spec billed = before.bill_of(invoice)
   spec goods = before.charges_of(invoice)
 
   claim succeeds == billing.is_acceptable(invoice, before.orders, @units)
@@ -370,7 +366,7 @@ pub fn Ledger.submit(edit self, invoice: Invoice) -> Decision {
     (result.status == :clear)
       == (is_new
         and policy.clears(lines, @tolerances)
-        and policy.extras_pass(left, agreed, goods, @orders))
+        and policy.extras_pass(billed, before.freight, @orders))
   }
 
   claim if succeeds { result.holds.is_empty() == (result.status == :clear) }
@@ -383,8 +379,8 @@ pub fn Ledger.submit(edit self, invoice: Invoice) -> Decision {
   claim if succeeds and is_new {
     result.variance.units
       == policy.total_overcharge(lines)
-        + policy.freight_over(left, agreed, goods, @orders)
-        + policy.tax_over(left, agreed, goods, @orders)
+        + policy.freight_over(billed, before.freight, @orders)
+        + policy.tax_over(billed, @orders)
   }
 
   claim if succeeds and not is_new { result.variance == result.amount }
@@ -412,7 +408,7 @@ pub fn Ledger.submit(edit self, invoice: Invoice) -> Decision {
       some(it) => is_new
         and it.amount == left.freight
         and it.amount > 0
-        and it.allowed.cents == policy.freight_allowed(agreed, goods, @orders)
+        and it.allowed.cents == policy.freight_allowed(billed, before.freight, @orders)
     }
   }
 
@@ -422,7 +418,7 @@ pub fn Ledger.submit(edit self, invoice: Invoice) -> Decision {
       some(it) => is_new
         and it.amount == left.tax
         and it.amount > 0
-        and it.due.units == policy.tax_due(left.freight.units, agreed, goods, @orders)
+        and it.due.units == policy.tax_due(left.freight.units, billed, @orders)
     }
   }
 
@@ -432,7 +428,7 @@ pub fn Ledger.submit(edit self, invoice: Invoice) -> Decision {
         and release.receipt.is_empty()
         and releases.is_note_for(release.credit_note, paired, lines, @tolerances)
         and every each in result.releases {
-          releases.credits_extras(each, paired, left, agreed, before.orders)
+          releases.credits_extras(each, paired, billed, before.freight, before.orders)
         }
     }
   }
@@ -467,21 +463,18 @@ pub fn Ledger.submit(edit self, invoice: Invoice) -> Decision {
 
   claim if succeeds and result.status == :clear { before.has_goods_for(invoice) }
 
-  paired = pairing.pair_invoice(invoice, @orders, @units)
-  billed = pairing.extras_of(invoice)
-  amount = paired.sum(line => line.charge.amount) + billed.freight + billed.tax
+  (paired, bill) = pairing.read_invoice(invoice, @orders, @units)
+  amount = bill.amount()
   key = key_of(invoice)
   if @approved.has(key) { return duplicate(invoice, amount) }
 
-  charges = paired.map(line => line.charge)
+  charges = bill.charges
   prove every at in 0..@accounts.balances.size {
     accounts.is_priced(charges, at, billing.order_price(at, @orders))
   }
 
-  terms = @freight.terms_for(invoice.supplier, invoice.order, @orders)
-  prove identical(terms, agreed) and charges == goods and billed == left
-  assessment = terms.assess(billed, charges, @orders)
-  proof policy.limit_is_near_due(billed.freight.units, terms, charges, @orders)
+  assessment = extras.assess(bill, @freight, @orders)
+  proof policy.limit_is_near_due(bill.extras.freight.units, bill, @orders)
   settlement = @accounts.settle(charges, @tolerances, is_held: assessment.variance() > 0)
   prove paired.sum(line => line.charge.amount.units) == lines.sum(line => line.amount.units)
   prove lines.sum(line => line.amount.units) - policy.total_owed(lines)
@@ -493,18 +486,18 @@ pub fn Ledger.submit(edit self, invoice: Invoice) -> Decision {
       if charge.quantity > 0 { lines[index].available > 0 }
     }
 
-    shares = terms.spread(billed.freight, charges, @orders)
+    shares = @freight.spread(bill, @orders)
     prove every id: Text {
-      if extras.cents_to(id, shares) != 0 {
+      if cents_to(id, shares) != 0 {
         policy.bills_goods_of(id, goods, @orders)
-          and 0 < extras.cents_to(id, shares) <= policy.freight_left(id, before.freight, @orders)
+          and 0 < cents_to(id, shares) <= policy.freight_left(id, before.freight, @orders)
       }
     }
 
     @freight.charge(shares)
     _ = @approved.add(key)
   } else {
-    suggested = releases.find(paired, entries, billed, terms, @orders, @tolerances)
+    suggested = releases.find(paired, entries, bill, @freight, @orders, @tolerances)
   }
 
   Decision {
@@ -548,11 +541,10 @@ spec fn Ledger.cents_on(self, invoice: Invoice) -> Int {
 spec fn Ledger.would_clear(self, invoice: Invoice) -> Bool {
   opaque
 
-  left = billing.extras_on(invoice)
   billing.is_acceptable(invoice, @orders, @units)
     and not @has_approved(invoice)
     and policy.clears(@lines_of(invoice), @tolerances)
-    and policy.extras_pass(left, @terms_of(invoice), @charges_of(invoice), @orders)
+    and policy.extras_pass(@bill_of(invoice), @freight, @orders)
 }
 
 // `part` has at least 1% of the invoice's goods, by their cost.
@@ -685,12 +677,11 @@ fn Ledger.goods_cost(self, invoice: Invoice) -> Amount {
 fn Ledger.freight_shares(self, invoice: Invoice) -> List<Share> {
   claim succeeds == billing.is_acceptable(invoice, @orders, @units)
   claim if succeeds {
-    every id: Text { extras.cents_to(id, result) == @freight_to(id, invoice) }
+    every id: Text { cents_to(id, result) == @freight_to(id, invoice) }
   }
 
-  charges = pairing.pair_invoice(invoice, @orders, @units).map(line => line.charge)
-  terms = @freight.terms_for(invoice.supplier, invoice.order, @orders)
-  terms.spread(pairing.extras_of(invoice).freight, charges, @orders)
+  (_, bill) = pairing.read_invoice(invoice, @orders, @units)
+  @freight.spread(bill, @orders)
 }
 
 // Rounding can leave a trace of a delivery unbilled, and that mustn't bring a hold all its freight.

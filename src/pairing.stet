@@ -1,9 +1,10 @@
 // Turns the lines of receipts and invoices into counts on accounts, and checks their numbers'
-// ranges.
+// ranges. It takes an invoice's credit notes off its lines, its freight and its tax, and keeps
+// track of what they refund for the goods that they take back.
 import ./accounts { Charge }
+import ./bill { Bill, Extras }
 import ./billing { Left }
 import ./documents { CreditLine, CreditNote, Invoice, InvoiceLine, Receipt, id_key }
-import ./extras { Extras }
 import ./numbers { Amount, Count, Price, cents_for, max_count }
 import ./orders { Orders, Reference }
 import ./policy
@@ -123,6 +124,22 @@ pub fn Paired.short_refund(self, tolerances: Tolerances) -> Refund? {
   if cost - @refunded > 0.01 { Refund { amount: @refunded, cost } } else { none }
 }
 
+// Returns what the invoice's credit notes leave of each line, and of the invoice as a whole.
+pub fn read_invoice(invoice: Invoice, orders: Orders, units: Units) -> (List<Paired>, Bill) {
+  claim succeeds == billing.is_acceptable(invoice, orders, units)
+  claim if succeeds { result.1 == billing.bill_of(invoice, orders, units) }
+
+  lines = pair_invoice(invoice, orders, units)
+  is_own = orders.mismatch(invoice.supplier, invoice.order) is none
+  bill = Bill {
+    charges: lines.map(line => line.charge),
+    extras: extras_of(invoice),
+    own_order: if is_own { invoice.order } else { none },
+  }
+
+  (lines, bill)
+}
+
 // Returns what's left of each line after the invoice's credit notes.
 pub fn pair_invoice(invoice: Invoice, orders: Orders, units: Units) -> List<Paired> {
   claim if succeeds { result.size == invoice.lines.size }
@@ -164,7 +181,7 @@ pub fn pair_invoice(invoice: Invoice, orders: Orders, units: Units) -> List<Pair
 }
 
 // Returns what's left of the freight and the tax after the invoice's credit notes.
-pub fn extras_of(invoice: Invoice) -> Extras {
+fn extras_of(invoice: Invoice) -> Extras {
   claim succeeds == (billing.freight_on(invoice) >= 0 and billing.tax_on(invoice) >= 0)
   claim if succeeds { result == billing.extras_on(invoice) }
 

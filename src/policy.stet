@@ -1,6 +1,7 @@
 // The rules for clearing an invoice, in exact cents. Only claims use these.
 import ./accounts { Charge }
-import ./extras { Extras, FreightAccounts, Terms }
+import ./bill { Bill, Extras }
+import ./freight { FreightAccounts }
 import ./numbers { Price, cents_for, hundred_percent }
 import ./orders { Orders }
 import ./variance { Line, Tolerance, Tolerances }
@@ -77,18 +78,18 @@ pub spec fn bills_goods_of(order: Text, charges: [Charge], orders: Orders) -> Bo
 }
 
 // The orders that an invoice's freight is charged to, with its own first if it's one of them.
-pub spec fn billed_orders(terms: Terms, charges: [Charge], orders: Orders) -> [Text] {
+pub spec fn billed_orders(bill: Bill, orders: Orders) -> [Text] {
   opaque
 
-  claim result.is_empty() == every charge in charges { order_billed(charge, orders) is none }
+  claim result.is_empty() == every charge in bill.charges { order_billed(charge, orders) is none }
   claim every id: Text {
-    result.count(each => each == id) == if bills_goods_of(id, charges, orders) { 1 } else { 0 }
+    result.count(each => each == id) == if bills_goods_of(id, bill.charges, orders) { 1 } else { 0 }
   }
 
-  if terms.order is some(own) and bills_goods_of(own, charges, orders) {
-    followed_by([own], charges, orders)
+  if bill.own_order is some(own) and bills_goods_of(own, bill.charges, orders) {
+    followed_by([own], bill.charges, orders)
   } else {
-    followed_by([], charges, orders)
+    followed_by([], bill.charges, orders)
   }
 }
 
@@ -114,8 +115,8 @@ pub spec fn total_left(ids: [Text], accounts: FreightAccounts, orders: Orders) -
   ids.sum(id => freight_left(id, accounts, orders))
 }
 
-pub spec fn freight_allowed(terms: Terms, charges: [Charge], orders: Orders) -> Int {
-  total_left(billed_orders(terms, charges, orders), terms.accounts, orders)
+pub spec fn freight_allowed(bill: Bill, accounts: FreightAccounts, orders: Orders) -> Int {
+  total_left(billed_orders(bill, orders), accounts, orders)
 }
 
 // An order takes the freight that those ahead of it don't, up to what it has left.
@@ -135,35 +136,30 @@ pub spec fn freight_share(
 
 // What one order is charged. Any rest goes to the invoice's own, or else to the first that it
 // bills.
-pub spec fn freight_to(
-  order: Text,
-  freight: Int,
-  terms: Terms,
-  charges: [Charge],
-  orders: Orders,
-) -> Int {
+pub spec fn freight_to(order: Text, bill: Bill, accounts: FreightAccounts, orders: Orders) -> Int {
   opaque
 
-  claim if freight >= 0 { result >= 0 }
-  claim if result != 0 and freight <= freight_allowed(terms, charges, orders) {
-    0 < result <= freight_left(order, terms.accounts, orders)
-      and bills_goods_of(order, charges, orders)
+  claim result >= 0
+  claim if result != 0 and bill.extras.freight.units <= freight_allowed(bill, accounts, orders) {
+    0 < result <= freight_left(order, accounts, orders)
+      and bills_goods_of(order, bill.charges, orders)
   }
 
-  ids = billed_orders(terms, charges, orders)
-  rest = max(freight - freight_allowed(terms, charges, orders), 0)
-  freight_share(order, freight, ids, terms.accounts, orders)
-    + if (terms.order else ids.first()) == order { rest } else { 0 }
+  ids = billed_orders(bill, orders)
+  freight = bill.extras.freight.units
+  rest = max(freight - freight_allowed(bill, accounts, orders), 0)
+  freight_share(order, freight, ids, accounts, orders)
+    + if (bill.own_order else ids.first()) == order { rest } else { 0 }
 }
 
 // Freight has the rate of the invoice's own order, or else that of its first paired line's order.
-pub spec fn freight_rate(terms: Terms, charges: [Charge], orders: Orders) -> Int {
+pub spec fn freight_rate(bill: Bill, orders: Orders) -> Int {
   opaque
 
   claim 0 <= result <= hundred_percent
 
-  if terms.order is some(own) { return orders.terms_of(own)?.tax_percent.units else 0 }
-  at = charges.first_where(charge => charge.account is not none)?.account else return 0
+  if bill.own_order is some(own) { return orders.terms_of(own)?.tax_percent.units else 0 }
+  at = bill.charges.first_where(charge => charge.account is not none)?.account else return 0
   line = orders.lines.get(at) else return 0
   orders.terms_of(line.order)?.tax_percent.units else 0
 }
@@ -175,63 +171,62 @@ pub spec fn exact_tax(charge: Charge, orders: Orders) -> Int {
   charge.amount.units * line.tax_percent.units
 }
 
-pub spec fn tax_due(freight: Int, terms: Terms, charges: [Charge], orders: Orders) -> Int {
-  exact = freight * freight_rate(terms, charges, orders)
-    + charges.sum(charge => exact_tax(charge, orders))
+// This is for `freight` cents, which is less than the bill's if a credit note is to lower that.
+pub spec fn tax_due(freight: Int, bill: Bill, orders: Orders) -> Int {
+  exact =
+    freight * freight_rate(bill, orders) + bill.charges.sum(charge => exact_tax(charge, orders))
   (2 * exact + hundred_percent) / (2 * hundred_percent)
 }
 
-pub spec fn tax_limit(freight: Int, terms: Terms, charges: [Charge], orders: Orders) -> Int {
-  (freight * freight_rate(terms, charges, orders)).ceil_div(hundred_percent)
-    + charges.sum(charge => exact_tax(charge, orders).ceil_div(hundred_percent))
+pub spec fn tax_limit(freight: Int, bill: Bill, orders: Orders) -> Int {
+  (freight * freight_rate(bill, orders)).ceil_div(hundred_percent)
+    + bill.charges.sum(charge => exact_tax(charge, orders).ceil_div(hundred_percent))
 }
 
-pub spec fn freight_over(billed: Extras, terms: Terms, charges: [Charge], orders: Orders) -> Int {
-  max(billed.freight.units - freight_allowed(terms, charges, orders), 0)
+pub spec fn freight_over(bill: Bill, accounts: FreightAccounts, orders: Orders) -> Int {
+  max(bill.extras.freight.units - freight_allowed(bill, accounts, orders), 0)
 }
 
-pub spec fn tax_over(billed: Extras, terms: Terms, charges: [Charge], orders: Orders) -> Int {
-  if billed.tax.units > tax_limit(billed.freight.units, terms, charges, orders) {
-    billed.tax.units - tax_due(billed.freight.units, terms, charges, orders)
+pub spec fn tax_over(bill: Bill, orders: Orders) -> Int {
+  if bill.extras.tax.units > tax_limit(bill.extras.freight.units, bill, orders) {
+    bill.extras.tax.units - tax_due(bill.extras.freight.units, bill, orders)
   } else {
     0
   }
 }
 
-pub spec fn extras_pass(billed: Extras, terms: Terms, charges: [Charge], orders: Orders) -> Bool {
-  billed.freight.units <= freight_allowed(terms, charges, orders)
-    and billed.tax.units <= tax_limit(billed.freight.units, terms, charges, orders)
+pub spec fn extras_pass(bill: Bill, accounts: FreightAccounts, orders: Orders) -> Bool {
+  bill.extras.freight.units <= freight_allowed(bill, accounts, orders)
+    and bill.extras.tax.units <= tax_limit(bill.extras.freight.units, bill, orders)
 }
 
 // `off` takes the freight down to what's allowed. It takes the tax down to what's then due, but
 // only if it's above its limit.
 pub spec fn is_extras_credit(
   off: Extras,
-  billed: Extras,
-  terms: Terms,
-  charges: [Charge],
+  bill: Bill,
+  accounts: FreightAccounts,
   orders: Orders,
 ) -> Bool {
-  freight = billed.freight.units - off.freight.units
-  off.freight.units == freight_over(billed, terms, charges, orders)
-    and off.tax <= billed.tax
-    and if billed.tax.units > tax_limit(freight, terms, charges, orders) {
-      billed.tax.units - off.tax.units == tax_due(freight, terms, charges, orders)
+  freight = bill.extras.freight.units - off.freight.units
+  off.freight.units == freight_over(bill, accounts, orders)
+    and off.tax <= bill.extras.tax
+    and if bill.extras.tax.units > tax_limit(freight, bill, orders) {
+      bill.extras.tax.units - off.tax.units == tax_due(freight, bill, orders)
     } else {
       off.tax == 0
     }
 }
 
 // So the tax that's due always passes.
-pub proof fn due_is_within_limit(freight: Int, terms: Terms, charges: [Charge], orders: Orders) {
+pub proof fn due_is_within_limit(freight: Int, bill: Bill, orders: Orders) {
   require freight >= 0
-  claim 0 <= tax_due(freight, terms, charges, orders) <= tax_limit(freight, terms, charges, orders)
+  claim 0 <= tax_due(freight, bill, orders) <= tax_limit(freight, bill, orders)
 }
 
-pub proof fn limit_is_near_due(freight: Int, terms: Terms, charges: [Charge], orders: Orders) {
+pub proof fn limit_is_near_due(freight: Int, bill: Bill, orders: Orders) {
   require freight >= 0
-  claim tax_limit(freight, terms, charges, orders)
-    <= tax_due(freight, terms, charges, orders) + charges.size + 1
+  claim tax_limit(freight, bill, orders) <= tax_due(freight, bill, orders) + bill.charges.size + 1
 }
 
 pub proof fn more_goods_cost_more(price: Price, fewer: Int, more: Int) {

@@ -1,10 +1,12 @@
 // Says what would release a held invoice.
 import ./accounts { Charge, Entry }
+import ./bill { Bill, Extras }
 import ./billing
 import ./credit
 import ./decision { Release }
 import ./documents { CreditLine, ReceiptLine }
-import ./extras { Extras, Terms }
+import ./extras
+import ./freight { FreightAccounts }
 import ./numbers { Amount, Count, cents_for }
 import ./orders { Ordered, Orders }
 import ./pairing { Paired, credit_fits }
@@ -16,8 +18,8 @@ import ./variance { Line, Tolerances }
 pub fn find(
   paired: [Paired],
   entries: [Entry],
-  billed: Extras,
-  terms: Terms,
+  bill: Bill,
+  freight: FreightAccounts,
   orders: Orders,
   tolerances: Tolerances,
 ) -> List<Release> {
@@ -25,17 +27,17 @@ pub fn find(
   claim result.last() is some(release)
     and release.receipt.is_empty()
     and is_note_for(release.credit_note, paired, entries.map(entry => entry.line()), tolerances)
-  claim every release in result { credits_extras(release, paired, billed, terms, orders) }
+  claim every release in result { credits_extras(release, paired, bill, freight, orders) }
 
   lines = entries.map(entry => entry.line())
-  credit_only = release_by(credit_note(paired, lines, tolerances), paired, billed, terms, orders)
+  credit_only = release_by(credit_note(paired, lines, tolerances), paired, bill, freight, orders)
   shortfalls =
     find_shortfalls(paired, entries, credit.are_all_lines_at_fault(lines, tolerances), tolerances)
   if shortfalls.is_empty() { return [credit_only] }
 
   delivered = entries.map(entry => after_receipt(entry, shortfalls).line())
   with_receipt = Release {
-    ..release_by(credit_note(paired, delivered, tolerances), paired, billed, terms, orders),
+    ..release_by(credit_note(paired, delivered, tolerances), paired, bill, freight, orders),
     receipt: shortfalls.map((account, shortfall) => receipt_line(orders.lines[account], shortfall)),
   }
 
@@ -47,21 +49,22 @@ pub fn find(
 fn release_by(
   take credits: List<CreditLine>,
   paired: [Paired],
-  billed: Extras,
-  terms: Terms,
+  bill: Bill,
+  freight: FreightAccounts,
   orders: Orders,
 ) -> Release {
   proved require every at in 0..credits.size { credit_fits(paired, credits, at) }
   claim result.receipt.is_empty() and result.credit_note == old credits
-  claim credits_extras(result, paired, billed, terms, orders)
+  claim credits_extras(result, paired, bill, freight, orders)
 
-  if billed.freight == 0 and billed.tax == 0 {
+  if bill.extras.freight == 0 and bill.extras.tax == 0 {
     return Release { receipt: [], credit_note: credits }
   }
 
   var credited = copy paired
   pairing.apply_all(edit credited, credits) catch _ { panic("a suggested credit fits its line") }
-  off = terms.credit(billed, credited.map(line => line.charge), orders)
+  left = Bill { ..bill, charges: credited.map(line => line.charge) }
+  off = extras.credit(left, freight, orders)
   Release {
     receipt: [],
     credit_note: credits,
@@ -168,12 +171,13 @@ pub spec fn charges_after(paired: [Paired], note: [CreditLine]) -> [Charge] {
 pub spec fn credits_extras(
   release: Release,
   paired: [Paired],
-  billed: Extras,
-  terms: Terms,
+  bill: Bill,
+  freight: FreightAccounts,
   orders: Orders,
 ) -> Bool {
   off = Extras { freight: release.freight else 0, tax: release.tax else 0 }
-  policy.is_extras_credit(off, billed, terms, charges_after(paired, release.credit_note), orders)
+  left = Bill { ..bill, charges: charges_after(paired, release.credit_note) }
+  policy.is_extras_credit(off, left, freight, orders)
 }
 
 // `after` has no variance, and has lost goods only if some were missing. Unless the line was

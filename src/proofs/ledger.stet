@@ -233,8 +233,8 @@ pub fn held_stays_held(start: Ledger, held: Invoice, other: Invoice) -> ProofOnl
 
   _ = ledger.submit(other) catch _ { return proof_only(true) }
   proof policy.more_goods_still_clear(ledger.lines_of(held), start.lines_of(held), start.tolerances)
-  spec ids = policy.billed_orders(start.terms_of(held), start.charges_of(held), start.orders)
-  prove policy.billed_orders(ledger.terms_of(held), ledger.charges_of(held), ledger.orders) == ids
+  spec ids = policy.billed_orders(start.bill_of(held), start.orders)
+  prove policy.billed_orders(ledger.bill_of(held), ledger.orders) == ids
   proof policy.less_is_left(ids, start.freight, ledger.freight, start.orders)
   again = ledger.submit(held)
   proof_only(again.status == :hold)
@@ -306,8 +306,8 @@ fn note_clears(start: Ledger, invoice: Invoice, again: Invoice, release: Release
       and releases.credits_extras(
         release,
         paired,
-        billing.extras_on(invoice),
-        start.terms_of(invoice),
+        start.bill_of(invoice),
+        start.freight,
         start.orders,
       )
   }
@@ -347,14 +347,8 @@ fn note_clears(start: Ledger, invoice: Invoice, again: Invoice, release: Release
   proof policy.more_goods_still_clear(promised, after, start.tolerances)
 
   // It leaves just the charges that its freight and tax were worked out for.
-  prove identical(start.terms_of(again), start.terms_of(invoice))
   prove credited == releases.charges_after(paired, note)
-  proof policy.due_is_within_limit(
-    billing.freight_on(again),
-    start.terms_of(again),
-    credited,
-    start.orders,
-  )
+  proof policy.due_is_within_limit(billing.freight_on(again), start.bill_of(again), start.orders)
 }
 
 // `again` is the invoice with one more note, whose credits fit.
