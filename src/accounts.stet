@@ -55,7 +55,8 @@ pub fn Entry.shortfall(self) -> Count {
   max(min(@balance.billed + @charge.quantity, @balance.ordered) - @balance.received, 0)
 }
 
-pub data Settlement { is_clear: Bool, entries: List<Entry> }
+// Whether the charges pass, each by itself and all together, and how each one stands.
+pub data Judgment { passes: Bool, entries: List<Entry> }
 
 pub type Accounts { pub readonly balances: List<Balance> = [] }
   // Goods that are billed stay billed.
@@ -173,38 +174,29 @@ fn Accounts.entries(self, charges: [Charge]) -> List<Entry> {
   entries
 }
 
-// Judges an invoice's charges, and bills them if they clear. They don't if the invoice `is_held`
-// for something else.
-pub fn Accounts.settle(
-  edit self,
-  charges: [Charge],
-  tolerances: Tolerances,
-  is_held: Bool = false,
-) -> Settlement {
-  spec before = old @balances
-
+// Judges an invoice's charges by the goods that aren't billed yet. The invoice may still be held
+// for something else, so it's for the caller to `bill` them.
+pub fn Accounts.judge(self, charges: [Charge], tolerances: Tolerances) -> Judgment {
   claim result.entries.size == charges.size
-  claim every index, entry in result.entries { is_entry_for(entry, charges, index, before) }
-  claim result.is_clear
-    == (not is_held and policy.clears(result.entries.map(entry => entry.line()), tolerances))
-  claim result.entries.map(entry => entry.line()) == lines_for(charges, before)
-  claim if not result.is_clear { @balances == before }
-  claim if result.is_clear { is_billed(@balances, before, charges) }
+  claim every index, entry in result.entries { is_entry_for(entry, charges, index, @balances) }
+  claim result.passes == policy.clears(result.entries.map(entry => entry.line()), tolerances)
+  claim result.entries.map(entry => entry.line()) == lines_for(charges, @balances)
 
-  // Nothing that's cleared goes unrecorded.
-  claim if result.is_clear {
+  // Nothing that passes would go unrecorded.
+  claim if result.passes {
     every charge in charges {
       if charge.account is none { charge.quantity == 0 and charge.amount == 0 }
     }
   }
 
-  // A cleared charge's goods were ordered, arrived and hadn't been billed, and now they have been.
-  claim if result.is_clear {
+  // A passing charge's goods were ordered, arrived and aren't billed yet, and `bill` would use them
+  // up.
+  claim if result.passes {
     every entry in result.entries {
       if entry.charge.account is some(at) and entry.start() < entry.end() {
-        before[at].billed <= entry.start()
-          and entry.end() <= min(before[at].ordered, before[at].received)
-          and entry.end() <= @balances[at].billed
+        @balances[at].billed <= entry.start()
+          and entry.end() <= min(@balances[at].ordered, @balances[at].received)
+          and entry.end() <= @balances[at].billed + drawn(charges, at)
       }
     }
   }
@@ -218,10 +210,10 @@ pub fn Accounts.settle(
     }
   }
 
-  // However it's split into lines, a cleared invoice bills no more than the unbilled goods that
-  // were ordered and arrived, plus the tolerance or less than a cent's worth.
-  claim if result.is_clear {
-    every at, balance in before {
+  // However it's split into lines, an invoice that passes bills no more than the unbilled goods
+  // that were ordered and arrived, plus the tolerance or less than a cent's worth.
+  claim if result.passes {
+    every at, balance in @balances {
       every price: Price {
         if is_priced(charges, at, price) {
           policy.is_covered(drawn(charges, at), unbilled(balance), price, tolerances)
@@ -231,7 +223,7 @@ pub fn Accounts.settle(
   }
 
   entries = @entries(charges)
-  clears = not is_held and is_clear(entries.map(entry => entry.line()), tolerances)
+  passes = is_clear(entries.map(entry => entry.line()), tolerances)
   prove every later in 0..charges.size {
     every earlier in 0..later {
       if charges[earlier].account is some(at) {
@@ -240,21 +232,19 @@ pub fn Accounts.settle(
     }
   }
 
-  if clears {
-    prove every at, balance in before {
+  if passes {
+    prove every at, balance in @balances {
       every price: Price {
         if is_priced(charges, at, price) {
           policy.is_covered(drawn(charges, at), unbilled(balance), price, tolerances)
         }
       }
     } by {
-      excesses_add_up(entries, charges, before, at, price, tolerances, charges.size)
+      excesses_add_up(entries, charges, @balances, at, price, tolerances, charges.size)
     }
-
-    @bill(charges)
   }
 
-  Settlement { is_clear: clears, entries }
+  Judgment { passes, entries }
 }
 
 // All the charges on the account have this price.

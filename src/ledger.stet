@@ -3,7 +3,7 @@
 part proofs/ledger
 
 import ./accounts {
-  Accounts, Balance, Charge, Entry, available_to, drawn, is_billed, lines_for, unbilled,
+  Accounts, Balance, Charge, Entry, Judgment, available_to, drawn, is_billed, lines_for, unbilled,
 }
 import ./bill { Bill }
 import ./billing
@@ -23,6 +23,9 @@ import ./releases
 import ./units { Conversion, Scale, Units }
 import ./variance { Line, Tolerances, total_variance }
 
+// An invoice's supplier, and the `id_key` of its id.
+type InvoiceKey = (Text, Text)
+
 pub type Ledger {
   units: Units,
   tolerances: Tolerances,
@@ -31,8 +34,7 @@ pub type Ledger {
   freight: FreightAccounts = FreightAccounts(),
   // Ids are kept by their `id_key`.
   receipt_ids: Set<Text> = Set(),
-  // These are suppliers and invoice ids.
-  approved: Set<(Text, Text)> = Set(),
+  approved: Set<InvoiceKey> = Set(),
 }
   claim are_in_step(@accounts.balances, @orders.lines)
   claim every pub method {
@@ -184,7 +186,7 @@ pub fn Ledger.add_receipt(edit self, receipt: Receipt) {
   _ = @receipt_ids.add(id)
 }
 
-fn key_of(invoice: Invoice) -> (Text, Text) { (invoice.supplier, id_key(invoice.id)) }
+fn key_of(invoice: Invoice) -> InvoiceKey { (invoice.supplier, id_key(invoice.id)) }
 
 spec fn Ledger.charges_of(self, invoice: Invoice) -> [Charge] {
   billing.charges_of(invoice, @orders, @units)
@@ -214,7 +216,7 @@ spec fn Ledger.has_added(self, invoice: Invoice, before: Ledger) -> Bool {
       @freight.charged_to(id) == before.freight.charged_to(id) + before.freight_to(id, invoice)
     })
     and @has_approved(invoice)
-    and every key: (Text, Text) {
+    and every key: InvoiceKey {
       key == key_of(invoice) or @approved.has(key) == before.approved.has(key)
     }
 }
@@ -312,6 +314,11 @@ pub fn Ledger.add_earlier_invoice(edit self, invoice: Invoice) {
     billing.refunds_come_off(line, index, invoice.credit_notes, @units)
   }
 
+  @approve(key, bill)
+}
+
+// Uses up an invoice's goods, its freight and its id.
+fn Ledger.approve(edit self, take key: InvoiceKey, bill: Bill) {
   shares = @freight.spread(bill, @orders)
   @accounts.bill(bill.charges)
   @freight.charge(shares)
@@ -463,51 +470,37 @@ pub fn Ledger.submit(edit self, invoice: Invoice) -> Decision {
 
   claim if succeeds and result.status == :clear { before.has_goods_for(invoice) }
 
+  Review { decision, key, bill } = @review(invoice)
+  if decision.status == :clear { @approve(key, bill) }
+  decision
+}
+
+// A decision, and what `approve` needs to act on it.
+data Review { decision: Decision, key: InvoiceKey, bill: Bill }
+
+// Decides an invoice by the ledger as it stands, and uses up nothing.
+fn Ledger.review(self, invoice: Invoice) -> Review {
   (paired, bill) = pairing.read_invoice(invoice, @orders, @units)
-  amount = bill.amount()
   key = key_of(invoice)
-  if @approved.has(key) { return duplicate(invoice, amount) }
-
-  charges = bill.charges
-  prove every at in 0..@accounts.balances.size {
-    accounts.is_priced(charges, at, billing.order_price(at, @orders))
+  if @approved.has(key) {
+    return Review { decision: duplicate(invoice, bill.amount()), key, bill }
   }
 
+  Judgment { passes, entries } = @accounts.judge(bill.charges, @tolerances)
   assessment = extras.assess(bill, @freight, @orders)
-  proof policy.limit_is_near_due(bill.extras.freight.units, bill, @orders)
-  settlement = @accounts.settle(charges, @tolerances, is_held: assessment.variance() > 0)
-  prove paired.sum(line => line.charge.amount.units) == lines.sum(line => line.amount.units)
-  prove lines.sum(line => line.amount.units) - policy.total_owed(lines)
-    <= policy.total_overcharge(lines)
-  entries = settlement.entries
-  var suggested = List<Release>()
-  if settlement.is_clear {
-    prove every index, charge in goods {
-      if charge.quantity > 0 { lines[index].available > 0 }
-    }
-
-    shares = @freight.spread(bill, @orders)
-    prove every id: Text {
-      if cents_to(id, shares) != 0 {
-        policy.bills_goods_of(id, goods, @orders)
-          and 0 < cents_to(id, shares) <= policy.freight_left(id, before.freight, @orders)
-      }
-    }
-
-    @freight.charge(shares)
-    _ = @approved.add(key)
-  } else {
-    suggested = releases.find(paired, entries, bill, @freight, @orders, @tolerances)
-  }
-
-  Decision {
+  is_clear = passes and assessment.variance() == 0
+  decision = Decision {
     supplier: invoice.supplier,
     invoice: invoice.id,
-    status: if settlement.is_clear { :clear } else { :hold },
-    amount,
+    status: if is_clear { :clear } else { :hold },
+    amount: bill.amount(),
     variance: total_variance(entries.map(entry => entry.line())) + assessment.variance(),
     holds: holds.find(paired, entries, assessment, @tolerances),
-    releases: suggested,
+    releases: if is_clear {
+      []
+    } else {
+      releases.find(paired, entries, bill, @freight, @orders, @tolerances)
+    },
     lines: List.filled_by(
       paired.size,
       index => @line_result(index + 1, paired[index], entries[index]),
@@ -515,6 +508,8 @@ pub fn Ledger.submit(edit self, invoice: Invoice) -> Decision {
     freight: assessment.freight(),
     tax: assessment.tax(),
   }
+
+  Review { decision, key, bill }
 }
 
 fn duplicate(invoice: Invoice, amount: Amount) -> Decision {

@@ -63,7 +63,8 @@ fn release_by(
 
   var credited = copy paired
   pairing.apply_all(edit credited, credits) catch _ { panic("a suggested credit fits its line") }
-  left = Bill { ..bill, charges: credited.map(line => line.charge) }
+  charges = credited.map(line => line.charge)
+  left = Bill { charges, extras: bill.extras, own_order: bill.own_order }
   off = extras.credit(left, freight, orders)
   Release {
     receipt: [],
