@@ -192,18 +192,6 @@ pub fn freight_is_never_overpaid(
   proof_only(not is_overpaid)
 }
 
-// Even the order of the ids and of the freight's accounts follows from `before` and the invoice.
-spec fn Ledger.is_in_order_after(self, invoice: Invoice, before: Ledger) -> Bool {
-  @approved.keys() == before.approved.keys() + [key_of(invoice)]
-    and if before.freight_after(invoice) returns after { identical(@freight, after) }
-}
-
-fn Ledger.freight_after(self, invoice: Invoice) -> FreightAccounts {
-  var after = copy @freight
-  after.charge(@freight_shares(invoice))
-  after
-}
-
 // An invoice that clears is accepted as an earlier one, and that leaves the ledger just as clearing
 // it did. So the invoices after it get the same answers either way.
 pub fn cleared_can_be_moved(ledger: Ledger, invoice: Invoice) -> ProofOnly<Bool> {

@@ -1,0 +1,175 @@
+// Pays the undisputed part of a held invoice.
+part of ledger
+
+// What the invoice's credit notes leave of it, with its freight and tax.
+spec fn Ledger.cents_on(self, invoice: Invoice) -> Int {
+  left = billing.extras_on(invoice)
+  @lines_of(invoice).sum(line => line.amount.units) + left.freight.units + left.tax.units
+}
+
+spec fn Ledger.would_clear(self, invoice: Invoice) -> Bool {
+  opaque
+
+  billing.is_acceptable(invoice, @orders, @units)
+    and not @has_approved(invoice)
+    and policy.clears(@lines_of(invoice), @tolerances)
+    and policy.extras_pass(@bill_of(invoice), @freight, @orders)
+}
+
+// `part` has at least 1% of the invoice's goods, by their cost.
+spec fn Ledger.is_worth_paying(self, part: Invoice, invoice: Invoice) -> Bool {
+  opaque
+
+  100 * policy.goods_cost(@charges_of(part)) >= policy.goods_cost(@charges_of(invoice))
+}
+
+spec fn cents_in(release: Release) -> Int { billing.cents_in(release.note("any")) }
+
+// `rest` is the invoice with more credit notes, and the first of those is the release's.
+spec fn is_withheld_from(rest: Invoice, invoice: Invoice, release: Release) -> Bool {
+  count = invoice.credit_notes.size
+  rest == Invoice { ..invoice, credit_notes: rest.credit_notes }
+    and rest.credit_notes.get(count) is some(note)
+    and note == release.note(note.id)
+    and rest.credit_notes[..count] == invoice.credit_notes
+}
+
+// The part of a held invoice that's paid. `invoice` has what's withheld among its credit notes.
+// `also_withhold` is the second of those, if other payments made this one lower, or moved its
+// freight.
+pub data Payment { invoice: Invoice, amount: Amount, also_withhold: Release? = none }
+
+// Pays what's left of a held invoice after the suggested credit note that needs no receipt. That
+// uses up its goods, its freight and its id, as clearing does. If other payments have taken some of
+// those since it was `held`, more is withheld. Returns none if that leaves nothing to pay, or less
+// than 1% of the goods.
+pub fn Ledger.short_pay(edit self, invoice: Invoice, held: Decision) -> Payment? {
+  require held.status == :hold
+
+  spec before = old self
+
+  // Only what would clear is paid, and it's on the books just as if it had.
+  claim if succeeds and result is some(paid) {
+    before.would_clear(paid.invoice)
+      and paid.amount.units == before.cents_on(paid.invoice)
+      and @has_added(paid.invoice, before)
+  } else {
+    identical(self, before)
+  }
+
+  // A trace of goods never gets a hold paid, or uses up its id and its freight.
+  claim if succeeds and result is some(paid) { before.is_worth_paying(paid.invoice, invoice) }
+
+  // Nothing that the suggested note takes off is paid.
+  claim if succeeds and result is some(paid) {
+    held.releases.last() is some(release)
+      and is_withheld_from(paid.invoice, invoice, release)
+      and paid.amount.units <= before.cents_on(invoice) - cents_in(release)
+  }
+
+  // The suggested note and the second one account for every cent that isn't paid, and for where
+  // the freight is charged.
+  claim if succeeds and result is some(paid) and held.releases.last() is some(release) {
+    rest = before.cents_on(invoice) - cents_in(release)
+    match paid.also_withhold {
+      none => paid.amount.units == rest and every id: Text {
+        before.freight_to(id, paid.invoice) == before.freight_to(id, withhold(invoice, release))
+      }
+      some(more) => paid.amount.units == rest - cents_in(more)
+        and more.receipt.is_empty()
+        and paid.invoice == withhold(withhold(invoice, release), more)
+    }
+  }
+
+  // It's paid all the rest, if that would clear and has 1% of the goods.
+  claim if held.releases.last() is some(release) and cents_in(release) != held.amount.units {
+    if before.would_clear(withhold(invoice, release)) {
+      succeeds
+        and if before.is_worth_paying(withhold(invoice, release), invoice) {
+          result is some(paid) and paid.amount.units == before.cents_on(invoice) - cents_in(release)
+        } else {
+          result is none
+        }
+    }
+  } else {
+    succeeds and result is none
+  }
+
+  // It pays no id twice, and no goods that aren't there.
+  claim if succeeds and result is some(paid) {
+    not before.has_approved(invoice)
+      and @has_approved(invoice)
+      and before.has_goods_for(paid.invoice)
+  }
+
+  release = held.releases.last() else return none
+  if release.total() == held.amount { return none }
+
+  rest = withhold(invoice, release)
+  billed = @goods_cost(invoice)
+  if is_trace(@goods_cost(rest), billed) { return none }
+
+  decision = @submit(rest)
+  proof note_comes_off(before, invoice, rest, rest.credit_notes[invoice.credit_notes.size])
+  if decision.status == :clear { return Payment { invoice: rest, amount: decision.amount } }
+
+  more = decision.releases.last() else return none
+  if more.total() == decision.amount { return none }
+
+  // This note is for the ledger as it stands, so there's never a third.
+  less = withhold(rest, more)
+  if is_trace(@goods_cost(less), billed) { return none }
+
+  // A note for free goods only has to be entered if it moves the freight to another order.
+  is_needed = more.total() > 0 or @freight_shares(less) != @freight_shares(rest)
+  lowered = @submit(less)
+  proof note_comes_off(before, rest, less, less.credit_notes[rest.credit_notes.size])
+  if lowered.status == :hold {
+    panic("a suggested note clears, as `suggested_credit_clears` proves")
+  }
+
+  Payment {
+    invoice: less,
+    amount: lowered.amount,
+    also_withhold: if is_needed { more } else { none },
+  }
+}
+
+// What the goods that the invoice still bills cost at their orders' prices.
+fn Ledger.goods_cost(self, invoice: Invoice) -> Amount {
+  claim succeeds == billing.are_lines_acceptable(invoice, @orders, @units)
+  claim if succeeds { result.units == policy.goods_cost(@charges_of(invoice)) }
+
+  pairing.pair_invoice(invoice, @orders, @units).sum(line => line.as_line().expected())
+}
+
+fn Ledger.freight_shares(self, invoice: Invoice) -> List<Share> {
+  claim succeeds == billing.is_acceptable(invoice, @orders, @units)
+  claim if succeeds {
+    every id: Text { cents_to(id, result) == @freight_to(id, invoice) }
+  }
+
+  (_, bill) = pairing.read_invoice(invoice, @orders, @units)
+  @freight.spread(bill, @orders)
+}
+
+// Rounding can leave a trace of a delivery unbilled, and that mustn't bring a hold all its freight.
+fn is_trace(kept: Amount, billed: Amount) -> Bool { 100 * i128(kept.units) < billed.units }
+
+fn withhold(take invoice: Invoice, release: Release) -> Invoice {
+  note = release.note(unused_id(invoice.credit_notes))
+  invoice.credit_notes.push(note)
+  invoice
+}
+
+fn unused_id(notes: [CreditNote]) -> Id {
+  claim billing.is_new_id(result, notes)
+
+  used = Set.of(notes.map(note => id_key(note.id)))
+  var number = 1
+  loop {
+    id: Id = "withheld {number}"
+    if not used.has(id_key(id)) { return id }
+    number += 1
+  }
+}
