@@ -3,7 +3,7 @@
 //
 // This file has the ledger itself, its orders and its receipts. Its parts in ledger/ deal with
 // invoices, and each puts one on the books by calling `approve`.
-part ledger/earlier, ledger/submit, ledger/short_pay, ledger/specs, proofs/ledger
+part ledger/earlier, ledger/submit, ledger/short_pay, ledger/specs, ledger/promises, proofs/ledger
 
 import ./accounts {
   Accounts, Balance, Charge, Entry, Judgment, available_to, drawn, is_billed, lines_for, unbilled,

@@ -1,19 +1,12 @@
 // Pays the undisputed part of a held invoice.
 part of ledger
 
-// What the invoice's credit notes leave of it, with its freight and tax.
-spec fn Ledger.cents_on(self, invoice: Invoice) -> Int {
-  left = billing.extras_on(invoice)
-  @lines_of(invoice).sum(line => line.amount.units) + left.freight.units + left.tax.units
-}
-
 spec fn Ledger.would_clear(self, invoice: Invoice) -> Bool {
   opaque
 
   billing.is_acceptable(invoice, @orders, @units)
     and not @has_approved(invoice)
-    and policy.clears(@lines_of(invoice), @tolerances)
-    and policy.extras_pass(@bill_of(invoice), @freight, @orders)
+    and @passes(invoice)
 }
 
 // `part` has at least 1% of the invoice's goods, by their cost.

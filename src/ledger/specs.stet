@@ -12,6 +12,18 @@ spec fn Ledger.lines_of(self, invoice: Invoice) -> [Line] {
 
 spec fn Ledger.bill_of(self, invoice: Invoice) -> Bill { billing.bill_of(invoice, @orders, @units) }
 
+// What the invoice's credit notes leave of it, with its freight and tax.
+spec fn Ledger.cents_on(self, invoice: Invoice) -> Int {
+  left = billing.extras_on(invoice)
+  @lines_of(invoice).sum(line => line.amount.units) + left.freight.units + left.tax.units
+}
+
+// Its lines, their sum, its freight and its tax all pass. It may still be a duplicate.
+spec fn Ledger.passes(self, invoice: Invoice) -> Bool {
+  policy.clears(@lines_of(invoice), @tolerances)
+    and policy.extras_pass(@bill_of(invoice), @freight, @orders)
+}
+
 // The part of the invoice's freight that the order would be charged.
 spec fn Ledger.freight_to(self, order: Text, invoice: Invoice) -> Int {
   policy.freight_to(order, @bill_of(invoice), @freight, @orders)
@@ -45,15 +57,4 @@ fn Ledger.freight_after(self, invoice: Invoice) -> FreightAccounts {
   var after = copy @freight
   after.charge(@freight_shares(invoice))
   after
-}
-
-// On each order line, the invoice bills no more than the unbilled goods, plus the tolerance or less
-// than a cent's worth.
-spec fn Ledger.has_goods_for(self, invoice: Invoice) -> Bool {
-  opaque
-
-  every at, balance in @accounts.balances {
-    price = billing.order_price(at, @orders)
-    policy.is_covered(drawn(@charges_of(invoice), at), unbilled(balance), price, @tolerances)
-  }
 }
