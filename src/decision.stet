@@ -26,7 +26,8 @@ pub data Decision {
   tax: Tax?,
   // The part of a held invoice that can be paid now. Only Books with `short_pay` give it.
   pay_now: Amount? = none,
-  // If other holds are paid first and lower that, this comes off as well as the last release.
+  // A second note, which comes off as well as the last release. It's given if other holds are paid
+  // first and that lowers `pay_now`, or if it's for 0.00 but moves the freight to another order.
   also_withhold: Release? = none,
 }
 

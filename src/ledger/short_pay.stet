@@ -95,37 +95,54 @@ pub fn Ledger.short_pay(edit self, invoice: Invoice, held: Decision) -> Payment?
       and before.has_goods_for(paid.invoice)
   }
 
-  release = held.releases.last() else return none
-  if release.total() == held.amount { return none }
-
-  rest = withhold(invoice, release)
+  release = try partial_release(held)
   billed = @goods_cost(invoice)
+  first = try @remainder(invoice, release, billed)
+  if first.review.decision.status == :clear { return @pay(first, also_withhold: none) }
+
+  // Other holds were paid first. This note is for the ledger as it stands, so there's never a
+  // third.
+  more = try partial_release(first.review.decision)
+  second = try @remainder(first.invoice, more, billed)
+  also_withhold = @second_note(more, first.review.bill, second.review.bill)
+  @pay(second, also_withhold)
+}
+
+// Returns the release that needs no receipt, if there is one and it leaves something to pay.
+fn partial_release(held: Decision) -> read Release? {
+  release = try held.releases.last()
+  if release.total() == held.amount { none } else { release }
+}
+
+// An invoice with a credit note withheld, and how that would be decided.
+data Remainder { invoice: Invoice, review: Review }
+
+// Returns none if the release leaves only a trace of the goods, which cost `billed` in all.
+fn Ledger.remainder(self, invoice: Invoice, release: Release, billed: Amount) -> Remainder? {
+  rest = withhold(invoice, release)
   if is_trace(@goods_cost(rest), billed) { return none }
 
-  decision = @submit(rest)
-  proof note_comes_off(before, invoice, rest, rest.credit_notes[invoice.credit_notes.size])
-  if decision.status == :clear { return Payment { invoice: rest, amount: decision.amount } }
+  review = @review(rest)
+  proof note_comes_off(self, invoice, rest, rest.credit_notes[invoice.credit_notes.size])
+  Remainder { invoice: rest, review }
+}
 
-  more = decision.releases.last() else return none
-  if more.total() == decision.amount { return none }
+// Returns the note if the clerk has to enter it. One for 0.00 only takes back free goods, so it
+// matters only if that moves the freight to another order.
+fn Ledger.second_note(self, more: Release, before: Bill, after: Bill) -> Release? {
+  if more.total() > 0 { return more }
+  if @freight.spread(after, @orders) == @freight.spread(before, @orders) { none } else { more }
+}
 
-  // This note is for the ledger as it stands, so there's never a third.
-  less = withhold(rest, more)
-  if is_trace(@goods_cost(less), billed) { return none }
-
-  // A note for free goods only has to be entered if it moves the freight to another order.
-  is_needed = more.total() > 0 or @freight_shares(less) != @freight_shares(rest)
-  lowered = @submit(less)
-  proof note_comes_off(before, rest, less, less.credit_notes[rest.credit_notes.size])
-  if lowered.status == :hold {
+fn Ledger.pay(edit self, take rest: Remainder, take also_withhold: Release?) -> Payment {
+  Remainder { invoice, review } = take rest
+  Review { decision, key, bill } = take review
+  if decision.status == :hold {
     panic("a suggested note clears, as `suggested_credit_clears` proves")
   }
 
-  Payment {
-    invoice: less,
-    amount: lowered.amount,
-    also_withhold: if is_needed { more } else { none },
-  }
+  @approve(key, bill)
+  Payment { invoice, amount: decision.amount, also_withhold }
 }
 
 // What the goods that the invoice still bills cost at their orders' prices.
@@ -134,16 +151,6 @@ fn Ledger.goods_cost(self, invoice: Invoice) -> Amount {
   claim if succeeds { result.units == policy.goods_cost(@charges_of(invoice)) }
 
   pairing.pair_invoice(invoice, @orders, @units).sum(line => line.as_line().expected())
-}
-
-fn Ledger.freight_shares(self, invoice: Invoice) -> List<Share> {
-  claim succeeds == billing.is_acceptable(invoice, @orders, @units)
-  claim if succeeds {
-    every id: Text { cents_to(id, result) == @freight_to(id, invoice) }
-  }
-
-  (_, bill) = pairing.read_invoice(invoice, @orders, @units)
-  @freight.spread(bill, @orders)
 }
 
 // Rounding can leave a trace of a delivery unbilled, and that mustn't bring a hold all its freight.

@@ -54,7 +54,8 @@ spec fn Ledger.has_keys_in_order(self, invoice: Invoice, before: Ledger) -> Bool
 }
 
 fn Ledger.freight_after(self, invoice: Invoice) -> FreightAccounts {
+  (_, bill) = pairing.read_invoice(invoice, @orders, @units)
   var after = copy @freight
-  after.charge(@freight_shares(invoice))
+  after.charge(@freight.spread(bill, @orders))
   after
 }
