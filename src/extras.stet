@@ -15,7 +15,9 @@ pub fn assess(bill: Bill, accounts: FreightAccounts, orders: Orders) -> Assessme
   claim result.tax_due.units == policy.tax_due(bill.extras.freight.units, bill, orders)
   claim result.tax_limit.units == policy.tax_limit(bill.extras.freight.units, bill, orders)
   claim result.tax_due <= result.tax_limit
+  claim result.tax_limit.units <= result.tax_due.units + bill.charges.size + 1
 
+  proof policy.limit_is_near_due(bill.extras.freight.units, bill, orders)
   (tax_due, tax_limit) = tax_range(bill.extras.freight, bill, orders)
   freight_allowed = accounts.allowed(bill, orders)
   Assessment { billed: bill.extras, freight_allowed, tax_due, tax_limit }

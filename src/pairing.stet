@@ -128,6 +128,12 @@ pub fn Paired.short_refund(self, tolerances: Tolerances) -> Refund? {
 pub fn read_invoice(invoice: Invoice, orders: Orders, units: Units) -> (List<Paired>, Bill) {
   claim succeeds == billing.is_acceptable(invoice, orders, units)
   claim if succeeds { result.1 == billing.bill_of(invoice, orders, units) }
+  claim if succeeds {
+    result.0.size == invoice.lines.size and every index, line in result.0 {
+      line.is_for(invoice, invoice.lines[index], orders, units)
+        and line.charge == result.1.charges[index]
+    }
+  }
 
   lines = pair_invoice(invoice, orders, units)
   is_own = orders.mismatch(invoice.supplier, invoice.order) is none

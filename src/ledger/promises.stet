@@ -83,14 +83,14 @@ spec fn Ledger.states_extras(self, invoice: Invoice, decision: Decision) -> Bool
 
 // The last release is a credit note that needs no receipt, and each allows for freight and tax.
 spec fn Ledger.offers_releases(self, invoice: Invoice, decision: Decision) -> Bool {
-  if pairing.pair_invoice(invoice, @orders, @units) returns paired {
-    decision.releases.last() is some(release)
-      and release.receipt.is_empty()
-      and releases.is_note_for(release.credit_note, paired, @lines_of(invoice), @tolerances)
-      and every each in decision.releases {
-        releases.credits_extras(each, paired, @bill_of(invoice), @freight, @orders)
-      }
-  }
+  release = decision.releases.last() else return false
+  release.receipt.is_empty()
+    and if pairing.pair_invoice(invoice, @orders, @units) returns paired {
+      releases.is_note_for(release.credit_note, paired, @lines_of(invoice), @tolerances)
+        and every each in decision.releases {
+          releases.credits_extras(each, paired, @bill_of(invoice), @freight, @orders)
+        }
+    }
 }
 
 // Apart from freight and tax, the amount to pay is within the invoice tolerance of what the matched

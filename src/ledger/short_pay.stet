@@ -119,6 +119,20 @@ data Remainder { invoice: Invoice, review: Review }
 
 // Returns none if the release leaves only a trace of the goods, which cost `billed` in all.
 fn Ledger.remainder(self, invoice: Invoice, release: Release, billed: Amount) -> Remainder? {
+  spec left = withhold(invoice, release)
+
+  claim if billing.is_acceptable(left, @orders, @units) { succeeds }
+  claim if succeeds {
+    (result is none) == (100 * policy.goods_cost(@charges_of(left)) < billed.units)
+  }
+
+  claim if succeeds and result is some(rest) {
+    rest.invoice == left
+      and billing.is_acceptable(left, @orders, @units)
+      and @is_review_of(left, rest.review)
+      and @cents_on(left) == @cents_on(invoice) - cents_in(release)
+  }
+
   rest = withhold(invoice, release)
   if is_trace(@goods_cost(rest), billed) { return none }
 

@@ -27,17 +27,17 @@ pub fn Ledger.submit(edit self, invoice: Invoice) -> Decision {
 // A decision, and what `approve` needs to act on it.
 data Review { decision: Decision, key: InvoiceKey, bill: Bill }
 
+spec fn Ledger.is_review_of(self, invoice: Invoice, review: Review) -> Bool {
+  review.key == key_of(invoice)
+    and review.bill == @bill_of(invoice)
+    and @is_decision_on(invoice, review.decision)
+    and if review.decision.status == :clear { @is_safe_to_pay(invoice, review.decision) }
+}
+
 // Decides an invoice by the ledger as it stands, and uses up nothing.
 fn Ledger.review(self, invoice: Invoice) -> Review {
   claim succeeds == billing.is_acceptable(invoice, @orders, @units)
-  claim if succeeds {
-    result.key == key_of(invoice) and result.bill == @bill_of(invoice)
-  }
-
-  claim if succeeds { @is_decision_on(invoice, result.decision) }
-  claim if succeeds and result.decision.status == :clear {
-    @is_safe_to_pay(invoice, result.decision)
-  }
+  claim if succeeds { @is_review_of(invoice, result) }
 
   (paired, bill) = pairing.read_invoice(invoice, @orders, @units)
   key = key_of(invoice)
@@ -46,6 +46,7 @@ fn Ledger.review(self, invoice: Invoice) -> Review {
   }
 
   Judgment { passes, entries } = @accounts.judge(bill.charges, @tolerances)
+  prove every index, entry in entries { entry.line() == @lines_of(invoice)[index] }
   assessment = extras.assess(bill, @freight, @orders)
   is_clear = passes and assessment.variance() == 0
   decision = Decision {
@@ -68,6 +69,15 @@ fn Ledger.review(self, invoice: Invoice) -> Review {
     tax: assessment.tax(),
   }
 
+  prove decision.amount.units == @cents_on(invoice)
+  prove (decision.status == :clear) == @passes(invoice)
+  prove decision.holds.is_empty() == (decision.status == :clear)
+  prove @states_variance(invoice, decision)
+  prove @states_lines(invoice, decision)
+  prove @states_extras(invoice, decision)
+  prove if decision.status == :hold { @offers_releases(invoice, decision) }
+  prove if decision.status == :clear { @has_goods_for(invoice) }
+  prove if decision.status == :clear { @is_safe_to_pay(invoice, decision) }
   Review { decision, key, bill }
 }
 
