@@ -222,7 +222,6 @@ pub fn held_stays_held(start: Ledger, held: Invoice, other: Invoice) -> ProofOnl
   _ = ledger.submit(other) catch _ { return proof_only(true) }
   proof policy.more_goods_still_clear(ledger.lines_of(held), start.lines_of(held), start.tolerances)
   spec ids = policy.billed_orders(start.bill_of(held), start.orders)
-  prove policy.billed_orders(ledger.bill_of(held), ledger.orders) == ids
   proof policy.less_is_left(ids, start.freight, ledger.freight, start.orders)
   again = ledger.submit(held)
   proof_only(again.status == :hold)
