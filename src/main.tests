@@ -9,7 +9,14 @@ fn with_tool(scene: fn()) {
   scenarios.run(main, autostart: false, files: [("books.json", example)], scene)
 }
 
-fn refused(message: Str) -> CommandResult {
+// Runs the command once, on a new machine that has the example in books.json.
+pub fn run(arguments: Str, input: Str = "") -> CommandResult {
+  var result = CommandResult {}
+  with_tool(() => { result = run_command(arguments, input: input) })
+  result
+}
+
+pub fn refused(message: Str) -> CommandResult {
   CommandResult { exit_code: 2, stderr: "invoice-match: {message}\n" }
 }
 
@@ -94,14 +101,6 @@ fn bolt_books(receipts: [Str], earlier: [Str], invoices: [Str]) -> Text {
   "\{{members.join(",")}}"
 }
 
-const freight_canceled = `
-  {"id":"I1","supplier":"Acme","order":"PO1","lines":[
-    {"item":"bolt","quantity":120,"unit":"piece","amount":60},
-    {"item":"freight","quantity":1,"unit":"each","amount":15}],
-    "credit_notes":[{"id":"C1","lines":[
-      {"line":2,"amount":15,"goods":{"quantity":1,"unit":"each"}}]}]}
-  `
-
 const ten_boxes = `
   {"id":"I2","supplier":"Acme","order":"PO1","lines":[
     {"item":"bolt","quantity":10,"unit":"box","amount":60}]}
@@ -112,80 +111,6 @@ const ten_boxes_cleared = """
     line 1: 10 box of bolt for 60.00; PO1 line 1 says 60.00; R2 (10 box)
 
   """
-
-test "an invoice that cleared once its freight was canceled can be moved to the earlier ones"
-    with scenarios {
-  cleared = """
-    CLEAR Acme I1: amount 60.00, variance 0.00
-      line 1: 120 piece of bolt for 60.00; PO1 line 1 says 60.00; R1 (120 piece)
-      line 2: 0 each of freight for 0.00
-
-    """
-  with_tool(() => {
-    expect run_command("", input: bolt_books(["R1", "R2"], [], [freight_canceled, ten_boxes]))
-      == CommandResult { exit_code: 0, stdout: cleared + ten_boxes_cleared }
-    expect run_command("", input: bolt_books(["R1", "R2"], [freight_canceled], [ten_boxes]))
-      == CommandResult { exit_code: 0, stdout: ten_boxes_cleared }
-  })
-}
-
-test "an earlier invoice with a canceled line still uses up its goods and its id" with scenarios {
-  again = `
-    {"id":"i1","supplier":"Acme","order":"PO1","lines":[
-      {"item":"bolt","quantity":120,"unit":"piece","amount":60}]}
-    `
-  held = """
-    HOLD Acme I2: amount 60.00, variance 60.00
-      line 1: 10 box of bolt for 60.00; PO1 line 1 says 60.00; no receipt
-      held: line 1 bills 10 box more than is received and unbilled
-      released by:
-        a receipt for 10 box of bolt on PO1 line 1
-      or by:
-        a credit note for 60.00
-          60.00 and 10 box off line 1
-    HOLD Acme i1: amount 60.00, variance 60.00
-      held: this supplier's invoice with the same id was already approved
-
-    """
-  with_tool(() => {
-    expect run_command("", input: bolt_books(["R1"], [freight_canceled], [ten_boxes, again]))
-      == CommandResult { exit_code: 1, stdout: held }
-  })
-}
-
-test "an earlier line that can't be paired is accepted if it has nothing left" with scenarios {
-  paid = `
-    {"id":"I1","supplier":"Acme","order":"PO1","lines":[
-      {"item":"washer","quantity":0,"unit":"piece","amount":0},
-      {"item":"bolt","quantity":2,"unit":"sack","amount":9},
-      {"item":"bolt","quantity":5,"unit":"box","amount":30,"order":"PO9"},
-      {"item":"bolt","quantity":120,"unit":"piece","amount":60}],
-      "credit_notes":[{"id":"C1","lines":[
-        {"line":2,"amount":9,"goods":{"quantity":2,"unit":"sack"}},
-        {"line":3,"amount":30,"goods":{"quantity":60,"unit":"piece"}}]}]}
-    `
-  with_tool(() => {
-    expect run_command("", input: bolt_books(["R1", "R2"], [paid], [ten_boxes]))
-      == CommandResult { exit_code: 0, stdout: ten_boxes_cleared }
-  })
-}
-
-test "an earlier line that can't be paired is refused if it has goods or a cent left"
-    with scenarios {
-  goods_left = `
-    {"id":"I1","supplier":"Acme","order":"PO1","lines":[
-      {"item":"bolt","quantity":120,"unit":"piece","amount":60},
-      {"item":"bolt","quantity":2,"unit":"sack","amount":9}],
-      "credit_notes":[{"id":"C1","lines":[{"line":2,"amount":9}]}]}
-    `
-  cent_left = freight_canceled.replace(`"line":2,"amount":15`, `"line":2,"amount":14.99`)
-  with_tool(() => {
-    expect run_command("", input: bolt_books(["R1", "R2"], [goods_left], [ten_boxes]))
-      == refused("invoice I1, line 2: its unit doesn't convert to the order's")
-    expect run_command("", input: bolt_books(["R1", "R2"], [cent_left], [ten_boxes]))
-      == refused("invoice I1, line 2: the item isn't on the order")
-  })
-}
 
 test "a hold's release allows for the goods that a later invoice in the same run is paid for"
     with scenarios {
@@ -225,13 +150,6 @@ test "a held invoice is a duplicate if its reissue clears later in the same run"
   })
 }
 
-// A line of a credit note, for line 1 of its invoice.
-fn goods_credit(amount: Str, quantity: Int, unit: Str) -> Text {
-  `{"line":1,"amount":` + amount + `,"goods":{"quantity":` + "{quantity},\"unit\":\"{unit}\"}}"
-}
-
-fn price_credit(amount: Str) -> Text { `{"line":1,"amount":` + amount + "}" }
-
 // An invoice for bolts, with a credit note for each of `credits`.
 fn bolt_invoice(id: Str, quantity: Int, unit: Str, amount: Str, credits: [Text] = []) -> Text {
   line = "\{\"item\":\"bolt\",\"quantity\":{quantity},\"unit\":\"{unit}\",\"amount\":{amount}}"
@@ -242,90 +160,6 @@ fn bolt_invoice(id: Str, quantity: Int, unit: Str, amount: Str, credits: [Text] 
     "\"credit_notes\":[{notes.join(",")}]",
   ]
   "\{{members.join(",")}}"
-}
-
-// E1 billed `amount` for the 10 boxes that arrived, and I2 is new.
-fn billed_again(amount: Str, credits: [Text], again: Str) -> Text {
-  bolt_books(["R1"], [bolt_invoice("E1", 10, "box", amount, credits)], [again])
-}
-
-fn four_boxes() -> Text { bolt_invoice("I2", 4, "box", "24") }
-
-fn unrefunded(cost: Str, refund: Str) -> CommandResult {
-  refused(
-    "invoice E1, line 1: its credit notes take back goods that cost {cost}, "
-      + "but refund only {refund} for them"
-  )
-}
-
-test "an earlier invoice is refused if its goods were taken back and not refunded" with scenarios {
-  with_tool(() => {
-    expect run_command("", input: billed_again("60", [goods_credit("0", 10, "box")], ten_boxes))
-      == unrefunded("60.00", "0.00")
-    expect run_command("", input: billed_again("60", [goods_credit("6", 4, "box")], four_boxes()))
-      == unrefunded("24.00", "6.00")
-  })
-}
-
-test "a line's refunds are added up, and may only be one cent short in all" with scenarios {
-  credits = [goods_credit("11.99", 24, "piece"), goods_credit("11.99", 2, "box")]
-  with_tool(() => {
-    expect run_command("", input: billed_again("70", credits, four_boxes()))
-      == unrefunded("24.00", "23.98")
-  })
-}
-
-test "a price credit isn't a refund for goods" with scenarios {
-  credits = [each(price_credit("30"), goods_credit("30", 0, "box")), goods_credit("0", 4, "box")]
-  with_tool(() => {
-    expect run_command("", input: billed_again("90", credits, four_boxes()))
-      == unrefunded("24.00", "0.00")
-  })
-}
-
-test "goods are freed if they were refunded, or what's left is at the order's price"
-    with scenarios {
-  refunded = billed_again("70", [goods_credit("23.99", 48, "piece")], four_boxes())
-  made_good = billed_again("60", [goods_credit("0", 4, "box"), price_credit("24")], four_boxes())
-  cleared = """
-    CLEAR Acme I2: amount 24.00, variance 0.00
-      line 1: 4 box of bolt for 24.00; PO1 line 1 says 24.00; R1 (4 box)
-
-    """
-  with_tool(() => {
-    expect run_command("", input: refunded) == CommandResult { exit_code: 0, stdout: cleared }
-    expect run_command("", input: made_good) == CommandResult { exit_code: 0, stdout: cleared }
-  })
-}
-
-test "goods are freed if what's left is within the price tolerance" with scenarios {
-  books = billed_again("60", [goods_credit("0", 2, "piece")], bolt_invoice("I2", 2, "piece", "1"))
-    .replace(`"orders"`, `"tolerances":{"price":{"percent":2}},"orders"`)
-  cleared = """
-    CLEAR Acme I2: amount 1.00, variance 0.00
-      line 1: 2 piece of bolt for 1.00; PO1 line 1 says 1.00; R1 (2 piece)
-
-    """
-  with_tool(() => {
-    expect run_command("", input: books) == CommandResult { exit_code: 0, stdout: cleared }
-  })
-}
-
-test "a new invoice whose goods weren't refunded is judged on what's left" with scenarios {
-  bill = bolt_invoice("I1", 10, "box", "60", [goods_credit("6", 4, "box")])
-  held = """
-    HOLD Acme I1: amount 54.00, variance 18.00
-      line 1: 6 box of bolt for 54.00; PO1 line 1 says 36.00; R1 (6 box)
-      held: line 1 is 18.00 over the order's price (0.00 allowed)
-      released by:
-        a credit note for 18.00
-          18.00 off line 1
-
-    """
-  with_tool(() => {
-    expect run_command("", input: bolt_books(["R1"], [], [bill]))
-      == CommandResult { exit_code: 1, stdout: held }
-  })
 }
 
 // PO1 allows 40.00 of freight, and has 20% tax. R1 brought `boxes` of its bolts, if any.
