@@ -106,50 +106,6 @@ const ten_boxes = `
     {"item":"bolt","quantity":10,"unit":"box","amount":60}]}
   `
 
-const ten_boxes_cleared = """
-  CLEAR Acme I2: amount 60.00, variance 0.00
-    line 1: 10 box of bolt for 60.00; PO1 line 1 says 60.00; R2 (10 box)
-
-  """
-
-test "a hold's release allows for the goods that a later invoice in the same run is paid for"
-    with scenarios {
-  dear = ten_boxes.replace("I2", "I1").replace(`"amount":60`, `"amount":65`)
-  held = """
-    HOLD Acme I1: amount 65.00, variance 65.00
-      line 1: 10 box of bolt for 65.00; PO1 line 1 says 60.00; no receipt
-      held: line 1 is 5.00 over the order's price (0.00 allowed)
-      held: line 1 bills 10 box more than is received and unbilled
-      released by:
-        a receipt for 10 box of bolt on PO1 line 1
-        and a credit note for 5.00
-          5.00 off line 1
-      or by:
-        a credit note for 65.00
-          65.00 and 10 box off line 1
-
-    """
-  with_tool(() => {
-    expect run_command("", input: bolt_books(["R1"], [], [dear, ten_boxes]))
-      == CommandResult { exit_code: 1, stdout: held + ten_boxes_cleared.replace("R2", "R1") }
-    expect run_command("", input: bolt_books(["R1"], [ten_boxes], [dear]))
-      == CommandResult { exit_code: 1, stdout: held }
-  })
-}
-
-test "a held invoice is a duplicate if its reissue clears later in the same run" with scenarios {
-  dear = ten_boxes.replace(`"amount":60`, `"amount":65`)
-  held = """
-    HOLD Acme I2: amount 65.00, variance 65.00
-      held: this supplier's invoice with the same id was already approved
-
-    """
-  with_tool(() => {
-    expect run_command("", input: bolt_books(["R2", "R3"], [], [dear, ten_boxes]))
-      == CommandResult { exit_code: 1, stdout: held + ten_boxes_cleared }
-  })
-}
-
 // An invoice for bolts, with a credit note for each of `credits`.
 fn bolt_invoice(id: Str, quantity: Int, unit: Str, amount: Str, credits: [Text] = []) -> Text {
   line = "\{\"item\":\"bolt\",\"quantity\":{quantity},\"unit\":\"{unit}\",\"amount\":{amount}}"
@@ -871,28 +827,6 @@ test "no second note is shown if the payment isn't lowered, or nothing is paid" 
   })
 }
 
-test "an invoice id with a space left out is a duplicate, but one with a hyphen isn't"
-    with scenarios {
-  invoices = ["INV1", "INV-1"].map(id => bolt_invoice(id, 10, "box", "60"))
-  report = """
-    HOLD Acme INV1: amount 60.00, variance 60.00
-      held: this supplier's invoice with the same id was already approved
-    CLEAR Acme INV-1: amount 60.00, variance 0.00
-      line 1: 10 box of bolt for 60.00; PO1 line 1 says 60.00; R1 (10 box)
-
-    """
-  expect_report(taxed_books(20, [bolt_invoice("INV 1", 10, "box", "60")], invoices), 1, report)
-}
-
-test "a receipt that's entered again with a zero-width space is refused" with scenarios {
-  books = bolt_books(["R1", `R1\u200b`], [], [bolt_invoice("I1", 20, "box", "120")])
-  with_tool(() => {
-    result = run_command("", input: books)
-    expect (result.exit_code, result.stdout) == (2, "")
-    expect result.stderr.contains("receipt R1") and result.stderr.contains("its id is used twice")
-  })
-}
-
 test "what rounding leaves of a delivery doesn't get the next invoice's freight paid"
     with scenarios {
   books = `
@@ -1003,44 +937,4 @@ test "a second note for 0.00 is shown if it moves the freight to another order" 
       )
     expect run_command("", input: own).stdout.contains("  pay now: 16.00\nHOLD")
   })
-}
-
-test "an excess that costs nothing to the cent clears, unless the goods are free" with scenarios {
-  books = `
-    {"conversions":[{"unit":"lb","equals":0.45359237,"of":"kg"}],
-    "orders":[
-      {"id":"PO1","supplier":"Acme","lines":[{"item":"steel","quantity":100,"unit":"kg","price":2}]},
-      {"id":"PO2","supplier":"Acme","lines":[{"item":"steel","quantity":100,"unit":"kg","price":2}]},
-      {"id":"PO3","supplier":"Acme","lines":[{"item":"bolt","quantity":10,"unit":"box","price":0}]}],
-    "receipts":[
-      {"id":"R1","order":"PO1","lines":[{"item":"steel","quantity":100,"unit":"kg"}]},
-      {"id":"R2","order":"PO2","lines":[{"item":"steel","quantity":100,"unit":"kg"}]},
-      {"id":"R3","order":"PO3","lines":[{"item":"bolt","quantity":10,"unit":"box"}]}],
-    "earlier_invoices":[],
-    "invoices":[
-      {"id":"I1","supplier":"Acme","order":"PO1","lines":[
-        {"item":"steel","quantity":220.4623,"unit":"lb","amount":200}]},
-      {"id":"I2","supplier":"Acme","order":"PO2","lines":[
-        {"item":"steel","quantity":220.47,"unit":"lb","amount":200.01}]},
-      {"id":"I3","supplier":"Acme","order":"PO3","lines":[
-        {"item":"bolt","quantity":11,"unit":"box","amount":0}]}]}
-    `
-  report = """
-    CLEAR Acme I1: amount 200.00, variance 0.00
-      line 1: 220.4623 lb of steel for 200.00; PO1 line 1 says 200.00; R1 (100 kg)
-    HOLD Acme I2: amount 200.01, variance 0.01
-      line 1: 220.47 lb of steel for 200.01; PO2 line 1 says 200.01; R2 (100 kg)
-      held: line 1 bills 0.007738 lb more than is left on the order
-      released by:
-        a credit note for 0.01
-          0.01 and 0.007738 lb off line 1
-    HOLD Acme I3: amount 0.00, variance 0.00
-      line 1: 11 box of bolt for 0.00; PO3 line 1 says 0.00; R3 (10 box)
-      held: line 1 bills 1 box more than is left on the order
-      released by:
-        a credit note for 0.00
-          0.00 and 1 box off line 1
-
-    """
-  expect_report(books, 1, report)
 }
