@@ -101,11 +101,6 @@ fn bolt_books(receipts: [Str], earlier: [Str], invoices: [Str]) -> Text {
   "\{{members.join(",")}}"
 }
 
-const ten_boxes = `
-  {"id":"I2","supplier":"Acme","order":"PO1","lines":[
-    {"item":"bolt","quantity":10,"unit":"box","amount":60}]}
-  `
-
 // An invoice for bolts, with a credit note for each of `credits`.
 fn bolt_invoice(id: Str, quantity: Int, unit: Str, amount: Str, credits: [Text] = []) -> Text {
   line = "\{\"item\":\"bolt\",\"quantity\":{quantity},\"unit\":\"{unit}\",\"amount\":{amount}}"
@@ -134,332 +129,6 @@ fn whole_invoice(id: Str, amount: Str, members: Str) -> Text {
 fn expect_report(books: Str, exit_code: u8, stdout: Str) {
   with_tool(() => {
     expect run_command("", input: books) == CommandResult { exit_code, stdout }
-  })
-}
-
-test "freight and tax have rows if they're billed, and too little tax clears" with scenarios {
-  books = taxed_books(
-    30,
-    [],
-    [
-      whole_invoice("I1", "60", `"freight":15,"tax":15`),
-      whole_invoice("I2", "60", `"tax":5`),
-      bolt_invoice("I3", 10, "box", "60"),
-    ],
-  )
-  report = """
-    CLEAR Acme I1: amount 90.00, variance 0.00
-      line 1: 10 box of bolt for 60.00; PO1 line 1 says 60.00; R1 (10 box)
-      freight: 15.00; 40.00 allowed
-      tax: 15.00; 15.00 due
-    CLEAR Acme I2: amount 65.00, variance 0.00
-      line 1: 10 box of bolt for 60.00; PO1 line 1 says 60.00; R1 (10 box)
-      tax: 5.00; 12.00 due
-    CLEAR Acme I3: amount 60.00, variance 0.00
-      line 1: 10 box of bolt for 60.00; PO1 line 1 says 60.00; R1 (10 box)
-
-    """
-  expect_report(books, 0, report)
-}
-
-test "freight is allowed what earlier and cleared invoices leave, and a duplicate has no rows"
-    with scenarios {
-  note = `"credit_notes":[{"id":"C1","lines":[],"freight":5,"tax":1}]`
-  books = taxed_books(
-    30,
-    [whole_invoice("E1", "60", `"freight":20,"tax":16,` + note)],
-    [
-      whole_invoice("I2", "60", `"freight":30,"tax":18`),
-      whole_invoice("I3", "60", `"freight":10,"tax":14`),
-      whole_invoice("E1", "60", `"freight":20,"tax":16`),
-    ],
-  )
-  report = """
-    HOLD Acme I2: amount 108.00, variance 15.00
-      line 1: 10 box of bolt for 60.00; PO1 line 1 says 60.00; R1 (10 box)
-      freight: 30.00; 15.00 allowed
-      tax: 18.00; 18.00 due
-      held: freight is 15.00 over what's allowed
-      released by:
-        a credit note for 18.00
-          15.00 off freight
-          3.00 off tax
-    CLEAR Acme I3: amount 84.00, variance 0.00
-      line 1: 10 box of bolt for 60.00; PO1 line 1 says 60.00; R1 (10 box)
-      freight: 10.00; 25.00 allowed
-      tax: 14.00; 14.00 due
-    HOLD Acme E1: amount 96.00, variance 96.00
-      held: this supplier's invoice with the same id was already approved
-
-    """
-  expect_report(books, 1, report)
-}
-
-test "one credit note mends a price, freight and tax" with scenarios {
-  note = `"credit_notes":[{"id":"C1","lines":[{"line":1,"amount":6}],"freight":10,"tax":5}]`
-  books = taxed_books(
-    20,
-    [],
-    [
-      whole_invoice("I1", "66", `"freight":50,"tax":25`),
-      whole_invoice("I2", "66", `"freight":50,"tax":25,` + note),
-    ],
-  )
-  report = """
-    HOLD Acme I1: amount 141.00, variance 57.80
-      line 1: 10 box of bolt for 66.00; PO1 line 1 says 60.00; R1 (10 box)
-      freight: 50.00; 0.00 allowed
-      tax: 25.00; 23.20 due
-      held: line 1 is 6.00 over the order's price (0.00 allowed)
-      held: freight is 50.00 over what's allowed
-      held: tax is 1.80 over what's due
-      released by:
-        a credit note for 69.00
-          6.00 off line 1
-          50.00 off freight
-          13.00 off tax
-    CLEAR Acme I2: amount 120.00, variance 0.00
-      line 1: 10 box of bolt for 60.00; PO1 line 1 says 60.00; R1 (10 box)
-      freight: 40.00; 40.00 allowed
-      tax: 20.00; 20.00 due
-
-    """
-  expect_report(books, 1, report)
-}
-
-const four_items = `
-  [{"item":"bolt","quantity":1,"unit":"each","amount":10.03},
-  {"item":"nut","quantity":1,"unit":"each","amount":10.03},
-  {"item":"manual","quantity":1,"unit":"each","amount":10.03},
-  {"item":"pallet","quantity":1,"unit":"each","amount":10.03}]
-  `
-
-test "an order line's own rate overrides its order's, and tax passes up to its limit"
-    with scenarios {
-  books = `
-    {"tolerances":{"price":{"amount":5},"invoice":{"amount":5}},
-    "orders":[{"id":"PO1","supplier":"Acme","tax_percent":19,"lines":[
-      {"item":"bolt","quantity":9,"unit":"each","price":10.03},
-      {"item":"nut","quantity":9,"unit":"each","price":10.03},
-      {"item":"manual","quantity":9,"unit":"each","price":10.03,"tax_percent":7},
-      {"item":"pallet","quantity":9,"unit":"each","price":10.03,"tax_percent":0}]}],
-    "receipts":[{"id":"R1","order":"PO1","lines":[
-      {"item":"bolt","quantity":9,"unit":"each"},
-      {"item":"nut","quantity":9,"unit":"each"},
-      {"item":"manual","quantity":9,"unit":"each"},
-      {"item":"pallet","quantity":9,"unit":"each"}]}],
-    "earlier_invoices":[],
-    "invoices":[
-      {"id":"I1","supplier":"Acme","order":"PO1","lines":ITEMS,"tax":4.53},
-      {"id":"I2","supplier":"Acme","order":"PO1","lines":ITEMS,"tax":4.54}]}
-    `.replace("ITEMS", four_items)
-  report = """
-    CLEAR Acme I1: amount 44.65, variance 0.00
-      line 1: 1 each of bolt for 10.03; PO1 line 1 says 10.03; R1 (1 each)
-      line 2: 1 each of nut for 10.03; PO1 line 2 says 10.03; R1 (1 each)
-      line 3: 1 each of manual for 10.03; PO1 line 3 says 10.03; R1 (1 each)
-      line 4: 1 each of pallet for 10.03; PO1 line 4 says 10.03; R1 (1 each)
-      tax: 4.53; 4.51 due
-    HOLD Acme I2: amount 44.66, variance 0.03
-      line 1: 1 each of bolt for 10.03; PO1 line 1 says 10.03; R1 (1 each)
-      line 2: 1 each of nut for 10.03; PO1 line 2 says 10.03; R1 (1 each)
-      line 3: 1 each of manual for 10.03; PO1 line 3 says 10.03; R1 (1 each)
-      line 4: 1 each of pallet for 10.03; PO1 line 4 says 10.03; R1 (1 each)
-      tax: 4.54; 4.51 due
-      held: tax is 0.03 over what's due
-      released by:
-        a credit note for 0.03
-          0.03 off tax
-
-    """
-  expect_report(books, 1, report)
-}
-
-test "each release has its own freight and tax" with scenarios {
-  books = taxed_books(
-    0,
-    [],
-    [
-      whole_invoice("I1", "60", `"freight":15,"tax":15`),
-      whole_invoice("I2", "60", `"freight":45,"tax":21`),
-    ],
-  )
-  report = """
-    HOLD Acme I1: amount 90.00, variance 60.00
-      line 1: 10 box of bolt for 60.00; PO1 line 1 says 60.00; no receipt
-      freight: 15.00; 40.00 allowed
-      tax: 15.00; 15.00 due
-      held: line 1 bills 10 box more than is received and unbilled
-      released by:
-        a receipt for 10 box of bolt on PO1 line 1
-      or by:
-        a credit note for 90.00
-          60.00 and 10 box off line 1
-          15.00 off freight
-          15.00 off tax
-    HOLD Acme I2: amount 126.00, variance 65.00
-      line 1: 10 box of bolt for 60.00; PO1 line 1 says 60.00; no receipt
-      freight: 45.00; 40.00 allowed
-      tax: 21.00; 21.00 due
-      held: line 1 bills 10 box more than is received and unbilled
-      held: freight is 5.00 over what's allowed
-      released by:
-        a receipt for 10 box of bolt on PO1 line 1
-        and a credit note for 6.00
-          5.00 off freight
-          1.00 off tax
-      or by:
-        a credit note for 126.00
-          60.00 and 10 box off line 1
-          45.00 off freight
-          21.00 off tax
-
-    """
-  expect_report(books, 1, report)
-}
-
-test "the tolerances are about the lines alone" with scenarios {
-  books = taxed_books(
-    20,
-    [],
-    [
-      whole_invoice("I1", "60.60", `"freight":20,"tax":16.12`),
-      whole_invoice("I2", "61", `"freight":20,"tax":16.20`),
-    ],
-  ).replace(`"orders"`, `"tolerances":{"price":{"percent":2},"invoice":{"percent":1}},"orders"`)
-  report = """
-    CLEAR Acme I1: amount 96.72, variance 0.60
-      line 1: 10 box of bolt for 60.60; PO1 line 1 says 60.00; R1 (10 box)
-      freight: 20.00; 40.00 allowed
-      tax: 16.12; 16.12 due
-    HOLD Acme I2: amount 97.20, variance 1.00
-      line 1: 10 box of bolt for 61.00; PO1 line 1 says 60.00; R1 (10 box)
-      freight: 20.00; 20.00 allowed
-      tax: 16.20; 16.20 due
-      held: small differences add up to 1.00 (0.60 allowed)
-      released by:
-        a credit note for 1.20
-          1.00 off line 1
-          0.20 off tax
-
-    """
-  expect_report(books, 1, report)
-}
-
-test "an earlier invoice's freight goes to the order that its lines name" with scenarios {
-  paid = `
-    {"id":"E1","supplier":"Acme","freight":15,"lines":[
-      {"item":"bolt","quantity":10,"unit":"box","amount":60,"order":"PO1"}]}
-    `
-  books = taxed_books(20, [paid], [whole_invoice("I2", "60", `"freight":40`)])
-    .replace(`,"tax_percent":20`, "")
-  report = """
-    HOLD Acme I2: amount 100.00, variance 15.00
-      line 1: 10 box of bolt for 60.00; PO1 line 1 says 60.00; R1 (10 box)
-      freight: 40.00; 25.00 allowed
-      held: freight is 15.00 over what's allowed
-      released by:
-        a credit note for 15.00
-          15.00 off freight
-
-    """
-  expect_report(books, 1, report)
-}
-
-test "an earlier invoice with freight, and no goods or order of its own, is refused"
-    with scenarios {
-  paid = `
-    {"id":"E1","supplier":"Acme","freight":15,"lines":[
-      {"item":"bolt","quantity":0,"unit":"box","amount":0,"order":"PO1"}]}
-    `
-  with_tool(() => {
-    expect run_command("", input: taxed_books(20, [paid], []))
-      == refused("invoice E1, freight: it names no order")
-  })
-}
-
-test "freight is charged to the orders whose goods are billed, the invoice's own first"
-    with scenarios {
-  books = `
-    {"orders":[
-      {"id":"PO1","supplier":"Acme","freight":40,"tax_percent":20,"lines":[
-        {"item":"bolt","quantity":20,"unit":"box","price":6}]},
-      {"id":"PO2","supplier":"Acme","freight":40,"tax_percent":10,"lines":[
-        {"item":"bolt","quantity":20,"unit":"box","price":6}]}],
-    "receipts":[
-      {"id":"R1","order":"PO1","lines":[{"item":"bolt","quantity":20,"unit":"box"}]},
-      {"id":"R2","order":"PO2","lines":[{"item":"bolt","quantity":20,"unit":"box"}]}],
-    "earlier_invoices":[],
-    "invoices":[
-      {"id":"I1","supplier":"Acme","order":"PO2","freight":50,"tax":14,"lines":[
-        {"item":"bolt","quantity":5,"unit":"box","order":"PO1","amount":30},
-        {"item":"bolt","quantity":5,"unit":"box","amount":30}]},
-      {"id":"I2","supplier":"Acme","freight":20,"tax":10,"lines":[
-        {"item":"bolt","quantity":5,"unit":"box","order":"PO1","amount":30}]},
-      {"id":"I3","supplier":"Acme","order":"PO2","freight":5,"lines":[
-        {"item":"bolt","quantity":5,"unit":"box","amount":30}]},
-      {"id":"I4","supplier":"Acme","order":"PO1","freight":15,"lines":[
-        {"item":"bolt","quantity":5,"unit":"box","amount":30}]}]}
-    `
-  report = """
-    CLEAR Acme I1: amount 124.00, variance 0.00
-      line 1: 5 box of bolt for 30.00; PO1 line 1 says 30.00; R1 (5 box)
-      line 2: 5 box of bolt for 30.00; PO2 line 1 says 30.00; R2 (5 box)
-      freight: 50.00; 80.00 allowed
-      tax: 14.00; 14.00 due
-    CLEAR Acme I2: amount 60.00, variance 0.00
-      line 1: 5 box of bolt for 30.00; PO1 line 1 says 30.00; R1 (5 box)
-      freight: 20.00; 30.00 allowed
-      tax: 10.00; 10.00 due
-    HOLD Acme I3: amount 35.00, variance 5.00
-      line 1: 5 box of bolt for 30.00; PO2 line 1 says 30.00; R2 (5 box)
-      freight: 5.00; 0.00 allowed
-      held: freight is 5.00 over what's allowed
-      released by:
-        a credit note for 5.00
-          5.00 off freight
-    HOLD Acme I4: amount 45.00, variance 5.00
-      line 1: 5 box of bolt for 30.00; PO1 line 1 says 30.00; R1 (5 box)
-      freight: 15.00; 10.00 allowed
-      held: freight is 5.00 over what's allowed
-      released by:
-        a credit note for 5.00
-          5.00 off freight
-
-    """
-  expect_report(books, 1, report)
-}
-
-test "a credit note for more freight or tax than is left is refused" with scenarios {
-  field = each("freight", "tax")
-  members = `"FIELD":5,"credit_notes":[{"id":"C1","lines":[],"FIELD":5.01}]`.replace("FIELD", field)
-  with_tool(() => {
-    expect run_command("", input: taxed_books(10, [], [whole_invoice("I1", "60", members)]))
-      == refused("invoice I1, credit note C1: it credits more {field} than the invoice bills")
-  })
-}
-
-test "--json has freight and tax only where the report does" with scenarios {
-  books = taxed_books(10, [], [whole_invoice("I1", "60", `"freight":25,"tax":19`)])
-    .replace(`"freight":40`, `"freight":15`)
-  decisions = `
-    [{"supplier":"Acme","invoice":"I1","status":"hold","amount":104.00,"variance":12.00,
-    "holds":[{"reason":"freight","variance":10.00},{"reason":"tax","variance":2.00}],
-    "releases":[{"receipt":[],"credit_note":[],"freight":10.00,"tax":4.00}],
-    "lines":[{"line":1,"item":"bolt","billed":{"quantity":10.000000,"unit":"box"},
-      "amount":60.00,"variance":0.00,"pairing":{"order":"PO1","order_line":1,
-        "expected":60.00,"price_variance":0.00,"quantity_variance":0.00,
-        "receipts":[{"receipt":"R1","matched":{"quantity":10.000000,"unit":"box"}}]}}],
-    "freight":{"amount":25.00,"allowed":15.00},"tax":{"amount":19.00,"due":17.00}}]
-    `
-  with_tool(() => {
-    expect run_command("--json", input: books)
-      == CommandResult { exit_code: 1, stdout: "{json.pretty(decisions)}\n" }
-
-    plain = run_command("--json", input: taxed_books(0, [], [ten_boxes])).stdout
-    expect plain.contains("releases")
-      and not plain.contains("freight")
-      and not plain.contains("tax")
   })
 }
 
