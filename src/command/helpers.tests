@@ -50,6 +50,17 @@ pub fn bolts(
   Invoice { ..samples.invoice(id, [line]), freight, tax, credit_notes: notes }
 }
 
+// Books with `short_pay`, whose order allows 40.00 of freight and has 20% tax.
+pub fn short_paid_books(received: Quantity, invoices: [Invoice]) -> Text {
+  bolt_books([received], invoices: invoices, freight: 40, tax_percent: 20, short_pay: true)
+}
+
+// Returns each hold's `pay now`.
+pub fn paid_now(books: Str) -> List<Text> {
+  stdout = run("", books).stdout
+  stdout.lines().filter_map(row => row.strip_prefix("  pay now: ").map(amount => "{amount}"))
+}
+
 pub fn expect_report(books: Str, exit_code: u8, report: Str) {
   expect run("", books) == CommandResult { exit_code, stdout: report }
 }
