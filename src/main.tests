@@ -1,4 +1,5 @@
-// These tests run the real main on a simulated machine.
+// These tests run the real main on a simulated machine, and are about its input, its output and its
+// exit codes. Those in command/ are about the rules, by subject.
 import tasks
 import server/scenarios { CommandResult, run_command, start_command }
 
@@ -20,50 +21,52 @@ pub fn refused(message: Str) -> CommandResult {
   CommandResult { exit_code: 2, stderr: "invoice-match: {message}\n" }
 }
 
+// The example, with each text changed to its partner. Each has to be there exactly once.
+fn example_with(changes: [(Str, Str)]) -> Text {
+  var books: Text = example
+  for (from, to) in changes {
+    expect books.count(from) == 1
+    books = books.replace(from, to)
+  }
+
+  books
+}
+
 test "the example is reported from a file or standard input, and a hold exits with 1"
     with scenarios {
-  with_tool(() => {
-    expected = CommandResult { exit_code: 1, stdout: example_report }
-    expect run_command("books.json") == expected
-    expect run_command("", input: example) == expected
-    expect run_command("-", input: example) == expected
-  })
+  expected = CommandResult { exit_code: 1, stdout: example_report }
+  expect run("books.json") == expected
+  expect run("", example) == expected
+  expect run("-", example) == expected
 }
 
 test "it exits with 0 if every invoice is clear" with scenarios {
-  books = example.replace(`"quantity": 79`, `"quantity": 84`).replace("324.10", "322")
-  with_tool(() => { expect run_command("", input: books).exit_code == 0 })
+  books = example_with([(`"quantity": 79`, `"quantity": 84`), ("324.10", "322")])
+  expect run("", books).exit_code == 0
 }
 
 test "--json names each hold's reason" with scenarios {
-  with_tool(() => {
-    decisions = json.parse(run_command("--json books.json").stdout).root()
-    expect decisions.item(0).at("status").text() == "clear"
-    expect decisions.item(1).at("holds").json()
-      == `[{"reason":"not_received","line":1,"excess":{"quantity":5.000000,"unit":"piece"}}]`
-  })
+  decisions = json.parse(run("--json books.json").stdout).root()
+  expect decisions.item(0).at("status").text() == "clear"
+  expect decisions.item(1).at("holds").json()
+    == `[{"reason":"not_received","line":1,"excess":{"quantity":5.000000,"unit":"piece"}}]`
 }
 
 test "bad input is refused with its place, and nothing is decided" with scenarios {
-  with_tool(() => {
-    expect run_command("x") == refused(`"x": no such file or folder`)
-    expect run_command("", input: example.replace(`"R2"`, `"R1"`))
-      == refused("receipt R1: its id is used twice")
-    expect run_command("", input: example.replace("324.10", "324.105"))
-      == refused(`"invoices[2].lines[1].amount": must have at most 2 digits after the point`)
-    expect run_command("", input: example.replace("324.10", "-1"))
-      == refused(`"invoices[2].lines[1].amount": must be at least 0`)
-    expect run_command("", input: example.replace("quantity_percent", "quantity")) == refused(
-      `"tolerances": line 5: the name at column 5 isn't allowed here. Did you mean quantity_percent?`
-    )
-  })
+  expect run("x") == refused(`"x": no such file or folder`)
+  expect run("", example_with([(`"R2"`, `"R1"`)])) == refused("receipt R1: its id is used twice")
+  expect run("", example_with([("324.10", "324.105")]))
+    == refused(`"invoices[2].lines[1].amount": must have at most 2 digits after the point`)
+  expect run("", example_with([("324.10", "-1")]))
+    == refused(`"invoices[2].lines[1].amount": must be at least 0`)
+  expect run("", example_with([("quantity_percent", "quantity")])) == refused(
+    `"tolerances": line 5: the name at column 5 isn't allowed here. Did you mean quantity_percent?`
+  )
 }
 
 test "a name can't forge a line of the report" with scenarios {
-  with_tool(() => {
-    stdout = run_command("", input: example.replace(`"I4"`, `"I4\nCLEAR Acme I4"`)).stdout
-    expect stdout.lines().count(row => row.starts_with("CLEAR")) == 1
-  })
+  stdout = run("", example_with([(`"I4"`, `"I4\nCLEAR Acme I4"`)])).stdout
+  expect stdout.lines().count(row => row.starts_with("CLEAR")) == 1
 }
 
 test "a reader that goes away ends the tool with 3" with scenarios {
