@@ -1,10 +1,12 @@
 // Tests the library on generated histories, against the model in model.tests.
+import ./checks { check_releases }
 import ./decision { Overage, Release }
 import ./documents { CreditLine, CreditNote, InvoiceLine, OrderLine, ReceiptLine, UnitPrice }
 import ./model { Limits, Model, cents_on, cost, stated, verdict_of }
 import ./numbers { Amount, Percent }
 import ./refusal { Mismatch, Refusal }
 import ./report
+import ./report_reader { notes_shown }
 import ./samples { credited, with_note }
 import ./units { Factor, Measure, Quantity }
 
@@ -274,49 +276,6 @@ fn ledger_of_parts(limits: Limits) -> Ledger {
   ledger
 }
 
-// Tries each release on its own copy of the ledger.
-fn check_releases(ledger: Ledger, invoice: Invoice, decision: Decision) {
-  is_clear = decision.status == :clear
-  expect decision.holds.is_empty() == is_clear
-  expect decision.releases.is_empty() == (is_clear or decision.holds == [:duplicate])
-  for release in decision.releases {
-    var trial = copy ledger
-    trial.add_receipt(Receipt { id: "suggested", lines: release.receipt })
-
-    // It takes off no more freight than it has to, and no tax that would have passed.
-    if release.freight is some(off) {
-      less = trial.submit(with_note(invoice, Release { ..release, freight: off - 0.01 }))
-      expect less.holds == [:freight(Overage { variance: 0.01 })]
-    }
-
-    if release.tax is some(off) {
-      less = trial.submit(with_note(invoice, Release { ..release, tax: none }))
-      expect less.holds == [:tax(Overage { variance: off })]
-    }
-
-    released = trial.submit(with_note(invoice, release))
-    expect released.status == :clear
-    for credit in release.credit_note { expect released.lines[credit.line - 1].variance == 0 }
-  }
-
-  // A hold that's paid by itself gets all but the credit note that needs no receipt, unless that
-  // leaves less than 1% of its goods. Then it gets nothing, and uses up nothing.
-  if decision.releases.last() is some(release) {
-    var trial = copy ledger, credited_in_full = copy ledger
-    paid = trial.short_pay(invoice, decision)?.amount else 0
-    kept = goods_cents(credited_in_full.submit(with_note(invoice, release)))
-    if 100 * kept < goods_cents(decision) {
-      expect paid == 0 and trial == ledger
-    } else {
-      expect paid == decision.amount - release.total()
-    }
-  }
-}
-
-fn goods_cents(decision: Decision) -> i128 {
-  decision.lines.sum(line => line.pairing?.expected else 0).units
-}
-
 test "decisions agree with the model, and every release works" (
   limits: Limits,
   stock: [Pieces; 5],
@@ -545,36 +504,6 @@ test "short_pay adds the model's figure and note to each hold, and changes nothi
   expect books.decide() == expected
 }
 
-// Reads the credit notes that the report shows, from the one that needs no receipt on.
-fn notes_shown(printed: Str) -> List<CreditNote> {
-  var notes = List<CreditNote>()
-  for row in printed.lines() {
-    match row.words().list() {
-      ["or", "by:"] => notes.clear()
-      [.., "note", "for", _] | [.., "withhold", _] => {
-        notes.push(CreditNote { id: "shown {notes.size}", lines: [] })
-      }
-      [amount, "off", "freight"] => notes[notes.size - 1].freight = printed_amount(amount)
-      [amount, "off", "tax"] => notes[notes.size - 1].tax = printed_amount(amount)
-      [amount, "off", "line", line] =>
-        notes[notes.size - 1].lines.push(printed_credit(line, amount))
-      [amount, "and", quantity, unit, "off", "line", line] => {
-        goods = Measure { quantity: json.decode<Quantity>(quantity), unit }
-        notes[notes.size - 1].lines.push(CreditLine { ..printed_credit(line, amount), goods })
-      }
-      else => {}
-    }
-  }
-
-  notes
-}
-
-fn printed_amount(word: Str) -> Amount { json.decode<Amount>(word) }
-
-fn printed_credit(line: Str, amount: Str) -> CreditLine {
-  CreditLine { line: json.decode<Int>(line), amount: printed_amount(amount) }
-}
-
 test "payments that are recorded with the notes shown leave just what was paid on the books" (
   limits: Limits,
   stock: [Pieces; 5],
@@ -693,203 +622,4 @@ test "whatever an earlier invoice's notes say, no more is paid than the goods th
   }
 
   expect paid <= cost(goods.part.cents_a_box, goods.pieces) + 1
-}
-
-// These seldom convert to one another in six places. A sack converts to nothing.
-type Weight = kg | lb | drum | sack
-type Millionths = Int where 0 <= it <= 3_000_000
-
-data Weighed { millionths: Millionths, unit: Weight, cents: u16 }
-
-test "every release works when quantities don't convert evenly" (
-  limits: Limits,
-  price: u32,
-  received: Millionths,
-  first: Weighed,
-  rest: List<Weighed>,
-  extras: (u8, u16)?,
-) {
-  conversions = [
-    Conversion { unit: "lb", equals: 0.45359237, of: "kg" },
-    Conversion { unit: "drum", equals: 0.7, of: "kg" },
-  ]
-  var ledger = Ledger(conversions, limits.tolerances())
-  resin = OrderLine {
-    item: "resin",
-    quantity: 5,
-    unit: "drum",
-    price: UnitPrice.units(Int(price) * 1000),
-  }
-
-  ledger.add_order(Order {
-    id: "PO1",
-    supplier: "Acme",
-    lines: [resin],
-    freight: 1,
-    tax_percent: 19,
-  })
-
-  arrived = ReceiptLine { item: "resin", quantity: Quantity.units(received), unit: "kg" }
-  ledger.add_receipt(Receipt { id: "R1", order: "PO1", lines: [arrived] })
-
-  lines = ([first] + rest).map(line => InvoiceLine {
-    item: "resin",
-    quantity: Quantity.units(line.millionths),
-    unit: line.unit.name,
-    amount: Amount.units(line.cents),
-  })
-
-  (freight, tax) = extras else (0, 0)
-  invoice = Invoice {
-    id: "I1",
-    supplier: "Acme",
-    order: "PO1",
-    lines,
-    freight: Amount.units(freight),
-    tax: Amount.units(tax),
-  }
-
-  decision = ledger.submit(invoice)
-  check_releases(ledger, invoice, decision)
-}
-
-type Grams = Int where 1 <= it <= 900_000
-type Places = Int where 0 <= it <= 6
-
-test "a weight that's billed in rounded pounds is held exactly when that costs a cent more" (
-  grams: Grams,
-  places: Places,
-  price: u16,
-  is_all_that_was_ordered: Bool,
-) {
-  // A pound is 453.59237 g, and the supplier rounds up.
-  step = 10.pow(6 - places)
-  millionths = (grams * 100_000_000_000).ceil_div(45_359_237).round_up(step)
-  cents_a_kilo = i128(price) + 1
-  owed = (cents_a_kilo * grams + 500) / 1000
-  billed = (cents_a_kilo * millionths * 45_359_237 + 50_000_000_000_000) / 100_000_000_000_000
-
-  var ledger = Ledger(weights_and_volumes(), Tolerances {})
-  kilos = Quantity.units(grams * 1000)
-  resin = OrderLine {
-    item: "resin",
-    quantity: if is_all_that_was_ordered { kilos } else { 1000 },
-    unit: "kg",
-    price: UnitPrice.units(Int(cents_a_kilo) * 10_000),
-  }
-
-  ledger.add_order(Order { id: "PO1", supplier: "Acme", lines: [resin] })
-  ledger.add_receipt(samples.receipt("R1", "resin", kilos, "kg"))
-  line = samples.line("resin", Quantity.units(millionths), "lb", Amount.units(Int(billed)))
-  invoice = samples.invoice("I1", [line])
-  decision = ledger.submit(invoice)
-  expect (decision.status == :hold) == (billed > owed)
-  check_releases(ledger, invoice, decision)
-}
-
-// The exact definitions that a factory would list.
-fn weights_and_volumes() -> List<Conversion> {
-  [
-    Conversion { unit: "t", equals: 1000, of: "kg" },
-    Conversion { unit: "kg", equals: 1000, of: "g" },
-    Conversion { unit: "lb", equals: 0.45359237, of: "kg" },
-    Conversion { unit: "lb", equals: 16, of: "oz" },
-    Conversion { unit: "l", equals: 1000, of: "ml" },
-    Conversion { unit: "gal", equals: 3.785411784, of: "l" },
-  ]
-}
-
-type Mass = kg | lb
-type Volume = l | gal
-
-// These have all of a Factor's places and a Quantity's, and go up to 9 and 1,000,000.
-type Density = Int where 500_000_000 <= it <= 9_000_000_000
-type Bulk = Int where 1 <= it <= 1_000_000_000_000
-
-test "goods with any density clear in bulk, by weight or by volume" (
-  volume: Volume,
-  density: Density,
-  mass: Mass,
-  bulk: Bulk,
-) {
-  unit = each("kg", "lb", "l", "gal")
-
-  // Pounds to the liter only have room for seven places at this bulk, as README.md says.
-  billionths = if volume == :l and mass == :lb { density.round_up(100) } else { density }
-  own = Conversion {
-    item: "resin",
-    unit: volume.name,
-    equals: Factor.units(billionths),
-    of: mass.name,
-  }
-
-  var ledger = Ledger(weights_and_volumes() + [own], Tolerances {})
-  quantity = Quantity.units(bulk)
-  resin = OrderLine { item: "resin", quantity, unit, price: 2 }
-  ledger.add_order(Order { id: "PO1", supplier: "Acme", lines: [resin] })
-  ledger.add_receipt(samples.receipt("R1", "resin", quantity, unit))
-
-  cents = (bulk + 2_500) / 5_000
-  invoice = samples.invoice("I1", [samples.line("resin", quantity, unit, Amount.units(cents))])
-  expect ledger.submit(invoice).status == :clear
-}
-
-test "a density that's too fine for 128 bits is refused, and not rounded" {
-  own = Conversion { item: "resin", unit: "l", equals: 0.701061777, of: "lb" }
-  expect Ledger(weights_and_volumes() + [own], Tolerances {}) fails Refusal {
-    place: "the conversion from l to lb for resin",
-    cause: :too_large,
-  }
-}
-
-test "numbers of any size are matched or refused, and never crash" (
-  tolerances: Tolerances,
-  factors: (Factor, Factor),
-  price: UnitPrice,
-  ordered: (Quantity, Weight),
-  received: (Quantity, Weight),
-  earlier: Quantity,
-  billed: List<(Quantity, Weight, Amount)>,
-  shipping: (Amount, Percent),
-  extras: (Amount, Amount)?,
-) {
-  conversions = [
-    Conversion { unit: "lb", equals: factors.0, of: "kg" },
-    Conversion { unit: "drum", equals: factors.1, of: "lb" },
-    Conversion { unit: "sack", equals: 3, of: "kg" },
-  ]
-  resin = OrderLine { item: "resin", quantity: ordered.0, unit: ordered.1.name, price }
-  arrived = ReceiptLine { item: "resin", quantity: received.0, unit: received.1.name }
-  paid = InvoiceLine { item: "resin", quantity: earlier, unit: "kg", amount: 0 }
-  lines = billed.map(((quantity, unit, amount)) => InvoiceLine {
-    item: "resin",
-    quantity,
-    unit: unit.name,
-    amount,
-  })
-
-  if lines.is_empty() { return }
-
-  (freight, tax) = extras else (0, 0)
-  invoice = Invoice { id: "I2", supplier: "Acme", order: "PO1", lines, freight, tax }
-  (ledger, decision) = {
-    var books = Ledger(conversions, tolerances)
-    books.add_order(Order {
-      id: "PO1",
-      supplier: "Acme",
-      lines: [resin],
-      freight: shipping.0,
-      tax_percent: shipping.1,
-    })
-
-    books.add_receipt(Receipt { id: "R1", order: "PO1", lines: [arrived] })
-    books.add_earlier_invoice(Invoice { ..invoice, id: "I1", lines: [paid] })
-    answer = books.submit(invoice)
-    (books, answer)
-  } catch refusal {
-    expect refusal.cause == :too_large
-    return
-  }
-
-  check_releases(ledger, invoice, decision)
 }

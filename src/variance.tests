@@ -1,3 +1,5 @@
+import ./samples { stacked }
+
 // A line for goods that were ordered at 1.00 each.
 fn line(quantity: Count, amount: Amount, available: Count) -> Line {
   Line { quantity, amount, available, price: Price { cents: 100, per: 1 } }
@@ -36,12 +38,6 @@ test "a line's variance is split between price and quantity" {
   expect (dear.price_variance(), dear.quantity_variance(), dear.variance()) == (1, 2, 3)
   cheap = line(10, 9, 8)
   expect (cheap.price_variance(), cheap.quantity_variance(), cheap.variance()) == (-1, 2, 2)
-}
-
-const stacked = Tolerances {
-  price: Tolerance { percent: 2 },
-  quantity_percent: 2,
-  invoice: Tolerance { amount: 3 },
 }
 
 test "differences that pass line by line are held once their sum is over the invoice tolerance" {
