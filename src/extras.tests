@@ -1,3 +1,4 @@
+// Tests freight and tax through a Ledger, so these cover freight.stet and bill.stet too.
 import json
 import ./decision { Overage, Release }
 import ./documents { CreditNote, Invoice, InvoiceLine, Order, OrderLine, Receipt, ReceiptLine }

@@ -21,6 +21,15 @@ pub data Limits {
   total_cents: Limit?,
 }
 
+// These tolerate nothing.
+pub const exact = Limits {
+  price_percent: none,
+  price_cents: none,
+  quantity_percent: 0,
+  total_percent: none,
+  total_cents: none,
+}
+
 fn tolerance(percent: Limit?, cents: Limit?) -> Tolerance {
   Tolerance { percent: percent.map(n => Percent(n)), amount: cents.map(n => Amount.units(n)) }
 }
