@@ -37,10 +37,10 @@ These are the ones that neither SPEC.md nor README.md gives.
 ### Freight and tax
 - **Freight** goes with the goods that an invoice's paired lines still bill after its credit notes, and any quantity above zero is some goods, even if they're free. The rest of an earlier invoice's freight only goes to its own order if that's its supplier's. Otherwise it's recorded on the first order whose goods it bills, which has none left by then, so no answer changes. An earlier invoice isn't refused for freight that its notes have taken off.
 - **Tax** is due on a paired line's amount and on the freight, even if they're overcharged, and half a cent goes up. Freight that takes its rate from the first paired line's order does so even if that line has no goods left. An unpaired line has no tax, nor has freight with no order to take a rate from. Tax that's above its limit is over by its difference from the tax due.
-- **A decision's** amount includes the freight and the tax, and its variance includes what each is over, if it's held for that.
+- **A decision's** amount includes the freight and the tax, and its variance includes what each is over, if it's held for that. Neither counts in the sum that the invoice tolerance is a percentage of.
 
 ### Releases and short payments
 - **A release's credit note** is for a line's whole overcharge, and not the least that gets under the tolerance. Missing goods on an undercharged line are credited at the invoice's own price. Whether the lines that pass by themselves are credited too goes by the invoice tolerance on what's owed after the credit, which rounding a quantity up can lower a little. A note that goes with a receipt takes off freight and tax as one without does. A hold for freight or tax alone has one release, a note with no lines.
 - **A quantity** is stated in the invoice line's unit if six places can do that exactly, or else in another of the item's units that can. Otherwise it's rounded up.
-- **Short payments** are made after every invoice that clears. A hold that's paid 0.00 uses up nothing and shows no second note, and its releases don't change. For the 1% rule, the goods that it bills are those on its paired lines after its entered notes. The goods that it would be paid for are all that its one or two notes leave of those, a tolerated excess included. Each line's cost is rounded to the cent.
+- **Short payments** are made after every invoice that clears. A hold that loses goods or freight to another is paid what would clear with its suggested note and then a second one. A hold that's paid 0.00 uses up nothing and shows no second note, and its releases don't change. For the 1% rule, the goods that it bills are those on its paired lines after its entered notes. The goods that it would be paid for are all that its one or two notes leave of those, a tolerated excess included. Each line's cost is rounded to the cent.
 - **A second note for 0.00,** which only takes back free goods, is shown only if it moves the freight to another order. Rule 8 could be broken if that one weren't entered.

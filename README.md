@@ -1,31 +1,95 @@
 # Three Way Invoice Match
 
-A library that clears or holds supplier invoices by comparing them with purchase orders and goods received, freight and tax included, and a small command that drives it. A hold states the variance, and the receipt or credit note that would release it.
+This program helps an accounts payable clerk to pay only for goods that were ordered and arrived. It compares each new invoice from a supplier with the purchase orders and with the receipts, which record the goods that came in. It then clears the invoice for payment, or holds it and says why. It's a library, with a small command that drives it.
 
-## The command
+The report and this page use a few words in a sense of their own:
+
+- **The books** are the program's input. They're one JSON file, with the orders, the receipts, the earlier invoices that you've already paid or approved, and the new invoices.
+- A line of an invoice or a receipt is **paired** when the program has found the one order line that it's for. Their units may differ, as when boxes are billed as pieces.
+- An invoice's **variance** is what it charges beyond what the orders and receipts support. A **tolerance** is how much of that you're willing to pay anyway.
+- A **release** is what would clear a held invoice. It's a receipt for the missing goods, a credit note from the supplier, or both.
+
+## A first run
+
+In [examples/first.json](examples/first.json), 20 boxes of bolts were ordered at 6.00 a box, and 8 have arrived. Acme has sent two invoices for 5 boxes each, and the first one counts them in pieces.
+
+    {
+      "conversions": [{"item": "bolt", "unit": "box", "equals": 12, "of": "piece"}],
+      "orders": [
+        {"id": "PO1", "supplier": "Acme", "lines": [
+          {"item": "bolt", "quantity": 20, "unit": "box", "price": 6}
+        ]}
+      ],
+      "receipts": [
+        {"id": "R1", "order": "PO1", "lines": [{"item": "bolt", "quantity": 8, "unit": "box"}]}
+      ],
+      "earlier_invoices": [],
+      "invoices": [
+        {"id": "I1", "supplier": "Acme", "order": "PO1", "lines": [
+          {"item": "bolt", "quantity": 60, "unit": "piece", "amount": 30}
+        ]},
+        {"id": "I2", "supplier": "Acme", "order": "PO1", "lines": [
+          {"item": "bolt", "quantity": 5, "unit": "box", "amount": 30}
+        ]}
+      ]
+    }
+
+Build the command, and give it that file:
 
     stet build
-    tmp/main examples/books.json
-    tmp/main --json examples/books.json
+    tmp/main examples/first.json
 
-The first run prints [examples/books.txt](examples/books.txt), which includes:
+It prints this report:
 
-    HOLD Acme I3: amount 30.00, variance 2.50
-      line 1: 5 box of bolt for 30.00; PO1 line 1 says 30.00; R2 (55 piece)
-      held: line 1 bills 5 piece more than is received and unbilled
+    CLEAR Acme I1: amount 30.00, variance 0.00
+      line 1: 60 piece of bolt for 30.00; PO1 line 1 says 30.00; R1 (60 piece)
+    HOLD Acme I2: amount 30.00, variance 12.00
+      line 1: 5 box of bolt for 30.00; PO1 line 1 says 30.00; R1 (3 box)
+      held: line 1 bills 2 box more than is received and unbilled
       released by:
-        a receipt for 5 piece of bolt on PO1 line 1
+        a receipt for 2 box of bolt on PO1 line 1
       or by:
-        a credit note for 2.50
-          2.50 and 5 piece off line 1
+        a credit note for 12.00
+          12.00 and 2 box off line 1
 
-It exits with 0 if every invoice is clear, 1 if any is held, 2 if the input is refused, and 3 if its output was lost. It saves nothing, so **move each invoice that you pay to `earlier_invoices` before the next run.** One that cleared moves as it is, with its credit notes. **Move cleared invoices in their order,** since one that's moved gets the goods ahead of any that's left behind.
+I1 agrees with the order and uses up 5 of the 8 boxes, so you can pay it. That leaves only 3 boxes for I2, which is held until 2 more arrive or Acme takes them off with a credit note.
 
-Goods that an earlier invoice's credit notes take back can be billed again. So if the notes refund too little for them, and that leaves the line over the price tolerance, the books are refused until the note is put right:
+The command exits with 0 if every invoice is clear, 1 if any is held, 2 if the input is refused, and 3 if its output was lost. It reads standard input if you name no file, and with `--json` it prints the decisions as JSON.
 
-    invoice-match: invoice E1, line 1: its credit notes take back goods that cost 60.00, but refund only 0.00 for them
+## From one run to the next
 
-[examples/books.json](examples/books.json) shows the input. A `?` marks what may be left out.
+The program saves nothing, so it only knows what you've paid if the books say so. Keep them up to date like this:
+
+1. Add any new orders and receipts to the books, and put the new invoices in `invoices`. If a supplier has sent a credit note, add it to its invoice's `credit_notes`.
+2. Run the command.
+3. Pay each invoice that cleared, and move it to the end of `earlier_invoices` as it is, with its credit notes. Move these invoices in their order, since one that's moved gets the goods ahead of any that's left behind.
+4. If you [pay part of a held invoice](#paying-part-of-a-held-invoice), pay its `pay now`, and enter what you withheld in its `credit_notes`:
+   - First enter the suggested note that needs no receipt, which is the last release. Enter it as it's written, with its goods, freight and tax. Don't enter it again if the supplier sends its own.
+   - If the report says to "also withhold" something, enter that as a second note, even if it's for 0.00.
+   - Then move the invoice to `earlier_invoices`, after those that cleared. Move part-paid invoices in their order too. Goods that their notes take back can be billed on a new invoice when they arrive.
+5. Leave the other held invoices in `invoices`, including any whose `pay now` is 0.00. They're decided again in the next run. Nothing releases a duplicate, so you can take that out.
+
+## What you can rely on
+
+A rule that's proved holds for every input, and one that's tested has only been tried on examples and generated cases. The proofs are about the library's `Ledger`, which matches one document at a time. [The last section](#whats-proved-and-whats-tested) says exactly what each one covers, down to its rounding.
+
+| Rule | Proved or tested |
+|-|-|
+| An invoice clears exactly when it isn't a duplicate, it's within the tolerances, and its freight and tax pass. | Proved |
+| A new invoice is never matched with goods that another has used up, unless a credit note took them back. | Proved |
+| Small differences cause a hold if their sum is over the invoice tolerance. | Proved |
+| No invoice that clears, or is paid in part, takes an order over its freight. | Proved |
+| The suggested credit note that needs no receipt clears the invoice. | Proved |
+| A hold is never paid more than its amount less that note. | Proved |
+| The same goods get the same status, amount and variance in any unit. | Proved |
+| A release with a receipt clears the invoice. | Only tested |
+| A hold or a refusal gives the right reasons. | Only tested |
+| An id that's retyped in another case, or with spaces, is still a duplicate. | Only tested |
+| The command reads the books, runs them in the right order and prints the report correctly. | Only tested |
+
+## The books
+
+[examples/books.json](examples/books.json) is a fuller example, with tolerances and an earlier invoice, and [examples/books.txt](examples/books.txt) is its report. In this table, a `?` marks what may be left out.
 
 | Part | Fields |
 |-|-|
@@ -43,9 +107,13 @@ The ids of invoices, receipts and credit notes are compared without case, white 
 
 A line that bills a little more than arrived needs no tolerance if both quantities cost the same to the cent, as when 100 kg at 2.00 are billed as 220.4623 lb. The excess comes out of the next delivery. That doesn't apply to free goods, or if none have arrived.
 
+Goods that an earlier invoice's credit notes take back can be billed again. So if the notes refund too little for them, and that leaves the line over the price tolerance, the books are refused until the note is put right:
+
+    invoice-match: invoice E1, line 1: its credit notes take back goods that cost 60.00, but refund only 0.00 for them
+
 ## Freight and tax
 
-Enter them in an invoice's `freight` and `tax`, and not as lines. An order's `freight` is the most that's paid over all its invoices, and its `tax_percent` is for that freight and for each line that has no rate of its own. All of these default to zero, so an order that gives neither allows no freight and no tax.
+Enter freight and tax in an invoice's `freight` and `tax`, and not as lines. An order's `freight` is the most that's paid over all its invoices, and its `tax_percent` is for that freight and for each line that has no rate of its own. All of these default to zero, so an order that gives neither allows no freight and no tax.
 
 In [examples/freight.json](examples/freight.json), the order allows 40.00 of freight and has 20% tax, and I1 clears with 25.00 of that freight. [The report](examples/freight.txt) goes on:
 
@@ -70,7 +138,7 @@ With `--json`, a decision ends with `freight` (`amount`, `allowed`) and `tax` (`
 
 ## Paying part of a held invoice
 
-With `"short_pay": true` in the books, each hold ends with its undisputed part. [examples/short_pay.json](examples/short_pay.json) gives [a report](examples/short_pay.txt) that begins:
+With `"short_pay": true` in the books, each hold ends with `pay now`, which is its undisputed part. [examples/short_pay.json](examples/short_pay.json) gives [a report](examples/short_pay.txt) that begins:
 
     HOLD Acme I1: amount 65.00, variance 5.00
       line 1: 10 box of bolt for 65.00; PO1 line 1 says 60.00; R1 (10 box)
@@ -82,15 +150,13 @@ With `"short_pay": true` in the books, each hold ends with its undisputed part. 
 
 That's the amount less the suggested credit note that needs no receipt, which is the last one, with its freight and tax. It's 0.00 for a duplicate, and if the whole invoice is in dispute. It's also 0.00 if the goods that would be paid for cost less than 1% of those that are billed, at the order's price, so that what rounding leaves of a delivery doesn't get freight paid. With `--json`, a held decision ends with `pay_now`, and any `also_withhold` after it. Nothing else changes, so the exit code is still 1.
 
-**To record the payment, enter what was withheld as a credit note on the invoice, and move it to `earlier_invoices`,** after those that cleared. Enter the suggested note as it's written, with its goods, freight and tax, and don't enter it again if the supplier sends its own. Goods that it takes back can be billed on a new invoice when they arrive. Don't move an invoice that was paid 0.00.
-
-**Two holds are never paid for the same goods or freight, or under the same id.** The one that's listed first gets them, so a later one's figure can be lower than its amount less its note. In the example, 15 boxes arrived and I1 is paid for 10. So I2, which also bills 10, is paid 30.00 for the other 5, though its note only takes 6.00 off 66.00. The report shows the rest as a second note:
+Two holds are never paid for the same goods or freight, or under the same id. The one that's listed first gets them, so a later one's figure can be lower than its amount less its note. In the example, 15 boxes arrived and I1 is paid for 10. So I2, which also bills 10, is paid 30.00 for the other 5, though its note only takes 6.00 off 66.00. The report shows the rest as a second note:
 
       pay now: 30.00
         other holds are paid first, so also withhold 30.00
           30.00 and 5 box off line 1
 
-**Enter both notes, the suggested one first, and move part-paid invoices in their order.** With `--json`, the second note is `also_withhold`, in the form of a release.
+With `--json`, the second note is `also_withhold`, in the form of a release. Step 4 of [the routine](#from-one-run-to-the-next) says how to record these payments.
 
 ## Limits
 
@@ -160,7 +226,7 @@ The proofs are about the library's `Ledger`, which matches one document at a tim
 | Tax | The tax due and its limit are worked out as above, at the orders' rates. A cleared invoice's tax is over what's due by at most a cent for each line, and one for the freight. | Too little tax, and an earlier invoice's, aren't judged. |
 | The credit note | Every hold but a duplicate offers a credit note that needs no receipt. Added under a new id, with nothing else changed, it clears the invoice. | That a release with a receipt clears the invoice is only tested, and so are the lines of its note. |
 | What that note takes off | It takes back only missing goods, and brings each line that it names to the order's price for what's left, or less if the line was undercharged. It doesn't touch lines that are within tolerance, unless their differences add up to too much. It takes off just the freight that would still be over, and lowers the tax to what's due only if it would be above its limit. | Missing goods may be rounded up in the sixth place. That an undercharged line keeps its own price in the note is only tested. |
-| Paying part of a hold | A hold is paid its amount less that note. It's paid nothing if it's a duplicate, or would be paid for less than 1% of its goods. If other invoices are paid first, it may get less, but never more, and never less than zero. The second note is then for all the rest. The part that's paid would clear as an invoice, and uses up its goods, its freight and its id. | When it gets less, that it gets all that the others leave is only tested, and so is recording it from the report. |
+| Paying part of a hold | A hold is paid its amount less that note. It's paid nothing if it's a duplicate, or would be paid for less than 1% of its goods. If other invoices are paid first, it may get less, but never more, and never less than zero. The second note is then for all the rest. The part that's paid would clear as an invoice, and uses up its goods, its freight and its id. | That the part that's paid would clear is checked on every call. When it gets less, that it gets all that the others leave is only tested, and so is recording it from the report. |
 | Units | Each conversion holds exactly. The same goods, billed in other units, get the same status, amount and variances, and use up the same receipts. | The suggested note, and so what's paid now, may differ by the rounding of missing goods. That units convert only as the conversions say is only tested. |
 | Moving an invoice | One that clears is accepted unchanged as an earlier invoice. If it keeps its place in the order, the invoices after it get the same answers. | |
 | Holds | Submitting another invoice never clears a held one. | |
@@ -168,6 +234,8 @@ The proofs are about the library's `Ledger`, which matches one document at a tim
 
 The explanations are only tested: which reasons a hold or a refusal gives (apart from "duplicate"), the figures in those reasons, and a line's other details, such as how its variance is split.
 
+The tests in src/command/ run the command, and each file there has one subject, such as freight or ids. The scripts in test/ run the examples and large books through the built program. `stet prove` checks the proofs, and `stet test --scripts` runs all the tests.
+
 Generated histories are compared with a model that follows every piece, in src/model.tests. They have several suppliers and orders, an item on two lines of an order, duplicates, credit notes, freight, tax and lines that can't be paired. The model gives each earlier invoice's refusal, each status, the reasons for a hold, the receipts, the freight allowed, the tax due, the credit note and what's paid now. Each release is also applied, to see that it clears, a run's holds are tried again once its clear invoices are paid, and generated books are decided again as their cleared invoices are moved to the earlier ones. Short payments are recorded from the printed report, to see that each leaves just what was paid on the books.
 
-NOTES.md has the decisions that were made where SPEC.md is silent.
+NOTES.md has the rules that must always hold, and the finer ones that neither SPEC.md nor this page gives.

@@ -5,6 +5,8 @@ import server/scenarios { CommandResult, run_command, start_command }
 
 const example: Str = embed "../examples/books.json"
 const example_report: Str = embed "../examples/books.txt"
+const first_books: Str = embed "../examples/first.json"
+const readme: Str = embed "../README.md"
 
 fn with_tool(scene: fn()) {
   scenarios.run(main, autostart: false, files: [("books.json", example)], scene)
@@ -38,6 +40,15 @@ test "the example is reported from a file or standard input, and a hold exits wi
   expect run("books.json") == expected
   expect run("", example) == expected
   expect run("-", example) == expected
+}
+
+fn indented(text: Str) -> Text { text.lines().map(row => "    {row}\n").join("") }
+
+test "README.md shows the first example and its whole report" with scenarios {
+  result = run("", first_books)
+  expect result.exit_code == 1
+  expect readme.contains("\n\n{indented(first_books)}\n")
+  expect readme.contains("\n\n{indented(result.stdout)}\n")
 }
 
 test "it exits with 0 if every invoice is clear" with scenarios {

@@ -19,14 +19,10 @@ expect_text() {
 }
 
 examples=$(dirname "$0")/../examples
-expect_exit 1 "$PROGRAM" "$examples/books.json"
-diff "$examples/books.txt" out
-
-expect_exit 1 "$PROGRAM" "$examples/freight.json"
-diff "$examples/freight.txt" out
-
-expect_exit 1 "$PROGRAM" "$examples/short_pay.json"
-diff "$examples/short_pay.txt" out
+for name in first books freight short_pay; do
+  expect_exit 1 "$PROGRAM" "$examples/$name.json"
+  diff "$examples/$name.txt" out
+done
 
 expect_exit 2 "$PROGRAM" missing
 expect_text err 'no such file or folder'
