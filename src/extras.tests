@@ -3,7 +3,7 @@ import json
 import ./decision { Overage, Release }
 import ./documents { CreditNote, Invoice, InvoiceLine, Order, OrderLine, Receipt, ReceiptLine }
 import ./ledger { Ledger }
-import ./refusal { Cause, Mismatch, Refusal }
+import ./refusal { Mismatch, Refusal }
 import ./samples { invoice, line, with_note }
 import ./units { Quantity }
 import ./variance { Tolerance, Tolerances }

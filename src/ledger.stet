@@ -15,10 +15,10 @@ import ./documents {
   CreditLine, CreditNote, Id, Invoice, InvoiceLine, Order, Receipt, ReceiptLine, id_key,
 }
 import ./extras
-import ./freight { FreightAccounts, Share, cents_to }
+import ./freight { FreightAccounts }
 import ./holds
-import ./numbers { Amount, Count, cents_for, max_count }
-import ./orders { Ordered, Orders, OrderTerms }
+import ./numbers { Amount, cents_for, max_count }
+import ./orders { OrderTerms, Ordered, Orders }
 import ./pairing { Paired }
 import ./policy
 import ./refusal { Refusal }
