@@ -17,6 +17,7 @@ pub fn assess(bill: Bill, accounts: FreightAccounts, orders: Orders) -> Assessme
   claim result.tax_due <= result.tax_limit
   claim result.tax_limit.units <= result.tax_due.units + bill.charges.size + 1
 
+  // Rounding up adds at most a cent for each line, and one for the freight.
   proof policy.limit_is_near_due(bill.extras.freight.units, bill, orders)
   (tax_due, tax_limit) = tax_range(bill.extras.freight, bill, orders)
   freight_allowed = accounts.allowed(bill, orders)
